@@ -1,0 +1,12 @@
+test "every motif is a grid with some ground" {
+  for motif in Motif.all { expect motif.tile().has(:ground) }
+}
+
+test "a tile is read by column and then row" {
+  beads = Motif.beads.tile()
+  expect (beads.width(), beads.height()) == (7, 8)
+  expect beads.part_at(3, 1) == :outline
+  expect beads.part_at(3, 3) == :fill
+  expect beads.part_at(3, 7) == :accent
+  expect not Motif.plain.tile().has(:outline)
+}
