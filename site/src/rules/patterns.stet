@@ -1,0 +1,59 @@
+// A pattern is what the weaver wants the cloth to look like. Its warp is every thread of that.
+import ./stripes { Stripe, Thread }
+
+pub const max_stripes = 8
+
+pub type Length = Int where 40 <= it <= 240
+
+pub table Mirror | label: Str {
+  off            | "Not mirrored"
+  centered       | "Around the last stripe"
+  beyond         | "After the last stripe"
+}
+
+pub data Pattern {
+  stripes: List<Stripe>,
+  length: Length = 120,
+  across: Mirror = :off,
+  mirrors_ends: Bool = false,
+}
+  where 1 <= stripes.size <= max_stripes
+    and Set.of(stripes.map(stripe => stripe.id)).size == stripes.size
+
+// The threads in the order that they go on the loom, from left to right.
+pub fn Pattern.warp(self) -> List<Thread> {
+  claim every thread in result { thread.size == @length }
+  claim if @across != :off {
+    every at in 0..result.size { result[at] == result[result.size - 1 - at] }
+  }
+
+  claim if @mirrors_ends {
+    every thread in result {
+      every cm in 0..thread.size { thread[cm] == thread[thread.size - 1 - cm] }
+    }
+  }
+
+  var threads = List<Thread>(), last_width = 0
+  for stripe in @stripes {
+    next = stripe.threads(@length)
+    last_width = next.size
+    threads.append(next)
+  }
+
+  if @mirrors_ends {
+    threads = threads.map(thread => reflected(thread, thread.size))
+  }
+
+  match @across {
+    :off => threads
+    :centered => reflected(threads, 2 * threads.size - last_width)
+    :beyond => reflected(threads, 2 * threads.size)
+  }
+}
+
+// A list of this size that follows `items` as far as its middle, and then goes back again.
+fn reflected<T: Copy>(items: [T], size: Size) -> List<T> {
+  require size <= 2 * items.size
+
+  List.filled_by(size, at => items[min(at, size - 1 - at)])
+}

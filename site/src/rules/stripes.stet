@@ -1,0 +1,58 @@
+// A stripe runs the whole length of the cloth, and repeats one motif.
+import ./dyes { Color }
+import ./motifs { Motif }
+import ./tiles { Part, Tile }
+
+// A thread's planned color at each centimeter, from the top of the cloth.
+pub type Thread = List<Color>
+
+pub type ThreadsPerCell = Int where 1 <= it <= 12
+pub type CmPerCell = Int where 1 <= it <= 4
+
+pub data Colors { ground: Color, outline: Color, fill: Color, accent: Color }
+
+pub fn Colors.of_part(self, part: Part) -> edit Color {
+  match part {
+    :ground => @ground
+    :outline => @outline
+    :fill => @fill
+    :accent => @accent
+  }
+}
+
+pub data Stripe {
+  key id: Int,
+  motif: Motif,
+  colors: Colors,
+  threads_per_cell: ThreadsPerCell = 4,
+  cm_per_cell: CmPerCell = 1,
+  is_dropped: Bool = false,
+  is_flipped: Bool = false,
+}
+
+pub fn Stripe.tile(self) -> Tile { @motif.tile() }
+
+// The threads from left to right.
+pub fn Stripe.threads(self, length: Size) -> List<Thread> {
+  claim every thread in result { thread.size == length }
+
+  tile = @tile()
+  var threads = List<Thread>()
+  for column in 0..tile.width() {
+    thread = List.filled_by(
+      length,
+      cm => @colors.of_part(tile.part_at(column, @row_at(cm, length, tile.height()))),
+    )
+    for _ in 0..@threads_per_cell { threads.push(thread) }
+  }
+
+  threads
+}
+
+// A repeat begins at the middle of the cloth, so that both ends are cut off alike. A half drop
+// moves the stripe by half a repeat.
+fn Stripe.row_at(self, cm: Int, length: Int, height: Int) -> Int {
+  drop = if @is_dropped { height / 2 } else { 0 }
+  row = ((cm - length.ceil_div(2)).floor_div(@cm_per_cell) + drop).floor_mod(height)
+  if @is_flipped { height - 1 - row } else { row }
+}
