@@ -1,0 +1,9 @@
+expect bundle_up([]) == []
+expect [0, 25, 26, 51, 52].map(index => bundle_name(index)) == ["A", "Z", "AA", "AZ", "BA"]
+
+test "distant threads share a bundle, and one centimeter is enough to part them" {
+  expect bundle_up([[:red, :blue], [:red, :navy], [:red, :blue]]) == [
+    Bundle { colors: [:red, :blue], threads: [0, 2] },
+    Bundle { colors: [:red, :navy], threads: [1] },
+  ]
+}
