@@ -8,8 +8,8 @@ pub fn Span.has(self, at: Int) -> Bool { @from <= at < @to }
 // The unbroken stretches in which `marks` is true, in order.
 pub fn runs(marks: [Bool]) -> List<Span> {
   claim every span in result { 0 <= span.from < span.to <= marks.size }
-  claim every at in 0..marks.size {
-    marks[at] == any span in result { span.has(at) }
+  claim every at: Int {
+    result.count(span => span.has(at)) == (if marks.get(at) == true { 1 } else { 0 })
   }
 
   claim every later in 0..result.size {
@@ -18,6 +18,12 @@ pub fn runs(marks: [Bool]) -> List<Span> {
 
   var spans = List<Span>(), from = 0
   for at in 0..=marks.size {
+    invariant every spot in from..at { marks.get(spot) == true }
+    invariant every spot: Int {
+      spans.count(span => span.has(spot))
+        == (if spot < from and marks.get(spot) == true { 1 } else { 0 })
+    }
+
     if at < marks.size and marks[at] { continue }
     if from < at { spans.push(Span { from, to: at }) }
     from = at + 1

@@ -1,0 +1,107 @@
+// Where to wrap one bundle, and when, so that each centimeter of it takes just the right baths.
+import ./spans { Span, runs }
+
+// One wrapping. It's tied before the first of its baths and comes off whole after the last, so
+// nobody has to unpick part of one.
+pub data Tie { along: Span, baths: Span }
+
+pub fn Tie.covers(self, cm: Int, bath: Int) -> Bool { @along.has(cm) and @baths.has(bath) }
+
+// The tie is on the bundle, is there for at least one bath, and is off again by the end.
+pub spec fn Tie.fits(self, length: Int, bath_count: Int) -> Bool {
+  0 <= @along.from < @along.to <= length and 0 <= @baths.from < @baths.to <= bath_count
+}
+
+// `is_dipped` says, for each bath, whether the bundle goes in at all.
+pub data Binding { is_dipped: List<Bool>, ties: List<Tie> }
+
+// What really happens to the yarn when someone follows the binding.
+pub fn Binding.takes_dye(self, cm: Int, bath: Int) -> Bool {
+  @is_dipped[bath] and @ties.count(tie => tie.covers(cm, bath)) == 0
+}
+
+// `routes` has the route of each centimeter.
+pub fn bind(routes: [List<Bool>], bath_count: Size) -> Binding {
+  require every route in routes { route.size == bath_count }
+  claim result.is_dipped.size == bath_count
+  claim every cm in 0..routes.size {
+    every bath in 0..bath_count { result.takes_dye(cm, bath) == routes[cm][bath] }
+  }
+
+  claim every tie in result.ties { tie.fits(routes.size, bath_count) }
+
+  // No tie is buried under another.
+  claim every cm in 0..routes.size {
+    every bath in 0..bath_count { result.ties.count(tie => tie.covers(cm, bath)) <= 1 }
+  }
+
+  is_dipped = List.filled_by(bath_count, bath => routes.any(route => route[bath]))
+  covered = routes.map(route => when_covered(route, is_dipped))
+  Binding { is_dipped, ties: ties_over(covered, bath_count) }
+}
+
+// A bundle that sits out a bath is left as it is, rather than wrapped from end to end.
+fn when_covered(route: [Bool], is_dipped: [Bool]) -> List<Bool> {
+  require route.size == is_dipped.size
+  claim result.size == route.size
+  claim every bath in 0..route.size {
+    if is_dipped[bath] { result[bath] != route[bath] }
+  }
+
+  var covered = List<Bool>(), is_covered = false
+  for bath, takes_dye in route {
+    if is_dipped[bath] { is_covered = not takes_dye }
+    covered.push(is_covered)
+  }
+
+  covered
+}
+
+// Neighboring centimeters share a tie when they're covered for the very same stretch of baths.
+fn ties_over(covered: [List<Bool>], bath_count: Size) -> List<Tie> {
+  require every marks in covered { marks.size == bath_count }
+  claim every cm in 0..covered.size {
+    every bath in 0..bath_count {
+      result.count(tie => tie.covers(cm, bath)) == (if covered[cm][bath] { 1 } else { 0 })
+    }
+  }
+
+  claim every tie in result { tie.fits(covered.size, bath_count) }
+
+  var ties = List<Tie>()
+  for cm, marks in covered {
+    invariant every tie in ties { tie.fits(covered.size, bath_count) }
+    invariant every at in 0..covered.size {
+      every bath in 0..bath_count {
+        ties.count(tie => tie.covers(at, bath))
+          == (if at < cm and covered[at][bath] { 1 } else { 0 })
+      }
+    }
+
+    spec before = ties
+    stretches = runs(marks)
+    for done, baths in stretches {
+      invariant every tie in ties { tie.fits(covered.size, bath_count) }
+      invariant every at in 0..covered.size {
+        every bath in 0..bath_count {
+          ties.count(tie => tie.covers(at, bath))
+            == before.count(tie => tie.covers(at, bath))
+              + (if at == cm { stretches[..done].count(span => span.has(bath)) } else { 0 })
+        }
+      }
+
+      cover(edit ties, cm, baths)
+    }
+  }
+
+  ties
+}
+
+// Lengthens the tie that ends here and has these baths, or else begins a new one.
+fn cover(edit ties: List<Tie>, cm: Int, baths: Span) {
+  if ties.find_last_where(tie => tie.along.to == cm and tie.baths == baths) is some(at) {
+    ties[at].along.to = cm + 1
+  } else {
+    ties.push(Tie { along: Span { from: cm, to: cm + 1 }, baths })
+  }
+}
