@@ -17,7 +17,7 @@ pub data Binding { is_dipped: List<Bool>, ties: List<Tie> }
 
 // What really happens to the yarn when someone follows the binding.
 pub fn Binding.takes_dye(self, cm: Int, bath: Int) -> Bool {
-  @is_dipped[bath] and @ties.count(tie => tie.covers(cm, bath)) == 0
+  @is_dipped.get(bath) == true and @ties.count(tie => tie.covers(cm, bath)) == 0
 }
 
 // `routes` has the route of each centimeter.
