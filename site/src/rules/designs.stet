@@ -1,0 +1,22 @@
+// A design is everything that the weaver has chosen.
+import ./patterns { Pattern }
+import ./plans { Plan, plan_for }
+import ./routes { Baths }
+import ./slippage { Slip }
+
+// How many threads there are across a centimeter of cloth.
+pub type Sett = Int where 4 <= it <= 24
+
+pub data Design {
+  pattern: Pattern,
+  baths: Baths,
+  sett: Sett = 10,
+  slip: Slip = 14,
+  slip_seed: u32 = 1,
+}
+
+pub fn Design.plan(self) -> Plan { plan_for(@pattern.warp(), @baths) }
+
+pub proof fn slippage_leaves_the_plan_alone(design: Design, slip: Slip, slip_seed: u32) {
+  claim Design { ..design, slip, slip_seed }.plan() == design.plan()
+}
