@@ -1,0 +1,69 @@
+// Paints the woven cloth.
+import browser
+import ./layout { Area, end_margin }
+import ./pens { Pen }
+import ./yarn { Picture }
+
+// With this many of the screen's pixels to a thread, the threads can be told apart.
+const close_up = 1.5
+
+pub fn to_image(picture: Picture) -> OffscreenCanvas {
+  image = OffscreenCanvas(picture.width, picture.height)
+  pen = image.get_context("2d") else panic("a new canvas has a 2D context")
+  pen.put_image_data(ImageData(Uint8ClampedArray(picture.pixels), picture.width), 0, 0)
+  image
+}
+
+// `magnification` is how many of the screen's pixels show each one that the pen counts.
+pub fn paint_cloth(pen: Pen, yarn: OffscreenCanvas, area: Area, magnification: F64) {
+  thread_width = area.width / F64(yarn.width)
+  is_close = thread_width * magnification >= close_up
+  pen.image_smoothing_enabled = not is_close
+  pen.image_smoothing_quality = :high
+  paint_fringe(pen, yarn, area, 0, area.top, 6.0 - end_margin)
+  paint_fringe(pen, yarn, area, yarn.height - 1, area.top + area.height, end_margin - 6.0)
+  pen.draw_image(yarn, area.left, area.top, area.width, area.height)
+  if is_close { paint_weave(pen, area, thread_width) }
+}
+
+// The warp's ends are twisted into tassels, which take their colors from one row of the yarn.
+fn paint_fringe(pen: Pen, yarn: OffscreenCanvas, area: Area, row: Int, edge: F64, reach: F64) {
+  count = (area.width / 6.0).to_int_clamped(1, 1000)
+  width = area.width / F64(count)
+  pen.save()
+  pen.begin_path()
+  for tassel in 0..count {
+    left = area.left + F64(tassel) * width
+    (middle, sway) = (left + width / 2.0, F64(tassel * tassel).sin())
+    pen.move_to(left, edge)
+    pen.quadratic_curve_to(
+      middle - 1.0,
+      edge + reach * 0.2,
+      middle + sway * 2.0,
+      edge + reach * (0.9 + sway / 10.0),
+    )
+    pen.quadratic_curve_to(middle + 1.0, edge + reach * 0.2, left + width, edge)
+  }
+
+  pen.clip()
+  pen.draw_image(yarn, 0, row, yarn.width, 1, area.left, edge, area.width, reach)
+  pen.restore()
+}
+
+// Each thread dips into shadow where it passes under the weft, and its neighbors do so in turn.
+fn paint_weave(pen: Pen, area: Area, thread_width: F64) {
+  tile = OffscreenCanvas(16, 32)
+  tile_pen = tile.get_context("2d") else return
+  tile_pen.fill_style = "rgb(20 10 10 / 0.2)"
+  tile_pen.fill_rect(0, 0, 8, 7)
+  tile_pen.fill_rect(8, 16, 8, 7)
+  shadows = pen.create_pattern(tile, "repeat") else return
+  scale = thread_width / 8.0
+  pen.save()
+  pen.image_smoothing_enabled = true
+  pen.translate(area.left, area.top)
+  pen.scale(scale, scale)
+  pen.fill_style = shadows
+  pen.fill_rect(0, 0, area.width / scale, area.height / scale)
+  pen.restore()
+}

@@ -1,0 +1,92 @@
+import browser
+import icons { Icon }
+import extra/zoomable { Zoom, Zoomable }
+import ../pictures/cloth { paint_cloth, to_image }
+import ../pictures/layout { Extent, cloth_area }
+import ../pictures/pens { fresh_pen }
+import ../pictures/yarn { yarn_picture }
+import ../studio
+
+// Phones refuse a canvas with many more pixels than this gives.
+const max_density = 6.0
+
+pub view ClothView() {
+  var room = Extent {}
+  var zoom = Zoom.new()
+  var image: OffscreenCanvas? = none
+
+  live dyed = List.filled_by(
+    studio.plan.bundles.size,
+    bundle => studio.plan.dyed(bundle, studio.plan.baths.size),
+  )
+  live area = cloth_area(@room, studio.width_cm, F64(studio.pattern.length))
+  live closeness = @zoom.scale.ceil()
+
+  task dye {
+    restart on @dyed, studio.threading, studio.slips
+
+    @image = to_image(yarn_picture(@dyed, studio.threading, studio.slips))
+  }
+
+  task paint {
+    restart on @image, @room, @area, @closeness
+
+    await next_draw()
+    yarn_image = @image else return
+    density = min(max(window.device_pixel_ratio, 2.0) * @closeness, max_density)
+    pen = fresh_pen(document.element("canvas#cloth"), @room, density) else return
+    paint_cloth(pen, yarn_image, @area, window.device_pixel_ratio * @closeness)
+  }
+
+  fn measure(frame: HTMLElement) {
+    ResizeObserver(_ => @room = Extent {
+      width: F64(frame.client_width),
+      height: F64(frame.client_height),
+    }).observe(frame)
+  }
+
+  <section class="cloth dark" aria-labelledby="cloth-title">
+    <header>
+      <h2 id="cloth-title">"The cloth"</h2>
+      <p id="cloth-size">
+        "{studio.width_cm.to_fixed(1)} × {studio.pattern.length} cm · {studio.threading.size.with_noun("thread", "threads")}"
+      </p>
+    </header>
+    <div class="picture" on.mount={measure(element)}>
+      <Zoomable label="The cloth, up close" zoom={edit @zoom} most={6.0} fills>
+        <canvas
+          id="cloth"
+          role="img"
+          aria-label="The woven cloth"
+          style.width="{@room.width}px"
+          style.height="{@room.height}px"
+        ></canvas>
+      </Zoomable>
+    </div>
+    <footer><SlipControls/></footer>
+  </section>
+}
+
+view SlipControls() {
+  <label class="slider">
+    <span>"Slippage"</span>
+    <output id="slip">
+      if studio.design.slip == 0 { "none" } else { "up to {studio.design.slip} mm" }
+    </output>
+    <input
+      type="range"
+      aria-label="Slippage"
+      min="0"
+      max="40"
+      value={studio.design.slip}
+      on.input={studio.change(it => it.slip = value)}
+    />
+  </label>
+  <button
+    class="icon"
+    aria-label="Slip another way"
+    on.click={studio.change(it => it.slip_seed = it.slip_seed +% 1)}
+  >
+    <Icon name={icons.shuffle}/>
+  </button>
+}
