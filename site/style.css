@@ -28,7 +28,7 @@ main { display: grid; grid-template-columns: 19rem minmax(0, 1fr); gap: 1rem; al
 .bench {
   grid-column: 2;
   display: grid;
-  grid-template: auto max(24rem, 100svh - 17rem) auto / minmax(0, 4fr) minmax(0, 6fr);
+  grid-template: auto max(24rem, 100svh - 13.3rem) auto / minmax(0, 39fr) minmax(0, 61fr);
   border-radius: 12px;
   overflow: clip;
   box-shadow: 0 0 0 1px var(--border), 0 8px 24px -14px rgb(40 20 0 / .5);
@@ -49,3 +49,24 @@ main { display: grid; grid-template-columns: 19rem minmax(0, 1fr); gap: 1rem; al
 .slider > span { grid-area: 1 / 1 }
 .slider output { grid-area: 1 / 2; color: var(--muted-foreground); font-weight: 400; font-variant-numeric: tabular-nums }
 .slider input { grid-column: 1 / -1; width: 100% }
+.swatch { display: inline-block; flex: none; width: 1em; height: 1em; border-radius: 50%; box-shadow: inset 0 0 0 1px light-dark(#0003, #fff5) }
+
+/* The binding chart */
+
+.bench > .chart { background: var(--paper) }
+.chart > header { display: flex; flex-wrap: wrap; align-items: start; justify-content: space-between; gap: .25rem .5rem }
+.chart [role=tablist] { gap: 0; margin: 0; max-width: 100% }
+.chart [role=tab] { gap: .3rem; padding-inline: .45rem }
+.chart [role=tabpanel] { display: grid; grid-template: minmax(0, 1fr) / minmax(0, 1fr); margin: 0; padding: 0; outline-offset: -2px }
+.chart .picture { overflow-x: auto; scrollbar-width: thin }
+.chart > footer { flex-direction: column; align-items: start; justify-content: center; gap: .2rem }
+#step-summary { margin: 0; font-weight: 600 }
+
+.legend { display: flex; flex-wrap: wrap; gap: .1rem .9rem; margin: 0; padding: 0; font-size: .78rem; color: var(--muted-foreground) }
+.legend li { display: flex; align-items: center; gap: .3rem; margin: 0 }
+.legend li::before { content: ""; min-width: .7rem; height: .9rem; border-radius: 2px }
+.legend-tie::before { background: #0b7f86 }
+.legend-keep::before { background: #b4c4c6 }
+.legend-untie::before { border: 1px dashed #2b2622 }
+.legend .legend-out::before { content: "A" / ""; font-weight: 700; line-height: .9rem; opacity: .45 }
+.legend .legend-count::before { content: "12" / ""; font-size: .6rem; line-height: .9rem; color: #2b2622 }

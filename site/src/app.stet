@@ -1,3 +1,4 @@
+import ./views/chart_view { ChartView }
 import ./views/cloth_view { ClothView }
 
 view Page() {
@@ -9,7 +10,7 @@ view Page() {
       </hgroup>
     </header>
     <main>
-      <div class="bench"><ClothView/></div>
+      <div class="bench"><ClothView/><ChartView/></div>
     </main>
   </div>
 }

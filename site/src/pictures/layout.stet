@@ -1,4 +1,5 @@
 // Where things go in the pictures, in CSS pixels.
+import ../rules/spans { Span }
 
 // The cloth and the chart leave the same room above and below, so that their centimeters line up.
 pub const end_margin = 28.0
@@ -16,4 +17,36 @@ pub fn cloth_area(room: Extent, width_cm: F64, length_cm: F64) -> Area {
   )
   (width, height) = (width_cm * scale, length_cm * scale)
   Area { left: (room.width - width) / 2.0, top: (room.height - height) / 2.0, width, height }
+}
+
+const ruler_width = 38.0
+const chart_right_margin = 14.0
+const narrowest_lane = 15.0
+const widest_lane = 64.0
+
+// The chart has a lane for each bundle. If the lanes don't fit, it's wider than its room.
+pub data ChartLayout { size: Extent, lanes: Area, lane_width: F64, cm_height: F64 }
+
+pub fn chart_layout(room: Extent, bundle_count: Int, length: Int) -> ChartLayout {
+  margins = ruler_width + chart_right_margin
+  lane_width = ((room.width - margins) / F64(bundle_count)).clamp(narrowest_lane, widest_lane)
+  (width, height) = (lane_width * F64(bundle_count), room.height - 2.0 * end_margin)
+  ChartLayout {
+    size: Extent { ..room, width: max(room.width, (width + margins).floor()) },
+    lanes: Area { left: ruler_width, top: end_margin, width, height },
+    lane_width,
+    cm_height: height / F64(length),
+  }
+}
+
+pub fn ChartLayout.middle_of(self, bundle: Int) -> F64 {
+  @lanes.left + (F64(bundle) + 0.5) * @lane_width
+}
+
+pub fn ChartLayout.level_of(self, cm: Int) -> F64 { @lanes.top + F64(cm) * @cm_height }
+
+// A stretch of a bundle, as wide as this share of its lane.
+pub fn ChartLayout.stretch(self, bundle: Int, along: Span, share: F64) -> Area {
+  (width, height) = (@lane_width * share, F64(along.to - along.from) * @cm_height)
+  Area { left: @middle_of(bundle) - width / 2.0, top: @level_of(along.from), width, height }
 }

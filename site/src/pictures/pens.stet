@@ -1,5 +1,5 @@
 import browser
-import ./layout { Extent }
+import ./layout { Area, Extent }
 
 pub type Pen = CanvasRenderingContext2D
 
@@ -11,4 +11,9 @@ pub fn fresh_pen(canvas: HTMLCanvasElement, size: Extent, density: F64) -> Pen? 
   pen = try canvas.get_context("2d")
   pen.scale(density, density)
   pen
+}
+
+pub fn fill_area(pen: Pen, area: Area, style: Str) {
+  pen.fill_style = style
+  pen.fill_rect(area.left, area.top, area.width, area.height)
 }

@@ -35,6 +35,8 @@ pub fn Color.rgb(self) -> Rgb {
   Rgb { red: u8.wrap(@hex >> 16), green: u8.wrap(@hex >> 8), blue: u8.wrap(@hex) }
 }
 
+pub fn Color.css(self) -> Text { "#{@hex.hex(6)}" }
+
 pub fn count_of(dye: Dye, dips: [Dye]) -> Int { dips.count(dip => dip == dye) }
 
 // Whether these dips give exactly this color, with none missing and none to spare.

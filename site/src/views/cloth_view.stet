@@ -6,6 +6,7 @@ import ../pictures/layout { Extent, cloth_area }
 import ../pictures/pens { fresh_pen }
 import ../pictures/yarn { yarn_picture }
 import ../studio
+import ./measured { Measured }
 
 // Phones refuse a canvas with many more pixels than this gives.
 const max_density = 6.0
@@ -38,13 +39,6 @@ pub view ClothView() {
     paint_cloth(pen, yarn_image, @area, window.device_pixel_ratio * @closeness)
   }
 
-  fn measure(frame: HTMLElement) {
-    ResizeObserver(_ => @room = Extent {
-      width: F64(frame.client_width),
-      height: F64(frame.client_height),
-    }).observe(frame)
-  }
-
   <section class="cloth dark" aria-labelledby="cloth-title">
     <header>
       <h2 id="cloth-title">"The cloth"</h2>
@@ -52,7 +46,7 @@ pub view ClothView() {
         "{studio.width_cm.to_fixed(1)} × {studio.pattern.length} cm · {studio.threading.size.with_noun("thread", "threads")}"
       </p>
     </header>
-    <div class="picture" on.mount={measure(element)}>
+    <Measured room={edit @room}>
       <Zoomable label="The cloth, up close" zoom={edit @zoom} most={6.0} fills>
         <canvas
           id="cloth"
@@ -62,7 +56,7 @@ pub view ClothView() {
           style.height="{@room.height}px"
         ></canvas>
       </Zoomable>
-    </div>
+    </Measured>
     <footer><SlipControls/></footer>
   </section>
 }

@@ -1,0 +1,110 @@
+// Paints the binding chart: every bundle at full length, as it comes out of one step.
+import browser
+import ../rules/bundles { bundle_name }
+import ../rules/dyes { Color }
+import ../rules/plans { Plan }
+import ../rules/spans { Span, runs }
+import ../rules/steps { places_for, sits_out }
+import ./layout { Area, ChartLayout }
+import ./pens { Pen, fill_area }
+
+// The legend in style.css has these colors too.
+const ink = "#2b2622"
+const paper = "#fffdf8"
+const fresh_tape = "#0b7f86"
+const old_tape = "#b4c4c6"
+
+// These are shares of a lane's width.
+const yarn_share = 0.56
+const tie_share = 0.8
+
+pub fn paint_chart(pen: Pen, plan: Plan, step: Int, chart: ChartLayout) {
+  pen.text_baseline = :middle
+  paint_ruler(pen, plan.bundles[0].colors.size, chart)
+  for bundle, binding in plan.bindings {
+    pen.global_alpha = if sits_out(binding, step) { 0.3 } else { 1.0 }
+    paint_labels(pen, bundle, plan.bundles[bundle].threads.size, chart)
+    paint_yarn(pen, bundle, plan.dyed(bundle, min(step + 1, plan.baths.size)), chart)
+    for place in places_for(:keep, binding, step) {
+      paint_tie(pen, chart.stretch(bundle, place, tie_share), old_tape)
+    }
+
+    for place in places_for(:tie, binding, step) {
+      paint_tie(pen, chart.stretch(bundle, place, tie_share), fresh_tape)
+    }
+
+    for place in places_for(:untie, binding, step) {
+      paint_untied(pen, chart.stretch(bundle, place, tie_share))
+    }
+  }
+
+  pen.global_alpha = 1
+}
+
+fn paint_ruler(pen: Pen, length: Int, chart: ChartLayout) {
+  pen.font = "10px sans-serif"
+  pen.text_align = :right
+  left = chart.lanes.left
+  for cm in 0..=length {
+    if cm % 5 != 0 and chart.cm_height < 3.0 { continue }
+    top = chart.level_of(cm) - 0.5
+    width = if cm % 5 == 0 { 7.0 } else { 3.0 }
+    fill_area(pen, Area { left: left - width, top, width, height: 1.0 }, "#a89f92")
+    if cm % 10 != 0 { continue }
+    fill_area(pen, Area { ..chart.lanes, top, height: 1.0 }, "#ddd5c6")
+    pen.fill_style = ink
+    pen.fill_text("{cm}", left - 10.0, top + 1.0)
+  }
+
+  pen.fill_style = ink
+  pen.fill_text("cm", left - 10.0, chart.lanes.top - 13.0)
+}
+
+// A bundle has its letter above it, and its count of threads below.
+fn paint_labels(pen: Pen, bundle: Int, thread_count: Int, chart: ChartLayout) {
+  (middle, room) = (chart.middle_of(bundle), chart.lane_width - 3.0)
+  pen.text_align = :center
+  pen.fill_style = ink
+  pen.font = "bold 11px sans-serif"
+  pen.fill_text(bundle_name(bundle), middle, chart.lanes.top - 12.0, room)
+  pen.font = "9px sans-serif"
+  pen.fill_text("{thread_count}", middle, chart.lanes.top + chart.lanes.height + 11.0, room)
+}
+
+fn paint_yarn(pen: Pen, bundle: Int, colors: [Color], chart: ChartLayout) {
+  whole = chart.stretch(bundle, Span { from: 0, to: colors.size }, yarn_share)
+  pen.stroke_style = "#b9ad96"
+  pen.stroke_rect(whole.left, whole.top, whole.width, whole.height)
+  for color in Set.of(colors) {
+    for place in runs(colors.map(other => other == color)) {
+      fill_area(pen, chart.stretch(bundle, place, yarn_share), color.css())
+    }
+  }
+}
+
+// The pale edge shows where one tie ends and the next begins.
+fn paint_tie(pen: Pen, area: Area, tape: Str) {
+  pen.begin_path()
+  pen.round_rect(area.left, area.top, area.width, area.height, 2.5)
+  pen.fill_style = tape
+  pen.fill()
+  pen.stroke_style = paper
+  pen.stroke()
+
+  pen.begin_path()
+  for turn in 1..(area.height / 4.0).to_int_clamped(1, 1000) {
+    level = area.top + F64(turn) * 4.0
+    pen.move_to(area.left, level + 2.5)
+    pen.line_to(area.left + area.width, level - 0.5)
+  }
+
+  pen.stroke_style = "rgb(255 255 255 / 0.22)"
+  pen.stroke()
+}
+
+fn paint_untied(pen: Pen, area: Area) {
+  pen.set_line_dash([2.0, 2.0])
+  pen.stroke_style = ink
+  pen.stroke_rect(area.left, area.top, area.width, area.height)
+  pen.set_line_dash(List<F64>())
+}

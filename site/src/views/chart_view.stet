@@ -1,0 +1,85 @@
+import browser
+import widgets/tabs
+import ../pictures/chart { paint_chart }
+import ../pictures/layout { ChartLayout, Extent, chart_layout }
+import ../pictures/pens { fresh_pen }
+import ../rules/steps { step_summary, step_title }
+import ../studio
+import ../viewing
+import ./measured { Measured }
+import ./swatches { Swatch }
+
+pub view ChartView() {
+  var room = Extent {}
+
+  live lanes = chart_layout(@room, studio.plan.bundles.size, studio.pattern.length)
+
+  <section class="chart light" aria-labelledby="chart-title">
+    <header>
+      <hgroup>
+        <h2 id="chart-title">"The binding chart"</h2>
+        <p id="plan-size">
+          "{studio.plan.bundles.size.with_noun("bundle", "bundles")} · "
+          "{studio.plan.tie_count().with_noun("tie", "ties")}"
+        </p>
+      </hgroup>
+      <StepTabs/>
+    </header>
+    <tabs.Panel id="steps">
+      <Measured room={edit @room}>
+        <ChartCanvas id="chart" step={viewing.step} lanes={@lanes}/>
+      </Measured>
+    </tabs.Panel>
+    <footer>
+      <p id="step-summary">{step_summary(studio.plan, viewing.step)}</p>
+      <Legend/>
+    </footer>
+  </section>
+}
+
+view StepTabs() {
+  <tabs.Tabs
+    id="steps"
+    aria-label="Steps"
+    items={viewing.steps}
+    selected={viewing.step}
+    on.select={viewing.show_step(value)}
+  >
+    view label(step) {
+      if studio.baths.get(step) is some(dye) { <Swatch color={dye.color}/> }
+      {step_title(studio.plan, step)}
+    }
+  </tabs.Tabs>
+}
+
+pub view ChartCanvas(step: Int, lanes: ChartLayout, ...canvas) {
+  var surface: HTMLCanvasElement? = none
+
+  task paint {
+    restart on @surface, studio.plan, step, lanes
+
+    await next_draw()
+    canvas = @surface else return
+    pen = fresh_pen(canvas, lanes.size, window.device_pixel_ratio.clamp(2.0, 3.0)) else return
+    paint_chart(pen, studio.plan, step, lanes)
+  }
+
+  <canvas
+    role="img"
+    aria-label="The bundles and their ties at {step_title(studio.plan, step)}"
+    style.width="{lanes.size.width}px"
+    style.height="{lanes.size.height}px"
+    on.mount={@surface = element}
+    ...
+  ></canvas>
+}
+
+pub view Legend() {
+  <ul class="legend" aria-label="Legend">
+    <li class="legend-tie">"Tie now"</li>
+    <li class="legend-keep">"Leave tied"</li>
+    <li class="legend-untie">"Untie"</li>
+    <li class="legend-out">"Sits out this bath"</li>
+    <li class="legend-count">"Thread count"</li>
+  </ul>
+}

@@ -1,0 +1,43 @@
+import test_tabs { BrowserTab, css, wait }
+import ../looking { chart_shows, open_studio, press }
+
+with test_tabs
+
+// The beads have 4 different threads, the pomegranate 11 and the cloud 13. The gold band adds one,
+// and the plum band is the same as the beads' edge.
+const first_size = (29, 108)
+
+// Bundle D is the middle of the beads. At these centimeters it's to be plum, gold, red and undyed.
+fn bundle_d(tab: BrowserTab) -> List<Text> {
+  [54, 55, 57, 61].map(cm => chart_shows(tab, first_size, 3, cm))
+}
+
+test "the chart follows a bundle through every step" {
+  tab = open_studio()
+  expect tab.has_text(css("#plan-size"), "29 bundles")
+  expect bundle_d(tab) == ["new tie", "gold", "new tie", "new tie"]
+  press(tab, "2. Madder")
+  expect bundle_d(tab) == ["red", "new tie", "red", "old tie"]
+  press(tab, "3. Indigo")
+  expect bundle_d(tab) == ["plum", "old tie", "new tie", "old tie"]
+  press(tab, "Finish")
+  expect bundle_d(tab) == ["plum", "gold", "red", "undyed"]
+}
+
+test "a plain plum bundle sits out the weld" {
+  tab = open_studio()
+  expect chart_shows(tab, first_size, 0, 54) == "faded"
+  press(tab, "2. Madder")
+  expect chart_shows(tab, first_size, 0, 54) == "red"
+}
+
+test "slippage leaves the chart alone" {
+  tab = open_studio()
+  press(tab, "2. Madder")
+  before = (bundle_d(tab), tab.texts(css(".chart")))
+  for slip in ["0", "40"] {
+    tab.type("Slippage", slip)
+    press(tab, "Slip another way")
+    expect (bundle_d(tab), tab.texts(css(".chart"))) == before
+  }
+}
