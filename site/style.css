@@ -70,3 +70,21 @@ main { display: grid; grid-template-columns: 19rem minmax(0, 1fr); gap: 1rem; al
 .legend-untie::before { border: 1px dashed #2b2622 }
 .legend .legend-out::before { content: "A" / ""; font-weight: 700; line-height: .9rem; opacity: .45 }
 .legend .legend-count::before { content: "12" / ""; font-size: .6rem; line-height: .9rem; color: #2b2622 }
+
+/* The controls */
+
+.controls [role=tablist] { margin: 0; gap: 0 }
+.controls [role=tab] { flex: 1; justify-content: center; font-weight: 600 }
+.controls [role=tabpanel] { display: grid; grid-template-columns: minmax(0, 1fr); gap: 1rem; margin: 0; padding: .75rem 0 0 }
+.controls section { display: grid; grid-template-columns: minmax(0, 1fr); gap: .5rem }
+.controls h3 { margin: 0; font-size: .8rem; font-weight: 600; letter-spacing: .02em; color: var(--muted-foreground) }
+.controls p { margin: 0 }
+.chips { display: flex; flex-wrap: wrap; gap: .35rem }
+
+.rows { display: grid; gap: 3px; margin: 0 }
+.rows > li { min-width: 0; min-height: 0; gap: .1rem; padding: 0 .15rem; background: var(--card); border: 1px solid var(--border); border-radius: var(--radius) }
+.row-name { flex: 1; min-width: 0; display: flex; align-items: center; gap: .5rem }
+
+.recipes { display: grid; gap: .3rem; margin: 0; padding: 0 }
+.recipes li { display: flex; align-items: center; gap: .5rem; margin: 0 }
+.recipes small { margin-inline-start: auto; color: var(--muted-foreground) }

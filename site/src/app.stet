@@ -1,5 +1,7 @@
+import widgets/toasts
 import ./views/chart_view { ChartView }
 import ./views/cloth_view { ClothView }
+import ./views/controls { Controls }
 
 view Page() {
   <div class="page">
@@ -10,7 +12,9 @@ view Page() {
       </hgroup>
     </header>
     <main>
+      <Controls/>
       <div class="bench"><ClothView/><ChartView/></div>
     </main>
+    <toasts.ToastList/>
   </div>
 }

@@ -37,6 +37,10 @@ pub fn Color.rgb(self) -> Rgb {
 
 pub fn Color.css(self) -> Text { "#{@hex.hex(6)}" }
 
+pub fn Color.recipe_text(self) -> Text {
+  if @recipe.is_empty() { "no dye" } else { @recipe.map(dye => dye.name).join(" + ") }
+}
+
 pub fn count_of(dye: Dye, dips: [Dye]) -> Int { dips.count(dip => dip == dye) }
 
 // Whether these dips give exactly this color, with none missing and none to spare.

@@ -14,7 +14,7 @@ fn bundle_d(tab: BrowserTab) -> List<Text> {
 
 test "the chart follows a bundle through every step" {
   tab = open_studio()
-  expect tab.has_text(css("#plan-size"), "29 bundles")
+  expect tab.texts(css("#step-summary")) == ["Tie 392 places. Dip 23 bundles in weld."]
   expect bundle_d(tab) == ["new tie", "gold", "new tie", "new tie"]
   press(tab, "2. Madder")
   expect bundle_d(tab) == ["red", "new tie", "red", "old tie"]

@@ -1,0 +1,61 @@
+import test_tabs { BrowserTab, css, wait }
+import ../looking { chart_shows, cloth_color, open_studio, press }
+
+with test_tabs
+
+fn open_baths() -> BrowserTab {
+  tab = open_studio()
+  press(tab, "Dye baths")
+  tab
+}
+
+fn step_names(tab: BrowserTab) -> List<Text> { tab.texts(css(".chart [role=tab]")) }
+
+fn put_madder_first(tab: BrowserTab) {
+  tab.drag(css(".row-name", text: "Bath 2: Madder"), css("h3", text: "Baths, in order"))
+  wait(500ms)
+}
+
+test "dragging a bath changes the ties and not the cloth" {
+  tab = open_baths()
+  put_madder_first(tab)
+  expect step_names(tab) == ["1. Madder", "2. Weld", "3. Indigo", "Finish"]
+  expect [54, 55].map(cm => chart_shows(tab, (29, 108), 3, cm)) == ["red", "new tie"]
+  expect cloth_color(tab, (62.1, 108.0), 38.2, 54.0) == :blue
+}
+
+test "baths can be added until there are five, and idle ones are marked" {
+  tab = open_baths()
+  expect tab.count(css(".badge")) == 0
+  press(tab, "Add Walnut")
+  press(tab, "Add Cochineal")
+  expect step_names(tab)[3..] == ["4. Walnut", "5. Cochineal", "Finish"]
+  expect tab.texts(css(".badge")) == ["not needed", "not needed"]
+  expect tab.is_disabled("Add Indigo")
+}
+
+test "every bath can be removed while the chart is at its last step" {
+  tab = open_baths()
+  press(tab, "Finish")
+  press(tab, "Remove bath 2")
+  expect tab.texts(css(".recipes li"))
+    == ["Undyed no dye", "Gold weld", "Blue indigo", "Green weld + indigo"]
+  press(tab, "Remove bath 1")
+  press(tab, "Remove bath 1")
+  expect step_names(tab) == ["Finish"]
+  expect tab.texts(css("#plan-size")) == ["29 bundles · 0 ties"]
+  expect cloth_color(tab, (62.1, 108.0), 38.2, 54.0) == :undyed
+}
+
+// These counts of ties were worked out by a separate program.
+test "the easiest order is found once, and then left alone" {
+  tab = open_baths()
+  put_madder_first(tab)
+  expect tab.texts(css("#plan-size")) == ["29 bundles · 788 ties"]
+  press(tab, "Find the order with fewest ties")
+  expect tab.texts(css("#plan-size")) == ["29 bundles · 712 ties"]
+  expect tab.is_visible("This order saves 76 ties.")
+  press(tab, "Find the order with fewest ties")
+  expect step_names(tab) == ["1. Weld", "2. Madder", "3. Indigo", "Finish"]
+  expect tab.is_visible("No other order needs fewer ties.")
+}
