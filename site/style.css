@@ -25,10 +25,11 @@ main { display: grid; grid-template-columns: 19rem minmax(0, 1fr); gap: 1rem; al
 
 /* The cloth and the chart share their rows, so that their pictures line up. */
 
+.stage { display: flex; flex-direction: column; gap: .5rem; min-height: calc(100svh - 5.4rem) }
 .bench {
-  grid-column: 2;
+  flex: 1;
   display: grid;
-  grid-template: auto max(24rem, 100svh - 13.3rem) auto / minmax(0, 39fr) minmax(0, 61fr);
+  grid-template: auto minmax(24rem, 1fr) auto / minmax(0, 39fr) minmax(0, 61fr);
   border-radius: 12px;
   overflow: clip;
   box-shadow: 0 0 0 1px var(--border), 0 8px 24px -14px rgb(40 20 0 / .5);
@@ -37,7 +38,7 @@ main { display: grid; grid-template-columns: 19rem minmax(0, 1fr); gap: 1rem; al
 .bench header { padding: .75rem 1rem .25rem }
 .bench header p { margin: 0; color: var(--muted-foreground) }
 .bench footer { display: flex; align-items: center; gap: .5rem; padding: .4rem 1rem .75rem }
-.picture { position: relative; min-height: 0; overflow: hidden }
+.picture { position: relative; contain: size; overflow: hidden }
 .picture canvas { display: block; max-width: none }
 
 .bench > .cloth { background: radial-gradient(ellipse at 50% 45%, #2c3350, var(--night) 75%) }
@@ -68,6 +69,7 @@ main { display: grid; grid-template-columns: 19rem minmax(0, 1fr); gap: 1rem; al
 .legend-tie::before { background: #0b7f86 }
 .legend-keep::before { background: #b4c4c6 }
 .legend-untie::before { border: 1px dashed #2b2622 }
+.legend .legend-flag::before { min-width: 3px; background: #f0144a }
 .legend .legend-out::before { content: "A" / ""; font-weight: 700; line-height: .9rem; opacity: .45 }
 .legend .legend-count::before { content: "12" / ""; font-size: .6rem; line-height: .9rem; color: #2b2622 }
 
@@ -88,3 +90,10 @@ main { display: grid; grid-template-columns: 19rem minmax(0, 1fr); gap: 1rem; al
 .recipes { display: grid; gap: .3rem; margin: 0; padding: 0 }
 .recipes li { display: flex; align-items: center; gap: .5rem; margin: 0 }
 .recipes small { margin-inline-start: auto; color: var(--muted-foreground) }
+
+/* Colors that can't be made */
+
+.flags { display: flex; flex-wrap: wrap; align-items: center; gap: .3rem 1rem; padding: .5rem .9rem; border: 1px solid light-dark(#dd9a4a, #8a5a1e); border-radius: 10px; background: light-dark(#fff0d6, #3a2810) }
+.flags ul { display: contents }
+.flags strong, .flags li { display: flex; align-items: center; gap: .35rem; margin: 0 }
+.flags svg { color: #f0144a; fill: currentColor }

@@ -2,6 +2,7 @@ import widgets/toasts
 import ./views/chart_view { ChartView }
 import ./views/cloth_view { ClothView }
 import ./views/controls { Controls }
+import ./views/flags { Flags }
 
 view Page() {
   <div class="page">
@@ -13,7 +14,10 @@ view Page() {
     </header>
     <main>
       <Controls/>
-      <div class="bench"><ClothView/><ChartView/></div>
+      <div class="stage">
+        <Flags/>
+        <div class="bench"><ClothView/><ChartView/></div>
+      </div>
     </main>
     <toasts.ToastList/>
   </div>

@@ -34,6 +34,7 @@ pub fn chart_shows(tab: BrowserTab, size: (Int, Int), bundle: Int, cm: Int) -> T
   seen = tab.color_at(css("#chart"), x, y)
   is_tape = (seen.g - seen.b).abs() < 10 and seen.g > 120 and seen.r < seen.g
   if seen.a < 128 { return "faded" }
+  if (seen.r, seen.g, seen.b) == (240, 20, 74) { return "flag" }
   if is_tape {
     return if seen.r < 100 { "new tie" } else { "old tie" }
   }

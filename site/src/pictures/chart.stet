@@ -4,7 +4,7 @@ import ../rules/bundles { bundle_name }
 import ../rules/dyes { Color }
 import ../rules/plans { Plan }
 import ../rules/spans { Span, runs }
-import ../rules/steps { places_for, sits_out }
+import ../rules/steps { Chore, chore_for, sits_out }
 import ./layout { Area, ChartLayout }
 import ./pens { Pen, fill_area }
 
@@ -13,32 +13,38 @@ const ink = "#2b2622"
 const paper = "#fffdf8"
 const fresh_tape = "#0b7f86"
 const old_tape = "#b4c4c6"
+const flag_red = "#f0144a"
 
 // These are shares of a lane's width.
 const yarn_share = 0.56
 const tie_share = 0.8
+const flag_share = 0.16
 
 pub fn paint_chart(pen: Pen, plan: Plan, step: Int, chart: ChartLayout) {
   pen.text_baseline = :middle
   paint_ruler(pen, plan.bundles[0].colors.size, chart)
-  for bundle, binding in plan.bindings {
-    pen.global_alpha = if sits_out(binding, step) { 0.3 } else { 1.0 }
-    paint_labels(pen, bundle, plan.bundles[bundle].threads.size, chart)
-    paint_yarn(pen, bundle, plan.dyed(bundle, min(step + 1, plan.baths.size)), chart)
-    for place in places_for(:keep, binding, step) {
-      paint_tie(pen, chart.stretch(bundle, place, tie_share), old_tape)
+  for at, bundle in plan.bundles {
+    pen.global_alpha = if sits_out(plan.bindings[at], step) { 0.3 } else { 1.0 }
+    paint_labels(pen, at, bundle.threads.size, chart)
+    paint_yarn(pen, at, plan.dyed(at, min(step + 1, plan.baths.size)), chart)
+    for tie in plan.bindings[at].ties {
+      chore = chore_for(tie, step) else continue
+      paint_chore(pen, chore, chart.stretch(at, tie.along, tie_share))
     }
 
-    for place in places_for(:tie, binding, step) {
-      paint_tie(pen, chart.stretch(bundle, place, tie_share), fresh_tape)
-    }
-
-    for place in places_for(:untie, binding, step) {
-      paint_untied(pen, chart.stretch(bundle, place, tie_share))
+    pen.global_alpha = 1
+    for place in runs(bundle.colors.map(color => plan.flagged.has(color))) {
+      paint_flag(pen, chart.stretch(at, place, flag_share))
     }
   }
+}
 
-  pen.global_alpha = 1
+fn paint_chore(pen: Pen, chore: Chore, area: Area) {
+  match chore {
+    :tie => paint_tie(pen, area, fresh_tape)
+    :keep => paint_tie(pen, area, old_tape)
+    :untie => paint_untied(pen, area)
+  }
 }
 
 fn paint_ruler(pen: Pen, length: Int, chart: ChartLayout) {
@@ -107,4 +113,10 @@ fn paint_untied(pen: Pen, area: Area) {
   pen.stroke_style = ink
   pen.stroke_rect(area.left, area.top, area.width, area.height)
   pen.set_line_dash(List<F64>())
+}
+
+// A line down the yarn marks where it won't get its planned color.
+fn paint_flag(pen: Pen, area: Area) {
+  fill_area(pen, Area { ..area, left: area.left - 1.0, width: area.width + 2.0 }, paper)
+  fill_area(pen, area, flag_red)
 }

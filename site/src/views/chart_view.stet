@@ -81,5 +81,6 @@ pub view Legend() {
     <li class="legend-untie">"Untie"</li>
     <li class="legend-out">"Sits out this bath"</li>
     <li class="legend-count">"Thread count"</li>
+    if not studio.plan.flagged.is_empty() { <li class="legend-flag">"Flagged"</li> }
   </ul>
 }
