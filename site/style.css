@@ -7,6 +7,7 @@
   --font-heading: "Iowan Old Style", "Palatino Linotype", Palatino, Georgia, "Liberation Serif", serif;
   --radius: 7px;
   --linen: light-dark(#f5efe3, #191614);
+  --secondary: light-dark(#e8dfcd, #2f2a26);
   --night: #171b2b;
   --paper: #fffdf8;
 }
@@ -80,12 +81,17 @@ main { display: grid; grid-template-columns: 19rem minmax(0, 1fr); gap: 1rem; al
 .controls [role=tabpanel] { display: grid; grid-template-columns: minmax(0, 1fr); gap: 1rem; margin: 0; padding: .75rem 0 0 }
 .controls section { display: grid; grid-template-columns: minmax(0, 1fr); gap: .5rem }
 .controls h3 { margin: 0; font-size: .8rem; font-weight: 600; letter-spacing: .02em; color: var(--muted-foreground) }
+.controls header { display: flex; align-items: center; justify-content: space-between; gap: .5rem }
 .controls p { margin: 0 }
 .chips { display: flex; flex-wrap: wrap; gap: .35rem }
 
 .rows { display: grid; gap: 3px; margin: 0 }
 .rows > li { min-width: 0; min-height: 0; gap: .1rem; padding: 0 .15rem; background: var(--card); border: 1px solid var(--border); border-radius: var(--radius) }
 .row-name { flex: 1; min-width: 0; display: flex; align-items: center; gap: .5rem }
+.row-name small { margin-inline: auto .25rem; color: var(--muted-foreground) }
+.rows > li:has([aria-pressed=true]) { border-color: var(--primary); box-shadow: 0 0 0 1px var(--primary) }
+.rows button.row-name { min-height: 2.2rem; background: none }
+.thumbnail { flex: none; width: 1.75rem; height: auto; aspect-ratio: 1; border-radius: 4px; box-shadow: 0 0 0 1px var(--border) }
 
 .recipes { display: grid; gap: .3rem; margin: 0; padding: 0 }
 .recipes li { display: flex; align-items: center; gap: .5rem; margin: 0 }

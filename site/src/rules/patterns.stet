@@ -57,3 +57,14 @@ fn reflected<T: Copy>(items: [T], size: Size) -> List<T> {
 
   List.filled_by(size, at => items[min(at, size - 1 - at)])
 }
+
+// The pattern with a copy of one stripe just before it. The copy is dropped by half a repeat from
+// the original, as neighboring rows of a motif usually are.
+pub fn Pattern.with_copy_of(self, at: Int) -> Pattern {
+  require @stripes.size < max_stripes
+
+  var id = 0
+  while @stripes.any(stripe => stripe.id == id) { id += 1 }
+  added = Stripe { ..@stripes[at], id, is_dropped: not @stripes[at].is_dropped }
+  Pattern { ..self, stripes: @stripes[..at] + [added] + @stripes[at..] }
+}

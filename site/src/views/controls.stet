@@ -1,12 +1,14 @@
 import widgets/tabs
 import ./baths_panel { BathsPanel }
+import ./stripes_panel { StripesPanel }
 
 table Topic | label: Str {
+  stripes   | "Motifs"
   baths     | "Dye baths"
 }
 
 pub view Controls() {
-  var topic = Topic.baths
+  var topic = Topic.stripes
 
   <aside class="controls" aria-label="Design">
     <tabs.Tabs
@@ -20,6 +22,7 @@ pub view Controls() {
     </tabs.Tabs>
     <tabs.Panel id="topics">
       match @topic {
+        :stripes => <StripesPanel/>
         :baths => <BathsPanel/>
       }
     </tabs.Panel>
