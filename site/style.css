@@ -49,7 +49,7 @@ main { display: grid; grid-template-columns: 19rem minmax(0, 1fr); gap: 1rem; al
 
 .slider { display: grid; grid-template-columns: 1fr auto; gap: .1rem }
 .slider > span { grid-area: 1 / 1 }
-.slider output { grid-area: 1 / 2; color: var(--muted-foreground); font-weight: 400; font-variant-numeric: tabular-nums }
+.slider small { grid-area: 1 / 2; color: var(--muted-foreground); font-weight: 400; font-variant-numeric: tabular-nums }
 .slider input { grid-column: 1 / -1; width: 100% }
 .swatch { display: inline-block; flex: none; width: 1em; height: 1em; border-radius: 50%; box-shadow: inset 0 0 0 1px light-dark(#0003, #fff5) }
 
@@ -91,7 +91,7 @@ main { display: grid; grid-template-columns: 19rem minmax(0, 1fr); gap: 1rem; al
 .row-name small { margin-inline: auto .25rem; color: var(--muted-foreground) }
 .rows > li:has([aria-pressed=true]) { border-color: var(--primary); box-shadow: 0 0 0 1px var(--primary) }
 .rows button.row-name { min-height: 2.2rem; background: none }
-.thumbnail { flex: none; width: 1.75rem; height: auto; aspect-ratio: 1; border-radius: 4px; box-shadow: 0 0 0 1px var(--border) }
+.thumbnail { flex: none; width: 1.75rem; height: auto; aspect-ratio: 1; image-rendering: pixelated; border-radius: 4px; box-shadow: 0 0 0 1px var(--border) }
 
 .recipes { display: grid; gap: .3rem; margin: 0; padding: 0 }
 .recipes li { display: flex; align-items: center; gap: .5rem; margin: 0 }
@@ -103,3 +103,20 @@ main { display: grid; grid-template-columns: 19rem minmax(0, 1fr); gap: 1rem; al
 .flags ul { display: contents }
 .flags strong, .flags li { display: flex; align-items: center; gap: .35rem; margin: 0 }
 .flags svg { color: #f0144a; fill: currentColor }
+
+/* A stripe's motif and colors */
+
+.motifs { display: grid; grid-template-columns: repeat(6, minmax(0, 3.5rem)); gap: .45rem }
+.motifs button { border-radius: 4px }
+.motifs .thumbnail { display: block; width: 100% }
+.colors { display: grid; grid-template-columns: repeat(8, auto); justify-content: space-between; gap: .45rem 0 }
+.colors button { display: flex; min-height: 0; border-radius: 50%; font-size: 1.75rem }
+.motifs [aria-pressed=true], .colors [aria-pressed=true] { box-shadow: 0 0 0 2px var(--linen), 0 0 0 4px var(--foreground) }
+
+.parts { display: grid; grid-template-columns: repeat(4, 1fr); gap: 2px }
+.parts button { display: flex; align-items: center; justify-content: center; gap: .3rem; padding: .3rem .2rem; border-radius: var(--radius); font-size: .82rem }
+.parts [aria-pressed=true] { background: var(--card); box-shadow: 0 0 0 1px var(--foreground) }
+
+.flagged-swatch { position: relative; display: flex }
+.flagged-swatch svg { position: absolute; top: -3px; right: -3px; width: 13px; height: 13px; padding: 2px; border-radius: 50%; background: var(--linen); color: #f0144a; fill: currentColor }
+.controls .pairs { grid-template-columns: 1fr 1fr; gap: .3rem 1rem }

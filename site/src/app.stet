@@ -1,4 +1,5 @@
 import widgets/toasts
+import widgets/tooltips
 import ./views/chart_view { ChartView }
 import ./views/cloth_view { ClothView }
 import ./views/controls { Controls }
@@ -20,5 +21,6 @@ view Page() {
       </div>
     </main>
     <toasts.ToastList/>
+    <tooltips.Tooltips/>
   </div>
 }

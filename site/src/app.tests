@@ -24,7 +24,7 @@ test "slippage feathers an edge that's otherwise straight" {
   spots = [8.7, 9.0, 9.3, 9.6, 9.9, 10.2, 11.5, 11.8, 12.1, 12.4, 12.7, 13.0]
   tab.type("Slippage", "0")
   wait(100ms)
-  expect tab.texts(css("#slip")) == ["none"]
+  expect tab.texts(css(".cloth .slider")) == ["Slippage none"]
   expect spots.all(across => cloth_color(tab, first_size, across, 60.5) == :plum)
   expect spots.all(across => cloth_color(tab, first_size, across, 61.6) == :undyed)
 

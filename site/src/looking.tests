@@ -47,3 +47,14 @@ pub fn press(tab: BrowserTab, target: Str) {
   tab.click(target)
   wait(100ms)
 }
+
+pub fn slide(tab: BrowserTab, slider: Str, amount: Int) {
+  tab.type(slider, "{amount}")
+  wait(100ms)
+}
+
+// The color this far across the middle of the first design's cloth. The cloud's ground is at 31 cm,
+// its accent at 33.7, its fill at 38.2 and its outline at 41.
+pub fn across_the_middle(tab: BrowserTab, across: F64) -> Color? {
+  cloth_color(tab, (62.1, 108.0), across, 54.0)
+}

@@ -1,6 +1,7 @@
 // Which stripe is being edited, and the changes to the list of stripes.
 import extra/sortable
 import ./rules/patterns { max_stripes }
+import ./rules/stripes { Stripe }
 import ./studio
 
 var chosen_id: Int? = none
@@ -32,4 +33,9 @@ pub fn reorder(move: sortable.Move<Int>) {
   var stripes = studio.pattern.stripes
   move.apply(edit stripes, other => other.id)
   studio.change(it => it.pattern.stripes = stripes)
+}
+
+pub fn change(make_change: fn(edit Stripe)) {
+  at = @index
+  studio.change(it => make_change(edit it.pattern.stripes[at]))
 }

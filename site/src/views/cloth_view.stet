@@ -7,6 +7,7 @@ import ../pictures/pens { fresh_pen }
 import ../pictures/yarn { yarn_picture }
 import ../studio
 import ./measured { Measured }
+import ./sliders { Slider }
 
 // Phones refuse a canvas with many more pixels than this gives.
 const max_density = 6.0
@@ -62,23 +63,18 @@ pub view ClothView() {
 }
 
 view SlipControls() {
-  <label class="slider">
-    <span>"Slippage"</span>
-    <output id="slip">
-      if studio.design.slip == 0 { "none" } else { "up to {studio.design.slip} mm" }
-    </output>
-    <input
-      type="range"
-      aria-label="Slippage"
-      min="0"
-      max="40"
-      value={studio.design.slip}
-      on.input={studio.change(it => it.slip = value)}
-    />
-  </label>
+  <Slider
+    label="Slippage"
+    reading={if studio.design.slip == 0 { "none" } else { "up to {studio.design.slip} mm" }}
+    least={0}
+    most={40}
+    amount={studio.design.slip}
+    on.slide={studio.change(it => it.slip = value)}
+  />
   <button
     class="icon"
     aria-label="Slip another way"
+    data-tip="Slip another way"
     on.click={studio.change(it => it.slip_seed = it.slip_seed +% 1)}
   >
     <Icon name={icons.shuffle}/>

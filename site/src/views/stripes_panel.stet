@@ -3,6 +3,7 @@ import extra/sortable { Sortable }
 import ../rules/stripes { Stripe }
 import ../stripe_editing
 import ../studio
+import ./stripe_editor { StripeEditor }
 import ./thumbnails { Thumbnail }
 
 pub view StripesPanel() {
@@ -24,6 +25,7 @@ pub view StripesPanel() {
       view row(stripe) { <StripeRow stripe={stripe}/> }
     </Sortable>
   </section>
+  <StripeEditor/>
 }
 
 view StripeRow(stripe: Stripe) {

@@ -3,11 +3,13 @@ import ../pictures/pens { Pen }
 import ../rules/stripes { Colors }
 import ../rules/tiles { Tile }
 
-// One repeat of a motif in the middle of a square, with a pixel for each cell.
+const smallest_side = 16
+
+// A motif down the middle of a square, with a pixel for each cell.
 pub view Thumbnail(tile: Tile, colors: Colors) {
   var surface: HTMLCanvasElement? = none
 
-  live side = max(tile.width(), tile.height())
+  live side = max(smallest_side, max(tile.width(), tile.height()))
 
   task paint {
     restart on @surface, tile, colors
