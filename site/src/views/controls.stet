@@ -1,10 +1,12 @@
 import widgets/tabs
 import ./baths_panel { BathsPanel }
 import ./stripes_panel { StripesPanel }
+import ./warp_panel { WarpPanel }
 
 table Topic | label: Str {
   stripes   | "Motifs"
   baths     | "Dye baths"
+  warp      | "Mirror & size"
 }
 
 pub view Controls() {
@@ -24,6 +26,7 @@ pub view Controls() {
       match @topic {
         :stripes => <StripesPanel/>
         :baths => <BathsPanel/>
+        :warp => <WarpPanel/>
       }
     </tabs.Panel>
   </aside>

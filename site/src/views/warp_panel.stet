@@ -1,0 +1,66 @@
+import ../rules/patterns { Mirror }
+import ../studio
+import ./sliders { Slider }
+
+pub view WarpPanel() {
+  <section role="radiogroup" aria-labelledby="across-title">
+    <h3 id="across-title">"Mirror from side to side"</h3>
+    for mirror in Mirror.all {
+      <label class="choice">
+        <input
+          type="radio"
+          name="across"
+          aria-label={mirror.label}
+          checked={studio.pattern.across == mirror}
+          on.change={studio.change(it => it.pattern.across = mirror)}
+        />
+        <span>{mirror.label}</span>
+        <span class="muted">{example_of(mirror)}</span>
+      </label>
+    }
+    <p class="muted">"Mirrored threads join the same bundles, so they add width but no ties."</p>
+  </section>
+  <section>
+    <h3>"Mirror from end to end"</h3>
+    <label>
+      <input
+        type="checkbox"
+        role="switch"
+        checked={studio.pattern.mirrors_ends}
+        on.change={studio.change(it => it.pattern.mirrors_ends = checked)}
+      />
+      "The bottom half reflects the top"
+    </label>
+  </section>
+  <section>
+    <h3>"Size"</h3>
+    <Slider
+      label="Length"
+      reading="{studio.pattern.length} cm"
+      least={40}
+      most={240}
+      amount={studio.pattern.length}
+      on.slide={studio.change(it => it.pattern.length = value)}
+    />
+    <Slider
+      label="Sett"
+      reading="{studio.design.sett} threads per cm"
+      least={4}
+      most={24}
+      amount={studio.design.sett}
+      on.slide={studio.change(it => it.sett = value)}
+    />
+    meters = (studio.threading.size * studio.pattern.length).ceil_div(100)
+    <p class="muted">
+      "The pattern takes "<strong id="yarn">"{meters.with_commas()} m"</strong>
+      " of warp. Wind more for your loom's waste, take-up and fringe."
+    </p>
+  </section>
+}
+
+// How three stripes would be laid out.
+table example_of(mirror: Mirror) -> Str {
+  :off      => "1 2 3"
+  :centered => "1 2 3 2 1"
+  :beyond   => "1 2 3 3 2 1"
+}

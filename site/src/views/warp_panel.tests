@@ -1,0 +1,36 @@
+import test_tabs { BrowserTab, css }
+import ../looking { cloth_color, open_studio, press, slide }
+
+with test_tabs
+
+fn open_warp() -> BrowserTab {
+  tab = open_studio()
+  press(tab, "Mirror & size")
+  tab
+}
+
+fn sizes(tab: BrowserTab) -> List<Text> { tab.texts(css("#cloth-size, #plan-size")) }
+
+test "mirroring from side to side adds width but no ties" {
+  tab = open_warp()
+  press(tab, "Not mirrored")
+  expect sizes(tab) == ["42.3 × 108 cm · 423 threads", "29 bundles · 712 ties"]
+  press(tab, "After the last stripe")
+  expect sizes(tab) == ["84.6 × 108 cm · 846 threads", "29 bundles · 712 ties"]
+}
+
+test "mirroring the ends puts a fruit where there was ground" {
+  tab = open_warp()
+  slide(tab, "Slippage", 0)
+  expect cloth_color(tab, (62.1, 108.0), 7.3, 90.5) == :undyed
+  press(tab, "The bottom half reflects the top")
+  expect cloth_color(tab, (62.1, 108.0), 7.3, 90.5) == :red
+}
+
+test "the length and the sett give the cloth's size and its yarn" {
+  tab = open_warp()
+  slide(tab, "Length", 201)
+  slide(tab, "Sett", 9)
+  expect sizes(tab)[0] == "69.0 × 201 cm · 621 threads"
+  expect tab.texts(css("#yarn")) == ["1,249 m"]
+}
