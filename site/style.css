@@ -22,6 +22,10 @@ h2 { font-size: 1.3rem }
 .masthead { display: flex; flex-wrap: wrap; align-items: center; justify-content: space-between; gap: .5rem 1rem; padding: .6rem 0 .7rem }
 .masthead h1 { font-size: 1.7rem; line-height: 1.15 }
 .masthead p { margin: 0; color: var(--muted-foreground) }
+.toolbar { display: flex; flex-wrap: wrap; gap: .35rem }
+.presets [role=menuitem] { gap: .6rem; height: auto; padding-block: .35rem }
+.presets .thumbnail { width: 2.6rem }
+.presets small { display: block; color: var(--muted-foreground) }
 main { display: grid; grid-template-columns: 19rem minmax(0, 1fr); gap: 1rem; align-items: start }
 
 /* The cloth and the chart share their rows, so that their pictures line up. */

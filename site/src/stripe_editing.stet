@@ -39,3 +39,8 @@ pub fn change(make_change: fn(edit Stripe)) {
   at = @index
   studio.change(it => make_change(edit it.pattern.stripes[at]))
 }
+
+pub fn adjust(make_change: fn(edit Stripe)) {
+  at = @index
+  studio.adjust(it => make_change(edit it.pattern.stripes[at]))
+}

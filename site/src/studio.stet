@@ -1,4 +1,5 @@
 // The design that's open, and all that follows from it.
+import extra/undo
 import ./rules/designs { Design }
 import ./rules/dyes { Dye }
 import ./rules/plans { plan_for }
@@ -7,6 +8,11 @@ import ./rules/routes { max_baths }
 import ./rules/slippage
 
 pub var design = Preset.bukhara.design()
+var history = undo.History<Design>.new()
+var is_adjusting = false
+
+pub live can_undo = @history.can_undo()
+pub live can_redo = @history.can_redo()
 
 pub live pattern = @design.pattern
 pub live baths = @design.baths
@@ -16,11 +22,36 @@ pub live threading = @plan.threading()
 pub live width_cm = F64(@threading.size) / F64(@design.sett)
 pub live slips = slippage.slips(@threading.size, @design.slip, @design.slip_seed)
 
+// Makes a change that's one step to undo.
 pub fn change(make_change: fn(edit Design)) {
+  settle()
+  adjust(make_change)
+  settle()
+}
+
+// Makes one of a slider's many small changes, which are all one step until `settle` is called.
+pub fn adjust(make_change: fn(edit Design)) {
   var changed = @design
   make_change(edit changed)
+  if changed == @design { return }
+  if not @is_adjusting { @history.record(@design) }
+  @is_adjusting = true
   @design = changed
 }
+
+pub fn settle() { @is_adjusting = false }
+
+pub fn undo_change() {
+  settle()
+  @history.undo(edit @design)
+}
+
+pub fn redo_change() {
+  settle()
+  @history.redo(edit @design)
+}
+
+pub fn open(other: Design) { change(it => it = other) }
 
 pub fn add_bath(dye: Dye) {
   if @has_room_for_bath { change(it => it.baths.push(dye)) }

@@ -69,7 +69,7 @@ view SlipControls() {
     least={0}
     most={40}
     amount={studio.design.slip}
-    on.slide={studio.change(it => it.slip = value)}
+    on.slide={studio.adjust(it => it.slip = value)}
   />
   <button
     class="icon"

@@ -1,3 +1,5 @@
+import ../studio
+
 // `reading` is the amount in words, with its unit.
 pub view Slider(label: Str, reading: Str, least: Int, most: Int, amount: Int, on.slide: Int) {
   <label class="slider">
@@ -11,6 +13,8 @@ pub view Slider(label: Str, reading: Str, least: Int, most: Int, amount: Int, on
       max={most}
       value={amount}
       on.input={on.slide(value)}
+      on.change={studio.settle()}
+      on.blur={studio.settle()}
     />
   </label>
 }

@@ -93,7 +93,7 @@ view Proportions() {
       least={1}
       most={12}
       amount={@stripe.threads_per_cell}
-      on.slide={stripe_editing.change(it => it.threads_per_cell = value)}
+      on.slide={stripe_editing.adjust(it => it.threads_per_cell = value)}
     />
     if @tile.height() > 1 {
       <Slider
@@ -102,7 +102,7 @@ view Proportions() {
         least={1}
         most={4}
         amount={@stripe.cm_per_cell}
-        on.slide={stripe_editing.change(it => it.cm_per_cell = value)}
+        on.slide={stripe_editing.adjust(it => it.cm_per_cell = value)}
       />
       <label>
         <input

@@ -40,7 +40,7 @@ pub view WarpPanel() {
       least={40}
       most={240}
       amount={studio.pattern.length}
-      on.slide={studio.change(it => it.pattern.length = value)}
+      on.slide={studio.adjust(it => it.pattern.length = value)}
     />
     <Slider
       label="Sett"
@@ -48,7 +48,7 @@ pub view WarpPanel() {
       least={4}
       most={24}
       amount={studio.design.sett}
-      on.slide={studio.change(it => it.sett = value)}
+      on.slide={studio.adjust(it => it.sett = value)}
     />
     meters = (studio.threading.size * studio.pattern.length).ceil_div(100)
     <p class="muted">

@@ -1,0 +1,45 @@
+import test_tabs { BrowserTab, css, wait }
+import ./looking { open_studio, press }
+
+with test_tabs
+
+const first_cloth = "62.1 × 108 cm · 621 threads"
+const scarf_cloth = "33.3 × 140 cm · 200 threads"
+
+fn cloth_size(tab: BrowserTab) -> Text { tab.texts(css("#cloth-size"))[0] }
+
+fn start_scarf(tab: BrowserTab) {
+  press(tab, "Start from")
+  press(tab, "A first scarf")
+}
+
+test "starting afresh can be undone and redone, and doing it twice is one step" {
+  tab = open_studio()
+  start_scarf(tab)
+  start_scarf(tab)
+  expect cloth_size(tab) == scarf_cloth
+  press(tab, "Undo")
+  expect cloth_size(tab) == first_cloth and tab.is_disabled("Undo")
+  tab.press("ctrl+shift+z")
+  expect cloth_size(tab) == scarf_cloth and tab.is_disabled("Redo")
+  tab.press("ctrl+z")
+  expect cloth_size(tab) == first_cloth
+}
+
+fn drag_slippage(tab: BrowserTab, stops: [F64]) {
+  tab.point_at("Slippage", 100.0, 10.0)
+  tab.pointer_down()
+  for x in stops { tab.point_at("Slippage", x, 10.0) }
+  tab.pointer_up()
+}
+
+test "each drag of a slider is one step to undo" {
+  tab = open_studio()
+  drag_slippage(tab, [150.0, 200.0, 400.0])
+  drag_slippage(tab, [50.0, 0.0])
+  expect tab.value("Slippage") == "0"
+  press(tab, "Undo")
+  expect tab.value("Slippage") == "40"
+  press(tab, "Undo")
+  expect tab.value("Slippage") == "14" and tab.is_disabled("Undo")
+}
