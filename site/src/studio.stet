@@ -1,4 +1,5 @@
 // The design that's open, and all that follows from it.
+import storage
 import extra/undo
 import ./rules/designs { Design }
 import ./rules/dyes { Dye }
@@ -7,13 +8,17 @@ import ./rules/presets { Preset }
 import ./rules/routes { max_baths }
 import ./rules/slippage
 
-pub var design = Preset.bukhara.design()
+const first_design = Preset.bukhara.design()
+
+live saved = storage.slot("design", first_design, on.outside_change: forget_history())
+
 var history = undo.History<Design>.new()
 var is_adjusting = false
 
 pub live can_undo = @history.can_undo()
 pub live can_redo = @history.can_redo()
 
+pub live design = @saved.value
 pub live pattern = @design.pattern
 pub live baths = @design.baths
 pub live has_room_for_bath = @baths.size < max_baths
@@ -31,24 +36,32 @@ pub fn change(make_change: fn(edit Design)) {
 
 // Makes one of a slider's many small changes, which are all one step until `settle` is called.
 pub fn adjust(make_change: fn(edit Design)) {
-  var changed = @design
+  var changed = copy @design
   make_change(edit changed)
   if changed == @design { return }
   if not @is_adjusting { @history.record(@design) }
   @is_adjusting = true
-  @design = changed
+  @saved.set(changed)
 }
 
 pub fn settle() { @is_adjusting = false }
 
 pub fn undo_change() {
   settle()
-  @history.undo(edit @design)
+  var restored = copy @design
+  if @history.undo(edit restored) { @saved.set(restored) }
 }
 
 pub fn redo_change() {
   settle()
-  @history.redo(edit @design)
+  var restored = copy @design
+  if @history.redo(edit restored) { @saved.set(restored) }
+}
+
+// Once another tab has changed the design, an Undo here would erase its work.
+fn forget_history() {
+  settle()
+  @history.clear()
 }
 
 pub fn open(other: Design) { change(it => it = other) }

@@ -43,3 +43,33 @@ test "each drag of a slider is one step to undo" {
   press(tab, "Undo")
   expect tab.value("Slippage") == "14" and tab.is_disabled("Undo")
 }
+
+test "the design is still there after a reload" {
+  tab = open_studio()
+  start_scarf(tab)
+  tab.reload()
+  expect cloth_size(tab) == scarf_cloth
+}
+
+test "two tabs work on the same design, and neither undoes the other" {
+  (one, other) = (open_studio(), open_studio())
+  start_scarf(one)
+  other.type("Slippage", "3")
+  wait(100ms)
+  expect cloth_size(other) == scarf_cloth and one.value("Slippage") == "3"
+  expect one.is_disabled("Undo")
+}
+
+test "a saved design that breaks the rules is set aside" {
+  tab = open_studio()
+  tab.store(:local, "design", `{"pattern":{"stripes":[]},"baths":[]}`)
+  tab.reload()
+  expect cloth_size(tab) == first_cloth
+}
+
+test "the page still works when nothing can be saved" {
+  tab = open_studio()
+  tab.set_storage_full(true)
+  start_scarf(tab)
+  expect cloth_size(tab) == scarf_cloth
+}

@@ -1,4 +1,5 @@
 // A design is everything that the weaver has chosen.
+import json { Json }
 import ./patterns { Pattern }
 import ./plans { Plan, plan_for }
 import ./routes { Baths }
@@ -14,6 +15,8 @@ pub data Design {
   slip: Slip = 14,
   slip_seed: u32 = 1,
 }
+
+pub Design is Json
 
 pub fn Design.plan(self) -> Plan { plan_for(@pattern.warp(), @baths) }
 

@@ -1,4 +1,5 @@
 // The dyes, the colors that they make on top of each other, and which of those some baths can make.
+import json { Json }
 
 pub data Rgb { red: u8, green: u8, blue: u8 }
 
@@ -9,6 +10,8 @@ pub table Dye | label: Str  | color: Color {
   indigo      | "Indigo"    | :blue
   walnut      | "Walnut"    | :tan
 }
+
+pub Dye is Json
 
 // A recipe lists the dips that make a color, in any order. Every part of a recipe is the recipe of
 // another color, so yarn that's half dyed always has a color of its own here.
@@ -30,6 +33,8 @@ pub table Color | label: Str | hex: u32 | recipe: [Dye] {
   umber         | "Umber"    | 0x38261f | [:weld, :madder, :indigo]
   charcoal      | "Charcoal" | 0x262d35 | [:indigo, :walnut]
 }
+
+pub Color is Json
 
 pub fn Color.rgb(self) -> Rgb {
   Rgb { red: u8.wrap(@hex >> 16), green: u8.wrap(@hex >> 8), blue: u8.wrap(@hex) }

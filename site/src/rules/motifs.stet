@@ -1,4 +1,5 @@
 // The motifs that come with the page. tiles.stet says what their characters mean.
+import json { Json }
 import ./tiles { Tile }
 
 pub table Motif | label: Str    | art: Str {
@@ -14,6 +15,8 @@ pub table Motif | label: Str    | art: Str {
   beads         | "Beads"       | beads_art
   plain         | "Plain"       | plain_art
 }
+
+pub Motif is Json
 
 pub fn Motif.tile(self) -> Tile { Tile { rows: @art.lines().map(line => "{line}") } }
 

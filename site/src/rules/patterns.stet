@@ -1,4 +1,5 @@
 // A pattern is what the weaver wants the cloth to look like. Its warp is every thread of that.
+import json { Json }
 import ./stripes { Stripe, Thread }
 
 pub const max_stripes = 8
@@ -11,6 +12,8 @@ pub table Mirror | label: Str {
   beyond         | "After the last stripe"
 }
 
+pub Mirror is Json
+
 pub data Pattern {
   stripes: List<Stripe>,
   length: Length = 120,
@@ -19,6 +22,8 @@ pub data Pattern {
 }
   where 1 <= stripes.size <= max_stripes
     and Set.of(stripes.map(stripe => stripe.id)).size == stripes.size
+
+pub Pattern is Json
 
 // The threads in the order that they go on the loom, from left to right.
 pub fn Pattern.warp(self) -> List<Thread> {

@@ -1,4 +1,5 @@
 // A stripe runs the whole length of the cloth, and repeats one motif.
+import json { Json }
 import ./dyes { Color }
 import ./motifs { Motif }
 import ./tiles { Part, Tile }
@@ -10,6 +11,8 @@ pub type ThreadsPerCell = Int where 1 <= it <= 12
 pub type CmPerCell = Int where 1 <= it <= 4
 
 pub data Colors { ground: Color, outline: Color, fill: Color, accent: Color }
+
+pub Colors is Json
 
 pub fn Colors.of_part(self, part: Part) -> edit Color {
   match part {
@@ -29,6 +32,8 @@ pub data Stripe {
   is_dropped: Bool = false,
   is_flipped: Bool = false,
 }
+
+pub Stripe is Json
 
 pub fn Stripe.tile(self) -> Tile { @motif.tile() }
 
