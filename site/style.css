@@ -127,3 +127,15 @@ main { display: grid; grid-template-columns: 19rem minmax(0, 1fr); gap: 1rem; al
 
 .choice { display: flex; align-items: center; gap: .5rem; width: auto; padding: .45rem .6rem; background: var(--card); border: 1px solid var(--border); border-radius: var(--radius) }
 .choice .muted { margin-inline-start: auto; white-space: nowrap }
+
+/* The worksheets */
+
+.sheet { grid-column: 1 / -1; display: grid; grid-template-columns: subgrid; gap: .75rem 1rem; margin-top: 1.5rem }
+.sheet > header p { margin: .5rem 1rem 0 0; color: var(--muted-foreground) }
+.worksheet > div { padding: .5rem 1rem; border-radius: 12px; background: var(--background); box-shadow: 0 0 0 1px var(--border) }
+.worksheet [role=tabpanel] { margin: 0; padding: 0 }
+.place { white-space: nowrap; font-variant-numeric: tabular-nums }
+
+.handfuls { display: grid; grid-template-columns: repeat(auto-fill, minmax(4.4rem, 1fr)); align-content: start; gap: 3px; margin: 0; padding: 0 }
+.handfuls li { display: grid; justify-items: center; margin: 0; padding: .2rem 0; background: var(--background); border: 1px solid var(--border); border-radius: 5px; break-inside: avoid }
+.handfuls small { font-size: .7rem; color: var(--muted-foreground) }

@@ -7,6 +7,7 @@ import ./views/cloth_view { ClothView }
 import ./views/controls { Controls }
 import ./views/flags { Flags }
 import ./views/toolbar { Toolbar }
+import ./views/worksheet_view { LoomOrder, WorksheetView }
 
 type Shortcut = undo | redo
 
@@ -40,6 +41,8 @@ view Page() {
         <Flags/>
         <div class="bench"><ClothView/><ChartView/></div>
       </div>
+      <WorksheetView/>
+      <LoomOrder/>
     </main>
     <toasts.ToastList/>
     <tooltips.Tooltips/>

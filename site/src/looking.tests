@@ -58,3 +58,5 @@ pub fn slide(tab: BrowserTab, slider: Str, amount: Int) {
 pub fn across_the_middle(tab: BrowserTab, across: F64) -> Color? {
   cloth_color(tab, (62.1, 108.0), across, 54.0)
 }
+
+pub fn chart_step(tab: BrowserTab, title: Str) { press(tab, css(".chart [role=tab]", text: title)) }

@@ -1,5 +1,5 @@
 import test_tabs { BrowserTab, css, wait }
-import ../looking { chart_shows, cloth_color, open_studio, press }
+import ../looking { chart_shows, chart_step, cloth_color, open_studio, press }
 
 with test_tabs
 
@@ -36,7 +36,7 @@ test "baths can be added until there are five, and idle ones are marked" {
 
 test "every bath can be removed while the chart is at its last step" {
   tab = open_baths()
-  press(tab, "Finish")
+  chart_step(tab, "Finish")
   press(tab, "Remove bath 2")
   expect tab.texts(css(".recipes li"))
     == ["Undyed no dye", "Gold weld", "Blue indigo", "Green weld + indigo"]

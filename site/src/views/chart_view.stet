@@ -23,7 +23,7 @@ pub view ChartView() {
           "{studio.plan.tie_count().with_noun("tie", "ties")}"
         </p>
       </hgroup>
-      <StepTabs/>
+      <StepTabs id="steps"/>
     </header>
     <tabs.Panel id="steps">
       <Measured room={edit @room}>
@@ -37,9 +37,9 @@ pub view ChartView() {
   </section>
 }
 
-view StepTabs() {
+pub view StepTabs(id: HtmlName) {
   <tabs.Tabs
-    id="steps"
+    id={id}
     aria-label="Steps"
     items={viewing.steps}
     selected={viewing.step}

@@ -1,5 +1,5 @@
 import test_tabs { BrowserTab, css, wait }
-import ../looking { chart_shows, open_studio, press }
+import ../looking { chart_shows, chart_step, open_studio, press }
 
 with test_tabs
 
@@ -16,24 +16,24 @@ test "the chart follows a bundle through every step" {
   tab = open_studio()
   expect tab.texts(css("#step-summary")) == ["Tie 392 places. Dip 23 bundles in weld."]
   expect bundle_d(tab) == ["new tie", "gold", "new tie", "new tie"]
-  press(tab, "2. Madder")
+  chart_step(tab, "2. Madder")
   expect bundle_d(tab) == ["red", "new tie", "red", "old tie"]
-  press(tab, "3. Indigo")
+  chart_step(tab, "3. Indigo")
   expect bundle_d(tab) == ["plum", "old tie", "new tie", "old tie"]
-  press(tab, "Finish")
+  chart_step(tab, "Finish")
   expect bundle_d(tab) == ["plum", "gold", "red", "undyed"]
 }
 
 test "a plain plum bundle sits out the weld" {
   tab = open_studio()
   expect chart_shows(tab, first_size, 0, 54) == "faded"
-  press(tab, "2. Madder")
+  chart_step(tab, "2. Madder")
   expect chart_shows(tab, first_size, 0, 54) == "red"
 }
 
 test "slippage leaves the chart alone" {
   tab = open_studio()
-  press(tab, "2. Madder")
+  chart_step(tab, "2. Madder")
   before = (bundle_d(tab), tab.texts(css(".chart")))
   for slip in ["0", "40"] {
     tab.type("Slippage", slip)

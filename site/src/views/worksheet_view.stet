@@ -1,0 +1,87 @@
+import extra/data_table { column }
+import widgets/tabs
+import ../rules/bundles { bundle_name }
+import ../rules/worksheets { handfuls, instructions }
+import ../studio
+import ../viewing
+import ./chart_view { StepTabs }
+
+pub view WorksheetView() {
+  <section class="sheet worksheet">
+    <header>
+      <h2>"Tie and dye"</h2>
+      <TyingAdvice/>
+    </header>
+    <div>
+      <StepTabs id="sheets"/>
+      <tabs.Panel id="sheets"><StepTable step={viewing.step}/></tabs.Panel>
+    </div>
+  </section>
+}
+
+pub view TyingAdvice() {
+  <p>
+    "Wind each bundle, stretch it taut, and mark where the top of the cloth will be. Every measurement is in centimeters from that mark."
+  </p>
+  <p>
+    "Give each range its own tight wrapping, even where two touch, since they come off at different times. Rinse and dry the yarn before you untie it."
+  </p>
+}
+
+pub view StepTable(step: Int) {
+  live rows = instructions(studio.plan, step)
+  live columns = [
+    column("bundle", "Bundle", sortable: false),
+    column("threads", "Threads", sortable: false),
+    column("untie", "Untie (cm)", sortable: false, hidden: step == 0, cell_class: "wrap"),
+    column(
+      "tie",
+      "Tie (cm)",
+      sortable: false,
+      hidden: step == studio.baths.size,
+      cell_class: "wrap",
+    ),
+    column("next", "Then", sortable: false),
+  ]
+
+  // Every bundle is on the one page, so that none is missed or left off a printout.
+  live table =
+    data_table.table(@rows, row => row.bundle, @columns, data_table.Query { page_size: @rows.size })
+
+  <data_table.Table table={@table} label="What each bundle needs">
+    view cell(row, field) {
+      match field {
+        "untie" => <Places text={row.untie}/>
+        "tie" => <Places text={row.tie}/>
+        else => "{@table.cell_text(row, field)}"
+      }
+    }
+  </data_table.Table>
+}
+
+// A range mustn't be broken at its dash.
+view Places(text: Str) {
+  for at, place in text.words().list() key at { <span class="place">{place}</span>" " }
+}
+
+pub view LoomOrder() {
+  <section class="sheet">
+    <header>
+      <h2>"Dress the loom"</h2>
+      <p>
+        "With the top marks level, take threads from the bundles in this order, from left to right. The pattern appears as they're laid side by side."
+      </p>
+    </header>
+    <ol class="handfuls">
+      for at, handful in handfuls(studio.threading) key at {
+        (from, to) = (handful.threads.from, handful.threads.to)
+        <li>
+          <span><strong>{bundle_name(handful.bundle)}</strong>" × {to - from} "</span>
+          <small>
+            if to - from > 1 { "{from + 1}–{to}" } else { "{to}" }
+          </small>
+        </li>
+      }
+    </ol>
+  </section>
+}

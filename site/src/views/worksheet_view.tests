@@ -1,0 +1,35 @@
+import test_tabs { BrowserTab, css }
+import ../looking { open_studio, press, slide }
+
+with test_tabs
+
+fn rows(tab: BrowserTab) -> List<Text> { tab.texts(css(".worksheet tbody tr")) }
+
+fn show_step(tab: BrowserTab, title: Str) { press(tab, css(".worksheet [role=tab]", text: title)) }
+
+// Bundle F has a leaf's tip in rows 22 and 23 of the pomegranate, and its rind in rows 11 to 15.
+// The motif begins 9 cm down, and again every 30.
+test "the sheet gives each bundle's measurements at each step" {
+  tab = open_studio()
+  expect rows(tab).size == 29
+  expect rows(tab)[0] == "A 36 Keep out of the weld"
+  expect rows(tab)[5]
+    == "F 28 0–1, 3–20, 20–25, 25–31, 33–50, 50–55, 55–61, 63–80, 80–85, 85–91, 93–108 Dip in weld"
+  show_step(tab, "2. Madder")
+  expect rows(tab)[5] == "F 28 20–25, 50–55, 80–85 1–3, 31–33, 61–63, 91–93 Dip in madder"
+  show_step(tab, "3. Indigo")
+  expect rows(tab)[5] == "F 28 1–3, 31–33, 61–63, 91–93 Dip in indigo"
+  show_step(tab, "Finish")
+  expect rows(tab)[5] == "F 28 0–1, 3–20, 25–31, 33–50, 55–61, 63–80, 85–91, 93–108 To the loom"
+}
+
+test "the loom's order has every thread, and slippage changes neither sheet" {
+  tab = open_studio()
+  order = tab.texts(css(".handfuls li"))
+  expect order[..5] == ["A × 5 1–5", "B × 5 6–10", "C × 5 11–15", "D × 5 16–20", "C × 5 21–25"]
+  expect order.last() == "A × 5 617–621"
+
+  before = tab.texts(css(".sheet"))
+  slide(tab, "Slippage", 40)
+  expect tab.texts(css(".sheet")) == before
+}
