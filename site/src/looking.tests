@@ -25,12 +25,16 @@ pub fn cloth_color(tab: BrowserTab, size: (F64, F64), across: F64, down: F64) ->
   nearest_color(tab.color_at(css("#cloth"), x, y))
 }
 
-// What the chart shows in the middle of a bundle's lane. `size` is how many bundles and centimeters
-// it has.
-pub fn chart_shows(tab: BrowserTab, size: (Int, Int), bundle: Int, cm: Int) -> Text {
+// A point in the middle of a bundle's lane. `size` is how many bundles and centimeters there are.
+pub fn chart_point(tab: BrowserTab, size: (Int, Int), bundle: Int, cm: Int) -> (F64, F64) {
   box = tab.bounding_box(css("#chart"))
   x = 38.0 + min(64.0, (box.width - 52.0) / F64(size.0)) * (F64(bundle) + 0.5)
   y = 28.0 + (box.height - 56.0) / F64(size.1) * (F64(cm) + 0.5)
+  (x, y)
+}
+
+pub fn chart_shows(tab: BrowserTab, size: (Int, Int), bundle: Int, cm: Int) -> Text {
+  (x, y) = chart_point(tab, size, bundle, cm)
   seen = tab.color_at(css("#chart"), x, y)
   is_tape = (seen.g - seen.b).abs() < 10 and seen.g > 120 and seen.r < seen.g
   if seen.a < 128 { return "faded" }

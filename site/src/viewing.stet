@@ -7,3 +7,25 @@ pub live steps = List.filled_by(studio.baths.size + 1, step => step)
 pub live step = min(@chosen_step, studio.baths.size)
 
 pub fn show_step(number: Int) { @chosen_step = number }
+
+// A bundle that's being traced, and the centimeter of it that's under the pointer, if any is.
+pub data Spot { bundle: Int, cm: Int? = none }
+
+var chosen_spot: Spot? = none
+
+// An Undo can take a bundle away while the pointer is on it.
+pub live spot: Spot? = if @chosen_spot is some(chosen)
+    and chosen.bundle < studio.plan.bundles.size {
+  chosen
+} else {
+  none
+}
+
+pub live bundle = @spot?.bundle
+
+pub fn trace_spot(found: Spot?) { @chosen_spot = found }
+
+pub fn trace_next(by: Int) {
+  from = @bundle else (if by > 0 { -1 } else { 0 })
+  @chosen_spot = Spot { bundle: (from + by).floor_mod(studio.plan.bundles.size) }
+}

@@ -1,5 +1,6 @@
 // Paints the woven cloth.
 import browser
+import ../rules/spans { runs }
 import ./layout { Area, end_margin }
 import ./pens { Pen }
 import ./yarn { Picture }
@@ -65,5 +66,20 @@ fn paint_weave(pen: Pen, area: Area, thread_width: F64) {
   pen.scale(scale, scale)
   pen.fill_style = shadows
   pen.fill_rect(0, 0, area.width / scale, area.height / scale)
+  pen.restore()
+}
+
+// Fades these threads, so that the others stand out.
+pub fn fade_threads(pen: Pen, area: Area, is_faded: [Bool]) {
+  thread_width = area.width / F64(is_faded.size)
+  pen.save()
+  pen.global_composite_operation = :destination_out
+  pen.fill_style = "rgb(0 0 0 / 0.62)"
+  for threads in runs(is_faded) {
+    left = area.left + F64(threads.from) * thread_width
+    width = F64(threads.to - threads.from) * thread_width
+    pen.fill_rect(left, area.top - end_margin, width, area.height + 2.0 * end_margin)
+  }
+
   pen.restore()
 }

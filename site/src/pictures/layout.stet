@@ -50,3 +50,15 @@ pub fn ChartLayout.stretch(self, bundle: Int, along: Span, share: F64) -> Area {
   (width, height) = (@lane_width * share, F64(along.to - along.from) * @cm_height)
   Area { left: @middle_of(bundle) - width / 2.0, top: @level_of(along.from), width, height }
 }
+
+pub fn ChartLayout.bundle_at(self, x: F64) -> Int? {
+  cell_at(x - @lanes.left, @lane_width, @lanes.width)
+}
+
+pub fn ChartLayout.cm_at(self, y: F64) -> Int? {
+  cell_at(y - @lanes.top, @cm_height, @lanes.height)
+}
+
+fn cell_at(distance: F64, cell_size: F64, whole: F64) -> Int? {
+  if 0.0 <= distance < whole { (distance / cell_size).floor().to_int() } else { none }
+}

@@ -3,7 +3,7 @@ import fields
 import ./bundles { bundle_name }
 import ./plans { Plan }
 import ./spans { Span }
-import ./steps { places_for, sits_out }
+import ./steps { chore_for, places_for, sits_out }
 
 // What one bundle needs at one step.
 pub data Instruction { bundle: Text, threads: Int, untie: Text, tie: Text, next: Text }
@@ -43,4 +43,23 @@ pub fn handfuls(threading: [Int]) -> List<Handful> {
   }
 
   found
+}
+
+// Describes a bundle, and any tie that's dealt with at this centimeter of it.
+pub fn spot_summary(plan: Plan, step: Int, bundle: Int, cm: Int?) -> Text {
+  count = plan.bundles[bundle].threads.size
+  title = "Bundle {bundle_name(bundle)}, {count.with_noun("thread", "threads")}."
+  at = cm else return title
+  for tie in plan.bindings[bundle].ties {
+    if not tie.along.has(at) { continue }
+    place = "{listed([tie.along])} cm"
+    match chore_for(tie, step) {
+      none => continue
+      some(:tie) => return "{title} Tie {place}, until after bath {tie.baths.to}."
+      some(:keep) => return "{title} Leave {place} tied until after bath {tie.baths.to}."
+      some(:untie) => return "{title} Untie {place}."
+    }
+  }
+
+  title
 }

@@ -4,6 +4,7 @@ import ../pictures/chart { paint_chart }
 import ../pictures/layout { ChartLayout, Extent, chart_layout }
 import ../pictures/pens { fresh_pen }
 import ../rules/steps { step_summary, step_title }
+import ../rules/worksheets { spot_summary }
 import ../studio
 import ../viewing
 import ./measured { Measured }
@@ -27,11 +28,16 @@ pub view ChartView() {
     </header>
     <tabs.Panel id="steps">
       <Measured room={edit @room}>
-        <ChartCanvas id="chart" step={viewing.step} lanes={@lanes}/>
+        <TraceableChart lanes={@lanes}/>
       </Measured>
     </tabs.Panel>
     <footer>
-      <p id="step-summary">{step_summary(studio.plan, viewing.step)}</p>
+      <p id="step-summary" role="status">
+        match viewing.spot {
+          some(spot) => "{spot_summary(studio.plan, viewing.step, spot.bundle, spot.cm)}"
+          none => "{step_summary(studio.plan, viewing.step)}"
+        }
+      </p>
       <Legend/>
     </footer>
   </section>
@@ -50,6 +56,35 @@ pub view StepTabs(id: HtmlName) {
       {step_title(studio.plan, step)}
     }
   </tabs.Tabs>
+}
+
+view TraceableChart(lanes: ChartLayout) {
+  fn follow(pointer: PointerEvent) {
+    cm = lanes.cm_at(pointer.y)
+    viewing.trace_spot(lanes.bundle_at(pointer.x).map(bundle => viewing.Spot { bundle, cm }))
+  }
+
+  // A finger leaves as soon as it has tapped, so its bundle stays until the focus moves on.
+  <ChartCanvas
+    id="chart"
+    tabindex="0"
+    step={viewing.step}
+    lanes={lanes}
+    on.pointermove={if not event.touch { follow(event) }}
+    on.click={follow(event)}
+    on.pointerleave={if not event.touch { viewing.trace_spot(none) }}
+    on.blur={viewing.trace_spot(none)}
+    on.keydown.escape={viewing.trace_spot(none)}
+    on.keydown.left={viewing.trace_next(-1)}
+    on.keydown.right={viewing.trace_next(1)}
+  />
+  if viewing.bundle is some(bundle) {
+    <div
+      class="traced-lane"
+      style.left="{lanes.middle_of(bundle)}px"
+      style.width="{lanes.lane_width + 2.0}px"
+    ></div>
+  }
 }
 
 pub view ChartCanvas(step: Int, lanes: ChartLayout, ...canvas) {

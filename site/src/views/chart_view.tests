@@ -41,3 +41,40 @@ test "slippage leaves the chart alone" {
     expect (bundle_d(tab), tab.texts(css(".chart"))) == before
   }
 }
+
+fn summary(tab: BrowserTab) -> Text { tab.texts(css("#step-summary"))[0] }
+
+fn point_at_bundle(tab: BrowserTab, bundle: Int, cm: Int) {
+  (x, y) = looking.chart_point(tab, first_size, bundle, cm)
+  tab.point_at(css("#chart"), x, y)
+  wait(100ms)
+}
+
+test "pointing at a tie gives its measurements, and picks out its bundle in the cloth" {
+  tab = open_studio()
+  point_at_bundle(tab, 5, 22)
+  expect summary(tab) == "Bundle F, 28 threads. Tie 20–25 cm, until after bath 1."
+  chart_step(tab, "2. Madder")
+  point_at_bundle(tab, 5, 22)
+  expect summary(tab) == "Bundle F, 28 threads. Untie 20–25 cm."
+  point_at_bundle(tab, 5, 10)
+  expect summary(tab) == "Bundle F, 28 threads. Leave 3–20 cm tied until after bath 3."
+
+  point_at_bundle(tab, 15, 10)
+  expect [18.6, 31.0, 43.5].filter_map(across => looking.across_the_middle(tab, across))
+    == [:gold, :gold]
+  tab.hover(css("h1"))
+  wait(100ms)
+  expect looking.across_the_middle(tab, 31.0) == :red
+}
+
+test "the arrow keys trace bundles, and an Undo can take one away" {
+  tab = open_studio()
+  press(tab, "Add stripe")
+  tab.press_in(css("#chart"), "right")
+  expect summary(tab) == "Bundle A, 36 threads."
+  tab.press("left")
+  expect summary(tab) == "Bundle AP, 9 threads."
+  tab.press("ctrl+z")
+  expect summary(tab) == "Tie 392 places. Dip 23 bundles in weld."
+}

@@ -1,11 +1,12 @@
 import browser
 import icons { Icon }
 import extra/zoomable { Zoom, Zoomable }
-import ../pictures/cloth { paint_cloth, to_image }
+import ../pictures/cloth { fade_threads, paint_cloth, to_image }
 import ../pictures/layout { Extent, cloth_area }
 import ../pictures/pens { fresh_pen }
 import ../pictures/yarn { yarn_picture }
 import ../studio
+import ../viewing
 import ./measured { Measured }
 import ./sliders { Slider }
 
@@ -31,13 +32,16 @@ pub view ClothView() {
   }
 
   task paint {
-    restart on @image, @room, @area, @closeness
+    restart on @image, @room, @area, @closeness, viewing.bundle
 
     await next_draw()
     yarn_image = @image else return
     density = min(max(window.device_pixel_ratio, 2.0) * @closeness, max_density)
     pen = fresh_pen(document.element("canvas#cloth"), @room, density) else return
     paint_cloth(pen, yarn_image, @area, window.device_pixel_ratio * @closeness)
+    if viewing.bundle is some(traced) {
+      fade_threads(pen, @area, studio.threading.map(bundle => bundle != traced))
+    }
   }
 
   <section class="cloth dark" aria-labelledby="cloth-title">
