@@ -49,6 +49,11 @@ main { display: grid; grid-template-columns: 19rem minmax(0, 1fr); gap: 1rem; al
 .bench > .cloth { background: radial-gradient(ellipse at 50% 45%, #2c3350, var(--night) 75%) }
 .cloth .zoomable-frame { background: none; border: 0; border-radius: 0 }
 .cloth .picture button:disabled, .cloth .picture button[aria-disabled=true] { display: none }
+.cloth > header { display: grid; grid-template-columns: 1fr auto; align-content: start; align-items: center }
+.cloth > header p { grid-column: 1 / -1 }
+.cloth .segmented { margin-block: -.3rem; background: #ffffff14 }
+.cloth .segmented [aria-pressed=true] { background: #454e73 }
+.cloth { --secondary: #343b5a }
 .cloth .slider { flex: 1; margin-inline-end: .5rem }
 
 .slider { display: grid; grid-template-columns: 1fr auto; gap: .1rem }

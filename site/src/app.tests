@@ -37,3 +37,21 @@ test "slippage feathers an edge that's otherwise straight" {
   wait(100ms)
   expect spots.map(across => cloth_color(tab, first_size, across, 61.6)) != feathered
 }
+
+test "the threads gather into bundles and spread out again, even if that's interrupted" {
+  tab = open_studio()
+  tab.click("Bundled")
+  wait(2s)
+
+  // The gold bundle has 380 threads and 15.5 gaps to its left.
+  expect cloth_color(tab, first_size, 37.1, 20.0) == :gold
+  expect cloth_color(tab, first_size, 36.3, 20.0) is none
+
+  for choice in ["Woven", "Bundled", "Woven"] {
+    tab.click(choice)
+    wait(300ms)
+  }
+
+  wait(2s)
+  expect cloth_color(tab, first_size, 18.6, 20.0) == :gold
+}

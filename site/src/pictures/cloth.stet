@@ -1,12 +1,16 @@
 // Paints the woven cloth.
 import browser
 import ../rules/spans { runs }
+import ./gathering { Strand }
 import ./layout { Area, end_margin }
 import ./pens { Pen }
 import ./yarn { Picture }
 
 // With this many of the screen's pixels to a thread, the threads can be told apart.
 const close_up = 1.5
+
+// How much of their color the threads lose while another bundle is being traced.
+const fading = 0.62
 
 pub fn to_image(picture: Picture) -> OffscreenCanvas {
   image = OffscreenCanvas(picture.width, picture.height)
@@ -74,7 +78,7 @@ pub fn fade_threads(pen: Pen, area: Area, is_faded: [Bool]) {
   thread_width = area.width / F64(is_faded.size)
   pen.save()
   pen.global_composite_operation = :destination_out
-  pen.fill_style = "rgb(0 0 0 / 0.62)"
+  pen.fill_style = "rgb(0 0 0 / {fading})"
   for threads in runs(is_faded) {
     left = area.left + F64(threads.from) * thread_width
     width = F64(threads.to - threads.from) * thread_width
@@ -82,4 +86,30 @@ pub fn fade_threads(pen: Pen, area: Area, is_faded: [Bool]) {
   }
 
   pen.restore()
+}
+
+// Paints the threads off the loom. If a bundle is being traced, the others are faded.
+pub fn paint_strands(pen: Pen, yarn: OffscreenCanvas, area: Area, strands: [Strand], traced: Int?) {
+  for strand in strands {
+    threads = strand.handful.threads
+    (left, width) = (area.left + strand.left * area.width, strand.width * area.width)
+    pen.global_alpha = if traced is none or traced == strand.handful.bundle {
+      1.0
+    } else {
+      1.0 - fading
+    }
+
+    // The extra half pixel hides the seam between two strands of a bundle.
+    pen.draw_image(
+      yarn,
+      threads.from,
+      0,
+      threads.to - threads.from,
+      yarn.height,
+      left,
+      area.top,
+      width + 0.5,
+      area.height,
+    )
+  }
 }
