@@ -146,3 +146,19 @@ main { display: grid; grid-template-columns: 19rem minmax(0, 1fr); gap: 1rem; al
 .handfuls { display: grid; grid-template-columns: repeat(auto-fill, minmax(4.4rem, 1fr)); align-content: start; gap: 3px; margin: 0; padding: 0 }
 .handfuls li { display: grid; justify-items: center; margin: 0; padding: .2rem 0; background: var(--background); border: 1px solid var(--border); border-radius: 5px; break-inside: avoid }
 .handfuls small { font-size: .7rem; color: var(--muted-foreground) }
+
+/* Drawing a motif */
+
+.motifs .draw { display: grid; place-content: center; justify-items: center; gap: 0; border: 1px dashed var(--muted-foreground); font-size: .75rem }
+.drawing[open] { display: grid; gap: .75rem; width: 30rem }
+.drawing > * { margin-block: 0 }
+.drawing-grid { position: relative; justify-self: center; width: min(100%, 50svh * var(--columns) / var(--rows)) }
+.drawing-grid canvas { display: block; width: 100%; height: auto; image-rendering: pixelated; touch-action: none; cursor: crosshair }
+.drawing-grid::after {
+  content: "";
+  position: absolute;
+  inset: 0;
+  background-image: linear-gradient(#8885 1px, transparent 0), linear-gradient(90deg, #8885 1px, transparent 0);
+  background-size: calc(100% / var(--columns)) calc(100% / var(--rows));
+  pointer-events: none;
+}

@@ -31,11 +31,18 @@ pub data Stripe {
   cm_per_cell: CmPerCell = 1,
   is_dropped: Bool = false,
   is_flipped: Bool = false,
+
+  // The weaver's own drawing takes the place of the motif.
+  drawing: Tile? = none,
 }
 
 pub Stripe is Json
 
-pub fn Stripe.tile(self) -> Tile { @motif.tile() }
+pub fn Stripe.tile(self) -> Tile { @drawing else @motif.tile() }
+
+pub fn Stripe.label(self) -> Text {
+  if @drawing is none { @motif.label } else { "Your own" }
+}
 
 // The threads from left to right.
 pub fn Stripe.threads(self, length: Size) -> List<Thread> {

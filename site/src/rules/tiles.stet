@@ -1,5 +1,6 @@
 // A tile is one repeat of a motif, on a grid. It says which part of the motif each cell is in, and
 // leaves the colors to the stripe that uses it.
+import json { Json }
 
 pub table Part | label: Str | symbol: u8 {
   ground       | "Ground"   | '.'
@@ -11,6 +12,8 @@ pub table Part | label: Str | symbol: u8 {
 const max_cells = 40
 
 pub data Tile { rows: List<Text> } where is_grid(rows)
+
+pub Tile is Json
 
 fn is_grid(rows: [Text]) -> Bool {
   1 <= rows.size <= max_cells
@@ -35,4 +38,33 @@ pub fn Tile.has(self, part: Part) -> Bool {
   }
 
   false
+}
+
+pub fn blank_tile() -> Tile { Tile { rows: List.filled(24, ".".repeat(21)) } }
+
+pub data Cell { column: Int, row: Int }
+
+// The tile with a line drawn across it, and that line's reflection too if it `is_mirrored`. The
+// line may run off the edge.
+pub fn Tile.with_line(self, from: Cell, to: Cell, part: Part, is_mirrored: Bool) -> Tile {
+  cells = line_between(from, to)
+  var rows: List<Text> = List.filled(@height(), "")
+  for row in 0..@height() {
+    for column in 0..@width() {
+      opposite = Cell { column: @width() - 1 - column, row }
+      is_hit = cells.has(Cell { column, row }) or (is_mirrored and cells.has(opposite))
+      rows[row].push((if is_hit { part } else { @part_at(column, row) }).symbol)
+    }
+  }
+
+  Tile { rows }
+}
+
+fn line_between(from: Cell, to: Cell) -> List<Cell> {
+  (across, down) = (to.column - from.column, to.row - from.row)
+  steps = max(1, max(across.abs(), down.abs()))
+  List.filled_by(steps + 1, step => Cell {
+    column: from.column + (across * step + steps / 2).floor_div(steps),
+    row: from.row + (down * step + steps / 2).floor_div(steps),
+  })
 }

@@ -1,9 +1,10 @@
 import icons { Icon }
 import ../rules/dyes { Color, can_make }
 import ../rules/motifs { Motif }
-import ../rules/tiles { Part }
+import ../rules/tiles { Part, Tile }
 import ../stripe_editing
 import ../studio
+import ./motif_dialog { MotifDialog }
 import ./sliders { Slider }
 import ./swatches { Swatch }
 import ./thumbnails { Thumbnail }
@@ -17,6 +18,17 @@ pub view StripeEditor() {
 }
 
 view MotifChoice() {
+  var is_drawing = false
+
+  fn use_motif(motif: Motif) {
+    stripe_editing.change(it => (it.motif, it.drawing) = (motif, none))
+  }
+
+  fn use_drawing(tile: Tile) {
+    stripe_editing.change(it => it.drawing = tile)
+    @is_drawing = false
+  }
+
   <section>
     <h3>"This stripe's motif"</h3>
     <div class="motifs">
@@ -25,14 +37,30 @@ view MotifChoice() {
           class="plain"
           aria-label={motif.label}
           data-tip={motif.label}
-          aria-pressed={@stripe.motif == motif}
-          on.click={stripe_editing.change(it => it.motif = motif)}
+          aria-pressed={@stripe.drawing is none and @stripe.motif == motif}
+          on.click={use_motif(motif)}
         >
           <Thumbnail tile={motif.tile()} colors={@stripe.colors}/>
         </button>
       }
+      <button
+        class="plain draw"
+        aria-label="Draw your own"
+        aria-pressed={@stripe.drawing is not none}
+        on.click={@is_drawing = true}
+      >
+        <Icon name={icons.pencil}/>"Draw"
+      </button>
     </div>
   </section>
+  if @is_drawing {
+    <MotifDialog
+      start={@stripe.tile()}
+      colors={@stripe.colors}
+      on.keep={use_drawing(value)}
+      on.close={@is_drawing = false}
+    />
+  }
 }
 
 view ColorChoice() {

@@ -19,7 +19,7 @@ pub view StripesPanel() {
       label="Stripes"
       items={studio.pattern.stripes}
       id={stripe => stripe.id}
-      name={stripe => "{stripe.motif.label}"}
+      name={stripe => stripe.label()}
       on.move={stripe_editing.reorder(value)}
     >
       view row(stripe) { <StripeRow stripe={stripe}/> }
@@ -35,12 +35,12 @@ view StripeRow(stripe: Stripe) {
 
   <button
     class="plain row-name"
-    aria-label="Stripe {at + 1}: {stripe.motif.label}"
+    aria-label="Stripe {at + 1}: {stripe.label()}"
     aria-pressed={at == stripe_editing.index}
     on.click={stripe_editing.choose(stripe.id)}
   >
     <Thumbnail tile={@tile} colors={stripe.colors}/>
-    "{stripe.motif.label} "
+    "{stripe.label()} "
     <small>"{@tile.width() * stripe.threads_per_cell} threads"</small>
   </button>
   <button

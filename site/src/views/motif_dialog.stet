@@ -1,0 +1,85 @@
+import extra/undo
+import widgets/dialog
+import ../rules/stripes { Colors }
+import ../rules/tiles { Cell, Part, Tile, blank_tile }
+import ./swatches { Swatch }
+import ./thumbnails { TileCanvas }
+
+pub view MotifDialog(start: Tile, colors: Colors, on.keep: Tile, on.close) {
+  // A plain stripe's tile is too small to draw on.
+  var draft = if start.height() > 1 { start } else { blank_tile() }
+  var history = undo.History<Tile>.new()
+  var brush = Part.outline
+  var is_mirrored = true
+
+  // The pointer that's drawing, and the cell where it was last seen.
+  var stroke: (Int, Cell)? = none
+
+  fn cell_under(pointer: PointerEvent) -> Cell {
+    Cell {
+      column: cell_at(pointer.x / pointer.width, @draft.width()),
+      row: cell_at(pointer.y / pointer.height, @draft.height()),
+    }
+  }
+
+  fn begin_stroke(pointer: PointerEvent) {
+    if pointer.button != 0 { return }
+    @history.record(@draft)
+    @stroke = (pointer.id, cell_under(pointer))
+    continue_stroke(pointer)
+  }
+
+  fn continue_stroke(pointer: PointerEvent) {
+    (id, from) = @stroke else return
+    if id != pointer.id { return }
+    to = cell_under(pointer)
+    @draft = @draft.with_line(from, to, @brush, @is_mirrored)
+    @stroke = (id, to)
+  }
+
+  <dialog.AlertDialog class="drawing" aria-labelledby="drawing-title" on.close={on.close()}>
+    <h2 id="drawing-title">"Draw a motif"</h2>
+    <div class="parts">
+      for part in Part.all {
+        <button class="plain" aria-pressed={part == @brush} on.click={@brush = part}>
+          <Swatch color={colors.of_part(part)}/>{part.label}
+        </button>
+      }
+    </div>
+    <div class="drawing-grid" style.--columns={@draft.width()} style.--rows={@draft.height()}>
+      <TileCanvas
+        id="draft"
+        role="img"
+        aria-label="One repeat of the motif"
+        tile={@draft}
+        colors={colors}
+        columns={@draft.width()}
+        rows={@draft.height()}
+        on.pointerdown={begin_stroke(event)}
+        on.pointermove={continue_stroke(event)}
+        on.pointerup={@stroke = none}
+        on.pointercancel={@stroke = none}
+      />
+    </div>
+    <div class="row">
+      <label><input type="checkbox" checked={edit @is_mirrored}/>"Draw both sides at once"</label>
+      <button
+        class="small end"
+        disabled={not @history.can_undo()}
+        on.click={@history.undo(edit @draft)}
+      >
+        "Take back"
+      </button>
+      <button class="small" on.click={@history.change(edit @draft, it => it = blank_tile())}>
+        "Clear"
+      </button>
+    </div>
+    <footer>
+      <button on.click={on.close()}>"Cancel"</button>
+      <button class="primary" on.click={on.keep(@draft)}>"Use this motif"</button>
+    </footer>
+  </dialog.AlertDialog>
+}
+
+// A pointer that's outside the grid is in the cell just past its edge.
+fn cell_at(share: F64, count: Int) -> Int { (share * F64(count)).floor().to_int_clamped(-1, count) }

@@ -1,0 +1,62 @@
+import test_tabs { BrowserTab, css, wait }
+import ../looking { across_the_middle, cloth_color, nearest_color, open_studio, press }
+
+with test_tabs
+
+fn open_blank_drawing() -> BrowserTab {
+  tab = open_studio()
+  press(tab, "Draw your own")
+  press(tab, "Clear")
+  tab
+}
+
+// The middle of a column or a row, in pixels.
+fn middle(tab: BrowserTab, cell: Int) -> F64 {
+  tab.bounding_box(css("#draft")).width / 21.0 * (F64(cell) + 0.5)
+}
+
+fn draft_color(tab: BrowserTab, column: Int, row: Int) -> Text {
+  wait(100ms)
+  nearest_color(tab.color_at(css("#draft"), middle(tab, column), middle(tab, row)))?.name else ""
+}
+
+fn draw_down_column(tab: BrowserTab, column: Int) {
+  tab.point_at(css("#draft"), middle(tab, column), middle(tab, 0))
+  tab.pointer_down()
+  tab.point_at(css("#draft"), middle(tab, column), middle(tab, 25))
+  tab.pointer_up()
+}
+
+test "a quick stroke becomes two stripes in the cloth, until another motif is chosen" {
+  tab = open_blank_drawing()
+  draw_down_column(tab, 5)
+  press(tab, "Use this motif")
+  tab.reload()
+  wait(100ms)
+  expect tab.is_visible("Stripe 5: Your own")
+  expect [24.75, 29.25, 33.75].filter_map(across => cloth_color(tab, (58.5, 108.0), across, 30.0))
+    == [:undyed, :red, :undyed]
+  press(tab, "Cloud")
+  expect across_the_middle(tab, 38.2) == :blue
+}
+
+test "a stroke can be taken back, and Cancel leaves the design alone" {
+  tab = open_blank_drawing()
+  press(tab, "Draw both sides at once")
+  draw_down_column(tab, 2)
+  draw_down_column(tab, 4)
+  press(tab, "Take back")
+  expect [2, 4, 18].map(column => draft_color(tab, column, 9)) == ["undyed", "red", "red"]
+  press(tab, "Cancel")
+  expect tab.is_disabled("Undo")
+}
+
+test "two fingers aren't joined by a line, and an interrupted stroke ends" {
+  tab = open_blank_drawing()
+  tab.finger_down(css("#draft"), middle(tab, 3), middle(tab, 2))
+  tab.finger_down(css("#draft"), middle(tab, 3), middle(tab, 20), finger: 2)
+  tab.finger_move(css("#draft"), middle(tab, 3), middle(tab, 4))
+  tab.cancel_touch()
+  tab.point_at(css("#draft"), middle(tab, 3), middle(tab, 10))
+  expect [2, 10, 20].map(row => draft_color(tab, 3, row)) == ["undyed", "red", "undyed"]
+}
