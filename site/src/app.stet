@@ -1,6 +1,7 @@
 import widgets/shortcuts { Command }
 import widgets/toasts
 import widgets/tooltips
+import ./sharing { LinkOpener }
 import ./studio
 import ./views/chart_view { ChartView }
 import ./views/cloth_view { ClothView }
@@ -44,6 +45,7 @@ view Page() {
       <WorksheetView/>
       <LoomOrder/>
     </main>
+    <LinkOpener/>
     <toasts.ToastList/>
     <tooltips.Tooltips/>
   </div>

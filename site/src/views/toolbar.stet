@@ -1,6 +1,7 @@
 import icons { Icon }
 import widgets/menus
 import ../rules/presets { Preset }
+import ../sharing
 import ../studio
 import ./thumbnails { Thumbnail }
 
@@ -28,6 +29,7 @@ pub view Toolbar() {
       view label() { "Start from"<Icon name={icons.chevron_down}/> }
       for preset in Preset.all { <PresetItem preset={preset}/> }
     </menus.Menu>
+    <button on.click={sharing.copy_link()}><Icon name={icons.link}/>"Copy link"</button>
   </div>
 }
 
