@@ -162,3 +162,21 @@ main { display: grid; grid-template-columns: 19rem minmax(0, 1fr); gap: 1rem; al
   background-size: calc(100% / var(--columns)) calc(100% / var(--rows));
   pointer-events: none;
 }
+
+/* Paper */
+
+@media screen {
+  .printout { display: none }
+}
+
+@media print {
+  html, body { background: none }
+  main, .toolbar, .flags .chips { display: none }
+  .page { padding: 0 }
+  .printout { print-color-adjust: exact }
+  .printout > section { display: block; break-before: page }
+  .printout p, .printout .legend, .printout .handfuls { margin-block: .5rem }
+  .printout canvas { display: block; max-width: 100% }
+  .printout td:last-child { white-space: nowrap }
+  .printout td { height: auto; padding-block: .2rem; font-size: .85rem }
+}

@@ -7,6 +7,7 @@ import ./views/chart_view { ChartView }
 import ./views/cloth_view { ClothView }
 import ./views/controls { Controls }
 import ./views/flags { Flags }
+import ./views/printout { Printout }
 import ./views/toolbar { Toolbar }
 import ./views/worksheet_view { LoomOrder, WorksheetView }
 
@@ -45,6 +46,7 @@ view Page() {
       <WorksheetView/>
       <LoomOrder/>
     </main>
+    <Printout/>
     <LinkOpener/>
     <toasts.ToastList/>
     <tooltips.Tooltips/>

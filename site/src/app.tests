@@ -40,6 +40,7 @@ test "slippage feathers an edge that's otherwise straight" {
 
 test "the threads gather into bundles and spread out again, even if that's interrupted" {
   tab = open_studio()
+  tab.set_frame_rate(10)
   tab.click("Bundled")
   wait(2s)
 

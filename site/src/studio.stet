@@ -27,6 +27,13 @@ pub live threading = @plan.threading()
 pub live width_cm = F64(@threading.size) / F64(@design.sett)
 pub live slips = slippage.slips(@threading.size, @design.slip, @design.slip_seed)
 
+pub live cloth_size = "{@width_cm.to_fixed(1)} × {@pattern.length} cm · "
+  + @threading.size.with_noun("thread", "threads")
+
+pub live plan_size = @plan.bundles.size.with_noun("bundle", "bundles")
+  + " · "
+  + @plan.tie_count().with_noun("tie", "ties")
+
 // Makes a change that's one step to undo.
 pub fn change(make_change: fn(edit Design)) {
   settle()

@@ -6,7 +6,7 @@ with test_tabs
 const first_cloth = "62.1 × 108 cm · 621 threads"
 const scarf_cloth = "33.3 × 140 cm · 200 threads"
 
-fn cloth_size(tab: BrowserTab) -> Text { tab.texts(css("#cloth-size"))[0] }
+fn shown_size(tab: BrowserTab) -> Text { tab.texts(css("#cloth-size"))[0] }
 
 fn start_scarf(tab: BrowserTab) {
   press(tab, "Start from")
@@ -17,13 +17,13 @@ test "starting afresh can be undone and redone, and doing it twice is one step" 
   tab = open_studio()
   start_scarf(tab)
   start_scarf(tab)
-  expect cloth_size(tab) == scarf_cloth
+  expect shown_size(tab) == scarf_cloth
   press(tab, "Undo")
-  expect cloth_size(tab) == first_cloth and tab.is_disabled("Undo")
+  expect shown_size(tab) == first_cloth and tab.is_disabled("Undo")
   tab.press("ctrl+shift+z")
-  expect cloth_size(tab) == scarf_cloth and tab.is_disabled("Redo")
+  expect shown_size(tab) == scarf_cloth and tab.is_disabled("Redo")
   tab.press("ctrl+z")
-  expect cloth_size(tab) == first_cloth
+  expect shown_size(tab) == first_cloth
 }
 
 fn drag_slippage(tab: BrowserTab, stops: [F64]) {
@@ -48,7 +48,7 @@ test "the design is still there after a reload" {
   tab = open_studio()
   start_scarf(tab)
   tab.reload()
-  expect cloth_size(tab) == scarf_cloth
+  expect shown_size(tab) == scarf_cloth
 }
 
 test "two tabs work on the same design, and neither undoes the other" {
@@ -56,7 +56,7 @@ test "two tabs work on the same design, and neither undoes the other" {
   start_scarf(one)
   other.type("Slippage", "3")
   wait(100ms)
-  expect cloth_size(other) == scarf_cloth and one.value("Slippage") == "3"
+  expect shown_size(other) == scarf_cloth and one.value("Slippage") == "3"
   expect one.is_disabled("Undo")
 }
 
@@ -64,12 +64,12 @@ test "a saved design that breaks the rules is set aside" {
   tab = open_studio()
   tab.store(:local, "design", `{"pattern":{"stripes":[]},"baths":[]}`)
   tab.reload()
-  expect cloth_size(tab) == first_cloth
+  expect shown_size(tab) == first_cloth
 }
 
 test "the page still works when nothing can be saved" {
   tab = open_studio()
   tab.set_storage_full(true)
   start_scarf(tab)
-  expect cloth_size(tab) == scarf_cloth
+  expect shown_size(tab) == scarf_cloth
 }

@@ -19,10 +19,7 @@ pub view ChartView() {
     <header>
       <hgroup>
         <h2 id="chart-title">"The binding chart"</h2>
-        <p id="plan-size">
-          "{studio.plan.bundles.size.with_noun("bundle", "bundles")} · "
-          "{studio.plan.tie_count().with_noun("tie", "ties")}"
-        </p>
+        <p id="plan-size">{studio.plan_size}</p>
       </hgroup>
       <StepTabs id="steps"/>
     </header>

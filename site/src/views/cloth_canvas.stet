@@ -16,7 +16,8 @@ const spreading_ms = 1400.0
 live dyed = List.filled_by(studio.plan.bundles.size, at => studio.plan.dyed(at, studio.baths.size))
 
 // `closeness` is how many times the canvas is enlarged on the screen.
-pub view ClothCanvas(room: Extent, closeness: F64, is_woven: Bool) {
+pub view ClothCanvas(room: Extent, closeness: F64, is_woven: Bool, ...canvas) {
+  var surface: HTMLCanvasElement? = none
   var image: OffscreenCanvas? = none
   var spread = 1.0
 
@@ -42,12 +43,13 @@ pub view ClothCanvas(room: Extent, closeness: F64, is_woven: Bool) {
   }
 
   task paint {
-    restart on @image, @area, @spread, room, closeness, viewing.bundle
+    restart on @surface, @image, @area, @spread, room, closeness, viewing.bundle
 
     await next_draw()
+    canvas = @surface else return
     threads = @image else return
     density = min(max(window.device_pixel_ratio, 2.0) * closeness, max_density)
-    pen = fresh_pen(document.element("canvas#cloth"), room, density) else return
+    pen = fresh_pen(canvas, room, density) else return
     if @spread < 1.0 {
       moving = strands(handfuls(studio.threading), eased(@spread))
       paint_strands(pen, threads, @area, moving, viewing.bundle)
@@ -60,11 +62,12 @@ pub view ClothCanvas(room: Extent, closeness: F64, is_woven: Bool) {
   }
 
   <canvas
-    id="cloth"
     role="img"
     aria-label={if is_woven { "The woven cloth" } else { "The dyed threads, in their bundles" }}
     style.width="{room.width}px"
     style.height="{room.height}px"
+    on.mount={@surface = element}
+    ...
   ></canvas>
 }
 

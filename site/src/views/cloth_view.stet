@@ -20,14 +20,11 @@ pub view ClothView() {
         </button>
         <button class="small" aria-pressed={@is_woven} on.click={@is_woven = true}>"Woven"</button>
       </div>
-      <p id="cloth-size">
-        "{studio.width_cm.to_fixed(1)} × {studio.pattern.length} cm · "
-        {studio.threading.size.with_noun("thread", "threads")}
-      </p>
+      <p id="cloth-size">{studio.cloth_size}</p>
     </header>
     <Measured room={edit @room}>
       <Zoomable label="The cloth, up close" zoom={edit @zoom} most={6.0} fills>
-        <ClothCanvas room={@room} closeness={@zoom.scale.ceil()} is_woven={@is_woven}/>
+        <ClothCanvas id="cloth" room={@room} closeness={@zoom.scale.ceil()} is_woven={@is_woven}/>
       </Zoomable>
     </Measured>
     <footer><SlipControls/></footer>

@@ -3,6 +3,7 @@ import widgets/menus
 import ../rules/presets { Preset }
 import ../sharing
 import ../studio
+import ./printout
 import ./thumbnails { Thumbnail }
 
 pub view Toolbar() {
@@ -30,6 +31,9 @@ pub view Toolbar() {
       for preset in Preset.all { <PresetItem preset={preset}/> }
     </menus.Menu>
     <button on.click={sharing.copy_link()}><Icon name={icons.link}/>"Copy link"</button>
+    <button class="primary" on.click={printout.print_plan()}>
+      <Icon name={icons.printer}/>"Print the plan"
+    </button>
   </div>
 }
 

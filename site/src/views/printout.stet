@@ -1,0 +1,61 @@
+// On paper there are no tabs, so the printout has every step in turn. It's only drawn for printing.
+import browser
+import ../pictures/layout { Extent, chart_layout }
+import ../rules/steps { step_summary, step_title }
+import ../studio
+import ../viewing
+import ./chart_view { ChartCanvas, Legend }
+import ./cloth_canvas { ClothCanvas }
+import ./flags { Flags }
+import ./worksheet_view { LoomOrder, StepTable, TyingAdvice }
+
+// This fits both A4 and Letter, with a heading above it.
+const picture_room = Extent { width: 680.0, height: 680.0 }
+
+var is_printing = false
+
+task follow_printing {
+  window.on_beforeprint(_ => prepare())
+  loop {
+    await Window.wait_for(["afterprint"])
+    @is_printing = false
+  }
+}
+
+fn prepare() {
+  viewing.trace_spot(none)
+  @is_printing = true
+}
+
+pub action print_plan() {
+  skip if running
+
+  prepare()
+  _ = await Window.next_frame()
+  Window.print()
+}
+
+pub view Printout() {
+  if not @is_printing { return }
+  <div class="printout">
+    <p>"{studio.cloth_size} · {studio.design.sett} threads per cm · {studio.plan_size}"</p>
+    <Flags/>
+    <ClothCanvas room={picture_room} closeness={1.0} is_woven/>
+    <TyingAdvice/>
+    for step in viewing.steps { <PrintedStep step={step}/> }
+    <LoomOrder/>
+  </div>
+}
+
+view PrintedStep(step: Int) {
+  <section>
+    <h2>{step_title(studio.plan, step)}</h2>
+    <p>{step_summary(studio.plan, step)}</p>
+    <Legend/>
+    <ChartCanvas
+      step={step}
+      lanes={chart_layout(picture_room, studio.plan.bundles.size, studio.pattern.length)}
+    />
+    <StepTable step={step}/>
+  </section>
+}
