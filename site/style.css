@@ -73,7 +73,10 @@ main { display: grid; grid-template-columns: 19rem minmax(0, 1fr); gap: 1rem; al
 .chart > footer { flex-direction: column; align-items: start; justify-content: center; gap: .2rem }
 .traced-lane { position: absolute; inset-block: 6px; translate: -50%; border: 1.5px solid #2b2622; border-radius: 6px; pointer-events: none }
 #chart { cursor: crosshair; outline-offset: -2px }
-#step-summary { margin: 0; font-weight: 600 }
+
+/* A second line would resize the chart under the pointer. */
+#step-summary { margin: 0; white-space: nowrap; font-size: .93rem }
+#step-summary:not(.traced) { font-weight: 600 }
 
 .legend { display: flex; flex-wrap: wrap; gap: .1rem .9rem; margin: 0; padding: 0; font-size: .78rem; color: var(--muted-foreground) }
 .legend li { display: flex; align-items: center; gap: .3rem; margin: 0 }
@@ -161,6 +164,29 @@ main { display: grid; grid-template-columns: 19rem minmax(0, 1fr); gap: 1rem; al
   background-image: linear-gradient(#8885 1px, transparent 0), linear-gradient(90deg, #8885 1px, transparent 0);
   background-size: calc(100% / var(--columns)) calc(100% / var(--rows));
   pointer-events: none;
+}
+
+/* On a tablet, the controls go under the two pictures. */
+
+@media screen and (max-width: 63rem) {
+  main { grid-template-columns: minmax(0, 1fr) }
+  .stage { order: -1; min-height: 55svh }
+  .controls [role=tabpanel] { grid-template-columns: repeat(auto-fit, minmax(min(19rem, 100%), 1fr)); align-items: start; gap: 1rem 2rem }
+}
+
+/* On a phone, they go between them, where they're close to the cloth. */
+
+@media screen and (max-width: 44rem) {
+  .stage, .bench { display: contents }
+  .flags, .cloth { order: -1 }
+  .bench > section { grid-row: auto; border-radius: 12px; box-shadow: 0 0 0 1px var(--border) }
+  .bench > .cloth { grid-template-rows: auto 24rem auto }
+  .bench > .chart { grid-template-rows: auto 34rem auto }
+  .worksheet td.wrap { grid-column: 1 / -1; flex-basis: 100% }
+  #step-summary { white-space: normal }
+  .toolbar { gap: .2rem }
+  .toolbar > button:not(.icon) { padding-inline: .55rem }
+  .toolbar > button:not(.icon) svg { display: none }
 }
 
 /* Paper */

@@ -56,3 +56,13 @@ test "the threads gather into bundles and spread out again, even if that's inter
   wait(2s)
   expect cloth_color(tab, first_size, 18.6, 20.0) == :gold
 }
+
+test "the page fits a phone and a tablet" {
+  tab = open_studio()
+  for width in [340, 390, 768, 1024] {
+    tab.resize(width, 800)
+    wait(100ms)
+    expect not tab.overflows_horizontally(css("html"))
+    expect cloth_color(tab, first_size, 38.2, 54.0) == :blue
+  }
+}

@@ -29,13 +29,14 @@ pub view ChartView() {
       </Measured>
     </tabs.Panel>
     <footer>
-      <p id="step-summary" role="status">
+      <p id="step-summary" role="status" class.traced={viewing.spot is not none}>
         match viewing.spot {
           some(spot) => "{spot_summary(studio.plan, viewing.step, spot.bundle, spot.cm)}"
           none => "{step_summary(studio.plan, viewing.step)}"
         }
       </p>
       <Legend/>
+      if @lanes.size.width > @room.width { <small class="muted">"Scroll the chart sideways for more bundles →"</small> }
     </footer>
   </section>
 }
