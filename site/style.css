@@ -7,8 +7,9 @@
   --font-heading: "Iowan Old Style", "Palatino Linotype", Palatino, Georgia, "Liberation Serif", serif;
   --radius: 7px;
   --linen: light-dark(#f5efe3, #191614);
-  --secondary: light-dark(#e8dfcd, #2f2a26);
-  --night: #171b2b;
+  --secondary: light-dark(#eae2d1, #2f2a26);
+  --input: light-dark(#7f776b, #857d74);
+  --night: #1e2235;
   --paper: #fffdf8;
 }
 
@@ -46,7 +47,7 @@ main { display: grid; grid-template-columns: 19rem minmax(0, 1fr); gap: 1rem; al
 .picture { position: relative; contain: size; overflow: hidden }
 .picture canvas { display: block; max-width: none }
 
-.bench > .cloth { background: radial-gradient(ellipse at 50% 45%, #2c3350, var(--night) 75%) }
+.bench > .cloth { background: radial-gradient(ellipse at 50% 45%, #656a82, var(--night) 88%) }
 .cloth .zoomable-frame { background: none; border: 0; border-radius: 0 }
 .cloth .picture button:disabled, .cloth .picture button[aria-disabled=true] { display: none }
 .cloth > header { display: grid; grid-template-columns: 1fr auto; align-content: start; align-items: center }
@@ -71,7 +72,7 @@ main { display: grid; grid-template-columns: 19rem minmax(0, 1fr); gap: 1rem; al
 .chart [role=tabpanel] { display: grid; grid-template: minmax(0, 1fr) / minmax(0, 1fr); margin: 0; padding: 0; outline-offset: -2px }
 .chart .picture { overflow-x: auto; scrollbar-width: thin }
 .chart > footer { flex-direction: column; align-items: start; justify-content: center; gap: .2rem }
-.traced-lane { position: absolute; inset-block: 6px; translate: -50%; border: 1.5px solid #2b2622; border-radius: 6px; pointer-events: none }
+#traced-lane { position: absolute; inset-block: 6px; translate: -50%; border: 1.5px solid #2b2622; border-radius: 6px; pointer-events: none }
 #chart { cursor: crosshair; outline-offset: -2px }
 
 /* A second line would resize the chart under the pointer. */
@@ -81,8 +82,8 @@ main { display: grid; grid-template-columns: 19rem minmax(0, 1fr); gap: 1rem; al
 .legend { display: flex; flex-wrap: wrap; gap: .1rem .9rem; margin: 0; padding: 0; font-size: .78rem; color: var(--muted-foreground) }
 .legend li { display: flex; align-items: center; gap: .3rem; margin: 0 }
 .legend li::before { content: ""; min-width: .7rem; height: .9rem; border-radius: 2px }
-.legend-tie::before { background: #0b7f86 }
-.legend-keep::before { background: #b4c4c6 }
+.legend-tie::before { background: #2a2a2a }
+.legend-keep::before { background: #c2c2c2 }
 .legend-untie::before { border: 1px dashed #2b2622 }
 .legend .legend-flag::before { min-width: 3px; background: #f0144a }
 .legend .legend-out::before { content: "A" / ""; font-weight: 700; line-height: .9rem; opacity: .45 }

@@ -36,11 +36,11 @@ pub fn chart_point(tab: BrowserTab, size: (Int, Int), bundle: Int, cm: Int) -> (
 pub fn chart_shows(tab: BrowserTab, size: (Int, Int), bundle: Int, cm: Int) -> Text {
   (x, y) = chart_point(tab, size, bundle, cm)
   seen = tab.color_at(css("#chart"), x, y)
-  is_tape = (seen.g - seen.b).abs() < 10 and seen.g > 120 and seen.r < seen.g
+  is_tape = (seen.r - seen.g).abs() < 6 and (seen.r - seen.b).abs() < 6
   if seen.a < 128 { return "faded" }
   if (seen.r, seen.g, seen.b) == (240, 20, 74) { return "flag" }
   if is_tape {
-    return if seen.r < 100 { "new tie" } else { "old tie" }
+    return if seen.r < 160 { "new tie" } else { "old tie" }
   }
 
   nearest_color(seen)?.name else "nothing"

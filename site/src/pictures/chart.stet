@@ -11,8 +11,8 @@ import ./pens { Pen, fill_area }
 // The legend in style.css has these colors too.
 const ink = "#2b2622"
 const paper = "#fffdf8"
-const fresh_tape = "#0b7f86"
-const old_tape = "#b4c4c6"
+const fresh_tape = "#2a2a2a"
+const old_tape = "#c2c2c2"
 const flag_red = "#f0144a"
 
 // These are shares of a lane's width.
@@ -104,7 +104,7 @@ fn paint_tie(pen: Pen, area: Area, tape: Str) {
     pen.line_to(area.left + area.width, level - 0.5)
   }
 
-  pen.stroke_style = "rgb(255 255 255 / 0.22)"
+  pen.stroke_style = "rgb(255 255 255 / 0.4)"
   pen.stroke()
 }
 

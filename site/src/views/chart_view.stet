@@ -36,7 +36,9 @@ pub view ChartView() {
         }
       </p>
       <Legend/>
-      if @lanes.size.width > @room.width { <small class="muted">"Scroll the chart sideways for more bundles →"</small> }
+      if @lanes.size.width > @room.width {
+        <small class="muted">"Scroll the chart sideways for more bundles →"</small>
+      }
     </footer>
   </section>
 }
@@ -62,6 +64,11 @@ view TraceableChart(lanes: ChartLayout) {
     viewing.trace_spot(lanes.bundle_at(pointer.x).map(bundle => viewing.Spot { bundle, cm }))
   }
 
+  fn step_along(by: Int) {
+    viewing.trace_next(by)
+    Window.scroll_into_view("traced-lane")
+  }
+
   // A finger leaves as soon as it has tapped, so its bundle stays until the focus moves on.
   <ChartCanvas
     id="chart"
@@ -69,16 +76,16 @@ view TraceableChart(lanes: ChartLayout) {
     step={viewing.step}
     lanes={lanes}
     on.pointermove={if not event.touch { follow(event) }}
-    on.click={follow(event)}
+    on.pointerup={follow(event)}
     on.pointerleave={if not event.touch { viewing.trace_spot(none) }}
     on.blur={viewing.trace_spot(none)}
     on.keydown.escape={viewing.trace_spot(none)}
-    on.keydown.left={viewing.trace_next(-1)}
-    on.keydown.right={viewing.trace_next(1)}
+    on.keydown.left.prevent={step_along(-1)}
+    on.keydown.right.prevent={step_along(1)}
   />
   if viewing.bundle is some(bundle) {
     <div
-      class="traced-lane"
+      id="traced-lane"
       style.left="{lanes.middle_of(bundle)}px"
       style.width="{lanes.lane_width + 2.0}px"
     ></div>

@@ -75,6 +75,15 @@ test "the arrow keys trace bundles, and an Undo can take one away" {
   expect summary(tab) == "Bundle A, 36 threads."
   tab.press("left")
   expect summary(tab) == "Bundle AP, 9 threads."
+  expect tab.bounding_box(css("#traced-lane")).overlaps(tab.bounding_box(css(".chart")))
   tab.press("ctrl+z")
   expect summary(tab) == "Tie 392 places. Dip 23 bundles in weld."
+}
+
+test "a tapped bundle stays traced until something else is tapped" {
+  tab = open_studio()
+  tab.tap(css("#chart"))
+  expect summary(tab).starts_with("Bundle N, 28 threads.")
+  tab.tap(css("h1"))
+  expect summary(tab).starts_with("Tie 392 places.")
 }
