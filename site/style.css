@@ -6,9 +6,8 @@
   --font-size: 14px;
   --font-heading: "Iowan Old Style", "Palatino Linotype", Palatino, Georgia, "Liberation Serif", serif;
   --radius: 7px;
-  --linen: light-dark(#f5efe3, #191614);
-  --secondary: light-dark(#eae2d1, #2f2a26);
-  --input: light-dark(#7f776b, #857d74);
+  --linen: light-dark(#f9f4ea, #191614);
+  --secondary: light-dark(#f0e7d4, #2f2a26);
   --night: #1e2235;
   --paper: #fffdf8;
 }
@@ -54,7 +53,7 @@ main { display: grid; grid-template-columns: 19rem minmax(0, 1fr); gap: 1rem; al
 .cloth > header p { grid-column: 1 / -1 }
 .cloth .segmented { margin-block: -.3rem; background: #ffffff14 }
 .cloth .segmented [aria-pressed=true] { background: #454e73 }
-.cloth { --secondary: #343b5a }
+.cloth { --secondary: #343b5a; --muted-foreground: #d0d2de }
 .cloth .slider { flex: 1; margin-inline-end: .5rem }
 
 .slider { display: grid; grid-template-columns: 1fr auto; gap: .1rem }
@@ -200,10 +199,11 @@ main { display: grid; grid-template-columns: 19rem minmax(0, 1fr); gap: 1rem; al
   html, body { background: none }
   main, .toolbar, .flags .chips { display: none }
   .page { padding: 0 }
-  .printout { print-color-adjust: exact }
+  .printout { --background: white; print-color-adjust: exact }
   .printout > section { display: block; break-before: page }
   .printout p, .printout .legend, .printout .handfuls { margin-block: .5rem }
   .printout canvas { display: block; max-width: 100% }
   .printout td:last-child { white-space: nowrap }
-  .printout td { height: auto; padding-block: .2rem; font-size: .85rem }
+  .printout td { height: auto; padding-block: .15rem; font-size: .75rem }
+  .printout tr { break-inside: avoid }
 }

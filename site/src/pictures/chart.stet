@@ -88,14 +88,16 @@ fn paint_yarn(pen: Pen, bundle: Int, colors: [Color], chart: ChartLayout) {
   }
 }
 
-// The pale edge shows where one tie ends and the next begins.
+// The pale edge shows where one tie ends and the next begins. It's finer on a very short tie, which it would otherwise hide.
 fn paint_tie(pen: Pen, area: Area, tape: Str) {
   pen.begin_path()
   pen.round_rect(area.left, area.top, area.width, area.height, 2.5)
   pen.fill_style = tape
   pen.fill()
   pen.stroke_style = paper
+  pen.line_width = min(1.0, area.height / 5.0)
   pen.stroke()
+  pen.line_width = 1
 
   pen.begin_path()
   for turn in 1..(area.height / 4.0).to_int_clamped(1, 1000) {
