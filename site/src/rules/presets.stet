@@ -81,7 +81,8 @@ fn shawl() -> Design {
 }
 
 fn scarf() -> Design {
-  pattern = centered(140, [band(:blue, 4), stripe(:diamond, 8, (:blue, :blue, :undyed, :undyed))])
+  diamonds = Stripe { ..stripe(:diamond, 8, (:blue, :blue, :undyed, :undyed)), cm_per_cell: 2 }
+  pattern = centered(140, [band(:blue, 4), diamonds])
   Design { pattern, baths: [:indigo], sett: 6 }
 }
 
