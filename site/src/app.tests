@@ -1,5 +1,11 @@
+import json
 import test_tabs { css, wait }
 import ./looking { cloth_color, open_studio }
+import ./rules/designs { Design }
+import ./rules/dyes { Color, Dye }
+import ./rules/patterns { Pattern }
+import ./rules/presets { Preset }
+import ./rules/stripes { Colors, Stripe }
 
 with test_tabs
 
@@ -65,4 +71,29 @@ test "the page fits a phone and a tablet" {
     expect not tab.overflows_horizontally(css("html"))
     expect cloth_color(tab, first_size, 38.2, 54.0) == :blue
   }
+}
+
+test "the widest and longest cloth is drawn, and has every bundle on its sheet" {
+  set_time_limit(120s)
+  first = Preset.bukhara.design()
+  cloud = Stripe { ..first.pattern.stripes[4], threads_per_cell: 12 }
+  clouds = List.filled_by(8, id => Stripe {
+    ..cloud,
+    id,
+    colors: Colors { ..cloud.colors, ground: Color.all[id + 8] },
+  })
+
+  pattern = Pattern { stripes: clouds, length: 240, across: :beyond }
+
+  tab = open_studio()
+  tab.store(:local, "design", json.encode(Design { pattern, baths: Dye.all }))
+  wait(100ms)
+  expect tab.texts(css("#cloth-size")) == ["480.0 × 240 cm · 4,800 threads"]
+  expect tab.count(css(".worksheet tbody tr")) == 8 * 13
+  expect cloth_color(tab, (480.0, 240.0), 15.0, 120.0) == :blue
+}
+
+test "nothing that someone clicks breaks the page" {
+  set_time_limit(120s)
+  open_studio().run_random_steps(60)
 }
