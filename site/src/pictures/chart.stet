@@ -88,7 +88,8 @@ fn paint_yarn(pen: Pen, bundle: Int, colors: [Color], chart: ChartLayout) {
   }
 }
 
-// The pale edge shows where one tie ends and the next begins. It's finer on a very short tie, which it would otherwise hide.
+// The pale edge shows where one tie ends and the next begins. It's finer on a very short tie, which
+// it would otherwise hide.
 fn paint_tie(pen: Pen, area: Area, tape: Str) {
   pen.begin_path()
   pen.round_rect(area.left, area.top, area.width, area.height, 2.5)

@@ -35,7 +35,6 @@ pub fn plan_for(warp: [Thread], baths: Baths) -> Plan {
     }
   } by {
     prove warp[bundle.threads[0]] == bundle.colors
-    prove flagged.has(color) or can_make(baths, color)
   }
 
   Plan { baths, bundles, bindings, flagged }

@@ -18,6 +18,7 @@ pub fn runs(marks: [Bool]) -> List<Span> {
 
   var spans = List<Span>(), from = 0
   for at in 0..=marks.size {
+    // The run that began at `from` is still open, and those before it have been found.
     invariant every spot in from..at { marks.get(spot) == true }
     invariant every spot: Int {
       spans.count(span => span.has(spot))

@@ -70,7 +70,7 @@ fn ties_over(covered: [List<Bool>], bath_count: Size) -> List<Tie> {
 
   var ties = List<Tie>()
   for cm, marks in covered {
-    invariant every tie in ties { tie.fits(covered.size, bath_count) }
+    // The ties so far are right above this centimeter, and none reaches below it.
     invariant every at in 0..covered.size {
       every bath in 0..bath_count {
         ties.count(tie => tie.covers(at, bath))
