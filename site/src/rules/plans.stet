@@ -11,6 +11,9 @@ pub data Plan { baths: Baths, bundles: List<Bundle>, bindings: List<Binding>, fl
 pub fn plan_for(warp: [Thread], baths: Baths) -> Plan {
   claim result.baths == baths and result.bundles == bundle_up(warp)
   claim result.bindings.size == result.bundles.size
+  claim every at, bundle in result.bundles {
+    result.bindings[at].is_workable(bundle.colors.size, baths.size)
+  }
 
   // Following the plan gives every centimeter its planned color, unless that color is flagged.
   claim every at, bundle in result.bundles {
@@ -51,6 +54,7 @@ fn flagged_colors(warp: [Thread], baths: Baths) -> List<Color> {
 // `routes` has each color's route, since those are the same for every bundle.
 fn binding_for(colors: [Color], baths: Baths, routes: [List<Bool>]) -> Binding {
   proved require routes == Color.all.map(color => route_for(baths, color))
+  claim result.is_workable(colors.size, baths.size)
   claim every cm, color in colors {
     can_make(baths, color) == comes_out(color, result, baths, cm)
   }

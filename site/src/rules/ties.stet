@@ -20,6 +20,14 @@ pub fn Binding.takes_dye(self, cm: Int, bath: Int) -> Bool {
   @is_dipped.get(bath) == true and @ties.count(tie => tie.covers(cm, bath)) == 0
 }
 
+// Every tie fits, and none is buried under another.
+pub spec fn Binding.is_workable(self, length: Int, bath_count: Int) -> Bool {
+  all_fit = every tie in @ties { tie.fits(length, bath_count) }
+  all_fit and every cm in 0..length {
+    every bath in 0..bath_count { @ties.count(tie => tie.covers(cm, bath)) <= 1 }
+  }
+}
+
 // `routes` has the route of each centimeter.
 pub fn bind(routes: [List<Bool>], bath_count: Size) -> Binding {
   require every route in routes { route.size == bath_count }
@@ -28,12 +36,7 @@ pub fn bind(routes: [List<Bool>], bath_count: Size) -> Binding {
     every bath in 0..bath_count { result.takes_dye(cm, bath) == routes[cm][bath] }
   }
 
-  claim every tie in result.ties { tie.fits(routes.size, bath_count) }
-
-  // No tie is buried under another.
-  claim every cm in 0..routes.size {
-    every bath in 0..bath_count { result.ties.count(tie => tie.covers(cm, bath)) <= 1 }
-  }
+  claim result.is_workable(routes.size, bath_count)
 
   is_dipped = List.filled_by(bath_count, bath => routes.any(route => route[bath]))
   covered = routes.map(route => when_covered(route, is_dipped))
