@@ -87,3 +87,26 @@ test "a tapped bundle stays traced until something else is tapped" {
   tab.tap(css("h1"))
   expect summary(tab).starts_with("Tie 392 places.")
 }
+
+// Looks for dashes down the edge of a bundle's lane.
+fn is_marked_to_untie(tab: BrowserTab, bundle: Int, cm: Int) -> Bool {
+  (x, y) = looking.chart_point(tab, first_size, bundle, cm)
+  edge = x + 0.4 * (looking.chart_point(tab, first_size, bundle + 1, cm).0 - x)
+  [0.0, 1.0, 2.0, 3.0].any(down => tab.color_at(css("#chart"), edge, y + down).a > 128)
+}
+
+test "yarn is marked for untying only where it was tied" {
+  tab = open_studio()
+  chart_step(tab, "2. Madder")
+  expect [0, 5].map(bundle => chart_shows(tab, first_size, bundle, 22)) == ["red", "red"]
+  expect [0, 5].map(bundle => is_marked_to_untie(tab, bundle, 22)) == [false, true]
+}
+
+test "the ruler's lines are level with every tenth centimeter of the bundles" {
+  tab = open_studio()
+  for cm in [9, 10, 11, 99, 100, 101] {
+    above = looking.chart_point(tab, first_size, 0, cm - 1).1
+    below = looking.chart_point(tab, first_size, 0, cm).1
+    expect (tab.color_at(css("#chart"), 39.0, (above + below) / 2.0).a > 0) == (cm % 10 == 0)
+  }
+}

@@ -1,5 +1,6 @@
 import test_tabs { css, wait }
-import ../looking { open_studio }
+import ../looking { nearest_color, open_studio }
+import ../rules/dyes { Color }
 
 with test_tabs
 
@@ -14,6 +15,13 @@ test "the printout has every step, with its chart and every bundle" {
   ]
   expect tab.count(css(".printout canvas")) == 5
   expect tab.count(css(".printout tbody tr")) == 4 * 29
+
+  // Bundle A is red after the second bath, and plum after the third.
+  for number, color in [Color.red, Color.plum] {
+    seen = tab.color_at(css(".printout section:nth-of-type({number + 2}) canvas"), 48.0, 100.0)
+    expect nearest_color(seen) == color
+  }
+
   tab.set_printing(false)
   expect tab.count(css(".printout")) == 0
 }
