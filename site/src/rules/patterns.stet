@@ -27,7 +27,28 @@ pub Pattern is Json
 
 // The threads in the order that they go on the loom, from left to right.
 pub fn Pattern.warp(self) -> List<Thread> {
+  spec laid = @stripes.flat_map(stripe => stripe.threads(@length))
+  spec last_stripe = @stripes[@stripes.size - 1]
+  claim result.size == match @across {
+    :off => laid.size
+    :centered => 2 * laid.size - last_stripe.thread_count()
+    :beyond => 2 * laid.size
+  }
+
+  // Mirroring never makes a cloth narrower or shorter than its stripes.
+  claim result.size >= laid.size > 0
   claim every thread in result { thread.size == @length }
+
+  // These are the stripes' own threads, as far as the middle of each way that's mirrored.
+  claim every at, thread in result {
+    every cm, color in thread {
+      if (@across == :off or 2 * at < result.size) and (not @mirrors_ends or 2 * cm < @length) {
+        color == laid[at][cm]
+      }
+    }
+  }
+
+  // The rest is their reflection.
   claim if @across != :off {
     every at in 0..result.size { result[at] == result[result.size - 1 - at] }
   }
@@ -39,7 +60,11 @@ pub fn Pattern.warp(self) -> List<Thread> {
   }
 
   var threads = List<Thread>(), last_width = 0
-  for stripe in @stripes {
+  for at, stripe in @stripes {
+    invariant threads == @stripes[..at].flat_map(done => done.threads(@length))
+    invariant at == 0
+      or (last_width == @stripes[at - 1].thread_count() and 0 < last_width <= threads.size)
+
     next = stripe.threads(@length)
     last_width = next.size
     threads.append(next)

@@ -44,18 +44,33 @@ pub fn Stripe.label(self) -> Text {
   if @drawing is none { @motif.label } else { "Your own" }
 }
 
+pub spec fn Stripe.thread_count(self) -> Int { @tile().width() * @threads_per_cell }
+
 // The threads from left to right.
 pub fn Stripe.threads(self, length: Size) -> List<Thread> {
+  claim result.size == @thread_count() and result.size > 0
   claim every thread in result { thread.size == length }
+
+  // Each column of the motif has its own threads, in the stripe's colors.
+  spec motif = @tile()
+  claim every at, thread in result {
+    every cm, color in thread {
+      color == @colors.of_part(
+        motif.part_at(at / @threads_per_cell, @row_at(cm, length, motif.height()))
+      )
+    }
+  }
 
   tile = @tile()
   var threads = List<Thread>()
   for column in 0..tile.width() {
+    invariant threads.size == column * @threads_per_cell
+
     thread = List.filled_by(
       length,
       cm => @colors.of_part(tile.part_at(column, @row_at(cm, length, tile.height()))),
     )
-    for _ in 0..@threads_per_cell { threads.push(thread) }
+    threads.append(List.filled(@threads_per_cell, thread))
   }
 
   threads
