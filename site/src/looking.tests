@@ -1,9 +1,19 @@
 // Reads the pictures as someone would with a ruler.
-import test_tabs { BrowserTab, TestColor, css, open_tab, wait }
+import json
+import test_tabs { BrowserTab, TestColor, css, open_blank_tab, open_tab, wait }
+import ./rules/designs { Design }
 import ./rules/dyes { Color }
 
 pub fn open_studio() -> BrowserTab {
   tab = open_tab("/")
+  wait(100ms)
+  tab
+}
+
+pub fn open_design(design: Design) -> BrowserTab {
+  tab = open_blank_tab()
+  tab.store(:local, "design", json.encode(design))
+  tab.visit("/")
   wait(100ms)
   tab
 }

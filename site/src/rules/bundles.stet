@@ -4,9 +4,25 @@ import ./stripes { Thread }
 // `threads` has their places in the warp, counting from 0 at the left.
 pub data Bundle { colors: Thread, threads: List<Int> }
 
+pub spec fn threads_in(bundles: [Bundle]) -> Int { bundles.sum(bundle => bundle.threads.size) }
+
+pub spec fn times_listed(thread: Int, bundles: [Bundle]) -> Int {
+  bundles.sum(bundle => bundle.threads.count(it => it == thread))
+}
+
+// The bundles' threads are numbered from 0, with none skipped and none repeated.
+pub spec fn has_each_thread_once(bundles: [Bundle]) -> Bool {
+  all_fit = every bundle in bundles {
+    every thread in bundle.threads { 0 <= thread < threads_in(bundles) }
+  }
+
+  all_fit and every thread in 0..threads_in(bundles) { times_listed(thread, bundles) == 1 }
+}
+
 // The bundles, in the order that their first threads come in the warp.
 pub fn bundle_up(warp: [Thread]) -> List<Bundle> {
   // Every thread is in exactly one bundle, and is listed there once.
+  claim threads_in(result) == warp.size
   claim every thread in 0..warp.size {
     result.sum(bundle => bundle.threads.count(it => it == thread)) == 1
   }

@@ -7,3 +7,8 @@ test "distant threads share a bundle, and one centimeter is enough to part them"
     Bundle { colors: [:red, :navy], threads: [1] },
   ]
 }
+
+// Eight stripes of forty columns make at most 320 bundles.
+test "no two bundles have the same name" {
+  expect Set.of(List.filled_by(320, index => bundle_name(index))).size == 320
+}

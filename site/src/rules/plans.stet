@@ -1,19 +1,23 @@
 // The whole plan for a warp: its bundles, their ties, and the colors that the baths can't make.
-import ./bundles { Bundle, bundle_up }
+import ./bundles { Bundle, bundle_up, has_each_thread_once, threads_in, times_listed }
 import ./dyes { Color, can_make, color_after }
 import ./routes { Baths, dips_along, route_for }
 import ./stripes { Thread }
 import ./ties { Binding, bind }
 
 // Each bundle's binding is at the same place in `bindings`.
-pub data Plan { baths: Baths, bundles: List<Bundle>, bindings: List<Binding>, flagged: List<Color> }
+pub type Plan {
+  pub readonly baths: Baths,
+  pub readonly bundles: List<Bundle>,
+  pub readonly bindings: List<Binding>,
+  pub readonly flagged: List<Color>,
+}
+  claim @bindings.size == @bundles.size
+  claim every at, bundle in @bundles { @bindings[at].is_workable(bundle.colors.size, @baths.size) }
+  claim has_each_thread_once(@bundles)
 
 pub fn plan_for(warp: [Thread], baths: Baths) -> Plan {
   claim result.baths == baths and result.bundles == bundle_up(warp)
-  claim result.bindings.size == result.bundles.size
-  claim every at, bundle in result.bundles {
-    result.bindings[at].is_workable(bundle.colors.size, baths.size)
-  }
 
   // Following the plan gives every centimeter its planned color, unless that color is flagged.
   claim every at, bundle in result.bundles {
@@ -92,11 +96,55 @@ pub fn Plan.thread_count(self) -> Int { @bundles.sum(bundle => bundle.threads.si
 
 pub fn Plan.tie_count(self) -> Int { @bindings.sum(binding => binding.ties.size) }
 
+const unplaced = -1
+
 // Which bundle each thread is taken from, from the left of the loom to the right.
 pub fn Plan.threading(self) -> List<Int> {
-  var sources = List.filled(@thread_count(), 0)
+  claim result.size == threads_in(@bundles)
+  claim every thread, bundle in result {
+    0 <= bundle < @bundles.size and @bundles[bundle].threads.has(thread)
+  }
+
+  // No bundle runs out early, or has threads left over.
+  claim every at, bundle in @bundles { result.count(source => source == at) == bundle.threads.size }
+
+  var sources = List.filled(@thread_count(), unplaced)
   for at, bundle in @bundles {
-    for thread in bundle.threads { sources[thread] = at }
+    // A thread has a source just when it's in one of the bundles so far.
+    invariant every thread, source in sources {
+      Int(source != unplaced) == times_listed(thread, @bundles[..at])
+    }
+
+    invariant every thread, source in sources {
+      source == unplaced or (0 <= source < at and @bundles[source].threads.has(thread))
+    }
+
+    invariant every other in 0..at {
+      sources.count(source => source == other) == @bundles[other].threads.size
+    }
+
+    for done, thread in bundle.threads {
+      invariant every other, source in sources {
+        Int(source != unplaced)
+          == times_listed(other, @bundles[..at]) + bundle.threads[..done].count(it => it == other)
+      }
+
+      invariant every other, source in sources {
+        source == unplaced or (0 <= source <= at and @bundles[source].threads.has(other))
+      }
+
+      invariant every other in 0..at {
+        sources.count(source => source == other) == @bundles[other].threads.size
+      }
+
+      invariant sources.count(source => source == at) == done
+
+      prove times_listed(thread, @bundles[..at + 1]) <= times_listed(thread, @bundles)
+      prove bundle.threads[..done + 1].count(it => it == thread)
+        <= bundle.threads.count(it => it == thread)
+      prove sources[thread] == unplaced
+      sources[thread] = at
+    }
   }
 
   sources

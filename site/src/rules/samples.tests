@@ -8,7 +8,10 @@
 //     ...#...
 //     .......
 //     ...*...
+import ./designs { Design }
+import ./patterns { Pattern }
 import ./stripes { Colors, Stripe }
+import ./tiles { Tile }
 
 pub const sample_colors = Colors { ground: :blue, outline: :undyed, fill: :gold, accent: :green }
 
@@ -22,5 +25,25 @@ pub fn red_band() -> Stripe {
     motif: :plain,
     colors: Colors { ..sample_colors, ground: :red },
     threads_per_cell: 1,
+  }
+}
+
+// The presets are all symmetric and have just the baths that they need, so this is unlike them. It
+// has seven bundles, which are 47 cm long. Nothing needs its cochineal, and its green and gold are
+// flagged.
+pub fn lopsided() -> Design {
+  hooks = Stripe {
+    id: 3,
+    motif: :plain,
+    drawing: Tile { rows: ["#o.", "#..", "*..", "...", ".o."] },
+    colors: Colors { ground: :red, outline: :navy, fill: :plum, accent: :undyed },
+    threads_per_cell: 3,
+    cm_per_cell: 3,
+  }
+
+  Design {
+    pattern: Pattern { stripes: [red_band(), beads(), hooks], length: 47 },
+    baths: [:indigo, :cochineal, :madder, :indigo],
+    sett: 4,
   }
 }

@@ -35,8 +35,32 @@ fn listed(places: [Span]) -> Text { places.map(place => "{place.from}–{place.t
 pub data Handful { bundle: Int, threads: Span }
 
 pub fn handfuls(threading: [Int]) -> List<Handful> {
+  // Each takes at least one thread, and only threads that belong to its bundle.
+  claim every handful in result {
+    0 <= handful.threads.from < handful.threads.to <= threading.size
+  }
+
+  claim every handful in result {
+    every thread in handful.threads.from..handful.threads.to { threading[thread] == handful.bundle }
+  }
+
+  // They go from the left edge to the right, and take every thread once.
+  claim every at in 1..result.size { result[at - 1].threads.to == result[at].threads.from }
+  claim every thread in 0..threading.size {
+    result.count(handful => handful.threads.has(thread)) == 1
+  }
+
+  // No two could have been taken as one.
+  claim every at in 1..result.size { result[at - 1].bundle != result[at].bundle }
+
   var found = List<Handful>(), from = 0
   for thread, bundle in threading {
+    // The threads before `from` have been taken, and the rest haven't.
+    invariant thread < threading.size or from == thread
+    invariant every other in 0..threading.size {
+      found.count(handful => handful.threads.has(other)) == Int(other < from)
+    }
+
     if threading.get(thread + 1) == bundle { continue }
     found.push(Handful { bundle, threads: Span { from, to: thread + 1 } })
     from = thread + 1

@@ -1,5 +1,6 @@
 import test_tabs { BrowserTab, css }
-import ../looking { open_studio, press, slide }
+import ../looking { open_design, open_studio, press, slide }
+import ../rules/samples { lopsided }
 
 with test_tabs
 
@@ -32,4 +33,11 @@ test "the loom's order has every thread, and slippage changes neither sheet" {
   before = tab.texts(css(".sheet"))
   slide(tab, "Slippage", 40)
   expect tab.texts(css(".sheet")) == before
+}
+
+test "a lopsided cloth goes on the loom from left to right" {
+  expect open_design(lopsided()).texts(css(".handfuls li")) == [
+    "A × 4 1–4", "B × 1 5", "C × 1 6", "D × 1 7", "E × 1 8", "D × 1 9", "C × 1 10", "B × 1 11",
+    "F × 3 12–14", "G × 3 15–17", "A × 3 18–20",
+  ]
 }
