@@ -3,6 +3,8 @@ import json
 import test_tabs { BrowserTab, TestColor, css, open_blank_tab, open_tab, wait }
 import ./rules/designs { Design }
 import ./rules/dyes { Color }
+import ./rules/plans { Plan }
+import ./rules/worksheets { instructions }
 
 pub fn open_studio() -> BrowserTab {
   tab = open_tab("/")
@@ -74,3 +76,10 @@ pub fn across_the_middle(tab: BrowserTab, across: F64) -> Color? {
 }
 
 pub fn chart_step(tab: BrowserTab, title: Str) { press(tab, css(".chart [role=tab]", text: title)) }
+
+// What each row of a step's table should read.
+pub fn rows_wanted(plan: Plan, step: Int) -> List<Text> {
+  instructions(plan, step).map(row => {
+    "{row.bundle} {row.threads} {row.untie} {row.tie} {row.next}".words().list().join(" ")
+  })
+}

@@ -14,6 +14,7 @@ pub type Plan {
 }
   claim @bindings.size == @bundles.size
   claim every at, bundle in @bundles { @bindings[at].is_workable(bundle.colors.size, @baths.size) }
+  claim every binding in @bindings { binding.is_dipped.size == @baths.size }
   claim has_each_thread_once(@bundles)
 
 pub fn plan_for(warp: [Thread], baths: Baths) -> Plan {

@@ -24,9 +24,75 @@ pub proof fn chores_follow_the_ties(tie: Tie, step: Size) {
   claim (chore_for(tie, step) == :untie) == (was_on and not tie.baths.has(step))
 }
 
+// A tie goes on before the first of its baths, stays on for the rest, and comes off after the last.
+pub spec fn is_due(chore: Chore, tie: Tie, step: Int) -> Bool {
+  (was_on, is_on) =
+    (tie.baths.from <= step - 1 < tie.baths.to, tie.baths.from <= step < tie.baths.to)
+  match chore {
+    :tie => is_on and not was_on
+    :keep => is_on and was_on
+    :untie => was_on and not is_on
+  }
+}
+
+pub spec fn places_due(chore: Chore, binding: Binding, step: Int) -> [Span] {
+  binding.ties.filter(tie => is_due(chore, tie, step)).map(tie => tie.along)
+}
+
 // Where a chore is done on a bundle, from the top down.
 pub fn places_for(chore: Chore, binding: Binding, step: Int) -> List<Span> {
+  proved require every tie in binding.ties { tie.baths.from < tie.baths.to }
+  claim result == places_due(chore, binding, step)
+
   binding.ties.filter(tie => chore_for(tie, step) == chore).map(tie => tie.along)
+}
+
+// How many wrappings a centimeter has after this many steps, for someone who only has the lists.
+spec fn wrappings_after(steps: Int, binding: Binding, cm: Int) -> Int {
+  if steps <= 0 { return 0 }
+  wrappings_after(steps - 1, binding, cm)
+    - times_listed(:untie, binding, steps - 1, cm)
+    + times_listed(:tie, binding, steps - 1, cm)
+}
+
+spec fn times_listed(chore: Chore, binding: Binding, step: Int, cm: Int) -> Int {
+  places_due(chore, binding, step).count(place => place.from <= cm < place.to)
+}
+
+// Someone who works from the lists alone has the plan's ties on in each bath. They're never told to
+// untie bare yarn or to tie over a tie, and the last step leaves nothing on.
+pub proof fn the_lists_are_enough(plan: Plan, bundle: Size, cm: Size, step: Size) {
+  require bundle < plan.bundles.size and cm < plan.bundles[bundle].colors.size
+  require step <= plan.baths.size
+
+  spec binding = plan.bindings[bundle]
+  claim wrappings_after(step + 1, binding, cm) == binding.ties.count(tie => tie.covers(cm, step))
+  claim times_listed(:untie, binding, step, cm) <= wrappings_after(step, binding, cm)
+  claim wrappings_after(step + 1, binding, cm) <= (if step < plan.baths.size { 1 } else { 0 })
+
+  if step > 0 { the_lists_are_enough(plan, bundle, cm, step - 1) }
+  one_step(binding.ties, cm, step)
+  at_most_one_tie(binding, plan.bundles[bundle].colors.size, plan.baths.size, cm, step)
+}
+
+proof fn at_most_one_tie(binding: Binding, length: Size, bath_count: Size, cm: Size, step: Size) {
+  require binding.is_workable(length, bath_count) and cm < length
+  claim binding.ties.count(tie => tie.covers(cm, step)) <= (if step < bath_count { 1 } else { 0 })
+}
+
+proof fn one_step(ties: [Tie], cm: Size, step: Size) {
+  spec before = ties.count(tie => tie.covers(cm, step - 1))
+  spec untied = ties
+    .filter(tie => is_due(:untie, tie, step))
+    .map(tie => tie.along)
+    .count(place => place.from <= cm < place.to)
+  spec tied = ties
+    .filter(tie => is_due(:tie, tie, step))
+    .map(tie => tie.along)
+    .count(place => place.from <= cm < place.to)
+  claim untied <= before and before - untied + tied == ties.count(tie => tie.covers(cm, step))
+
+  if ties.size > 0 { one_step(ties[..ties.size - 1], cm, step) }
 }
 
 pub fn sits_out(binding: Binding, step: Int) -> Bool { binding.is_dipped.get(step) == false }

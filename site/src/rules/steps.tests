@@ -1,3 +1,6 @@
+import ./routes
+import ./stripes
+
 test "the steps say what to untie, tie and dip" {
   plan = plans.plan_for(
     [[:green, :gold, :undyed, :blue], [:blue, :blue, :blue, :undyed]],
@@ -12,4 +15,14 @@ test "the steps say what to untie, tie and dip" {
   expect places_for(:tie, plan.bindings[0], 2) == [Span { from: 1, to: 2 }]
   expect places_for(:keep, plan.bindings[0], 2) == [Span { from: 2, to: 3 }]
   expect places_for(:untie, plan.bindings[0], 2) == [Span { from: 3, to: 4 }]
+}
+
+test "places are listed from the top down" (thread: stripes.Thread, baths: routes.Baths) {
+  binding = plans.plan_for([thread], baths).bindings[0]
+  for step in 0..=baths.size {
+    for chore in Chore.all {
+      places = places_for(chore, binding, step)
+      for at in 1..places.size { expect places[at - 1].to <= places[at].from }
+    }
+  }
 }

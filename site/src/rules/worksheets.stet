@@ -3,7 +3,7 @@ import fields
 import ./bundles { bundle_name }
 import ./plans { Plan }
 import ./spans { Span }
-import ./steps { chore_for, places_for, sits_out }
+import ./steps { chore_for, places_due, places_for, sits_out }
 
 // What one bundle needs at one step.
 pub data Instruction { bundle: Text, threads: Int, untie: Text, tie: Text, next: Text }
@@ -11,6 +11,20 @@ pub data Instruction { bundle: Text, threads: Int, untie: Text, tie: Text, next:
 pub Instruction is fields.Fields
 
 pub fn instruction_for(plan: Plan, bundle: Int, step: Int) -> Instruction {
+  claim result.bundle == bundle_name(bundle) and result.threads == plan.bundles[bundle].threads.size
+
+  // Its lists have just the ties that come off or go on at this step.
+  claim result.untie == listed(places_due(:untie, plan.bindings[bundle], step))
+  claim result.tie == listed(places_due(:tie, plan.bindings[bundle], step))
+  claim if plan.baths.get(step) is some(dye) {
+    result.next
+      == if plan.bindings[bundle].is_dipped[step] {
+        "Dip in {dye.name}"
+      } else {
+        "Keep out of the {dye.name}"
+      }
+  }
+
   binding = plan.bindings[bundle]
   Instruction {
     bundle: bundle_name(bundle),
@@ -26,6 +40,9 @@ pub fn instruction_for(plan: Plan, bundle: Int, step: Int) -> Instruction {
 }
 
 pub fn instructions(plan: Plan, step: Int) -> List<Instruction> {
+  claim result.size == plan.bundles.size
+  claim every bundle, row in result { row == instruction_for(plan, bundle, step) }
+
   List.filled_by(plan.bundles.size, bundle => instruction_for(plan, bundle, step))
 }
 

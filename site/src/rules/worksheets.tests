@@ -36,3 +36,19 @@ test "doing just what the sheet says dyes the yarn as planned" (thread: Thread, 
   expect not is_tied.has(true)
   for cm, color in thread { expect color_after(dips[cm]) == outcome(baths, color) }
 }
+
+test "pointing at a centimeter says what the sheet does" (thread: Thread, baths: Baths) {
+  plan = plans.plan_for([thread], baths)
+  for step in 0..=baths.size {
+    line = instruction_for(plan, 0, step)
+    for cm in 0..thread.size {
+      said = spot_summary(plan, step, 0, cm)
+      for (verb, places) in [("Tie", line.tie), ("Untie", line.untie)] {
+        match places.split_text(", ").list().first_where(place => centimeters_in(place).has(cm)) {
+          some(place) => { expect said.contains("{verb} {place} cm") }
+          none => { expect not said.contains(verb) }
+        }
+      }
+    }
+  }
+}

@@ -1,6 +1,8 @@
 import test_tabs { BrowserTab, css }
-import ../looking { open_design, open_studio, press, slide }
+import ../looking { open_design, open_studio, press, rows_wanted, slide }
+import ../rules/presets { Preset }
 import ../rules/samples { lopsided }
+import ../rules/steps { step_title }
 
 with test_tabs
 
@@ -40,4 +42,13 @@ test "a lopsided cloth goes on the loom from left to right" {
     "A × 4 1–4", "B × 1 5", "C × 1 6", "D × 1 7", "E × 1 8", "D × 1 9", "C × 1 10", "B × 1 11",
     "F × 3 12–14", "G × 3 15–17", "A × 3 18–20",
   ]
+}
+
+test "every row of every step is on the page, whole" {
+  design = each(lopsided(), Preset.bukhara.design())
+  (tab, plan) = (open_design(design), design.plan())
+  for step in 0..=design.baths.size {
+    show_step(tab, step_title(plan, step))
+    expect rows(tab) == rows_wanted(plan, step)
+  }
 }
