@@ -57,6 +57,12 @@ pub fn Color.is_made_by(self, dips: [Dye]) -> Bool {
 
 pub fn color_after(dips: [Dye]) -> Color? { Color.all.first_where(color => color.is_made_by(dips)) }
 
+// The same dips never make two different colors.
+pub proof fn recipes_differ(one: Color, other: Color) {
+  require every dye: Dye { count_of(dye, one.recipe) == count_of(dye, other.recipe) }
+  claim one == other
+}
+
 pub fn can_make(baths: [Dye], color: Color) -> Bool {
   claim result == every dye: Dye { count_of(dye, color.recipe) <= count_of(dye, baths) }
 

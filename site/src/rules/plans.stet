@@ -1,7 +1,7 @@
 // The whole plan for a warp: its bundles, their ties, and the colors that the baths can't make.
 import ./bundles { Bundle, bundle_up, has_each_thread_once, threads_in, times_listed }
-import ./dyes { Color, can_make, color_after }
-import ./routes { Baths, dips_along, route_for }
+import ./dyes { Color, can_make, color_after, recipes_differ }
+import ./routes { Baths, dips_along, is_nearest, max_baths, outcome, route_for, suits }
 import ./stripes { Thread }
 import ./ties { Binding, bind }
 
@@ -15,7 +15,13 @@ pub type Plan {
   claim @bindings.size == @bundles.size
   claim every at, bundle in @bundles { @bindings[at].is_workable(bundle.colors.size, @baths.size) }
   claim every binding in @bindings { binding.is_dipped.size == @baths.size }
+  claim every at, bundle in @bundles { is_bound_for(bundle.colors, @bindings[at], @baths) }
   claim has_each_thread_once(@bundles)
+
+// Each centimeter takes as much of its color's recipe as the baths have, and no other dye.
+spec fn is_bound_for(colors: [Color], binding: Binding, baths: Baths) -> Bool {
+  every cm, color in colors { suits(route_taken(binding, cm, baths.size), baths, color) }
+}
 
 pub fn plan_for(warp: [Thread], baths: Baths) -> Plan {
   claim result.baths == baths and result.bundles == bundle_up(warp)
@@ -60,13 +66,15 @@ fn flagged_colors(warp: [Thread], baths: Baths) -> List<Color> {
 fn binding_for(colors: [Color], baths: Baths, routes: [List<Bool>]) -> Binding {
   proved require routes == Color.all.map(color => route_for(baths, color))
   claim result.is_workable(colors.size, baths.size)
+  claim is_bound_for(colors, result, baths)
   claim every cm, color in colors {
     can_make(baths, color) == comes_out(color, result, baths, cm)
   }
 
   binding = bind(colors.map(color => routes[Int(color)]), baths.size)
   prove every cm, color in colors {
-    can_make(baths, color) == comes_out(color, binding, baths, cm)
+    suits(route_taken(binding, cm, baths.size), baths, color)
+      and can_make(baths, color) == comes_out(color, binding, baths, cm)
   } by {
     prove routes[Int(color)] == route_for(baths, color)
     prove route_taken(binding, cm, baths.size) == route_for(baths, color)
@@ -80,17 +88,65 @@ spec fn comes_out(color: Color, binding: Binding, baths: Baths, cm: Int) -> Bool
 }
 
 fn route_taken(binding: Binding, cm: Int, baths_done: Size) -> List<Bool> {
+  require baths_done <= max_baths
+
   List.filled_by(baths_done, bath => binding.takes_dye(cm, bath))
 }
 
 // A bundle's colors after some of the baths. They're found by following its ties, and not from the
 // pattern, so the pictures show what the plan would really give.
 pub fn Plan.dyed(self, bundle: Int, baths_done: Size) -> Thread {
+  claim result.size == @bundles[bundle].colors.size
+  claim every cm, color in result {
+    color.is_made_by(
+      dips_along(@baths[..baths_done], route_taken(@bindings[bundle], cm, baths_done))
+    )
+  }
+
+  claim if baths_done == @baths.size {
+    every cm, planned in @bundles[bundle].colors { is_nearest(result[cm], @baths, planned) }
+  }
+
   List.filled_by(@bundles[bundle].colors.size, cm => {
     route = route_taken(@bindings[bundle], cm, baths_done)
     color_after(dips_along(@baths[..baths_done], route))
       else panic("every part of a recipe is a color")
   })
+}
+
+// Every bundle's colors after the last bath.
+pub fn Plan.finished(self) -> List<Thread> {
+  claim result.size == @bundles.size
+  claim every at, bundle in @bundles {
+    result[at].size == bundle.colors.size
+      and every cm, planned in bundle.colors { is_nearest(result[at][cm], @baths, planned) }
+  }
+
+  List.filled_by(@bundles.size, bundle => @dyed(bundle, @baths.size))
+}
+
+// The cloth is drawn from `finished` and `threading`. Together they give each thread of the warp
+// its planned colors, or for a flagged color, the one that the notice names.
+pub fn the_cloth_is_as_planned(warp: [Thread], baths: Baths, thread: Size, cm: Size) -> Bool {
+  require thread < warp.size and cm < warp[thread].size
+  claim result
+
+  plan = plan_for(warp, baths)
+  (threading, finished) = (plan.threading(), plan.finished())
+  if threading.size != warp.size { return false }
+  woven = finished[threading[thread]]
+  prove plan.bundles[threading[thread]].colors == warp[thread]
+  if woven.size != warp[thread].size { return false }
+
+  planned = warp[thread][cm]
+  named = outcome(baths, planned)
+  prove is_nearest(woven[cm], baths, planned)
+  proof recipes_differ(woven[cm], named)
+  prove if can_make(baths, planned) { woven[cm] == planned } by {
+    recipes_differ(woven[cm], planned)
+  }
+
+  woven[cm] == named and (woven[cm] != planned) == plan.flagged.has(planned)
 }
 
 pub fn Plan.thread_count(self) -> Int { @bundles.sum(bundle => bundle.threads.size) }

@@ -31,7 +31,7 @@ spec fn dips_before(end: Int, dye: Dye, baths: [Dye], route: [Bool]) -> Int {
 }
 
 // Whether a route takes as much of the color's recipe as the baths have, and nothing else.
-fn suits(route: [Bool], baths: [Dye], color: Color) -> Bool {
+pub fn suits(route: [Bool], baths: [Dye], color: Color) -> Bool {
   if route.size != baths.size { return false }
   dips = dips_along(baths, route)
   Dye.all.all(dye => count_of(dye, dips) == min(count_of(dye, color.recipe), count_of(dye, baths)))
@@ -84,8 +84,17 @@ fn times_tied(route: [Bool]) -> Int { runs(route.map(takes_dye => not takes_dye)
 
 // The color that comes out where this one was planned.
 pub fn outcome(baths: Baths, color: Color) -> Color {
+  claim is_nearest(result, baths, color)
+
   color_after(dips_along(baths, earliest_route(baths, color)))
     else panic("every part of a recipe is a color")
+}
+
+// Whether `actual` has as much of the planned color's recipe as the baths do, and nothing else.
+pub spec fn is_nearest(actual: Color, baths: [Dye], planned: Color) -> Bool {
+  every dye: Dye {
+    count_of(dye, actual.recipe) == min(count_of(dye, planned.recipe), count_of(dye, baths))
+  }
 }
 
 // A color is only flagged if no way of tying could make it.

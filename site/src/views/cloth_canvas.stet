@@ -13,7 +13,7 @@ const max_density = 6.0
 
 const spreading_ms = 1400.0
 
-live dyed = List.filled_by(studio.plan.bundles.size, at => studio.plan.dyed(at, studio.baths.size))
+live dyed = studio.plan.finished()
 
 // `closeness` is how many times the canvas is enlarged on the screen.
 pub view ClothCanvas(room: Extent, closeness: F64, is_woven: Bool, ...canvas) {
