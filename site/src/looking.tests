@@ -1,6 +1,6 @@
 // Reads the pictures as someone would with a ruler.
 import json
-import test_tabs { BrowserTab, TestColor, css, open_blank_tab, open_tab, wait }
+import test_tabs { BoundingBox, BrowserTab, TestColor, css, open_blank_tab, open_tab, wait }
 import ./rules/designs { Design }
 import ./rules/dyes { Color }
 import ./rules/plans { Plan }
@@ -28,12 +28,16 @@ pub fn nearest_color(seen: TestColor) -> Color? {
   })
 }
 
-// The color that's `across` and `down` centimeters from the corner of a cloth of this size.
-pub fn cloth_color(tab: BrowserTab, size: (F64, F64), across: F64, down: F64) -> Color? {
-  box = tab.bounding_box(css("#cloth"))
+// The point that's `across` and `down` centimeters from the corner of a cloth of this size.
+pub fn cloth_point(box: BoundingBox, size: (F64, F64), across: F64, down: F64) -> (F64, F64) {
   scale = min((box.width - 24.0) / size.0, (box.height - 56.0) / size.1)
   x = box.width / 2.0 + (across - size.0 / 2.0) * scale
   y = box.height / 2.0 + (down - size.1 / 2.0) * scale
+  (x, y)
+}
+
+pub fn cloth_color(tab: BrowserTab, size: (F64, F64), across: F64, down: F64) -> Color? {
+  (x, y) = cloth_point(tab.bounding_box(css("#cloth")), size, across, down)
   nearest_color(tab.color_at(css("#cloth"), x, y))
 }
 

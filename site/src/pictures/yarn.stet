@@ -11,13 +11,41 @@ pub data Picture { width: Int, height: Int, pixels: List<u8> }
 
 // `dyed` has each bundle's colors, and `threading` and `slips` have an item for each thread.
 pub fn yarn_picture(dyed: [List<Color>], threading: [Int], slips: [Int]) -> Picture {
+  require every colors in dyed { colors.size == dyed[0].size }
+  claim result.width == threading.size and result.height * mm_per_row == dyed[0].size * 10
+  claim result.pixels.size == result.width * result.height * 4
+
+  // Every thread shows its own bundle from end to end, moved up or down by its own slip.
+  claim every thread, bundle in threading {
+    every row in 0..result.height {
+      shows(result.pixels, result.width, thread, row, shades_along(dyed[bundle]), slips[thread])
+    }
+  }
+
   shades = dyed.map(colors => shades_along(colors))
   length = shades[0].size
   (width, height) = (threading.size, length / mm_per_row)
   var pixels = List.filled(width * height * 4, u8(255))
   for thread, bundle in threading {
+    // The columns to the left are done.
+    invariant every done in 0..thread {
+      0 <= threading[done] < shades.size and done < slips.size and every row in 0..height {
+        shows(pixels, width, done, row, shades[threading[done]], slips[done])
+      }
+    }
+
     (along, slip, sheen) = (shades[bundle], slips[thread], sheen_of(thread))
+    spec before = pixels
     for row in 0..height {
+      // This column is done above this row, and no other has changed.
+      invariant every other in 0..thread {
+        every level in 0..height {
+          rgb_at(pixels, level * width + other) == rgb_at(before, level * width + other)
+        }
+      }
+
+      invariant every above in 0..row { shows(pixels, width, thread, above, along, slip) }
+
       // A thread that has slid shows a little more of its last color at the other end.
       shade = along[(row * mm_per_row - slip).clamp(0, length - 1)]
       at = (row * width + thread) * 4
@@ -30,11 +58,38 @@ pub fn yarn_picture(dyed: [List<Color>], threading: [Int], slips: [Int]) -> Pict
   Picture { width, height, pixels }
 }
 
+// Whether a thread's pixel has the shade from `slip` millimeters further up, in that thread's
+// light.
+spec fn shows(pixels: [u8], width: Int, thread: Size, row: Int, along: [Rgb], slip: Int) -> Bool {
+  shade = along.get(max(0, min(row * mm_per_row - slip, along.size - 1))) else return false
+  sheen = sheen_of(thread)
+  rgb_at(pixels, row * width + thread)
+    == (Int(shade.red) * sheen / 256, Int(shade.green) * sheen / 256, Int(shade.blue) * sheen / 256)
+}
+
+spec fn rgb_at(pixels: [u8], pixel: Int) -> (Int, Int, Int) {
+  if pixel < 0 or pixel * 4 + 3 >= pixels.size { return (-1, -1, -1) }
+  (Int(pixels[pixel * 4]), Int(pixels[pixel * 4 + 1]), Int(pixels[pixel * 4 + 2]))
+}
+
 // No two threads catch the light quite alike. This is out of 256.
-fn sheen_of(thread: Int) -> Int { 256 - (thread * thread * 31 + thread * 7) % 101 / 6 }
+fn sheen_of(thread: Size) -> Int {
+  claim 240 <= result <= 256
+
+  place = thread % 101
+  256 - (place * place * 31 + place * 7) % 101 / 6
+}
 
 // The shade at each millimeter, which blends into the next color near the end of a tie.
 fn shades_along(colors: [Color]) -> List<Rgb> {
+  claim result.size == colors.size * 10
+
+  // Each millimeter has just its centimeter's color, unless another begins within 3 mm.
+  claim every mm, shade in result {
+    (above, below) = (colors[max(mm - 3, 0) / 10], colors[min((mm + 3) / 10, colors.size - 1)])
+    if above == below { shade == colors[mm / 10].rgb() }
+  }
+
   List.filled_by(colors.size * 10, mm => {
     (cm, into) = (mm / 10, mm % 10)
     neighbor = (if into < 5 { cm - 1 } else { cm + 1 }).clamp(0, colors.size - 1)
