@@ -1,10 +1,8 @@
 // Paints the binding chart: every bundle at full length, as it comes out of one step.
 import browser
-import ../rules/bundles { bundle_name }
+import ../rules/charts { Lane }
 import ../rules/dyes { Color }
-import ../rules/plans { Plan }
 import ../rules/spans { Span, runs }
-import ../rules/steps { Chore, chore_for, sits_out }
 import ./layout { Area, ChartLayout }
 import ./pens { Pen, fill_area }
 
@@ -20,30 +18,24 @@ const yarn_share = 0.56
 const tie_share = 0.8
 const flag_share = 0.16
 
-pub fn paint_chart(pen: Pen, plan: Plan, step: Int, chart: ChartLayout) {
+pub fn paint_chart(pen: Pen, lanes: [Lane], chart: ChartLayout) {
   pen.text_baseline = :middle
-  paint_ruler(pen, plan.bundles[0].colors.size, chart)
-  for at, bundle in plan.bundles {
-    pen.global_alpha = if sits_out(plan.bindings[at], step) { 0.3 } else { 1.0 }
-    paint_labels(pen, at, bundle.threads.size, chart)
-    paint_yarn(pen, at, plan.dyed(at, min(step + 1, plan.baths.size)), chart)
-    for tie in plan.bindings[at].ties {
-      chore = chore_for(tie, step) else continue
-      paint_chore(pen, chore, chart.stretch(at, tie.along, tie_share))
+  paint_ruler(pen, lanes[0].colors.size, chart)
+  for at, lane in lanes {
+    pen.global_alpha = if lane.sits_out { 0.3 } else { 1.0 }
+    paint_labels(pen, at, lane, chart)
+    paint_yarn(pen, at, lane.colors, chart)
+    for place in lane.to_untie { paint_untied(pen, chart.stretch(at, place, tie_share)) }
+    for place in lane.to_keep {
+      paint_tie(pen, chart.stretch(at, place, tie_share), old_tape)
+    }
+
+    for place in lane.to_tie {
+      paint_tie(pen, chart.stretch(at, place, tie_share), fresh_tape)
     }
 
     pen.global_alpha = 1
-    for place in runs(bundle.colors.map(color => plan.flagged.has(color))) {
-      paint_flag(pen, chart.stretch(at, place, flag_share))
-    }
-  }
-}
-
-fn paint_chore(pen: Pen, chore: Chore, area: Area) {
-  match chore {
-    :tie => paint_tie(pen, area, fresh_tape)
-    :keep => paint_tie(pen, area, old_tape)
-    :untie => paint_untied(pen, area)
+    for place in lane.flagged { paint_flag(pen, chart.stretch(at, place, flag_share)) }
   }
 }
 
@@ -67,14 +59,14 @@ fn paint_ruler(pen: Pen, length: Int, chart: ChartLayout) {
 }
 
 // A bundle has its letter above it, and its count of threads below.
-fn paint_labels(pen: Pen, bundle: Int, thread_count: Int, chart: ChartLayout) {
+fn paint_labels(pen: Pen, bundle: Int, lane: Lane, chart: ChartLayout) {
   (middle, room) = (chart.middle_of(bundle), chart.lane_width - 3.0)
   pen.text_align = :center
   pen.fill_style = ink
   pen.font = "bold 11px sans-serif"
-  pen.fill_text(bundle_name(bundle), middle, chart.lanes.top - 12.0, room)
+  pen.fill_text(lane.name, middle, chart.lanes.top - 12.0, room)
   pen.font = "9px sans-serif"
-  pen.fill_text("{thread_count}", middle, chart.lanes.top + chart.lanes.height + 11.0, room)
+  pen.fill_text("{lane.thread_count}", middle, chart.lanes.top + chart.lanes.height + 11.0, room)
 }
 
 fn paint_yarn(pen: Pen, bundle: Int, colors: [Color], chart: ChartLayout) {

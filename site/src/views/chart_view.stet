@@ -3,6 +3,7 @@ import widgets/tabs
 import ../pictures/chart { paint_chart }
 import ../pictures/layout { ChartLayout, Extent, chart_layout }
 import ../pictures/pens { fresh_pen }
+import ../rules/charts { lanes_for }
 import ../rules/steps { step_summary, step_title }
 import ../rules/worksheets { spot_summary }
 import ../studio
@@ -13,7 +14,7 @@ import ./swatches { Swatch }
 pub view ChartView() {
   var room = Extent {}
 
-  live lanes = chart_layout(@room, studio.plan.bundles.size, studio.pattern.length)
+  live layout = chart_layout(@room, studio.plan.bundles.size, studio.pattern.length)
 
   <section class="chart light" aria-labelledby="chart-title">
     <header>
@@ -25,7 +26,7 @@ pub view ChartView() {
     </header>
     <tabs.Panel id="steps">
       <Measured room={edit @room}>
-        <TraceableChart lanes={@lanes}/>
+        <TraceableChart layout={@layout}/>
       </Measured>
     </tabs.Panel>
     <footer>
@@ -36,7 +37,7 @@ pub view ChartView() {
         }
       </p>
       <Legend/>
-      if @lanes.size.width > @room.width {
+      if @layout.size.width > @room.width {
         <small class="muted">"Scroll the chart sideways for more bundles →"</small>
       }
     </footer>
@@ -58,10 +59,10 @@ pub view StepTabs(id: HtmlName) {
   </tabs.Tabs>
 }
 
-view TraceableChart(lanes: ChartLayout) {
+view TraceableChart(layout: ChartLayout) {
   fn follow(pointer: PointerEvent) {
-    cm = lanes.cm_at(pointer.y)
-    viewing.trace_spot(lanes.bundle_at(pointer.x).map(bundle => viewing.Spot { bundle, cm }))
+    cm = layout.cm_at(pointer.y)
+    viewing.trace_spot(layout.bundle_at(pointer.x).map(bundle => viewing.Spot { bundle, cm }))
   }
 
   fn step_along(by: Int) {
@@ -74,7 +75,7 @@ view TraceableChart(lanes: ChartLayout) {
     id="chart"
     tabindex="0"
     step={viewing.step}
-    lanes={lanes}
+    layout={layout}
     on.pointermove={if not event.touch { follow(event) }}
     on.pointerup={follow(event)}
     on.pointerleave={if not event.touch { viewing.trace_spot(none) }}
@@ -86,29 +87,29 @@ view TraceableChart(lanes: ChartLayout) {
   if viewing.bundle is some(bundle) {
     <div
       id="traced-lane"
-      style.left="{lanes.middle_of(bundle)}px"
-      style.width="{lanes.lane_width + 2.0}px"
+      style.left="{layout.middle_of(bundle)}px"
+      style.width="{layout.lane_width + 2.0}px"
     ></div>
   }
 }
 
-pub view ChartCanvas(step: Int, lanes: ChartLayout, ...canvas) {
+pub view ChartCanvas(step: Int, layout: ChartLayout, ...canvas) {
   var surface: HTMLCanvasElement? = none
 
   task paint {
-    restart on @surface, studio.plan, step, lanes
+    restart on @surface, studio.plan, step, layout
 
     await next_draw()
     canvas = @surface else return
-    pen = fresh_pen(canvas, lanes.size, window.device_pixel_ratio.clamp(2.0, 3.0)) else return
-    paint_chart(pen, studio.plan, step, lanes)
+    pen = fresh_pen(canvas, layout.size, window.device_pixel_ratio.clamp(2.0, 3.0)) else return
+    paint_chart(pen, lanes_for(studio.plan, step), layout)
   }
 
   <canvas
     role="img"
     aria-label="The bundles and their ties at {step_title(studio.plan, step)}"
-    style.width="{lanes.size.width}px"
-    style.height="{lanes.size.height}px"
+    style.width="{layout.size.width}px"
+    style.height="{layout.size.height}px"
     on.mount={@surface = element}
     ...
   ></canvas>

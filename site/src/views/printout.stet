@@ -54,7 +54,7 @@ view PrintedStep(step: Int) {
     <Legend/>
     <ChartCanvas
       step={step}
-      lanes={chart_layout(picture_room, studio.plan.bundles.size, studio.pattern.length)}
+      layout={chart_layout(picture_room, studio.plan.bundles.size, studio.pattern.length)}
     />
     <StepTable step={step}/>
   </section>

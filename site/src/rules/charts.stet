@@ -1,0 +1,65 @@
+// What the binding chart has to show. pictures/chart.stet paints just this.
+import ./bundles { bundle_name }
+import ./designs { Design }
+import ./plans { Plan }
+import ./slippage { Slip }
+import ./spans { Span, runs }
+import ./steps { places_due, places_for, sits_out }
+import ./stripes { Thread }
+
+// One bundle at full length, as it comes out of one step.
+pub data Lane {
+  name: Text,
+  thread_count: Int,
+  sits_out: Bool,
+  colors: Thread,
+  to_tie: List<Span>,
+  to_keep: List<Span>,
+  to_untie: List<Span>,
+  flagged: List<Span>,
+}
+
+pub fn lanes_for(plan: Plan, step: Size) -> List<Lane> {
+  claim result.size == plan.bundles.size
+  claim every at, lane in result { lane == lane_for(plan, at, step) }
+
+  List.filled_by(plan.bundles.size, at => lane_for(plan, at, step))
+}
+
+fn lane_for(plan: Plan, at: Int, step: Size) -> Lane {
+  claim result.name == bundle_name(at) and result.thread_count == plan.bundles[at].threads.size
+  claim result.sits_out == (step < plan.baths.size and not plan.bindings[at].is_dipped[step])
+  claim result.colors
+    == plan.dyed(at, if step < plan.baths.size { step + 1 } else { plan.baths.size })
+
+  // It has every tie that's dealt with at this step, and no other.
+  claim result.to_tie == places_due(:tie, plan.bindings[at], step)
+  claim result.to_keep == places_due(:keep, plan.bindings[at], step)
+  claim result.to_untie == places_due(:untie, plan.bindings[at], step)
+
+  claim every cm, planned in plan.bundles[at].colors {
+    result.flagged.count(place => place.has(cm)) == Int(plan.flagged.has(planned))
+  }
+
+  (bundle, binding) = (plan.bundles[at], plan.bindings[at])
+  Lane {
+    name: bundle_name(at),
+    thread_count: bundle.threads.size,
+    sits_out: sits_out(binding, step),
+    colors: plan.dyed(at, min(step + 1, plan.baths.size)),
+    to_tie: places_for(:tie, binding, step),
+    to_keep: places_for(:keep, binding, step),
+    to_untie: places_for(:untie, binding, step),
+    flagged: runs(bundle.colors.map(color => plan.flagged.has(color))),
+  }
+}
+
+pub proof fn slippage_leaves_the_chart_alone(
+  design: Design,
+  slip: Slip,
+  slip_seed: u32,
+  step: Size,
+) {
+  claim lanes_for(Design { ..design, slip, slip_seed }.plan(), step)
+    == lanes_for(design.plan(), step)
+}
