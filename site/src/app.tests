@@ -1,11 +1,7 @@
 import json
 import test_tabs { css, wait }
 import ./looking { cloth_color, open_studio }
-import ./rules/designs { Design }
-import ./rules/dyes { Color, Dye }
-import ./rules/patterns { Pattern }
-import ./rules/presets { Preset }
-import ./rules/stripes { Colors, Stripe }
+import ./rules/samples { largest }
 
 with test_tabs
 
@@ -75,18 +71,8 @@ test "the page fits a phone and a tablet" {
 
 test "the widest and longest cloth is drawn, and has every bundle on its sheet" {
   set_time_limit(120s)
-  first = Preset.bukhara.design()
-  cloud = Stripe { ..first.pattern.stripes[4], threads_per_cell: 12 }
-  clouds = List.filled_by(8, id => Stripe {
-    ..cloud,
-    id,
-    colors: Colors { ..cloud.colors, ground: Color.all[id + 8] },
-  })
-
-  pattern = Pattern { stripes: clouds, length: 240, across: :beyond }
-
   tab = open_studio()
-  tab.store(:local, "design", json.encode(Design { pattern, baths: Dye.all }))
+  tab.store(:local, "design", json.encode(largest()))
   wait(100ms)
   expect tab.texts(css("#cloth-size")) == ["480.0 × 240 cm · 4,800 threads"]
   expect tab.count(css(".worksheet tbody tr")) == 8 * 13

@@ -9,7 +9,9 @@
 //     .......
 //     ...*...
 import ./designs { Design }
+import ./dyes { Color, Dye }
 import ./patterns { Pattern }
+import ./presets { Preset }
 import ./stripes { Colors, Stripe }
 import ./tiles { Tile }
 
@@ -46,4 +48,18 @@ pub fn lopsided() -> Design {
     baths: [:indigo, :cochineal, :madder, :indigo],
     sett: 4,
   }
+}
+
+// It has 104 bundles, which are 240 cm long, and five baths.
+pub fn largest() -> Design {
+  first = Preset.bukhara.design()
+  cloud = Stripe { ..first.pattern.stripes[4], threads_per_cell: 12 }
+  clouds = List.filled_by(8, id => Stripe {
+    ..cloud,
+    id,
+    colors: Colors { ..cloud.colors, ground: Color.all[id + 8] },
+  })
+
+  pattern = Pattern { stripes: clouds, length: 240, across: :beyond }
+  Design { pattern, baths: Dye.all }
 }

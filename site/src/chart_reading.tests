@@ -1,0 +1,89 @@
+// Reads a binding chart back from its pixels, and compares it with the plan.
+import test_tabs { BrowserTab, TestColor }
+import ./looking { nearest_color }
+import ./rules/dyes { Color }
+import ./rules/plans { Plan }
+import ./rules/spans { Span }
+
+pub data Chart { tab: BrowserTab, canvas: Text, bundles: Span, length: Int, lane_width: F64, cm_height: F64 }
+
+// The chart in this canvas, which should have a lane for each of these bundles.
+pub fn chart_in(tab: BrowserTab, canvas: Str, bundles: Span, length: Int) -> Chart {
+  box = tab.bounding_box(canvas)
+  lane_width = min(64.0, (box.width - 52.0) / F64(bundles.to - bundles.from))
+  Chart { tab, canvas, bundles, length, lane_width, cm_height: (box.height - 56.0) / F64(length) }
+}
+
+pub fn Chart.middle_of(self, bundle: Int) -> F64 {
+  38.0 + @lane_width * (F64(bundle - @bundles.from) + 0.5)
+}
+
+pub fn Chart.level_of(self, cm: F64) -> F64 { 28.0 + @cm_height * cm }
+
+// `aside` is a share of the lane's width from its middle, and `down` is in pixels.
+pub fn Chart.pixel(self, bundle: Int, cm: Int, aside: F64, down: F64 = 0.0) -> TestColor {
+  @tab.color_at(@canvas, @middle_of(bundle) + aside * @lane_width, @level_of(F64(cm) + 0.5) + down)
+}
+
+// One centimeter in every `stride` of each bundle, and its last. Neighbors get different ones.
+pub fn Chart.spots(self, stride: Int) -> List<(Int, Int)> {
+  var spots = List<(Int, Int)>()
+  for bundle in @bundles.from..@bundles.to {
+    for cm in 0..@length {
+      if (bundle + cm) % stride == 0 or cm == @length - 1 { spots.push((bundle, cm)) }
+    }
+  }
+
+  spots
+}
+
+pub fn Chart.expect_step(self, plan: Plan, step: Int, stride: Int) {
+  colors = List.filled_by(plan.bundles.size, at => plan.dyed(at, min(step + 1, plan.baths.size)))
+  for (bundle, cm) in @spots(stride) {
+    binding = plan.bindings[bundle]
+    ties = binding.ties.filter(tie => tie.along.from <= cm < tie.along.to)
+    wanted = Reading {
+      surface: match ties.first_where(tie => tie.baths.from <= step < tie.baths.to) {
+        none => :yarn(colors[bundle][cm])
+        some(tie) => if tie.baths.from == step { :new_tie } else { :old_tie }
+      },
+      is_faded: binding.is_dipped.get(step) == false,
+      is_flagged: plan.flagged.has(plan.bundles[bundle].colors[cm]),
+      is_dashed: @can_read_dashes() and ties.any(tie => tie.baths.to == step),
+    }
+
+    expect (step, bundle, cm, @reading_at(bundle, cm)) == (step, bundle, cm, wanted)
+  }
+}
+
+type Surface = yarn(Color?) | new_tie | old_tie
+data Reading { surface: Surface, is_faded: Bool, is_flagged: Bool, is_dashed: Bool }
+
+// A flag runs down the middle of a lane, the yarn shows beside it, and dashes go down the edge.
+fn Chart.reading_at(self, bundle: Int, cm: Int) -> Reading {
+  seen = @pixel(bundle, cm, 0.21)
+  surface = surface_of(seen)
+  Reading {
+    surface,
+    is_faded: seen.a < 255,
+    is_flagged: @pixel(bundle, cm, 0.0) == TestColor { r: 240, g: 20, b: 74, a: 255 },
+    is_dashed: @can_read_dashes()
+      and surface is :yarn(_)
+      and [-1.0, 1.0].any(down => @pixel(bundle, cm, 0.4, down: down).a > 64),
+  }
+}
+
+// On a finer chart, a whole centimeter can fall between two dashes.
+pub fn Chart.can_read_dashes(self) -> Bool { @cm_height >= 4.0 }
+
+fn surface_of(seen: TestColor) -> Surface {
+  if seen.a == 0 { return :yarn(none) }
+
+  // In a faded lane the yarn shows through a tie, so it's told by being two layers deep.
+  if 100 < seen.a < 255 { return :old_tie }
+  if (seen.r - seen.g).abs() < 6 and (seen.r - seen.b).abs() < 6 {
+    return if seen.r < 160 { :new_tie } else { :old_tie }
+  }
+
+  :yarn(nearest_color(TestColor { ..seen, a: 255 }))
+}
