@@ -1,5 +1,5 @@
 import test_tabs { BrowserTab, TestColor, css, wait }
-import ../chart_reading { Chart, chart_in }
+import ../chart_reading { Chart, chart_in, loops_in }
 import ../looking { chart_step, open_design, press, slide }
 import ../rules/designs { Design }
 import ../rules/presets { Preset }
@@ -40,9 +40,38 @@ test "so does a chart that's too wide to be seen at once" {
   expect_every_step(tab, largest(), 80)
 }
 
+fn first_chart() -> Chart {
+  chart_of(open_design(Preset.bukhara.design()), Preset.bukhara.design())
+}
+
+test "each lane has its own bundle's letter above it" {
+  set_time_limit(240s)
+  chart = first_chart()
+  names = "A B C D E F G H I J K L M N O P Q R S T U V W X Y Z AA AB AC".words().list()
+  for bundle, name in names {
+    expect (name, chart.loops_above(bundle)) == (name, some(loops_in(name)))
+  }
+}
+
+test "lanes have their counts of threads below them" {
+  set_time_limit(120s)
+  chart = first_chart()
+  for (bundle, count) in [(0, "36"), (3, "10"), (4, "28"), (15, "16"), (16, "18"), (28, "9")] {
+    expect (count, chart.loops_below(bundle)) == (count, some(loops_in(count)))
+  }
+}
+
+test "the ruler's numbers are level with the centimeters that they name" {
+  set_time_limit(240s)
+  chart = first_chart()
+  for cm in 0..=100 by 10 {
+    expect (cm, chart.loops_on_ruler(cm)) == (cm, some(loops_in("{cm}")))
+  }
+}
+
 // Bundle F is tied at 20–25 and 25–31 for the weld, and those come off at different times.
 test "a pale seam parts two ties that touch" {
-  chart = chart_of(open_design(Preset.bukhara.design()), Preset.bukhara.design())
+  chart = first_chart()
   is_pale = [24.0, 25.0, 26.0].map(
     cm => chart.tab.color_at(chart.canvas, chart.middle_of(5), chart.level_of(cm)).r > 200
   )
