@@ -1,6 +1,9 @@
-import test_tabs { css, wait }
-import ../looking { nearest_color, open_studio }
+import test_tabs { BrowserTab, css, wait }
+import ../chart_reading { chart_in }
+import ../looking { cloth_point, nearest_color, open_design, open_studio, rows_wanted }
 import ../rules/dyes { Color }
+import ../rules/samples { lopsided }
+import ../rules/spans { Span }
 
 with test_tabs
 
@@ -24,4 +27,45 @@ test "the printout has every step, with its chart and every bundle" {
 
   tab.set_printing(false)
   expect tab.count(css(".printout")) == 0
+}
+
+fn print(tab: BrowserTab) {
+  tab.set_printing(true)
+  wait(100ms)
+}
+
+test "the printout names the flagged colors, and each legend explains their mark" {
+  tab = open_design(lopsided())
+  print(tab)
+  expect tab.texts(css(".printout .flags"))
+    == ["These baths can't make 2 colors. Gold comes out undyed Green comes out blue"]
+  expect tab.texts(css(".printout .legend-flag")).size == 5
+}
+
+test "each printed step has its own chart and its own lists" {
+  set_time_limit(120s)
+  (tab, plan) = (open_design(lopsided()), lopsided().plan())
+  print(tab)
+  for step in 0..=4 {
+    section = ".printout section:nth-of-type({step + 1})"
+    expect tab.texts(css("{section} tbody tr")) == rows_wanted(plan, step)
+    chart_in(tab, css("{section} canvas"), Span { from: 0, to: 7 }, 47).expect_step(plan, step, 3)
+  }
+}
+
+test "the printout has the cloth, its size, and the order on the loom" {
+  tab = open_design(lopsided())
+  order = tab.texts(css(".handfuls li"))
+  plan_size = tab.texts(css("#plan-size"))[0]
+  print(tab)
+  expect tab.texts(css(".printout > p"))[0]
+    == "5.0 × 47 cm · 20 threads · 4 threads per cm · {plan_size}"
+  expect order.size == 11 and tab.texts(css(".printout .handfuls li")) == order
+
+  // The fourth thread is the last of the red band, and the fifth is blue all along.
+  cloth = css(".printout > canvas")
+  for (across, color) in [(0.875, Color.red), (1.125, Color.blue)] {
+    (x, y) = cloth_point(tab.bounding_box(cloth), (5.0, 47.0), across, 46.44)
+    expect nearest_color(tab.color_at(cloth, x, y)) == color
+  }
 }
