@@ -39,6 +39,10 @@ pub fn chart_layout(room: Extent, bundle_count: Int, length: Int) -> ChartLayout
   }
 }
 
+pub fn lanes_that_fit(room: Extent) -> Int {
+  ((room.width - ruler_width - chart_right_margin) / narrowest_lane).floor().to_int_clamped(1, 1000)
+}
+
 pub fn ChartLayout.middle_of(self, bundle: Int) -> F64 {
   @lanes.left + (F64(bundle) + 0.5) * @lane_width
 }

@@ -19,11 +19,12 @@ pub data Lane {
   flagged: List<Span>,
 }
 
-pub fn lanes_for(plan: Plan, step: Size) -> List<Lane> {
-  claim result.size == plan.bundles.size
-  claim every at, lane in result { lane == lane_for(plan, at, step) }
+pub fn lanes_for(plan: Plan, step: Size, bundles: Span) -> List<Lane> {
+  require 0 <= bundles.from <= bundles.to <= plan.bundles.size
+  claim result.size == bundles.to - bundles.from
+  claim every at, lane in result { lane == lane_for(plan, bundles.from + at, step) }
 
-  List.filled_by(plan.bundles.size, at => lane_for(plan, at, step))
+  List.filled_by(bundles.to - bundles.from, at => lane_for(plan, bundles.from + at, step))
 }
 
 fn lane_for(plan: Plan, at: Int, step: Size) -> Lane {
@@ -59,7 +60,9 @@ pub proof fn slippage_leaves_the_chart_alone(
   slip: Slip,
   slip_seed: u32,
   step: Size,
+  bundles: Span,
 ) {
-  claim lanes_for(Design { ..design, slip, slip_seed }.plan(), step)
-    == lanes_for(design.plan(), step)
+  require 0 <= bundles.from <= bundles.to <= design.plan().bundles.size
+  claim lanes_for(Design { ..design, slip, slip_seed }.plan(), step, bundles)
+    == lanes_for(design.plan(), step, bundles)
 }

@@ -1,7 +1,7 @@
 test "a lane has its bundle's colors so far, its chores and its flags" {
   thread: Thread = [:green, :gold, :red, :blue]
   plan = plans.plan_for([[:gold, :gold, :gold, :gold], thread, thread], [:weld, :indigo])
-  lanes = lanes_for(plan, 1)
+  lanes = lanes_for(plan, 1, Span { from: 0, to: 2 })
   expect lanes.map(lane => lane.sits_out) == [true, false]
   expect lanes[1] == Lane {
     name: "B",

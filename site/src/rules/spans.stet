@@ -32,3 +32,22 @@ pub fn runs(marks: [Bool]) -> List<Span> {
 
   spans
 }
+
+// Parts `0..count` into stretches of at most `most`, in order.
+pub fn pieces(count: Size, most: Size) -> List<Span> {
+  require most > 0
+  claim every span in result { 0 <= span.from < span.to <= min(count, span.from + most) }
+  claim every at in 0..count { result.count(span => span.has(at)) == 1 }
+
+  var spans = List<Span>(), from = 0
+  while from < count {
+    // Everything before `from` is in a piece.
+    invariant every at in 0..count { spans.count(span => span.has(at)) == Int(at < from) }
+
+    to = min(count, from + most)
+    spans.push(Span { from, to })
+    from = to
+  }
+
+  spans
+}

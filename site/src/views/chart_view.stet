@@ -4,6 +4,7 @@ import ../pictures/chart { paint_chart }
 import ../pictures/layout { ChartLayout, Extent, chart_layout }
 import ../pictures/pens { fresh_pen }
 import ../rules/charts { lanes_for }
+import ../rules/spans { Span }
 import ../rules/steps { step_summary, step_title }
 import ../rules/worksheets { spot_summary }
 import ../studio
@@ -75,6 +76,7 @@ view TraceableChart(layout: ChartLayout) {
     id="chart"
     tabindex="0"
     step={viewing.step}
+    bundles={Span { from: 0, to: studio.plan.bundles.size }}
     layout={layout}
     on.pointermove={if not event.touch { follow(event) }}
     on.pointerup={follow(event)}
@@ -93,16 +95,16 @@ view TraceableChart(layout: ChartLayout) {
   }
 }
 
-pub view ChartCanvas(step: Int, layout: ChartLayout, ...canvas) {
+pub view ChartCanvas(step: Int, bundles: Span, layout: ChartLayout, ...canvas) {
   var surface: HTMLCanvasElement? = none
 
   task paint {
-    restart on @surface, studio.plan, step, layout
+    restart on @surface, studio.plan, step, bundles, layout
 
     await next_draw()
     canvas = @surface else return
     pen = fresh_pen(canvas, layout.size, window.device_pixel_ratio.clamp(2.0, 3.0)) else return
-    paint_chart(pen, lanes_for(studio.plan, step), layout)
+    paint_chart(pen, lanes_for(studio.plan, step, bundles), layout)
   }
 
   <canvas

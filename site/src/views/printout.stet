@@ -1,6 +1,7 @@
 // On paper there are no tabs, so the printout has every step in turn. It's only drawn for printing.
 import browser
-import ../pictures/layout { Extent, chart_layout }
+import ../pictures/layout { Extent, chart_layout, lanes_that_fit }
+import ../rules/spans { pieces }
 import ../rules/steps { step_summary, step_title }
 import ../studio
 import ../viewing
@@ -52,10 +53,14 @@ view PrintedStep(step: Int) {
     <h2>{step_title(studio.plan, step)}</h2>
     <p>{step_summary(studio.plan, step)}</p>
     <Legend/>
-    <ChartCanvas
-      step={step}
-      layout={chart_layout(picture_room, studio.plan.bundles.size, studio.pattern.length)}
-    />
+    // Paper doesn't scroll, so a wide chart is printed in parts.
+    for bundles in pieces(studio.plan.bundles.size, lanes_that_fit(picture_room)) key bundles.from {
+      <ChartCanvas
+        step={step}
+        bundles={bundles}
+        layout={chart_layout(picture_room, bundles.to - bundles.from, studio.pattern.length)}
+      />
+    }
     <StepTable step={step}/>
   </section>
 }

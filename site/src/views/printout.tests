@@ -1,8 +1,8 @@
 import test_tabs { BrowserTab, css, wait }
-import ../chart_reading { chart_in }
+import ../chart_reading { chart_in, loops_in }
 import ../looking { cloth_point, nearest_color, open_design, open_studio, rows_wanted }
 import ../rules/dyes { Color }
-import ../rules/samples { lopsided }
+import ../rules/samples { largest, lopsided }
 import ../rules/spans { Span }
 
 with test_tabs
@@ -67,5 +67,21 @@ test "the printout has the cloth, its size, and the order on the loom" {
   for (across, color) in [(0.875, Color.red), (1.125, Color.blue)] {
     (x, y) = cloth_point(tab.bounding_box(cloth), (5.0, 47.0), across, 46.44)
     expect nearest_color(tab.color_at(cloth, x, y)) == color
+  }
+}
+
+test "a chart that's too wide for the paper is printed in parts, and not squeezed" {
+  set_time_limit(120s)
+  var design = largest()
+  (design.pattern.length, design.baths) = (40, [:madder, :indigo])
+  (tab, plan) = (open_design(design), design.plan())
+  tab.resize(700, 1000)
+  print(tab)
+  expect tab.count(css(".printout section canvas")) == 3 * 3
+  for part, (from, to, first_name) in [(0, 41, "A"), (41, 82, "AP"), (82, 104, "CE")] {
+    canvas = css(".printout section:nth-of-type(2) canvas:nth-of-type({part + 1})")
+    chart = chart_in(tab, canvas, Span { from, to }, 40)
+    expect chart.lane_width >= 15.0 and chart.loops_above(from) == loops_in(first_name)
+    chart.expect_step(plan, 1, 10)
   }
 }
