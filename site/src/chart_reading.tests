@@ -5,7 +5,14 @@ import ./rules/dyes { Color }
 import ./rules/plans { Plan }
 import ./rules/spans { Span }
 
-pub data Chart { tab: BrowserTab, canvas: Text, bundles: Span, length: Int, lane_width: F64, cm_height: F64 }
+pub data Chart {
+  tab: BrowserTab,
+  canvas: Text,
+  bundles: Span,
+  length: Int,
+  lane_width: F64,
+  cm_height: F64,
+}
 
 // The chart in this canvas, which should have a lane for each of these bundles.
 pub fn chart_in(tab: BrowserTab, canvas: Str, bundles: Span, length: Int) -> Chart {
@@ -94,13 +101,17 @@ pub fn loops_in(text: Str) -> Int {
   text.bytes.sum(letter => if "8B".has(letter) { 2 } else { Int("0469ADOPQR".has(letter)) })
 }
 
-pub fn Chart.loops_above(self, bundle: Int) -> Int? { @loops_around(@middle_of(bundle), 16.0, (16, 16)) }
+pub fn Chart.loops_above(self, bundle: Int) -> Int? {
+  @loops_around(@middle_of(bundle), 16.0, (16, 16))
+}
 
 pub fn Chart.loops_below(self, bundle: Int) -> Int? {
   @loops_around(@middle_of(bundle), @level_of(F64(@length)) + 10.5, (16, 12))
 }
 
-pub fn Chart.loops_on_ruler(self, cm: Int) -> Int? { @loops_around(18.0, @level_of(F64(cm)), (24, 12)) }
+pub fn Chart.loops_on_ruler(self, cm: Int) -> Int? {
+  @loops_around(18.0, @level_of(F64(cm)), (24, 12))
+}
 
 // The loops in a box of this size. It's none if the box is blank, or cuts through the ink.
 fn Chart.loops_around(self, x: F64, y: F64, size: (Int, Int)) -> Int? {

@@ -1,27 +1,71 @@
 // The order of the baths doesn't change the colors, but it does change how much there is to tie.
 import ./dyes { Dye }
 import ./plans { Plan, plan_for }
-import ./routes { Baths }
+import ./routes { Baths, max_baths }
 
 // The order with the fewest ties. The present one is kept unless another is better.
 pub fn easiest_order(plan: Plan) -> Baths {
-  // One thread of each bundle needs the same ties as all of them.
-  sample = plan.bundles.map(bundle => bundle.colors)
-  var best = plan.baths, fewest = plan.tie_count()
-  for order in orders_of(plan.baths) {
-    count = plan_for(sample, order).tie_count()
+  // No bath is lost or gained, so no color is.
+  claim is_permutation(result, plan.baths)
+  claim every order: Baths {
+    if is_permutation(order, plan.baths) { ties_needed(plan, result) <= ties_needed(plan, order) }
+  }
+
+  claim result == plan.baths or ties_needed(plan, result) < ties_needed(plan, plan.baths)
+
+  var best = plan.baths, fewest = ties_needed(plan, plan.baths)
+  orders = orders_of(plan.baths)
+  for at, order in orders {
+    // None of the orders so far beats the best.
+    invariant fewest == ties_needed(plan, best)
+    invariant every tried in orders[..at] {
+      tried.size <= max_baths and fewest <= ties_needed(plan, tried)
+    }
+
+    count = ties_needed(plan, order)
     if count < fewest { (best, fewest) = (order, count) }
   }
 
   best
 }
 
+// One thread of each bundle needs the same ties as all of them.
+fn ties_needed(plan: Plan, order: Baths) -> Int {
+  plan_for(plan.bundles.map(bundle => bundle.colors), order).tie_count()
+}
+
 fn orders_of(baths: [Dye]) -> List<List<Dye>> {
+  claim every order in result { is_permutation(order, baths) }
+  claim every order: List<Dye> {
+    if is_permutation(order, baths) { result.has(order) }
+  }
+
   if baths.is_empty() { return [[]] }
   var orders = List<List<Dye>>()
   for at, first in baths {
+    // It has every order that begins with one of the dyes so far.
+    invariant every order: List<Dye> {
+      if is_permutation(order, baths) and order.size > 0 and baths[..at].has(order[0]) {
+        orders.has(order)
+      }
+    }
+
     if baths[..at].has(first) { continue }
-    for rest in orders_of(baths[..at] + baths[at + 1..]) { orders.push([first] + rest) }
+    endings = orders_of(baths[..at] + baths[at + 1..])
+    found = endings.map(rest => [first] + rest)
+    prove every order: List<Dye> {
+      if is_permutation(order, baths) and order.size > 0 and order[0] == first { found.has(order) }
+    } by {
+      prove order == [first] + order[1..]
+      prove is_permutation(order[1..], baths[..at] + baths[at + 1..])
+      prove endings.has(order[1..])
+    }
+
+    orders.append(found)
+  }
+
+  prove every order: List<Dye> {
+    if is_permutation(order, baths) { order.size > 0 and baths.has(order[0]) }
   }
 
   orders

@@ -1,3 +1,5 @@
+import ./dyes { Color, count_of }
+import ./presets { Preset }
 import ./stripes
 
 expect orders_of([:indigo, :weld, :indigo]).size == 3
@@ -8,4 +10,44 @@ test "the easiest order doesn't open a spot only to tie it again" {
   expect plan_for(warp, [:weld, :madder, :indigo]).tie_count() == 2
   expect easiest_order(plan_for(warp, [:weld, :madder, :indigo])) == [:weld, :indigo, :madder]
   expect easiest_order(plan_for(warp, [:madder, :weld, :indigo])) == [:madder, :weld, :indigo]
+}
+
+// Lists every sequence of dyes that's as long as `baths`, and keeps those with the same dyes.
+fn every_order(baths: Baths) -> List<List<Dye>> {
+  var sequences: List<List<Dye>> = [[]]
+  for _ in baths {
+    sequences = sequences.flat_map(start => Dye.all.map(dye => start + [dye]))
+  }
+
+  sequences.filter(order => Dye.all.all(dye => count_of(dye, order) == count_of(dye, baths)))
+}
+
+fn expect_fewest_ties(warp: [stripes.Thread], baths: Baths) {
+  (plan, orders) = (plan_for(warp, baths), every_order(baths))
+  easiest = plan_for(warp, easiest_order(plan))
+  expect orders.has(easiest.baths)
+  expect orders.map(order => plan_for(warp, order).tie_count()).min() == easiest.tie_count()
+  expect (easiest.baths == baths) == (easiest.tie_count() == plan.tie_count())
+  expect easiest.finished() == plan.finished() and easiest.flagged == plan.flagged
+}
+
+type ShortThread = List<Color> where 3 <= it.size <= 8
+type NarrowWarp = List<ShortThread> where 1 <= it.size <= 3
+
+test "no other order needs fewer ties, and the colors stay the same" (
+  kinds: NarrowWarp,
+  baths: Baths,
+) {
+  set_time_limit(120s)
+  var warp = List<stripes.Thread>()
+  for at, thread in kinds { warp.grow_by(at + 1, thread) }
+  expect_fewest_ties(warp, baths)
+}
+
+test "that's so of the presets too" {
+  set_time_limit(120s)
+  for preset in Preset.all {
+    design = preset.design()
+    expect_fewest_ties(design.pattern.warp(), design.baths.reversed())
+  }
 }
