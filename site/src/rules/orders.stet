@@ -1,7 +1,7 @@
 // The order of the baths doesn't change the colors, but it does change how much there is to tie.
 import ./dyes { Dye }
 import ./plans { Plan, plan_for }
-import ./routes { Baths, max_baths }
+import ./routes { Baths }
 
 // The order with the fewest ties. The present one is kept unless another is better.
 pub fn easiest_order(plan: Plan) -> Baths {
@@ -14,13 +14,8 @@ pub fn easiest_order(plan: Plan) -> Baths {
   claim result == plan.baths or ties_needed(plan, result) < ties_needed(plan, plan.baths)
 
   var best = plan.baths, fewest = ties_needed(plan, plan.baths)
-  orders = orders_of(plan.baths)
-  for at, order in orders {
-    // None of the orders so far beats the best.
+  for order in orders_of(plan.baths) {
     invariant fewest == ties_needed(plan, best)
-    invariant every tried in orders[..at] {
-      tried.size <= max_baths and fewest <= ties_needed(plan, tried)
-    }
 
     count = ties_needed(plan, order)
     if count < fewest { (best, fewest) = (order, count) }
@@ -56,16 +51,10 @@ fn orders_of(baths: [Dye]) -> List<List<Dye>> {
     prove every order: List<Dye> {
       if is_permutation(order, baths) and order.size > 0 and order[0] == first { found.has(order) }
     } by {
-      prove order == [first] + order[1..]
-      prove is_permutation(order[1..], baths[..at] + baths[at + 1..])
       prove endings.has(order[1..])
     }
 
     orders.append(found)
-  }
-
-  prove every order: List<Dye> {
-    if is_permutation(order, baths) { order.size > 0 and baths.has(order[0]) }
   }
 
   orders

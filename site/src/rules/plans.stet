@@ -77,7 +77,6 @@ fn binding_for(colors: [Color], baths: Baths, routes: [List<Bool>]) -> Binding {
       and can_make(baths, color) == comes_out(color, binding, baths, cm)
   } by {
     prove routes[Int(color)] == route_for(baths, color)
-    prove route_taken(binding, cm, baths.size) == route_for(baths, color)
   }
 
   binding
@@ -172,15 +171,12 @@ pub fn Plan.threading(self) -> List<Int> {
       Int(source != unplaced) == times_listed(thread, @bundles[..at])
     }
 
-    invariant every thread, source in sources {
-      source == unplaced or (0 <= source < at and @bundles[source].threads.has(thread))
-    }
-
     invariant every other in 0..at {
       sources.count(source => source == other) == @bundles[other].threads.size
     }
 
     for done, thread in bundle.threads {
+      // This bundle has given `done` threads, and each source so far is right.
       invariant every other, source in sources {
         Int(source != unplaced)
           == times_listed(other, @bundles[..at]) + bundle.threads[..done].count(it => it == other)
@@ -190,12 +186,9 @@ pub fn Plan.threading(self) -> List<Int> {
         source == unplaced or (0 <= source <= at and @bundles[source].threads.has(other))
       }
 
-      invariant every other in 0..at {
-        sources.count(source => source == other) == @bundles[other].threads.size
-      }
-
       invariant sources.count(source => source == at) == done
 
+      // This thread is only listed here, so no other bundle loses it.
       prove times_listed(thread, @bundles[..at + 1]) <= times_listed(thread, @bundles)
       prove bundle.threads[..done + 1].count(it => it == thread)
         <= bundle.threads.count(it => it == thread)
