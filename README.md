@@ -14,34 +14,65 @@ written in Stet, whose pages are experimental, and it has only been tried in Chr
    in order, and choose the **Mirror & size**. The slider under the cloth sets how far threads slip.
 3. Go through the **binding chart** a bath at a time. It shows every bundle at full length as it
    comes out of that bath. Point at a tie for its measurements, and to see its threads in the cloth.
-4. Work from the lists below the chart, or **Print the plan**.
+4. Work from the lists below the chart, or **Print the plan**. On paper, a chart of more than 41
+   bundles comes in parts.
 
 The design is kept in your browser, and **Copy link** shares it. Ctrl+Z undoes a change.
 
 ## The rules that it keeps
 
-These are proved, for calls that return:
+Each of these is proved, for calls that return. The words in italics say where a proof stops.
 
+- A warp has its stripes' threads in order, each at full length. Mirroring keeps the left or the top
+  half, and reflects it. From side to side it doubles the count of threads, less the last stripe's
+  if that's the middle. *Reading a motif's cells, and which row falls on which centimeter, are only
+  tested.*
 - Every thread belongs to exactly one bundle.
 - Threads share a bundle only if their planned colors match all along. No bundle is empty, and no
   two are alike.
 - A color is flagged just when the warp has it and the baths lack part of its recipe. No way of
   tying could make such a color.
 - With the plan's ties and dips, every centimeter whose color isn't flagged gets exactly the dyes of
-  its recipe.
+  its recipe. A flagged one gets as much of its recipe as the baths have, and nothing else.
 - Every tie is within its bundle, none lies on top of another, and all are off by the end.
-- Slippage doesn't change the plan, and no thread slips further than was allowed.
-- A mirrored warp is symmetric.
+- A step has a row for every bundle, with just the ties to put on and take off then, and whether to
+  dip it. Someone who follows those lists has the plan's ties on in each bath, and is never told to
+  untie bare yarn. *Writing the places as text from the top down, and lettering the bundles, are
+  only tested.*
+- The order on the loom takes each thread once, from its own bundle, and uses up every bundle.
+- Dyed and laid in that order, the threads have their planned colors everywhere but where those are
+  flagged. There they have the color that the notice names.
+- In the picture of the yarn, each thread shows its own bundle's colors, moved by its own slip and
+  darkened by at most a sixteenth. No thread slips further than was allowed. *The blending within
+  3 mm of another color, and that threads do slip, both up and down, are only tested.*
+- A lane of the chart holds its own bundle's letter, count of threads and colors so far, every tie
+  to make, leave or undo, and a mark on just the flagged centimeters. *Placing and painting those,
+  and the ruler, are only tested.*
+- Slippage changes neither the plan nor what the lanes hold.
+- The search for an order of baths keeps the same baths, and no order of them needs fewer ties. It
+  leaves the present order unless another is better. *It counts the ties in a plan for one thread of
+  each bundle. That the whole warp needs as many is only tested.*
 
-These are only tested:
+No proof covers the views or the canvases, or that they pass these rules the right values. Page tests
+read them back:
 
-- Turning stripes and motifs into threads, and that mirroring keeps the left or the top half.
-- The written measurements and the order on the loom. One test dyes generated threads by reading
-  nothing but the sheet's words.
-- What a flagged color comes out as, and the search for the order of baths with the fewest ties.
-- What the page shows, including that slippage changes the cloth and not the chart. Page tests read
-  back the figures, the lists and chosen pixels. The lettering on the chart was only checked by eye.
-- Drawing, undo, saving, links and printing.
+- **The chart,** for ties, colors, fading and flags, on every lane at every step. They read each
+  centimeter of a small design, every third of the first design, and a few down each lane of one
+  with 104 bundles. On two designs, pixels down every lane must stay just the same as the slippage
+  changes.
+- **Its lettering,** on the first design: each lane's letter, each number on the ruler, and six
+  counts of threads. It's read by counting closed loops, which tells A from B, but not E from F.
+- **The cloth,** for its colors from edge to edge on two designs, and for the slip of each of forty
+  threads, to a millimeter.
+- **The lists,** for every row at every step of two designs, and a lopsided cloth's whole order on
+  the loom.
+- **The printout,** for its notice of flagged colors, its cloth, charts and lists, and the order on
+  the loom. No test sees how it falls on sheets of paper.
+
+These are only tested too: the totals and summaries, the baths that the notice offers, drawing a
+motif, undo, saving and links. One test dyes generated threads by reading nothing but the sheet's
+words, and another compares the search with every order of generated baths. That half-dyed yarn
+always has a color in the table is tested for each recipe, and checked at run time.
 
 ## What it assumes
 

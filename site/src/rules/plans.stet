@@ -125,7 +125,8 @@ pub fn Plan.finished(self) -> List<Thread> {
 }
 
 // The cloth is drawn from `finished` and `threading`. Together they give each thread of the warp
-// its planned colors, or for a flagged color, the one that the notice names.
+// its planned colors, or for a flagged color, the one that the notice names. Nothing calls this,
+// which is here for its claim.
 pub fn the_cloth_is_as_planned(warp: [Thread], baths: Baths, thread: Size, cm: Size) -> Bool {
   require thread < warp.size and cm < warp[thread].size
   claim result
