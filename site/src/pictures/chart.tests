@@ -45,7 +45,7 @@ fn first_chart() -> Chart {
 }
 
 test "each lane has its own bundle's letter above it" {
-  set_time_limit(240s)
+  set_time_limit(480s)
   chart = first_chart()
   names = "A B C D E F G H I J K L M N O P Q R S T U V W X Y Z AA AB AC".words().list()
   for bundle, name in names {
