@@ -73,3 +73,11 @@ test "the page still works when nothing can be saved" {
   start_scarf(tab)
   expect shown_size(tab) == scarf_cloth
 }
+
+test "a look at another cloth doesn't cost someone their own" {
+  tab = open_studio()
+  press(tab, "Remove stripe 1")
+  start_scarf(tab)
+  tab.reload()
+  expect shown_size(tab) == "55.1 × 108 cm · 551 threads"
+}
