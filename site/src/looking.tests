@@ -20,6 +20,10 @@ pub fn open_design(design: Design) -> BrowserTab {
   tab
 }
 
+pub fn saved_design(tab: BrowserTab) -> Design? {
+  json.try_decode<Design>(try tab.stored(:local, "design"))
+}
+
 pub fn nearest_color(seen: TestColor) -> Color? {
   if seen.a < 255 { return none }
   Color.all.min_by(color => {

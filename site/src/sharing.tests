@@ -1,5 +1,8 @@
-import test_tabs { open_tab }
-import ./looking { open_studio, press, slide }
+import test_tabs { BrowserTab, open_tab, wait }
+import ./looking { open_design, open_studio, press, saved_design, slide }
+import ./rules/designs { Design }
+import ./rules/presets { Preset }
+import ./rules/samples { lopsided }
 
 with test_tabs
 
@@ -36,4 +39,34 @@ test "a link that was cut short changes nothing" {
   tab = open_tab(shared_address().first_bytes(101))
   expect tab.is_visible("That link is damaged, so its design couldn't be opened.")
   expect tab.value("Slippage") == "14"
+}
+
+// Picks a preset from the menu, or else follows a link, and returns the design that's on offer.
+fn offer(tab: BrowserTab, preset: Preset?) -> Design {
+  if preset is some(chosen) {
+    press(tab, "Start from")
+    press(tab, chosen.label)
+    return chosen.design()
+  }
+
+  tab.visit(shared_address())
+  wait(100ms)
+  Design { ..Preset.bukhara.design(), slip: 33 }
+}
+
+test "however another design is opened, the weaver's own is only replaced with their consent" {
+  set_time_limit(240s)
+  own = each(lopsided(), Design { ..Preset.scarf.design(), sett: 7 })
+  preset: Preset? = each(none, Preset.bukhara, Preset.scarf)
+  tab = open_design(own)
+  _ = offer(tab, preset)
+  expect saved_design(tab) == own
+  press(tab, "Keep mine")
+  expect saved_design(tab) == own
+
+  offered = offer(tab, preset)
+  press(tab, "Open it")
+  expect saved_design(tab) == offered
+  press(tab, "Undo")
+  expect saved_design(tab) == own
 }
