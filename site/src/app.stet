@@ -1,7 +1,7 @@
+import widgets/dialog
 import widgets/shortcuts { Command }
 import widgets/toasts
 import widgets/tooltips
-import ./sharing { LinkOpener }
 import ./studio
 import ./views/chart_view { ChartView }
 import ./views/cloth_view { ClothView }
@@ -47,7 +47,7 @@ view Page() {
       <LoomOrder/>
     </main>
     <Printout/>
-    <LinkOpener/>
+    <dialog.ConfirmDialog/>
     <toasts.ToastList/>
     <tooltips.Tooltips/>
   </div>

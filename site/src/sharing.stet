@@ -3,10 +3,8 @@ import browser
 import codec
 import json
 import router
-import widgets/dialog
 import widgets/toasts
 import ./rules/designs { Design }
-import ./rules/presets { Preset }
 import ./studio
 
 const marker = "design="
@@ -22,41 +20,23 @@ pub action copy_link() {
   }
 }
 
-pub view LinkOpener() {
-  live fragment = router.fragment()
+live fragment = router.fragment()
 
-  task open_link {
-    restart on @fragment
+task open_link {
+  restart on @fragment
 
-    code = @fragment.strip_prefix(marker) else return
-    if design_in(code) is some(design) {
-      if await may_open(design) { studio.open(design) }
-    } else {
-      toasts.show("That link is damaged, so its design couldn't be opened.", kind: :error)
-    }
-
-    // Otherwise a reload would bring the link's design back over any later changes.
-    router.replace("#")
+  code = @fragment.strip_prefix(marker) else return
+  if design_in(code) is some(design) {
+    await studio.open(design, "Open the design in this link?")
+  } else {
+    toasts.show("That link is damaged, so its design couldn't be opened.", kind: :error)
   }
 
-  <dialog.ConfirmDialog/>
+  // Otherwise a reload would bring the link's design back over any later changes.
+  router.replace("#")
 }
 
 fn design_in(code: Str) -> Design? {
   bytes = try codec.from_base64(code)
   json.try_decode<Design>(try bytes.utf8())
-}
-
-// Asks first if some of the weaver's own work would be replaced.
-fn may_open(design: Design) -> Bool {
-  if studio.design == design or Preset.all.any(preset => preset.design() == studio.design) {
-    return true
-  }
-
-  await dialog.confirm(
-    "Open the design in this link?",
-    detail: "It will replace the one that you've been working on.",
-    accept: "Open it",
-    decline: "Keep mine",
-  )
 }

@@ -1,6 +1,7 @@
 // The design that's open, and all that follows from it.
 import storage
 import extra/undo
+import widgets/dialog
 import ./rules/designs { Design }
 import ./rules/dyes { Dye }
 import ./rules/plans { plan_for }
@@ -71,7 +72,26 @@ fn forget_history() {
   @history.clear()
 }
 
-pub fn open(other: Design) { change(it => it = other) }
+// Asks first if some of the weaver's own work would be replaced, since Undo ends at a reload.
+pub fn open(other: Design, question: Str) {
+  if @design != other and not Preset.all.any(preset => preset.design() == @design) {
+    is_agreed = await dialog.confirm(
+      question,
+      detail: "It will replace the one that you've been working on.",
+      accept: "Open it",
+      decline: "Keep mine",
+    )
+    if not is_agreed { return }
+  }
+
+  change(it => it = other)
+}
+
+pub action start_from(preset: Preset) {
+  skip if running
+
+  await open(preset.design(), "Open the design “{preset.label}”?")
+}
 
 pub fn add_bath(dye: Dye) {
   if @has_room_for_bath { change(it => it.baths.push(dye)) }

@@ -42,7 +42,7 @@ view PresetItem(preset: Preset) {
 
   middle = @design.pattern.stripes.last() else return
 
-  <menus.MenuItem aria-label={preset.label} on.click={studio.open(@design)}>
+  <menus.MenuItem aria-label={preset.label} on.click={studio.start_from(preset)}>
     <Thumbnail tile={middle.tile()} colors={middle.colors}/>
     <span>
       {preset.label}
