@@ -1,5 +1,7 @@
+import json
 import test_tabs { BrowserTab, css, wait }
 import ./looking { open_studio, press }
+import ./rules/presets { Preset }
 
 with test_tabs
 
@@ -80,4 +82,11 @@ test "a look at another cloth doesn't cost someone their own" {
   start_scarf(tab)
   tab.reload()
   expect shown_size(tab) == "55.1 × 108 cm · 551 threads"
+}
+
+// A test can't kill the browser, but only this area is copied to the disk after each write.
+test "a change is saved where it outlasts a crash" {
+  tab = open_studio()
+  start_scarf(tab)
+  expect tab.stored(:unsent, "design") == json.encode(Preset.scarf.design())
 }
