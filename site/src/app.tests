@@ -72,7 +72,7 @@ test "the page fits a phone and a tablet" {
 test "the widest and longest cloth is drawn, and has every bundle on its sheet" {
   set_time_limit(120s)
   tab = open_studio()
-  tab.store(:local, "design", json.encode(largest()))
+  tab.store(:unsent, "design", json.encode(largest()))
   wait(100ms)
   expect tab.texts(css("#cloth-size")) == ["480.0 × 240 cm · 4,800 threads"]
   expect tab.count(css(".worksheet tbody tr")) == 8 * 13

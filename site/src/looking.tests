@@ -1,6 +1,6 @@
 // Reads the pictures as someone would with a ruler.
 import json
-import test_tabs { BoundingBox, BrowserTab, TestColor, css, open_blank_tab, open_tab, wait }
+import test_tabs { BoundingBox, BrowserTab, TestColor, css, open_tab, wait }
 import ./rules/designs { Design }
 import ./rules/dyes { Color }
 import ./rules/plans { Plan }
@@ -13,15 +13,14 @@ pub fn open_studio() -> BrowserTab {
 }
 
 pub fn open_design(design: Design) -> BrowserTab {
-  tab = open_blank_tab()
-  tab.store(:local, "design", json.encode(design))
-  tab.visit("/")
+  tab = open_tab("/")
+  tab.store(:unsent, "design", json.encode(design))
   wait(100ms)
   tab
 }
 
 pub fn saved_design(tab: BrowserTab) -> Design? {
-  json.try_decode<Design>(try tab.stored(:local, "design"))
+  json.try_decode<Design>(try tab.stored(:unsent, "design"))
 }
 
 pub fn nearest_color(seen: TestColor) -> Color? {

@@ -11,7 +11,11 @@ import ./rules/slippage
 
 const first_design = Preset.bukhara.design()
 
-live saved = storage.slot("design", first_design, on.outside_change: forget_history())
+// Earlier versions of the page saved here, where a crash can take a minute of changes.
+live saved_earlier = storage.slot("design", first_design)
+
+live saved =
+  storage.slot("design", @saved_earlier.value, area: :unsent, on.outside_change: forget_history())
 
 var history = undo.History<Design>.new()
 var is_adjusting = false

@@ -1,5 +1,5 @@
 import json
-import test_tabs { BrowserTab, css, wait }
+import test_tabs { BrowserTab, css, open_blank_tab, wait }
 import ./looking { open_studio, press }
 import ./rules/presets { Preset }
 
@@ -64,7 +64,7 @@ test "two tabs work on the same design, and neither undoes the other" {
 
 test "a saved design that breaks the rules is set aside" {
   tab = open_studio()
-  tab.store(:local, "design", `{"pattern":{"stripes":[]},"baths":[]}`)
+  tab.store(:unsent, "design", `{"pattern":{"stripes":[]},"baths":[]}`)
   tab.reload()
   expect shown_size(tab) == first_cloth
 }
@@ -89,4 +89,14 @@ test "a change is saved where it outlasts a crash" {
   tab = open_studio()
   start_scarf(tab)
   expect tab.stored(:unsent, "design") == json.encode(Preset.scarf.design())
+}
+
+test "a design that an earlier version saved is opened, and later changes take its place" {
+  tab = open_blank_tab()
+  tab.store(:local, "design", json.encode(Preset.scarf.design()))
+  tab.visit("/")
+  expect shown_size(tab) == scarf_cloth
+  press(tab, "Remove stripe 1")
+  tab.reload()
+  expect shown_size(tab) == "28.0 × 140 cm · 168 threads"
 }
