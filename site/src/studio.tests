@@ -100,3 +100,14 @@ test "a design that an earlier version saved is opened, and later changes take i
   tab.reload()
   expect shown_size(tab) == "28.0 × 140 cm · 168 threads"
 }
+
+test "the weaver is told if their saved design can't be read" {
+  tab = open_studio()
+  notice = "Your saved design couldn't be read, so this is a different one."
+  expect not tab.is_visible(notice)
+  area: test_tabs.TabStorageArea = each(:unsent, :local)
+  tab.store(area, "design", json.encode(Preset.scarf.design()).first_bytes(100))
+  tab.reload()
+  wait(1m)
+  expect tab.is_visible(notice)
+}
