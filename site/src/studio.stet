@@ -2,6 +2,7 @@
 import storage
 import extra/undo
 import widgets/dialog
+import widgets/toasts
 import ./rules/designs { Design }
 import ./rules/dyes { Dye }
 import ./rules/plans { plan_for }
@@ -16,6 +17,16 @@ live saved_earlier = storage.slot("design", first_design)
 
 live saved =
   storage.slot("design", @saved_earlier.value, area: :unsent, on.outside_change: forget_history())
+
+task report_unreadable {
+  run while @saved.is_unreadable or (@saved.found is none and @saved_earlier.is_unreadable)
+
+  toasts.show(
+    "Your saved design couldn't be read, so this is a different one.",
+    kind: :error,
+    duration: 0s,
+  )
+}
 
 var history = undo.History<Design>.new()
 var is_adjusting = false
