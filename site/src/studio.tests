@@ -46,6 +46,16 @@ test "each drag of a slider is one step to undo" {
   expect tab.value("Slippage") == "14" and tab.is_disabled("Undo")
 }
 
+test "a slider that's dragged away and back leaves Redo as it was" {
+  tab = open_studio()
+  drag_slippage(tab, [0.0])
+  start_scarf(tab)
+  press(tab, "Open it")
+  press(tab, "Undo")
+  drag_slippage(tab, [150.0, 0.0])
+  expect tab.is_enabled("Redo")
+}
+
 test "the design is still there after a reload" {
   tab = open_studio()
   start_scarf(tab)
