@@ -35,6 +35,23 @@ fn drag_slippage(tab: BrowserTab, stops: [F64]) {
   tab.pointer_up()
 }
 
+test "Undo goes back through just the designs that the drags ended on" {
+  set_time_limit(120s)
+  tab = open_studio()
+  var seen: List<Text> = [tab.value("Slippage")]
+  for _ in 0..3 {
+    drag_slippage(tab, [150.0, each(0.0, 400.0)])
+    if tab.value("Slippage") != seen.last() { seen.push(tab.value("Slippage")) }
+  }
+
+  for slip in reverse seen[..seen.size - 1] {
+    press(tab, "Undo")
+    expect tab.value("Slippage") == slip
+  }
+
+  expect tab.is_disabled("Undo")
+}
+
 test "each drag of a slider is one step to undo" {
   tab = open_studio()
   drag_slippage(tab, [150.0, 200.0, 400.0])
