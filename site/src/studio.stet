@@ -29,9 +29,11 @@ task report_unreadable {
 }
 
 var history = undo.History<Design>.new()
-var is_adjusting = false
 
-pub live can_undo = @history.can_undo()
+// The design as it was before the changes that haven't yet been settled.
+var before_adjusting: Design? = none
+
+pub live can_undo = @history.can_undo() or (@before_adjusting is some(before) and before != @design)
 pub live can_redo = @history.can_redo()
 
 pub live design = @saved.value
@@ -62,12 +64,13 @@ pub fn adjust(make_change: fn(edit Design)) {
   var changed = copy @design
   make_change(edit changed)
   if changed == @design { return }
-  if not @is_adjusting { @history.record(@design) }
-  @is_adjusting = true
+  if @before_adjusting is none { @before_adjusting = @design }
   @saved.set(changed)
 }
 
-pub fn settle() { @is_adjusting = false }
+pub fn settle() {
+  if @before_adjusting.take() is some(before) and before != @design { @history.record(before) }
+}
 
 pub fn undo_change() {
   settle()
@@ -83,7 +86,7 @@ pub fn redo_change() {
 
 // Once another tab has changed the design, an Undo here would erase its work.
 fn forget_history() {
-  settle()
+  @before_adjusting = none
   @history.clear()
 }
 

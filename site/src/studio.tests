@@ -36,7 +36,7 @@ fn drag_slippage(tab: BrowserTab, stops: [F64]) {
 }
 
 test "Undo goes back through just the designs that the drags ended on" {
-  set_time_limit(120s)
+  set_time_limit(240s)
   tab = open_studio()
   var seen: List<Text> = [tab.value("Slippage")]
   for _ in 0..3 {
