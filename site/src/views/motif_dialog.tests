@@ -60,3 +60,11 @@ test "two fingers aren't joined by a line, and an interrupted stroke ends" {
   tab.point_at(css("#draft"), middle(tab, 3), middle(tab, 10))
   expect [2, 10, 20].map(row => draft_color(tab, 3, row)) == ["undyed", "red", "undyed"]
 }
+
+test "Escape doesn't throw a drawing away" {
+  tab = open_blank_drawing()
+  draw_down_column(tab, 5)
+  tab.press("escape")
+  wait(100ms)
+  expect tab.count(css("#draft")) == 1
+}
