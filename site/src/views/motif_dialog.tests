@@ -68,3 +68,32 @@ test "Escape doesn't throw a drawing away" {
   wait(100ms)
   expect tab.count(css("#draft")) == 1
 }
+
+type WayOut = escape | cancel | reload
+
+test "every way out of the dialog asks first, just when there's a drawing to lose" {
+  set_time_limit(120s)
+  (way, is_drawn) = (each(WayOut.all), each(false, true))
+  tab = open_studio()
+  press(tab, "Draw your own")
+  if is_drawn { draw_down_column(tab, 5) }
+  match way {
+    :escape => tab.press("escape")
+    :cancel => tab.click("Cancel")
+    :reload => tab.reload()
+  }
+
+  wait(100ms)
+  if way == :reload {
+    expect tab.browser_messages().has("Leave site?") == is_drawn
+    return
+  }
+
+  expect tab.is_visible("Keep drawing") == is_drawn
+  if is_drawn {
+    press(tab, "Keep drawing")
+    press(tab, "Use this motif")
+  }
+
+  expect tab.count(css("#draft")) == 0 and tab.is_visible("Stripe 5: Your own") == is_drawn
+}
