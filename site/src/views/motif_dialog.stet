@@ -1,3 +1,4 @@
+import router
 import extra/undo
 import widgets/dialog
 import ../rules/stripes { Colors }
@@ -14,6 +15,19 @@ pub view MotifDialog(start: Tile, colors: Colors, on.keep: Tile, on.close) {
 
   // The pointer that's drawing, and the cell where it was last seen.
   var stroke: (Int, Cell)? = none
+
+  // A drawing isn't saved until it's used.
+  task guard_draft {
+    run while @history.can_undo()
+
+    await router.ask_before_leaving("Leave without using this drawing?")
+  }
+
+  action cancel() {
+    skip if running
+
+    if not @history.can_undo() or await may_discard() { await on.close() }
+  }
 
   fn cell_under(pointer: PointerEvent) -> Cell {
     Cell {
@@ -37,7 +51,7 @@ pub view MotifDialog(start: Tile, colors: Colors, on.keep: Tile, on.close) {
     @stroke = (id, to)
   }
 
-  <dialog.AlertDialog class="drawing" aria-labelledby="drawing-title" on.close={on.close()}>
+  <dialog.AlertDialog class="drawing" aria-labelledby="drawing-title" on.close={cancel()}>
     <h2 id="drawing-title">"Draw a motif"</h2>
     <div class="parts">
       for part in Part.all {
@@ -75,10 +89,19 @@ pub view MotifDialog(start: Tile, colors: Colors, on.keep: Tile, on.close) {
       </button>
     </div>
     <footer>
-      <button on.click={on.close()}>"Cancel"</button>
+      <button on.click={cancel()}>"Cancel"</button>
       <button class="primary" on.click={on.keep(@draft)}>"Use this motif"</button>
     </footer>
   </dialog.AlertDialog>
+}
+
+fn may_discard() -> Bool {
+  await dialog.confirm(
+    "Discard this drawing?",
+    accept: "Discard it",
+    decline: "Keep drawing",
+    is_destructive: true,
+  )
 }
 
 // A pointer that's outside the grid is in the cell just past its edge.

@@ -48,7 +48,8 @@ test "a stroke can be taken back, and Cancel leaves the design alone" {
   press(tab, "Take back")
   expect [2, 4, 18].map(column => draft_color(tab, column, 9)) == ["undyed", "red", "red"]
   press(tab, "Cancel")
-  expect tab.is_disabled("Undo")
+  press(tab, "Discard it")
+  expect tab.count(css("#draft")) == 0 and tab.is_disabled("Undo")
 }
 
 test "two fingers aren't joined by a line, and an interrupted stroke ends" {
