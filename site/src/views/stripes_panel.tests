@@ -33,3 +33,10 @@ test "a stripe that's moved to the top is at both edges of the cloth" {
   expect [4.0, 79.8].filter_map(across => cloth_color(tab, (83.8, 108.0), across, 54.0))
     == [:blue, :blue]
 }
+
+test "the stripe that's being edited still is once it has been moved" {
+  tab = open_studio()
+  tab.drag("Move Cloud", "Move Beads")
+  wait(500ms)
+  expect tab.texts(css(".row-name[aria-pressed=true]")) == ["Cloud 225 threads"]
+}
