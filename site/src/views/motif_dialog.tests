@@ -1,5 +1,9 @@
+import json
 import test_tabs { BrowserTab, css, wait }
-import ../looking { across_the_middle, cloth_color, nearest_color, open_studio, press }
+import ../looking {
+  across_the_middle, cloth_color, nearest_color, open_studio, press, saved_design,
+}
+import ../rules/presets { Preset }
 
 with test_tabs
 
@@ -97,4 +101,30 @@ test "every way out of the dialog asks first, just when there's a drawing to los
   }
 
   expect tab.count(css("#draft")) == 0 and tab.is_visible("Stripe 5: Your own") == is_drawn
+}
+
+// The ids of the saved stripes that have a drawing.
+fn stripes_drawn_on(tab: BrowserTab) -> List<Int>? {
+  (try saved_design(tab)).pattern.stripes.filter(it => it.drawing is not none).map(it => it.id)
+}
+
+test "whatever another tab does to the stripes, a drawing goes to its own, or else the page asks" {
+  set_time_limit(240s)
+  ids: List<Int> = each([4, 0, 1, 2, 3], [0, 4, 2], [4], [0, 1, 2, 3], [2, 0])
+  tab = open_blank_drawing()
+  var design = Preset.bukhara.design()
+  design.pattern.stripes = ids.map(id => design.pattern.stripes[id])
+  tab.store(:unsent, "design", json.encode(design))
+  wait(100ms)
+  press(tab, "Use this motif")
+  if ids.has(4) {
+    expect stripes_drawn_on(tab) == [4]
+    return
+  }
+
+  expect stripes_drawn_on(tab) == []
+  press(tab, "Keep drawing")
+  press(tab, "Use this motif")
+  press(tab, "Put it on stripe {ids.size}")
+  expect stripes_drawn_on(tab) == [ids[ids.size - 1]]
 }
