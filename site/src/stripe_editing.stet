@@ -14,6 +14,13 @@ pub live stripe = studio.pattern.stripes[@index]
 pub live can_add = studio.pattern.stripes.size < max_stripes
 pub live can_remove = studio.pattern.stripes.size > 1
 
+// The stripe that's shown is then the chosen one, so that it doesn't change when the stripes move.
+task keep_choice {
+  restart on @stripe.id
+
+  choose(@stripe.id)
+}
+
 pub fn choose(id: Int) { @chosen_id = id }
 
 pub fn add() {

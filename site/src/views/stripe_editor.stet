@@ -1,4 +1,5 @@
 import icons { Icon }
+import widgets/dialog
 import ../rules/dyes { Color, can_make }
 import ../rules/motifs { Motif }
 import ../rules/tiles { Part, Tile }
@@ -18,15 +19,19 @@ pub view StripeEditor() {
 }
 
 view MotifChoice() {
-  var is_drawing = false
+  // The id of the stripe that a motif is being drawn for.
+  var drawing_for: Int? = none
 
   fn use_motif(motif: Motif) {
     stripe_editing.change(it => (it.motif, it.drawing) = (motif, none))
   }
 
-  fn use_drawing(tile: Tile) {
+  action use_drawing(tile: Tile) {
+    skip if running
+
+    if @drawing_for != @stripe.id and not await may_use_another_stripe() { return }
     stripe_editing.change(it => it.drawing = tile)
-    @is_drawing = false
+    @drawing_for = none
   }
 
   <section>
@@ -47,20 +52,29 @@ view MotifChoice() {
         class="plain draw"
         aria-label="Draw your own"
         aria-pressed={@stripe.drawing is not none}
-        on.click={@is_drawing = true}
+        on.click={@drawing_for = @stripe.id}
       >
         <Icon name={icons.pencil}/>"Draw"
       </button>
     </div>
   </section>
-  if @is_drawing {
+  if @drawing_for is not none {
     <MotifDialog
       start={@stripe.tile()}
       colors={@stripe.colors}
       on.keep={use_drawing(value)}
-      on.close={@is_drawing = false}
+      on.close={@drawing_for = none}
     />
   }
+}
+
+fn may_use_another_stripe() -> Bool {
+  await dialog.confirm(
+    "Put this drawing on another stripe?",
+    detail: "The one that you drew it for has been removed.",
+    accept: "Put it on stripe {stripe_editing.index + 1}",
+    decline: "Keep drawing",
+  )
 }
 
 view ColorChoice() {
