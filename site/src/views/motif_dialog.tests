@@ -128,3 +128,11 @@ test "whatever another tab does to the stripes, a drawing goes to its own, or el
   press(tab, "Put it on stripe {ids.size}")
   expect stripes_drawn_on(tab) == [ids[ids.size - 1]]
 }
+
+test "Tab reaches the grid, and Space paints a cell of it" {
+  tab = open_blank_drawing()
+  tab.press_in(css(".drawing button", text: "Accent"), "tab")
+  expect tab.is_focused(css("#draft"))
+  tab.press("space")
+  expect [0, 1, 20].map(column => draft_color(tab, column, 0)) == ["undyed", "red", "undyed"]
+}
