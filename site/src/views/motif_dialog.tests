@@ -1,8 +1,9 @@
 import json
 import test_tabs { BrowserTab, css, wait }
 import ../looking {
-  across_the_middle, cloth_color, nearest_color, open_studio, press, saved_design,
+  across_the_middle, cloth_color, nearest_color, open_design, open_studio, press, saved_design,
 }
+import ../rules/motifs { Motif }
 import ../rules/presets { Preset }
 
 with test_tabs
@@ -135,4 +136,46 @@ test "Tab reaches the grid, and Space paints a cell of it" {
   expect tab.is_focused(css("#draft"))
   tab.press("space")
   expect [0, 1, 20].map(column => draft_color(tab, column, 0)) == ["undyed", "red", "undyed"]
+}
+
+// The first design's cloud, after these strokes have been made on it with the accent's brush.
+fn cloud_after(is_mirrored: Bool, draw: fn(BrowserTab)) -> List<Text>? {
+  tab = open_design(Preset.bukhara.design())
+  press(tab, "Draw your own")
+  press(tab, css(".drawing button", text: "Accent"))
+  if not is_mirrored { press(tab, "Draw both sides at once") }
+  draw(tab)
+  press(tab, "Use this motif")
+  rows = (try saved_design(tab)).pattern.stripes[4].drawing?.rows
+  tab.close()
+  rows
+}
+
+test "the keys draw just what the pointer does, and stop at the grid's edges" {
+  set_time_limit(240s)
+
+  // The cloud is 25 cells wide and 36 high, and each stroke ends on an edge.
+  (from, to, key, is_mirrored) = each(
+    ((3, 8), (0, 8), "left", false),
+    ((20, 5), (24, 5), "right", true),
+    ((6, 3), (6, 0), "up", true),
+    ((6, 32), (6, 35), "down", false),
+  )
+  by_pointer = cloud_after(is_mirrored, tab => {
+    side = tab.bounding_box(css("#draft")).width / 25.0
+    tab.point_at(css("#draft"), side * (F64(from.0) + 0.5), side * (F64(from.1) + 0.5))
+    tab.pointer_down()
+    tab.point_at(css("#draft"), side * (F64(to.0) + 0.5), side * (F64(to.1) + 0.5))
+    tab.pointer_up()
+  })
+
+  by_keys = cloud_after(is_mirrored, tab => {
+    tab.focus(css("#draft"))
+    for _ in 0..from.0 { tab.press("right") }
+    for _ in 0..from.1 { tab.press("down") }
+    for _ in 0..6 { tab.press("shift+{key}") }
+  })
+
+  expect by_pointer is not none and by_pointer != Motif.cloud.tile().rows
+  expect by_keys == by_pointer
 }
