@@ -165,6 +165,15 @@ main { display: grid; grid-template-columns: 19rem minmax(0, 1fr); gap: 1rem; al
   background-size: calc(100% / var(--columns)) calc(100% / var(--rows));
   pointer-events: none;
 }
+.drawing-grid .cursor {
+  position: absolute;
+  left: calc(100% * var(--column) / var(--columns));
+  top: calc(100% * var(--row) / var(--rows));
+  width: calc(100% / var(--columns));
+  height: calc(100% / var(--rows));
+  pointer-events: none;
+}
+.drawing-grid :focus-visible + .cursor { outline: 2px solid white; box-shadow: 0 0 0 4px black }
 
 /* On a tablet, the controls go under the two pictures. */
 

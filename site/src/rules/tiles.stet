@@ -44,6 +44,10 @@ pub fn blank_tile() -> Tile { Tile { rows: List.filled(24, ".".repeat(21)) } }
 
 pub data Cell { column: Int, row: Int }
 
+pub fn Tile.nearest_cell(self, cell: Cell) -> Cell {
+  Cell { column: cell.column.clamp(0, @width() - 1), row: cell.row.clamp(0, @height() - 1) }
+}
+
 // The tile with a line drawn across it, and that line's reflection too if it `is_mirrored`. The
 // line may run off the edge.
 pub fn Tile.with_line(self, from: Cell, to: Cell, part: Part, is_mirrored: Bool) -> Tile {

@@ -16,6 +16,10 @@ pub view MotifDialog(start: Tile, colors: Colors, on.keep: Tile, on.close) {
   // The pointer that's drawing, and the cell where it was last seen.
   var stroke: (Int, Cell)? = none
 
+  // The cell that the keys draw on. Clear can leave a smaller grid.
+  var moved_to = Cell { column: 0, row: 0 }
+  live cursor = @draft.nearest_cell(@moved_to)
+
   // A drawing isn't saved until it's used.
   task guard_draft {
     run while @history.can_undo()
@@ -51,6 +55,19 @@ pub view MotifDialog(start: Tile, colors: Colors, on.keep: Tile, on.close) {
     @stroke = (id, to)
   }
 
+  fn draw_by_key(key: KeyEvent) {
+    if key.ctrl or key.alt or key.meta { return }
+    (across, down) = move_for(key.key) else return
+    key.prevent_default()
+    from = @cursor
+    to = @draft.nearest_cell(Cell { column: from.column + across, row: from.row + down })
+    @moved_to = to
+    if key.shift or (across, down) == (0, 0) {
+      drawn = @draft.with_line(from, to, @brush, @is_mirrored)
+      @history.change(edit @draft, it => it = drawn)
+    }
+  }
+
   <dialog.AlertDialog class="drawing" aria-labelledby="drawing-title" on.close={cancel()}>
     <h2 id="drawing-title">"Draw a motif"</h2>
     <div class="parts">
@@ -63,8 +80,10 @@ pub view MotifDialog(start: Tile, colors: Colors, on.keep: Tile, on.close) {
     <div class="drawing-grid" style.--columns={@draft.width()} style.--rows={@draft.height()}>
       <TileCanvas
         id="draft"
-        role="img"
+        role="application"
+        tabindex="0"
         aria-label="One repeat of the motif"
+        aria-describedby="drawing-keys"
         tile={@draft}
         colors={colors}
         columns={@draft.width()}
@@ -73,8 +92,18 @@ pub view MotifDialog(start: Tile, colors: Colors, on.keep: Tile, on.close) {
         on.pointermove={continue_stroke(event)}
         on.pointerup={@stroke = none}
         on.pointercancel={@stroke = none}
+        on.keydown={draw_by_key(event)}
       />
+      <div class="cursor" role="status" style.--column={@cursor.column} style.--row={@cursor.row}>
+        part = @draft.part_at(@cursor.column, @cursor.row)
+        <span class="sr-only">
+          "Column {@cursor.column + 1}, row {@cursor.row + 1}: {part.label}"
+        </span>
+      </div>
     </div>
+    <small id="drawing-keys" class="muted">
+      "On the grid, the arrow keys move, Space paints, and Shift with an arrow draws a line."
+    </small>
     <div class="row">
       <label><input type="checkbox" checked={edit @is_mirrored}/>"Draw both sides at once"</label>
       <button
@@ -93,6 +122,16 @@ pub view MotifDialog(start: Tile, colors: Colors, on.keep: Tile, on.close) {
       <button class="primary" on.click={on.keep(@draft)}>"Use this motif"</button>
     </footer>
   </dialog.AlertDialog>
+}
+
+// How many cells across and down a key goes. Those that paint go nowhere.
+table move_for(key: Str) -> (Int, Int)? {
+  "ArrowLeft"    => (-1, 0)
+  "ArrowRight"   => (1, 0)
+  "ArrowUp"      => (0, -1)
+  "ArrowDown"    => (0, 1)
+  " " or "Enter" => (0, 0)
+  else           => none
 }
 
 fn may_discard() -> Bool {

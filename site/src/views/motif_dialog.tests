@@ -179,3 +179,13 @@ test "the keys draw just what the pointer does, and stop at the grid's edges" {
   expect by_pointer is not none and by_pointer != Motif.cloud.tile().rows
   expect by_keys == by_pointer
 }
+
+test "the keys' cell stays on the grid when Clear makes that smaller" {
+  tab = open_studio()
+  press(tab, "Draw your own")
+  for _ in 0..23 { tab.press_in(css("#draft"), "right") }
+  press(tab, "Clear")
+  expect tab.texts(css(".cursor")) == ["Column 21, row 1: Ground"]
+  tab.press_in(css("#draft"), "enter")
+  expect tab.texts(css(".cursor")) == ["Column 21, row 1: Outline"]
+}
