@@ -57,6 +57,18 @@ test "a stroke can be taken back, and Cancel leaves the design alone" {
   expect tab.count(css("#draft")) == 0 and tab.is_disabled("Undo")
 }
 
+test "a stroke that changes nothing leaves nothing to take back" {
+  tab = open_studio()
+  press(tab, "Draw your own")
+  press(tab, css(".drawing button", text: "Fill"))
+
+  // The cloud's corner is in its fill already.
+  tab.point_at(css("#draft"), 3.0, 3.0)
+  tab.pointer_down()
+  tab.pointer_up()
+  expect tab.is_disabled("Take back")
+}
+
 test "two fingers aren't joined by a line, and an interrupted stroke ends" {
   tab = open_blank_drawing()
   tab.finger_down(css("#draft"), middle(tab, 3), middle(tab, 2))
