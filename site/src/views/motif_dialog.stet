@@ -6,6 +6,8 @@ import ../rules/tiles { Cell, Part, Tile, blank_tile }
 import ./swatches { Swatch }
 import ./thumbnails { TileCanvas }
 
+data Stroke { pointer: Int, last_cell: Cell, has_marked: Bool = false }
+
 pub view MotifDialog(start: Tile, colors: Colors, on.keep: Tile, on.close) {
   // A plain stripe's tile is too small to draw on.
   var draft = if start.height() > 1 { start } else { blank_tile() }
@@ -13,8 +15,7 @@ pub view MotifDialog(start: Tile, colors: Colors, on.keep: Tile, on.close) {
   var brush = Part.outline
   var is_mirrored = true
 
-  // The pointer that's drawing, and the cell where it was last seen.
-  var stroke: (Int, Cell)? = none
+  var stroke: Stroke? = none
 
   // The cell that the keys draw on. Clear can leave a smaller grid.
   var moved_to = Cell { column: 0, row: 0 }
@@ -42,17 +43,20 @@ pub view MotifDialog(start: Tile, colors: Colors, on.keep: Tile, on.close) {
 
   fn begin_stroke(pointer: PointerEvent) {
     if pointer.button != 0 { return }
-    @history.record(@draft)
-    @stroke = (pointer.id, cell_under(pointer))
+    @stroke = Stroke { pointer: pointer.id, last_cell: cell_under(pointer) }
     continue_stroke(pointer)
   }
 
   fn continue_stroke(pointer: PointerEvent) {
-    (id, from) = @stroke else return
-    if id != pointer.id { return }
+    so_far = @stroke else return
+    if so_far.pointer != pointer.id { return }
     to = cell_under(pointer)
-    @draft = @draft.with_line(from, to, @brush, @is_mirrored)
-    @stroke = (id, to)
+    drawn = @draft.with_line(so_far.last_cell, to, @brush, @is_mirrored)
+
+    // A whole stroke is one step to take back, if it changes anything.
+    if drawn != @draft and not so_far.has_marked { @history.record(@draft) }
+    @stroke = Stroke { ..so_far, last_cell: to, has_marked: so_far.has_marked or drawn != @draft }
+    @draft = drawn
   }
 
   fn draw_by_key(key: KeyEvent) {
