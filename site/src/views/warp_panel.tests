@@ -34,3 +34,11 @@ test "the length and the sett give the cloth's size and its yarn" {
   expect sizes(tab)[0] == "69.0 × 201 cm · 621 threads"
   expect tab.texts(css("#yarn")) == ["1,249 m"]
 }
+
+test "the page says when mirroring cuts away half of a motif" {
+  tab = open_studio()
+  press(tab, "Paisley")
+  expect tab.texts(css("#lost-half")) == [
+    "Only the left half of stripe 5 is woven, since the cloth is mirrored around it. To keep all of it, mirror after the last stripe.",
+  ]
+}
