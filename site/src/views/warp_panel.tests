@@ -1,5 +1,11 @@
-import test_tabs { BrowserTab, css }
+import json
+import test_tabs { BrowserTab, css, wait }
 import ../looking { cloth_color, open_studio, press, slide }
+import ../rules/designs { Design }
+import ../rules/motifs { Motif }
+import ../rules/patterns { Mirror, Pattern }
+import ../rules/samples { beads, red_band }
+import ../rules/stripes { Stripe }
 
 with test_tabs
 
@@ -41,4 +47,20 @@ test "the page says when mirroring cuts away half of a motif" {
   expect tab.texts(css("#lost-half")) == [
     "Only the left half of stripe 5 is woven, since the cloth is mirrored around it. To keep all of it, mirror after the last stripe.",
   ]
+}
+
+test "with any motif and any mirror, every stripe is woven whole, or else the page says so" {
+  set_time_limit(240s)
+  tab = open_studio()
+  for motif in Motif.all {
+    stripes: List<Stripe> = [red_band(), Stripe { ..beads(), motif }]
+    chosen = stripes.flat_map(stripe => stripe.threads(40))
+    for across in Mirror.all {
+      design = Design { pattern: Pattern { stripes, length: 40, across }, baths: [] }
+      tab.store(:unsent, "design", json.encode(design))
+      wait(20ms)
+      is_whole = design.pattern.warp()[..chosen.size] == chosen
+      expect (motif, across, tab.count(css("#lost-half")) == 0) == (motif, across, is_whole)
+    }
+  }
 }
