@@ -31,6 +31,7 @@ main { display: grid; grid-template-columns: 19rem minmax(0, 1fr); gap: 1rem; al
 /* The cloth and the chart share their rows, so that their pictures line up. */
 
 .stage { display: flex; flex-direction: column; gap: .5rem; min-height: calc(100svh - 5.4rem) }
+#lost-half { margin: 0; max-width: none }
 .bench {
   flex: 1;
   display: grid;
@@ -187,7 +188,7 @@ main { display: grid; grid-template-columns: 19rem minmax(0, 1fr); gap: 1rem; al
 
 @media screen and (max-width: 44rem) {
   .stage, .bench { display: contents }
-  .flags, .cloth { order: -1 }
+  .flags, #lost-half, .cloth { order: -1 }
   .bench > section { grid-row: auto; border-radius: 12px; box-shadow: 0 0 0 1px var(--border) }
   .bench > .cloth { grid-template-rows: auto 24rem auto }
   .bench > .chart { grid-template-rows: auto 34rem auto }

@@ -9,6 +9,7 @@ import ./views/controls { Controls }
 import ./views/flags { Flags }
 import ./views/printout { Printout }
 import ./views/toolbar { Toolbar }
+import ./views/warp_panel { MirrorWarning }
 import ./views/worksheet_view { LoomOrder, WorksheetView }
 
 type Shortcut = undo | redo
@@ -41,6 +42,7 @@ view Page() {
       <Controls/>
       <div class="stage">
         <Flags/>
+        <MirrorWarning/>
         <div class="bench"><ClothView/><ChartView/></div>
       </div>
       <WorksheetView/>

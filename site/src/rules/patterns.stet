@@ -81,6 +81,13 @@ pub fn Pattern.warp(self) -> List<Thread> {
   }
 }
 
+// Whether mirroring from side to side leaves out any thread of the stripes. It does if a lopsided
+// stripe is in the middle.
+pub fn Pattern.loses_threads(self) -> Bool {
+  unmirrored = Pattern { ..self, across: :off }.warp()
+  @warp()[..unmirrored.size] != unmirrored
+}
+
 // A list of this size that follows `items` as far as its middle, and then goes back again.
 fn reflected<T: Copy>(items: [T], size: Size) -> List<T> {
   require size <= 2 * items.size

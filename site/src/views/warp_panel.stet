@@ -58,6 +58,15 @@ pub view WarpPanel() {
   </section>
 }
 
+pub view MirrorWarning() {
+  live loses_threads = studio.pattern.loses_threads()
+
+  if not @loses_threads { return }
+  <p id="lost-half" class="alert warning" role="status">
+    "Only the left half of stripe {studio.pattern.stripes.size} is woven, since the cloth is mirrored around it. To keep all of it, mirror after the last stripe."
+  </p>
+}
+
 // How three stripes would be laid out.
 table example_of(mirror: Mirror) -> Str {
   :off      => "1 2 3"
