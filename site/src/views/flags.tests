@@ -1,5 +1,10 @@
 import test_tabs { BrowserTab, css }
-import ../looking { chart_shows, cloth_color, open_studio, press }
+import ../looking { chart_shows, cloth_color, open_design, open_studio, press }
+import ../rules/designs { Design }
+import ../rules/dyes { Color, Dye }
+import ../rules/patterns { Pattern }
+import ../rules/samples { beads }
+import ../rules/stripes { Colors, Stripe }
 
 with test_tabs
 
@@ -31,4 +36,18 @@ test "with five baths already, the flag says to make room" {
   }
 
   expect tab.texts(css(".flags .chips")) == ["Remove a bath to make room for weld."]
+}
+
+// It has a bath of each dye, and its navy needs a second of indigo.
+fn navy_beads(ground: Color) -> Design {
+  colors = Colors { ground, outline: :navy, fill: :pink, accent: :gold }
+  Design {
+    pattern: Pattern { stripes: [Stripe { ..beads(), colors }], length: 40 },
+    baths: Dye.all,
+  }
+}
+
+test "colors that need six baths can't be had by making room" {
+  expect open_design(navy_beads(:rust)).texts(css(".flags .chips"))
+    == ["This cloth needs 6 baths and there's room for 5, so change a color."]
 }
