@@ -1,7 +1,8 @@
-import test_tabs { BrowserTab, css }
+import json
+import test_tabs { BrowserTab, css, wait }
 import ../looking { chart_shows, cloth_color, open_design, open_studio, press }
 import ../rules/designs { Design }
-import ../rules/dyes { Color, Dye }
+import ../rules/dyes { Color, Dye, can_make }
 import ../rules/patterns { Pattern }
 import ../rules/samples { beads }
 import ../rules/stripes { Colors, Stripe }
@@ -50,4 +51,21 @@ fn navy_beads(ground: Color) -> Design {
 test "colors that need six baths can't be had by making room" {
   expect open_design(navy_beads(:rust)).texts(css(".flags .chips"))
     == ["This cloth needs 6 baths and there's room for 5, so change a color."]
+}
+
+test "the flag says to remove a bath just when some other five would make every color" {
+  set_time_limit(120s)
+  var fives: List<List<Dye>> = [[]]
+  for _ in 0..5 {
+    fives = fives.flat_map(start => Dye.all.map(dye => start + [dye]))
+  }
+
+  tab = open_studio()
+  for ground in Color.all {
+    tab.store(:unsent, "design", json.encode(navy_beads(ground)))
+    wait(20ms)
+    colors = [ground, :navy, :pink, :gold]
+    is_possible = fives.any(baths => colors.all(color => can_make(baths, color)))
+    expect (ground, tab.has_text(css(".flags"), "Remove a bath")) == (ground, is_possible)
+  }
 }
