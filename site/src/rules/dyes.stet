@@ -75,3 +75,8 @@ pub fn missing_baths(baths: [Dye], color: Color) -> List<Dye> {
     dye => List.filled(max(0, count_of(dye, color.recipe) - count_of(dye, baths)), dye)
   )
 }
+
+// How many baths it takes to make all of these colors.
+pub fn baths_needed(colors: [Color]) -> Int {
+  Dye.all.sum(dye => colors.map(color => count_of(dye, color.recipe)).max() else 0)
+}

@@ -26,3 +26,7 @@ test "adding the missing baths makes the color" (baths: List<Dye>, color: Color)
   expect missing.is_empty() == can_make(baths, color)
   expect can_make(baths + missing, color)
 }
+
+expect baths_needed([]) == 0
+expect baths_needed([:blue, :forest, :green]) == 3
+expect baths_needed(Color.all) == 7

@@ -1,6 +1,6 @@
 import icons { Icon }
-import ../rules/dyes { Color, Dye, missing_baths }
-import ../rules/routes { outcome }
+import ../rules/dyes { Color, Dye, baths_needed, missing_baths }
+import ../rules/routes { max_baths, outcome }
 import ../studio
 import ./swatches { Swatch }
 
@@ -8,6 +8,10 @@ import ./swatches { Swatch }
 pub view Flags() {
   live wanted = Dye.all.filter(
     dye => studio.plan.flagged.any(color => missing_baths(studio.baths, color).has(dye))
+  )
+
+  live needed = baths_needed(
+    Color.all.filter(color => studio.plan.bundles.any(bundle => bundle.colors.has(color)))
   )
 
   if studio.plan.flagged.is_empty() { return }
@@ -24,6 +28,8 @@ pub view Flags() {
         for dye in @wanted {
           <button class="small" on.click={studio.add_bath(dye)}>"Add a bath of {dye.name}"</button>
         }
+      } else if @needed > max_baths {
+        "This cloth needs {@needed} baths and there's room for {max_baths}, so change a color."
       } else {
         "Remove a bath to make room for {@wanted.map(dye => dye.name).join(" or ")}."
       }
