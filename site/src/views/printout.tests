@@ -85,3 +85,12 @@ test "a chart that's too wide for the paper is printed in parts, and not squeeze
     chart.expect_step(plan, 1, 10)
   }
 }
+
+test "a part of a chart that gets a sheet to itself says which step it's for" {
+  var design = largest()
+  (design.pattern.length, design.baths) = (40, [:madder, :indigo])
+  tab = open_design(design)
+  print(tab)
+  expect tab.texts(css(".printout section:nth-of-type(2) h3"))
+    == ["2. Indigo: bundles A to AO", "2. Indigo: bundles AP to CD", "2. Indigo: bundles CE to CZ"]
+}
