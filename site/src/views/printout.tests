@@ -2,8 +2,10 @@ import test_tabs { BrowserTab, css, wait }
 import ../chart_reading { chart_in, loops_in }
 import ../looking { cloth_point, nearest_color, open_design, open_studio, rows_wanted }
 import ../rules/dyes { Color }
+import ../rules/presets { Preset }
 import ../rules/samples { largest, lopsided }
 import ../rules/spans { Span }
+import ../rules/steps { step_title }
 
 with test_tabs
 
@@ -93,4 +95,19 @@ test "a part of a chart that gets a sheet to itself says which step it's for" {
   print(tab)
   expect tab.texts(css(".printout section:nth-of-type(2) h3"))
     == ["2. Indigo: bundles A to AO", "2. Indigo: bundles AP to CD", "2. Indigo: bundles CE to CZ"]
+}
+
+// A sheet can begin at any chart, or within a list, whose head is then printed again.
+test "wherever a sheet begins, it names its step" {
+  set_time_limit(120s)
+  design = each(lopsided(), Preset.kasuri.design())
+  tab = open_design(design)
+  print(tab)
+  for step in 0..=design.baths.size {
+    (section, title) =
+      (".printout section:nth-of-type({step + 1})", step_title(design.plan(), step))
+    expect tab.has_text(css("{section} thead"), title)
+    expect tab.count(css("{section} :has(+ canvas)"), showing: title)
+      == tab.count(css("{section} canvas"))
+  }
 }
