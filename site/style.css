@@ -212,6 +212,7 @@ main { display: grid; grid-template-columns: 19rem minmax(0, 1fr); gap: 1rem; al
   .printout { --background: white; print-color-adjust: exact }
   .printout > section { display: block; break-before: page }
   .printout p, .printout .legend, .printout .handfuls { margin-block: .5rem }
+  .printout h3 { margin: .5rem 0 0; font-size: .85rem; break-after: avoid }
   .printout canvas { display: block; max-width: 100% }
   .printout td:last-child { white-space: nowrap }
   .printout td { height: auto; padding-block: .15rem; font-size: .75rem }

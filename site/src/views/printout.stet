@@ -1,6 +1,7 @@
 // On paper there are no tabs, so the printout has every step in turn. It's only drawn for printing.
 import browser
 import ../pictures/layout { Extent, chart_layout, lanes_that_fit }
+import ../rules/bundles { bundle_name }
 import ../rules/spans { pieces }
 import ../rules/steps { step_summary, step_title }
 import ../studio
@@ -49,12 +50,16 @@ pub view Printout() {
 }
 
 view PrintedStep(step: Int) {
+  title = step_title(studio.plan, step)
+
   <section>
-    <h2>{step_title(studio.plan, step)}</h2>
+    <h2>{title}</h2>
     <p>{step_summary(studio.plan, step)}</p>
     <Legend/>
-    // Paper doesn't scroll, so a wide chart is printed in parts.
+    // Paper doesn't scroll, so a wide chart is printed in parts, which may be on sheets of their
+    // own.
     for bundles in pieces(studio.plan.bundles.size, lanes_that_fit(picture_room)) key bundles.from {
+      <h3>"{title}: bundles {bundle_name(bundles.from)} to {bundle_name(bundles.to - 1)}"</h3>
       <ChartCanvas
         step={step}
         bundles={bundles}

@@ -1,6 +1,7 @@
 import extra/data_table { column }
 import widgets/tabs
 import ../rules/bundles { bundle_name }
+import ../rules/steps { step_title }
 import ../rules/worksheets { handfuls, instructions }
 import ../studio
 import ../viewing
@@ -41,7 +42,8 @@ pub view StepTable(step: Int) {
       hidden: step == studio.baths.size,
       cell_class: "wrap",
     ),
-    column("next", "Then", sortable: false),
+    // On paper, this may be all that tells one step's sheet from another's.
+    column("next", "Then ({step_title(studio.plan, step)})", sortable: false),
   ]
 
   // Every bundle is on the one page, so that none is missed or left off a printout.
