@@ -15,6 +15,9 @@ pub fn yarn_picture(dyed: [List<Color>], threading: [Int], slips: [Int]) -> Pict
   claim result.width == threading.size and result.height * mm_per_row == dyed[0].size * 10
   claim result.pixels.size == result.width * result.height * 4
 
+  // No thread is see-through.
+  claim every at, byte in result.pixels { at % 4 != 3 or byte == 255 }
+
   // Every thread shows its own bundle from end to end, moved up or down by its own slip.
   claim every thread, bundle in threading {
     every row in 0..result.height {

@@ -38,6 +38,13 @@ pub fn bind(routes: [List<Bool>], bath_count: Size) -> Binding {
 
   claim result.is_workable(routes.size, bath_count)
 
+  // Nobody wraps a bundle from end to end, only to dip it for nothing.
+  claim every bath in 0..bath_count {
+    if result.is_dipped[bath] {
+      any route in routes { route[bath] }
+    }
+  }
+
   is_dipped = List.filled_by(bath_count, bath => routes.any(route => route[bath]))
   covered = routes.map(route => when_covered(route, is_dipped))
   Binding { is_dipped, ties: ties_over(covered, bath_count) }

@@ -25,6 +25,8 @@ pub fn instruction_for(plan: Plan, bundle: Int, step: Int) -> Instruction {
       }
   }
 
+  claim if step == plan.baths.size { result.next == "To the loom" }
+
   binding = plan.bindings[bundle]
   Instruction {
     bundle: bundle_name(bundle),
