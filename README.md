@@ -7,6 +7,27 @@ written in Stet, whose pages are experimental, and it has only been tried in Chr
     stet test           # needs Node 22.15 or later, and Chromium
     stet prove
 
+## Questions for the owner
+
+The spec leaves these open. Most answers would change the plan for a saved design, which someone may
+be halfway through dyeing.
+
+1. **Should a lopsided middle stripe be kept whole?** Mirroring around the last stripe reflects that
+   stripe's left half and drops its right, and the page warns of that. Kept whole, the cloth
+   wouldn't be symmetric.
+2. **Should a spare bath be left unused when that saves ties?** If a dye has two baths, each color
+   picks its own, with no regard to the rest of its bundle. The colors come out right, but a second
+   weld bath at the end takes the Paisley shawl from 752 ties to 964, and isn't marked as not needed.
+   The page could try each choice, and keep the best.
+3. **Are five baths enough?** The sixteen colors together need seven. A cloth that needs six or seven
+   stays flagged, and the notice says why once there are five.
+4. **Should the yarn beyond the cloth's ends be tied?** It isn't, and no length is allowed for it, so
+   it takes every bath that its bundle does. The preview instead carries each thread's end color
+   into the fringe, and into the gap that a slipped thread leaves.
+5. **Should there be more than one saved design, or an Undo that lasts?** Undo ends at a reload or at
+   another tab's change. After that a removed stripe, or a drawing that another motif has replaced,
+   is gone.
+
 ## Using it
 
 1. Pick a cloth from **Start from**, or change the one that's open.
@@ -17,16 +38,21 @@ written in Stet, whose pages are experimental, and it has only been tried in Chr
 4. Work from the lists below the chart, or **Print the plan**. On paper, a chart of more than 41
    bundles comes in parts.
 
-The design is kept in your browser, and **Copy link** shares it. Ctrl+Z undoes a change.
+The design is kept in your browser, even through a crash, and **Copy link** shares it. Ctrl+Z undoes
+a change. The page asks before a preset or a link replaces your own design, and says so if the saved
+one can't be read.
+
+You can draw with a pointer, or with the arrow keys, Space and Shift. A drawing isn't saved until you
+use it, so the page asks before it's discarded or left, but a crash would lose it.
 
 ## The rules that it keeps
 
 Each of these is proved, for calls that return. The words in italics say where a proof stops.
 
 - A warp has its stripes' threads in order, each at full length. Mirroring keeps the left or the top
-  half, and reflects it. From side to side it doubles the count of threads, less the last stripe's
-  if that's the middle. *Reading a motif's cells, and which row falls on which centimeter, are only
-  tested.*
+  half, and reflects it, so the rest of a lopsided middle stripe is lost. From side to side it
+  doubles the count of threads, less the last stripe's if that's the middle. *Reading a motif's
+  cells, which row falls on which centimeter, and the warning of a lost half are only tested.*
 - Every thread belongs to exactly one bundle.
 - Threads share a bundle only if their planned colors match all along. No bundle is empty, and no
   two are alike.
@@ -34,7 +60,8 @@ Each of these is proved, for calls that return. The words in italics say where a
   tying could make such a color.
 - With the plan's ties and dips, every centimeter whose color isn't flagged gets exactly the dyes of
   its recipe. A flagged one gets as much of its recipe as the baths have, and nothing else.
-- Every tie is within its bundle, none lies on top of another, and all are off by the end.
+- Every tie is within its bundle, none lies on top of another, and all are off by the end. *That
+  two ties are never made where one would do is only tested, and the plan may not have the fewest.*
 - A step has a row for every bundle, with just the ties to put on and take off then, and whether to
   dip it. Someone who follows those lists has the plan's ties on in each bath, and is never told to
   untie bare yarn. *Writing the places as text from the top down, and lettering the bundles, are
@@ -43,15 +70,16 @@ Each of these is proved, for calls that return. The words in italics say where a
 - Dyed and laid in that order, the threads have their planned colors everywhere but where those are
   flagged. There they have the color that the notice names.
 - In the picture of the yarn, each thread shows its own bundle's colors, moved by its own slip and
-  darkened by at most a sixteenth. No thread slips further than was allowed. *The blending within
-  3 mm of another color, and that threads do slip, both up and down, are only tested.*
+  darkened by at most a sixteenth. No thread slips further than was allowed. *Each color's shade on
+  the screen, the blending within 3 mm of another color, and that threads do slip, both up and down,
+  are only tested.*
 - A lane of the chart holds its own bundle's letter, count of threads and colors so far, every tie
   to make, leave or undo, and a mark on just the flagged centimeters. *Placing and painting those,
   and the ruler, are only tested.*
 - Slippage changes neither the plan nor what the lanes hold.
-- The search for an order of baths keeps the same baths, and no order of them needs fewer ties. It
-  leaves the present order unless another is better. *It counts the ties in a plan for one thread of
-  each bundle. That the whole warp needs as many is only tested.*
+- The search for an order of baths keeps the same baths, and the page's plan for no other order of
+  them has fewer ties. It leaves the present order unless another is better. *It counts the ties in
+  a plan for one thread of each bundle. That the whole warp needs as many is only tested.*
 
 No proof covers the views or the canvases, or that they pass these rules the right values. Page tests
 read them back:
@@ -66,13 +94,14 @@ read them back:
   threads, to a millimeter.
 - **The lists,** for every row at every step of two designs, and a lopsided cloth's whole order on
   the loom.
-- **The printout,** for its notice of flagged colors, its cloth, charts and lists, and the order on
-  the loom. No test sees how it falls on sheets of paper.
+- **The printout,** for its notice of flagged colors, its cloth, charts and lists, the step that
+  each of those names, and the order on the loom. No test sees how it falls on sheets of paper.
 
-These are only tested too: the totals and summaries, the baths that the notice offers, drawing a
-motif, undo, saving and links. One test dyes generated threads by reading nothing but the sheet's
-words, and another compares the search with every order of generated baths. That half-dyed yarn
-always has a color in the table is tested for each recipe, and checked at run time.
+These are only tested too: the totals and summaries, the notice's advice on baths, drawing a motif,
+undo, saving, links, and asking before work is lost. One test dyes generated threads by reading
+nothing but the sheet's words, and another compares the search with every order of generated baths.
+That half-dyed yarn always has a color in the table is tested for each recipe, and checked at run
+time. No test kills the browser, so for a crash they only check where the design is saved.
 
 ## What it assumes
 
@@ -81,8 +110,8 @@ always has a color in the table is tested for each recipe, and checked at run ti
 - Where a color is flagged, the yarn takes as much of its recipe as the baths have. The cloth is
   drawn by following the ties, so it shows that, and not the color that was planned.
 - A bundle that needs none of a bath stays out of it, rather than being wrapped from end to end.
-- Mirroring around the last stripe reflects that stripe's left half, so a lopsided motif there
-  becomes symmetric.
+- A link has no checksum. One that's cut short is refused, but one with a changed character may open
+  as a slightly different design.
 - Ties begin and end on whole centimeters. A cloth is 40 to 240 cm long, with up to eight stripes
   before mirroring, and up to five baths. Its length allows nothing for loom waste or take-up.
 
