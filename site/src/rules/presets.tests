@@ -1,3 +1,8 @@
+import codec
+import sha256
+import ./plans
+import ./worksheets
+
 test "every preset's baths make all its colors, and its plan weaves back into its pattern" {
   for preset in Preset.all {
     design = preset.design()
@@ -6,4 +11,26 @@ test "every preset's baths make all its colors, and its plan weaves back into it
     expect plan.flagged == []
     expect plan.threading().map(bundle => dyed[bundle]) == design.pattern.warp()
   }
+}
+
+// A digest of every row at every step.
+fn lists_digest(plan: plans.Plan) -> Text {
+  var sheet = ""
+  for step in 0..=plan.baths.size {
+    for row in worksheets.instructions(plan, step) {
+      sheet.add("{row.bundle} {row.threads} {row.untie} / {row.tie} / {row.next}\n")
+    }
+  }
+
+  digest = sha256.sha256(sheet)
+  codec.hex(digest[..6])
+}
+
+// Someone may be halfway through dyeing one of them.
+test "the presets keep their ties and their lists" {
+  made = Preset.all.map(preset => preset.design().plan())
+  expect made.map(plan => plan.tie_count()) == [712, 626, 1436, 83, 752, 78]
+  expect made.map(plan => lists_digest(plan)) == [
+    "a1d9a68f5264", "ce95edfe7898", "ce3543eaa4ab", "e4e6fb1a9790", "119a0daabc19", "1c68d0963b9d",
+  ]
 }
