@@ -1,5 +1,6 @@
 import test_tabs { BrowserTab, css, wait }
-import ../looking { chart_shows, chart_step, cloth_color, open_studio, press }
+import ../looking { chart_shows, chart_step, cloth_color, open_design, open_studio, press }
+import ../rules/presets { Preset }
 
 with test_tabs
 
@@ -32,6 +33,14 @@ test "baths can be added until there are five, and idle ones are marked" {
   expect step_names(tab)[3..] == ["4. Walnut", "5. Cochineal", "Finish"]
   expect tab.texts(css(".badge")) == ["not needed", "not needed"]
   expect tab.is_disabled("Add Indigo")
+}
+
+test "a second weld bath adds no ties to the shawl, and is marked" {
+  tab = open_design(Preset.shawl.design())
+  press(tab, "Dye baths")
+  press(tab, "Add Weld")
+  expect tab.texts(css("#plan-size"))[0].ends_with(" · 752 ties")
+  expect tab.texts(css(".row-name:has(.badge)")) == ["Bath 5: Weld not needed"]
 }
 
 test "every bath can be removed while the chart is at its last step" {
