@@ -1,5 +1,6 @@
 // The whole plan for a warp: its bundles, their ties, and the colors that the baths can't make.
 import ./bundles { Bundle, bundle_up, has_each_thread_once, threads_in, times_listed }
+import ./choices { is_easiest }
 import ./dyes { Color, can_make, color_after, recipes_differ }
 import ./routes { Baths, dips_along, is_nearest, max_baths, outcome, route_for, suits }
 import ./stripes { Thread }
@@ -16,11 +17,24 @@ pub type Plan {
   claim every at, bundle in @bundles { @bindings[at].is_workable(bundle.colors.size, @baths.size) }
   claim every binding in @bindings { binding.is_dipped.size == @baths.size }
   claim every at, bundle in @bundles { is_bound_for(bundle.colors, @bindings[at], @baths) }
+  claim every at, bundle in @bundles { is_uniform(bundle.colors, @bindings[at], @baths) }
+  claim every at, bundle in @bundles { is_easiest(@bindings[at], bundle.colors, @baths) }
   claim has_each_thread_once(@bundles)
 
 // Each centimeter takes as much of its color's recipe as the baths have, and no other dye.
 spec fn is_bound_for(colors: [Color], binding: Binding, baths: Baths) -> Bool {
   every cm, color in colors { suits(route_taken(binding, cm, baths.size), baths, color) }
+}
+
+// A color takes the same baths all along a bundle.
+spec fn is_uniform(colors: [Color], binding: Binding, baths: Baths) -> Bool {
+  every cm, color in colors {
+    every other in 0..cm {
+      if colors[other] == color {
+        route_taken(binding, other, baths.size) == route_taken(binding, cm, baths.size)
+      }
+    }
+  }
 }
 
 pub fn plan_for(warp: [Thread], baths: Baths) -> Plan {
