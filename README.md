@@ -15,16 +15,12 @@ be halfway through dyeing.
 1. **Should a lopsided middle stripe be kept whole?** Mirroring around the last stripe reflects that
    stripe's left half and drops its right, and the page warns of that. Kept whole, the cloth
    wouldn't be symmetric.
-2. **Should a spare bath be left unused when that saves ties?** If a dye has two baths, each color
-   picks its own, with no regard to the rest of its bundle. The colors come out right, but a second
-   weld bath at the end takes the Paisley shawl from 752 ties to 964, and isn't marked as not needed.
-   The page could try each choice, and keep the best.
-3. **Are five baths enough?** The sixteen colors together need seven. A cloth that needs six or seven
+2. **Are five baths enough?** The sixteen colors together need seven. A cloth that needs six or seven
    stays flagged, and the notice says why once there are five.
-4. **Should the yarn beyond the cloth's ends be tied?** It isn't, and no length is allowed for it, so
+3. **Should the yarn beyond the cloth's ends be tied?** It isn't, and no length is allowed for it, so
    it takes every bath that its bundle does. The preview instead carries each thread's end color
    into the fringe, and into the gap that a slipped thread leaves.
-5. **Should there be more than one saved design, or an Undo that lasts?** Undo ends at a reload or at
+4. **Should there be more than one saved design, or an Undo that lasts?** Undo ends at a reload or at
    another tab's change. After that a removed stripe, or a drawing that another motif has replaced,
    is gone.
 
@@ -61,7 +57,11 @@ Each of these is proved, for calls that return. The words in italics say where a
 - With the plan's ties and dips, every centimeter whose color isn't flagged gets exactly the dyes of
   its recipe. A flagged one gets as much of its recipe as the baths have, and nothing else.
 - Every tie is within its bundle, none lies on top of another, and all are off by the end. *That
-  two ties are never made where one would do is only tested, and the plan may not have the fewest.*
+  two ties are never made where one would do is only tested.*
+- Where a dye has several baths, a color takes the same ones all along a bundle, and no other choice
+  of them would give that bundle fewer ties. Among equals it has the fewest dips, and then the
+  earliest. Bundles may choose differently from each other. *How dips are ranked is only tested. So
+  is what follows from the rule: when no color is flagged, adding a bath anywhere never adds a tie.*
 - A step has a row for every bundle, with just the ties to put on and take off then, and whether to
   dip it. Someone who follows those lists has the plan's ties on in each bath, and is never told to
   untie bare yarn. *Writing the places as text from the top down, and lettering the bundles, are
@@ -78,8 +78,7 @@ Each of these is proved, for calls that return. The words in italics say where a
   and the ruler, are only tested.*
 - Slippage changes neither the plan nor what the lanes hold.
 - The search for an order of baths keeps the same baths, and the page's plan for no other order of
-  them has fewer ties. It leaves the present order unless another is better. *It counts the ties in
-  a plan for one thread of each bundle. That the whole warp needs as many is only tested.*
+  them has fewer ties. It leaves the present order unless another is better.
 
 No proof covers the views or the canvases, or that they pass these rules the right values. Page tests
 read them back:
@@ -100,6 +99,7 @@ read them back:
 These are only tested too: the totals and summaries, the notice's advice on baths, drawing a motif,
 undo, saving, links, and asking before work is lost. One test dyes generated threads by reading
 nothing but the sheet's words, and another compares the search with every order of generated baths.
+Others compare generated bundles with every choice of their baths, and pin the presets' lists.
 That half-dyed yarn always has a color in the table is tested for each recipe, and checked at run
 time. No test kills the browser, so for a crash they only check where the design is saved.
 
@@ -109,7 +109,8 @@ time. No test kills the browser, so for a crash they only check where the design
   baths changes the ties and not the colors. Real dyes vary, so dye a sample first.
 - Where a color is flagged, the yarn takes as much of its recipe as the baths have. The cloth is
   drawn by following the ties, so it shows that, and not the color that was planned.
-- A bundle that needs none of a bath stays out of it, rather than being wrapped from end to end.
+- A bundle that needs none of a bath stays out of it, rather than being wrapped from end to end. A
+  bath that no bundle goes into is marked "not needed".
 - A link has no checksum. One that's cut short is refused, but one with a changed character may open
   as a slightly different design.
 - Ties begin and end on whole centimeters. A cloth is 40 to 240 cm long, with up to eight stripes

@@ -95,3 +95,21 @@ test "when no color is flagged, a bath that's added anywhere adds no tie" (
     }
   }
 }
+
+// The baths that a bundle of just this color goes into.
+fn dips_of(baths: Baths, color: Color) -> List<Bool> {
+  plan_for([[color]], baths).bindings[0].is_dipped
+}
+
+expect dips_of([], :green) == []
+expect dips_of([:weld, :madder, :indigo], :green) == [true, false, true]
+expect dips_of([:indigo, :madder, :indigo], :navy) == [true, false, true]
+
+// The navy needs both baths, so the blue could take either.
+test "a pale shade takes whichever bath saves a tie" {
+  thread: Thread = [:blue, :undyed, :navy, :red]
+  last = plan_for([thread], [:madder, :indigo, :indigo])
+  first = plan_for([thread], [:indigo, :indigo, :madder])
+  expect (last.tie_count(), first.tie_count()) == (4, 4)
+  expect last.bindings[0].takes_dye(0, 2) and first.bindings[0].takes_dye(0, 0)
+}

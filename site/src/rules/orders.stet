@@ -1,6 +1,6 @@
 // The order of the baths doesn't change the colors, but it does change how much there is to tie.
 import ./dyes { Dye }
-import ./plans { Plan, plan_for }
+import ./plans { Plan, ties_needed }
 import ./routes { Baths }
 
 // The order with the fewest ties. The present one is kept unless another is better.
@@ -8,25 +8,23 @@ pub fn easiest_order(plan: Plan) -> Baths {
   // No bath is lost or gained, so no color is.
   claim is_permutation(result, plan.baths)
   claim every order: Baths {
-    if is_permutation(order, plan.baths) { ties_needed(plan, result) <= ties_needed(plan, order) }
+    if is_permutation(order, plan.baths) {
+      ties_needed(plan.bundles, result) <= ties_needed(plan.bundles, order)
+    }
   }
 
-  claim result == plan.baths or ties_needed(plan, result) < ties_needed(plan, plan.baths)
+  claim result == plan.baths
+    or ties_needed(plan.bundles, result) < ties_needed(plan.bundles, plan.baths)
 
-  var best = plan.baths, fewest = ties_needed(plan, plan.baths)
+  var best = plan.baths, fewest = ties_needed(plan.bundles, plan.baths)
   for order in orders_of(plan.baths) {
-    invariant fewest == ties_needed(plan, best)
+    invariant fewest == ties_needed(plan.bundles, best)
 
-    count = ties_needed(plan, order)
+    count = ties_needed(plan.bundles, order)
     if count < fewest { (best, fewest) = (order, count) }
   }
 
   best
-}
-
-// One thread of each bundle needs the same ties as all of them.
-fn ties_needed(plan: Plan, order: Baths) -> Int {
-  plan_for(plan.bundles.map(bundle => bundle.colors), order).tie_count()
 }
 
 fn orders_of(baths: [Dye]) -> List<List<Dye>> {

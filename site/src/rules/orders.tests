@@ -1,4 +1,5 @@
 import ./dyes { Color, count_of }
+import ./plans { plan_for }
 import ./presets { Preset }
 import ./stripes
 

@@ -1,8 +1,8 @@
 // The whole plan for a warp: its bundles, their ties, and the colors that the baths can't make.
 import ./bundles { Bundle, bundle_up, has_each_thread_once, threads_in, times_listed }
-import ./choices { is_easiest }
+import ./choices { Options, is_easiest, options_for }
 import ./dyes { Color, can_make, color_after, recipes_differ }
-import ./routes { Baths, dips_along, is_nearest, max_baths, outcome, route_for, suits }
+import ./routes { Baths, dips_along, is_nearest, max_baths, outcome, suits }
 import ./stripes { Thread }
 import ./ties { Binding, bind }
 
@@ -39,6 +39,9 @@ spec fn is_uniform(colors: [Color], binding: Binding, baths: Baths) -> Bool {
 
 pub fn plan_for(warp: [Thread], baths: Baths) -> Plan {
   claim result.baths == baths and result.bundles == bundle_up(warp)
+  claim if ties_needed(result.bundles, baths) returns count {
+    result.bindings.sum(binding => binding.ties.size) == count
+  }
 
   // Following the plan gives every centimeter its planned color, unless that color is flagged.
   claim every at, bundle in result.bundles {
@@ -54,8 +57,8 @@ pub fn plan_for(warp: [Thread], baths: Baths) -> Plan {
   }
 
   bundles = bundle_up(warp)
-  routes = Color.all.map(color => route_for(baths, color))
-  bindings = bundles.map(bundle => binding_for(bundle.colors, baths, routes))
+  options = options_for(baths)
+  bindings = bundles.map(bundle => binding_for(bundle.colors, baths, options))
   flagged = flagged_colors(warp, baths)
   prove every at, bundle in bundles {
     every cm, color in bundle.colors {
@@ -65,7 +68,28 @@ pub fn plan_for(warp: [Thread], baths: Baths) -> Plan {
     prove warp[bundle.threads[0]] == bundle.colors
   }
 
+  proof ties_add_up(bundles, bindings, options)
   Plan { baths, bundles, bindings, flagged }
+}
+
+// How many ties a plan for these bundles would have. It's quicker than making the plan.
+pub fn ties_needed(bundles: [Bundle], baths: Baths) -> Int {
+  options = options_for(baths)
+  bundles.sum(bundle => options.fewest_ties(bundle.colors))
+}
+
+proof fn ties_add_up(bundles: [Bundle], bindings: [Binding], options: Options) {
+  require bindings.size == bundles.size
+  require every at, bundle in bundles {
+    bindings[at].ties.size == options.fewest_ties(bundle.colors)
+  }
+
+  claim bindings.sum(binding => binding.ties.size)
+    == bundles.sum(bundle => options.fewest_ties(bundle.colors))
+
+  if bundles.size > 0 {
+    ties_add_up(bundles[..bundles.size - 1], bindings[..bundles.size - 1], options)
+  }
 }
 
 fn flagged_colors(warp: [Thread], baths: Baths) -> List<Color> {
@@ -76,21 +100,20 @@ fn flagged_colors(warp: [Thread], baths: Baths) -> List<Color> {
   Color.all.filter(color => not can_make(baths, color) and warp.any(thread => thread.has(color)))
 }
 
-// `routes` has each color's route, since those are the same for every bundle.
-fn binding_for(colors: [Color], baths: Baths, routes: [List<Bool>]) -> Binding {
-  proved require routes == Color.all.map(color => route_for(baths, color))
+fn binding_for(colors: [Color], baths: Baths, options: Options) -> Binding {
+  proved require options.baths == baths
   claim result.is_workable(colors.size, baths.size)
+  claim is_uniform(colors, result, baths) and is_easiest(result, colors, baths)
+  claim result.ties.size == options.fewest_ties(colors)
   claim is_bound_for(colors, result, baths)
   claim every cm, color in colors {
     can_make(baths, color) == comes_out(color, result, baths, cm)
   }
 
-  binding = bind(colors.map(color => routes[Int(color)]), baths.size)
+  binding = bind(options.routes_for(colors), baths.size)
   prove every cm, color in colors {
     suits(route_taken(binding, cm, baths.size), baths, color)
       and can_make(baths, color) == comes_out(color, binding, baths, cm)
-  } by {
-    prove routes[Int(color)] == route_for(baths, color)
   }
 
   binding

@@ -1,6 +1,5 @@
 // A spot of yarn's route says, for each bath, whether it takes that bath's dye.
 import ./dyes { Color, Dye, can_make, color_after, count_of }
-import ./spans { runs }
 
 // The page has room for this many, and it keeps a search of every route or order short.
 pub const max_baths = 5
@@ -63,24 +62,6 @@ proof fn takes_what_it_needs(end: Int, dye: Dye, baths: [Dye], color: Color, rou
 
   if end > 0 { takes_what_it_needs(end - 1, dye, baths, color, route) }
 }
-
-// When a dye has several baths, a pale shade can take any of them. This picks the route that has to
-// be tied the fewest times.
-pub fn route_for(baths: Baths, color: Color) -> List<Bool> {
-  claim result.size == baths.size
-  claim suits(result, baths, color)
-  claim can_make(baths, color) == color.is_made_by(dips_along(baths, result))
-
-  var best = earliest_route(baths, color)
-  for bits in 0..(1 << baths.size) {
-    route = List.filled_by(baths.size, bath => (bits >> bath) & 1 == 1)
-    if times_tied(route) < times_tied(best) and suits(route, baths, color) { best = route }
-  }
-
-  best
-}
-
-fn times_tied(route: [Bool]) -> Int { runs(route.map(takes_dye => not takes_dye)).size }
 
 // The color that comes out where this one was planned.
 pub fn outcome(baths: Baths, color: Color) -> Color {

@@ -45,9 +45,44 @@ pub fn bind(routes: [List<Bool>], bath_count: Size) -> Binding {
     }
   }
 
-  is_dipped = List.filled_by(bath_count, bath => routes.any(route => route[bath]))
+  claim take_just(routes, result.is_dipped)
+  claim result.ties.size
+    == ties_down_to(routes.size, routes.map(route => stretches_tied(route, result.is_dipped)))
+
+  is_dipped = baths_taken(routes, bath_count)
   covered = routes.map(route => when_covered(route, is_dipped))
   Binding { is_dipped, ties: ties_over(covered, bath_count) }
+}
+
+// A bundle goes into just the baths that some part of it takes.
+pub fn baths_taken(routes: [List<Bool>], bath_count: Size) -> List<Bool> {
+  require every route in routes { route.size == bath_count }
+  claim result.size == bath_count and take_just(routes, result)
+
+  List.filled_by(bath_count, bath => routes.any(route => route[bath]))
+}
+
+pub spec fn take_just(routes: [List<Bool>], is_dipped: [Bool]) -> Bool {
+  every bath, is_taken in is_dipped {
+    is_taken == any route in routes { route.get(bath) == true }
+  }
+}
+
+// The stretches of baths for which a spot with this route is under a tie.
+pub fn stretches_tied(route: [Bool], is_dipped: [Bool]) -> List<Span> {
+  require route.size == is_dipped.size
+
+  runs(when_covered(route, is_dipped))
+}
+
+// A spot needs a new tie for each of its stretches that the spot above it doesn't share.
+pub fn ties_begun(above: [Span], here: [Span]) -> Int { here.count(baths => not above.has(baths)) }
+
+// How many ties begin above this centimeter. `tied` has each centimeter's stretches.
+pub spec fn ties_down_to(end: Int, tied: [List<Span>]) -> Int {
+  if end <= 0 or end > tied.size { return 0 }
+  if end == 1 { return tied[0].size }
+  ties_down_to(end - 1, tied) + ties_begun(tied[end - 2], tied[end - 1])
 }
 
 // A bundle that sits out a bath is left as it is, rather than wrapped from end to end.
@@ -77,7 +112,9 @@ fn ties_over(covered: [List<Bool>], bath_count: Size) -> List<Tie> {
   }
 
   claim every tie in result { tie.fits(covered.size, bath_count) }
+  claim result.size == ties_down_to(covered.size, covered.map(marks => runs(marks)))
 
+  spec tied = covered.map(marks => runs(marks))
   var ties = List<Tie>()
   for cm, marks in covered {
     // The ties so far are right above this centimeter, and none reaches below it.
@@ -88,7 +125,15 @@ fn ties_over(covered: [List<Bool>], bath_count: Size) -> List<Tie> {
       }
     }
 
+    // Those that reach it are the stretches of the centimeter above.
+    invariant ties.size == ties_down_to(cm, tied)
+    invariant every tie in ties { tie.along.to <= cm }
+    invariant every baths: Span {
+      ends_at(cm, baths, ties) == (cm > 0 and tied[cm - 1].has(baths))
+    }
+
     spec before = ties
+    spec above: List<Span> = if cm > 0 { tied[cm - 1] } else { [] }
     stretches = runs(marks)
     for done, baths in stretches {
       invariant every tie in ties { tie.fits(covered.size, bath_count) }
@@ -100,11 +145,20 @@ fn ties_over(covered: [List<Bool>], bath_count: Size) -> List<Tie> {
         }
       }
 
+      invariant every tie in ties { tie.along.to <= cm + 1 }
+      invariant ties.size == before.size + stretches[..done].count(span => not above.has(span))
+      invariant every span: Span { ends_at(cm + 1, span, ties) == stretches[..done].has(span) }
+      invariant every span in stretches[done..] { ends_at(cm, span, ties) == above.has(span) }
+
       cover(edit ties, cm, baths)
     }
   }
 
   ties
+}
+
+spec fn ends_at(cm: Int, baths: Span, ties: [Tie]) -> Bool {
+  any tie in ties { tie.along.to == cm and tie.baths == baths }
 }
 
 // Lengthens the tie that ends here and has these baths, or else begins a new one.
