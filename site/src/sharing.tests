@@ -1,8 +1,9 @@
+import codec
 import test_tabs { BrowserTab, open_tab, wait }
 import ./looking { open_design, open_studio, press, saved_design, slide }
 import ./rules/designs { Design }
 import ./rules/presets { Preset }
-import ./rules/samples { lopsided }
+import ./rules/samples { lopsided, text_with_drawing }
 
 with test_tabs
 
@@ -39,6 +40,19 @@ test "a link that was cut short changes nothing" {
   tab = open_tab(shared_address().first_bytes(101))
   expect tab.is_visible("That link is damaged, so its design couldn't be opened.")
   expect tab.value("Slippage") == "14"
+}
+
+test "a link whose drawing has a stray character changes nothing, and a sound one opens" {
+  set_time_limit(120s)
+  tab = open_design(Preset.scarf.design())
+  tab.visit("/#design={codec.base64(text_with_drawing(["#x#", "..."]))}")
+  wait(100ms)
+  expect tab.is_visible("That link is damaged, so its design couldn't be opened.")
+  expect saved_design(tab) == Preset.scarf.design()
+
+  tab.visit("/#design={codec.base64(text_with_drawing(["#o#", "..."]))}")
+  wait(100ms)
+  expect saved_design(tab).map(design => design.pattern.stripes[2].tile().rows) == ["#o#", "..."]
 }
 
 // Picks a preset from the menu, or else follows a link, and returns the design that's on offer.

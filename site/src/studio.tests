@@ -2,6 +2,7 @@ import json
 import test_tabs { BrowserTab, css, open_blank_tab, wait }
 import ./looking { open_studio, press }
 import ./rules/presets { Preset }
+import ./rules/samples { text_with_drawing }
 
 with test_tabs
 
@@ -137,4 +138,15 @@ test "the weaver is told if their saved design can't be read" {
   tab.reload()
   wait(1m)
   expect tab.is_visible(notice)
+}
+
+test "a saved drawing with a stray character can't be read" {
+  set_time_limit(120s)
+  tab = open_studio()
+  area: test_tabs.TabStorageArea = each(:unsent, :local)
+  tab.store(area, "design", text_with_drawing(["#x#", "..."]))
+  tab.reload()
+  wait(100ms)
+  expect tab.is_visible("Your saved design couldn't be read, so this is a different one.")
+  expect shown_size(tab) == first_cloth
 }

@@ -8,6 +8,7 @@
 //     ...#...
 //     .......
 //     ...*...
+import json
 import ./designs { Design }
 import ./dyes { Color, Dye }
 import ./patterns { Pattern }
@@ -48,6 +49,11 @@ pub fn lopsided() -> Design {
     baths: [:indigo, :cochineal, :madder, :indigo],
     sett: 4,
   }
+}
+
+// The lopsided design as it's saved or linked, but with a drawing of these rows, sound or not.
+pub fn text_with_drawing(rows: [Text]) -> Text {
+  json.encode(lopsided()).replace(`["#o.","#..","*..","...",".o."]`, json.encode(rows))
 }
 
 // It has 104 bundles, which are 240 cm long, and five baths.
