@@ -26,6 +26,9 @@ pub fn Tile.width(self) -> Int { @rows[0].size }
 pub fn Tile.height(self) -> Int { @rows.size }
 
 pub fn Tile.part_at(self, column: Int, row: Int) -> Part {
+  // No cell is taken for a part that it isn't.
+  claim result.symbol == @rows[row][column]
+
   symbol = @rows[row][column]
   Part.all.first_where(part => part.symbol == symbol) else :ground
 }
