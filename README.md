@@ -111,8 +111,9 @@ time. No test kills the browser, so for a crash they only check where the design
   drawn by following the ties, so it shows that, and not the color that was planned.
 - A bundle that needs none of a bath stays out of it, rather than being wrapped from end to end. A
   bath that no bundle goes into is marked "not needed".
-- A link has no checksum. One that's cut short is refused, but one with a changed character may open
-  as a slightly different design.
+- A drawing with a character that isn't one of its four parts is refused, in a link or a saved
+  design, and so is a link that's cut short. A link has no checksum, so one with another change may
+  open as a slightly different design.
 - Ties begin and end on whole centimeters. A cloth is 40 to 240 cm long, with up to eight stripes
   before mirroring, and up to five baths. Its length allows nothing for loom waste or take-up.
 

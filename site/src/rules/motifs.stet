@@ -18,7 +18,7 @@ pub table Motif | label: Str    | art: Str {
 
 pub Motif is Json
 
-pub fn Motif.tile(self) -> Tile { Tile { rows: @art.lines().map(line => "{line}") } }
+pub fn Motif.tile(self) -> Tile { Tile(@art.lines().map(line => "{line}")) }
 
 const cloud_art = """
   oo**........#........**oo

@@ -13,7 +13,6 @@ test "a tile is read by column and then row" {
   expect not Motif.plain.tile().has(:outline)
 }
 
-// A stray character would quietly be read as ground.
 test "every cell of every motif is one of the four parts" {
   for motif in Motif.all {
     for row in motif.tile().rows {

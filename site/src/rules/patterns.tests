@@ -19,7 +19,7 @@ test "mirroring the ends keeps the top half, whether the length is odd or even" 
 }
 
 test "a lopsided motif faces the way it was drawn, and its mirror image faces back" {
-  hook = Stripe { ..beads(), drawing: tiles.Tile { rows: ["#o*."] } }
+  hook = Stripe { ..beads(), drawing: tiles.Tile(["#o*."]) }
   pattern = Pattern { stripes: [hook] }
   expect top_row(pattern) == [:undyed, :gold, :green, :blue]
   expect top_row(Pattern { ..pattern, across: :centered }) == [:undyed, :gold, :gold, :undyed]

@@ -38,7 +38,7 @@ pub fn lopsided() -> Design {
   hooks = Stripe {
     id: 3,
     motif: :plain,
-    drawing: Tile { rows: ["#o.", "#..", "*..", "...", ".o."] },
+    drawing: Tile(["#o.", "#..", "*..", "...", ".o."]),
     colors: Colors { ground: :red, outline: :navy, fill: :plum, accent: :undyed },
     threads_per_cell: 3,
     cm_per_cell: 3,

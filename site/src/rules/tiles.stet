@@ -11,7 +11,8 @@ pub table Part | label: Str | symbol: u8 {
 
 const max_cells = 40
 
-pub data Tile { rows: List<Text> } where is_grid(rows)
+pub type Tile { pub readonly rows: List<Text> } where is_grid(rows)
+  claim has_only_parts(@rows)
 
 pub Tile is Json
 
@@ -19,6 +20,18 @@ fn is_grid(rows: [Text]) -> Bool {
   1 <= rows.size <= max_cells
     and 1 <= rows[0].size <= max_cells
     and rows.all(row => row.size == rows[0].size)
+}
+
+fn has_only_parts(rows: [Text]) -> Bool {
+  rows.all(row => row.bytes.all(symbol => part_for(symbol) is not none))
+}
+
+fn part_for(symbol: u8) -> Part? { Part.all.first_where(part => part.symbol == symbol) }
+
+pub fn Tile.new(take rows: List<Text>) -> Tile {
+  require has_only_parts(rows)
+
+  Tile { rows }
 }
 
 pub fn Tile.width(self) -> Int { @rows[0].size }
@@ -29,8 +42,7 @@ pub fn Tile.part_at(self, column: Int, row: Int) -> Part {
   // No cell is taken for a part that it isn't.
   claim result.symbol == @rows[row][column]
 
-  symbol = @rows[row][column]
-  Part.all.first_where(part => part.symbol == symbol) else :ground
+  part_for(@rows[row][column]) else panic("a tile has only parts")
 }
 
 pub fn Tile.has(self, part: Part) -> Bool {
@@ -43,7 +55,7 @@ pub fn Tile.has(self, part: Part) -> Bool {
   false
 }
 
-pub fn blank_tile() -> Tile { Tile { rows: List.filled(24, ".".repeat(21)) } }
+pub fn blank_tile() -> Tile { Tile(List.filled(24, ".".repeat(21))) }
 
 pub data Cell { column: Int, row: Int }
 
@@ -64,7 +76,7 @@ pub fn Tile.with_line(self, from: Cell, to: Cell, part: Part, is_mirrored: Bool)
     }
   }
 
-  Tile { rows }
+  Tile(rows)
 }
 
 fn line_between(from: Cell, to: Cell) -> List<Cell> {

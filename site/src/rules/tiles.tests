@@ -3,7 +3,7 @@ import ./designs { Design }
 import ./samples { text_with_drawing }
 
 test "a line has no gaps, may be mirrored, and is cut off at the edge" {
-  tile = Tile { rows: ["..o..", ".....", "....."] }
+  tile = Tile(["..o..", ".....", "....."])
   (from, to) = (Cell { column: -1, row: -1 }, Cell { column: 4, row: 4 })
   expect tile.with_line(from, to, :outline, false).rows == ["#.o..", ".#...", "..#.."]
   expect tile.with_line(to, from, :accent, true).rows == ["*.o.*", ".*.*.", "..*.."]

@@ -32,7 +32,7 @@ test "with no slippage, the cloth has its colors from edge to edge and from end 
 
 // Forty threads, which are undyed for 20 cm and then blue for 20.
 fn half_dyed() -> Design {
-  drawing = Tile { rows: List.filled(5, "....") + List.filled(5, "####") }
+  drawing = Tile(List.filled(5, "....") + List.filled(5, "####"))
   stripe = Stripe { ..beads(), drawing, threads_per_cell: 10, cm_per_cell: 4 }
   Design { pattern: Pattern { stripes: [stripe], length: 40 }, baths: [:indigo], sett: 4 }
 }
