@@ -87,8 +87,8 @@ read them back:
   centimeter of a small design, every third of the first design, and a few down each lane of one
   with 104 bundles. On two designs, pixels down every lane must stay just the same as the slippage
   changes.
-- **Its lettering,** on the first design: each lane's letter, each number on the ruler, and six
-  counts of threads. It's read by counting closed loops, which tells A from B, but not E from F.
+- **Its lettering,** on the first design: each lane's letter and count of threads, and each number
+  on the ruler. Every character is read by its shape, as DejaVu Sans or Liberation Sans draws it.
 - **The cloth,** for its colors from edge to edge on two designs, and for the slip of each of forty
   threads, to a millimeter.
 - **The lists,** for every row at every step of two designs, and a lopsided cloth's whole order on

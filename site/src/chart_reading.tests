@@ -1,5 +1,6 @@
 // Reads a binding chart back from its pixels, and compares it with the plan.
-import test_tabs { BrowserTab, TestColor }
+import test_tabs { BoundingBox, BrowserTab, TestColor }
+import ./lettering { Lettering, digits, lettering_in, letters }
 import ./looking { nearest_color }
 import ./rules/dyes { Color }
 import ./rules/plans { Plan }
@@ -95,56 +96,24 @@ fn surface_of(seen: TestColor) -> Surface {
   :yarn(nearest_color(TestColor { ..seen, a: 255 }))
 }
 
-// Lettering is read by counting its closed loops, as B has two and C has none, since that's the
-// same in any plain font.
-pub fn loops_in(text: Str) -> Int {
-  text.bytes.sum(letter => if "8B".has(letter) { 2 } else { Int("0469ADOPQR".has(letter)) })
+pub fn Chart.name_above(self, bundle: Int) -> Lettering? {
+  lettering_in(@tab, @canvas, @box_in_lane(bundle, 16.0), letters)
 }
 
-pub fn Chart.loops_above(self, bundle: Int) -> Int? {
-  @loops_around(@middle_of(bundle), 16.0, (16, 16))
+pub fn Chart.count_below(self, bundle: Int) -> Lettering? {
+  lettering_in(@tab, @canvas, @box_in_lane(bundle, @level_of(F64(@length)) + 10.5), digits)
 }
 
-pub fn Chart.loops_below(self, bundle: Int) -> Int? {
-  @loops_around(@middle_of(bundle), @level_of(F64(@length)) + 10.5, (16, 12))
+pub fn Chart.number_on_ruler(self, cm: Int) -> Lettering? {
+  box = BoundingBox { x: 6.0, y: @level_of(F64(cm)) - 6.0, width: 24.0, height: 12.0 }
+  lettering_in(@tab, @canvas, box, digits)
 }
 
-pub fn Chart.loops_on_ruler(self, cm: Int) -> Int? {
-  @loops_around(18.0, @level_of(F64(cm)), (24, 12))
-}
-
-// The loops in a box of this size. It's none if the box is blank, or cuts through the ink.
-fn Chart.loops_around(self, x: F64, y: F64, size: (Int, Int)) -> Int? {
-  // The canvas has two dots to a pixel.
-  (columns, rows) = (size.0 * 2, size.1 * 2)
-  ink = List.filled_by(columns * rows, dot => {
-    (across, down) = (F64(dot % columns - size.0) / 2.0, F64(dot / columns - size.1) / 2.0)
-    @tab.color_at(@canvas, x + across + 0.25, y + down + 0.25).a
-  })
-
-  darkest = try ink.max()
-  if darkest == 0 { return none }
-  var is_blank = ink.map(amount => amount * 2 < darkest)
-  for dot, blank in is_blank {
-    is_edge = [0, columns - 1].has(dot % columns) or [0, rows - 1].has(dot / columns)
-    if is_edge and not blank { return none }
-  }
-
-  // Each blank patch is a loop, but for the one around the lettering.
-  var patches = 0
-  while is_blank.find(true) is some(start) {
-    fill_patch(edit is_blank, start, columns)
-    patches += 1
-  }
-
-  patches - 1
-}
-
-fn fill_patch(edit is_blank: List<Bool>, start: Int, columns: Int) {
-  var waiting: List<Int> = [start]
-  while waiting.pop() is some(dot) {
-    if is_blank.get(dot) != true { continue }
-    is_blank[dot] = false
-    waiting.extend([dot - 1, dot + 1, dot - columns, dot + columns])
+fn Chart.box_in_lane(self, bundle: Int, level: F64) -> BoundingBox {
+  BoundingBox {
+    x: @middle_of(bundle) - @lane_width / 2.0,
+    y: level - 6.0,
+    width: @lane_width,
+    height: 12.0,
   }
 }

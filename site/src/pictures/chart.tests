@@ -1,5 +1,5 @@
 import test_tabs { BrowserTab, TestColor, css, wait }
-import ../chart_reading { Chart, chart_in, loops_in }
+import ../chart_reading { Chart, chart_in }
 import ../looking { chart_step, open_design, press, slide }
 import ../rules/designs { Design }
 import ../rules/presets { Preset }
@@ -45,28 +45,33 @@ fn first_chart() -> Chart {
 }
 
 test "each lane has its own bundle's letter above it" {
-  set_time_limit(480s)
+  set_time_limit(960s)
   chart = first_chart()
   names = "A B C D E F G H I J K L M N O P Q R S T U V W X Y Z AA AB AC".words().list()
   for bundle, name in names {
-    expect (name, chart.loops_above(bundle)) == (name, some(loops_in(name)))
+    seen = chart.name_above(bundle)
+    expect (bundle, seen?.text) == (bundle, some("{name}"))
+
+    // A small c has the shape of a capital.
+    expect seen is some(found) and found.box.height >= 7.0
   }
 }
 
-test "lanes have their counts of threads below them" {
-  set_time_limit(120s)
+// A column of the beads is 5 threads wide, the pomegranate's 7 and the cloud's 9. Most come twice
+// in their motif, and all but the cloud's come again in the mirror. The bands add 16 threads each.
+test "each lane has its own bundle's count of threads below it" {
+  set_time_limit(960s)
   chart = first_chart()
-  for (bundle, count) in [(0, "36"), (3, "10"), (4, "28"), (15, "16"), (16, "18"), (28, "9")] {
-    expect (count, chart.loops_below(bundle)) == (count, some(loops_in(count)))
+  counts = [36, 20, 20, 10] + List.filled(10, 28) + [14, 16] + List.filled(12, 18) + [9]
+  for bundle, count in counts {
+    expect (bundle, chart.count_below(bundle)?.text) == (bundle, some("{count}"))
   }
 }
 
 test "the ruler's numbers are level with the centimeters that they name" {
   set_time_limit(240s)
   chart = first_chart()
-  for cm in 0..=100 by 10 {
-    expect (cm, chart.loops_on_ruler(cm)) == (cm, some(loops_in("{cm}")))
-  }
+  for cm in 0..=100 by 10 { expect chart.number_on_ruler(cm)?.text == "{cm}" }
 }
 
 // Bundle F is tied at 20–25 and 25–31 for the weld, and those come off at different times.

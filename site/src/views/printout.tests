@@ -1,5 +1,5 @@
 import test_tabs { BrowserTab, css, wait }
-import ../chart_reading { chart_in, loops_in }
+import ../chart_reading { chart_in }
 import ../looking { cloth_point, nearest_color, open_design, open_studio, rows_wanted }
 import ../rules/dyes { Color }
 import ../rules/presets { Preset }
@@ -83,7 +83,7 @@ test "a chart that's too wide for the paper is printed in parts, and not squeeze
   for part, (from, to, first_name) in [(0, 41, "A"), (41, 82, "AP"), (82, 104, "CE")] {
     canvas = css(".printout section:nth-of-type(2) canvas:nth-of-type({part + 1})")
     chart = chart_in(tab, canvas, Span { from, to }, 40)
-    expect chart.lane_width >= 15.0 and chart.loops_above(from) == loops_in(first_name)
+    expect chart.lane_width >= 15.0 and chart.name_above(from)?.text == first_name
     chart.expect_step(plan, 1, 10)
   }
 }
