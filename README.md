@@ -30,7 +30,9 @@ be halfway through dyeing.
 2. Under **Motifs**, give each stripe a motif and its colors, or draw your own. Put the **Dye baths**
    in order, and choose the **Mirror & size**. The slider under the cloth sets how far threads slip.
 3. Go through the **binding chart** a bath at a time. It shows every bundle at full length as it
-   comes out of that bath. Point at a tie for its measurements, and to see its threads in the cloth.
+   comes out of that bath, between its letter and its count of threads. On narrow lanes, names of two
+  letters take turns in two rows. Point at a tie for its measurements, and to see its threads in the
+  cloth.
 4. Work from the lists below the chart, or **Print the plan**. On paper, a chart of more than 41
    bundles comes in parts.
 
@@ -89,6 +91,7 @@ read them back:
   changes.
 - **Its lettering,** on the first design: each lane's letter and count of threads, and each number
   on the ruler. Every character is read by its shape, as DejaVu Sans or Liberation Sans draws it.
+  The space between names is measured there too, and for a few of 104, on screen and on paper.
 - **The cloth,** for its colors from edge to edge on two designs, and for the slip of each of forty
   threads, to a millimeter.
 - **The lists,** for every row at every step of two designs, and a lopsided cloth's whole order on

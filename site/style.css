@@ -72,7 +72,7 @@ main { display: grid; grid-template-columns: 19rem minmax(0, 1fr); gap: 1rem; al
 .chart [role=tabpanel] { display: grid; grid-template: minmax(0, 1fr) / minmax(0, 1fr); margin: 0; padding: 0; outline-offset: -2px }
 .chart .picture { overflow-x: auto; scrollbar-width: thin }
 .chart > footer { flex-direction: column; align-items: start; justify-content: center; gap: .2rem }
-#traced-lane { position: absolute; inset-block: 6px; translate: -50%; border: 1.5px solid #2b2622; border-radius: 6px; pointer-events: none }
+#traced-lane { position: absolute; inset-block: 0 6px; translate: -50%; border: 1.5px solid #2b2622; border-radius: 6px; pointer-events: none }
 #chart { cursor: crosshair; outline-offset: -2px }
 
 /* A second line would resize the chart under the pointer. */

@@ -96,8 +96,34 @@ fn surface_of(seen: TestColor) -> Surface {
   :yarn(nearest_color(TestColor { ..seen, a: 255 }))
 }
 
+// A name is in one of two rows.
 pub fn Chart.name_above(self, bundle: Int) -> Lettering? {
-  lettering_in(@tab, @canvas, @box_in_lane(bundle, 16.0), letters)
+  lower = lettering_in(@tab, @canvas, @box_in_lane(bundle, 19.0), letters)
+  if lower is none {
+    lettering_in(@tab, @canvas, @box_in_lane(bundle, 7.0), letters)
+  } else {
+    lower
+  }
+}
+
+// Each of these names is above its lane, beginning with this bundle's, and is clear of the last.
+pub fn Chart.expect_names(self, first: Int, names: Str) {
+  var last: BoundingBox? = none
+  for at, name in names.words().list() {
+    seen = @name_above(first + at) else panic("lane {name} has no name")
+    expect (first + at, seen.text) == (first + at, "{name}")
+
+    // A small c has the shape of a capital.
+    expect seen.box.height >= 7.0
+    if last is some(box) { expect (name, are_apart(box, seen.box)) == (name, true) }
+    last = seen.box
+  }
+}
+
+// A space within a line of these names would be 3 or 4 pixels.
+pub fn are_apart(left: BoundingBox, right: BoundingBox) -> Bool {
+  across = right.x - (left.x + left.width)
+  across >= 5.5 or (across >= 0.0 and (left.y - right.y).abs() >= 11.5)
 }
 
 pub fn Chart.count_below(self, bundle: Int) -> Lettering? {

@@ -64,7 +64,8 @@ fn paint_labels(pen: Pen, bundle: Int, lane: Lane, chart: ChartLayout) {
   pen.text_align = :center
   pen.fill_style = ink
   pen.font = "bold 11px sans-serif"
-  pen.fill_text(lane.name, middle, chart.lanes.top - 12.0, room)
+  above = chart.name_area(bundle, lane.name)
+  pen.fill_text(lane.name, middle, above.top + above.height / 2.0, above.width)
   pen.font = "9px sans-serif"
   pen.fill_text("{lane.thread_count}", middle, chart.lanes.top + chart.lanes.height + 11.0, room)
 }

@@ -44,17 +44,17 @@ fn first_chart() -> Chart {
   chart_of(open_design(Preset.bukhara.design()), Preset.bukhara.design())
 }
 
-test "each lane has its own bundle's letter above it" {
+test "each lane has its own bundle's letter above it, clear of its neighbors'" {
   set_time_limit(960s)
-  chart = first_chart()
-  names = "A B C D E F G H I J K L M N O P Q R S T U V W X Y Z AA AB AC".words().list()
-  for bundle, name in names {
-    seen = chart.name_above(bundle)
-    expect (bundle, seen?.text) == (bundle, some("{name}"))
+  first_chart().expect_names(0, "A B C D E F G H I J K L M N O P Q R S T U V W X Y Z AA AB AC")
+}
 
-    // A small c has the shape of a capital.
-    expect seen is some(found) and found.box.height >= 7.0
-  }
+test "the widest names stand apart on the narrowest lanes" {
+  set_time_limit(480s)
+  chart = chart_of(open_design(largest()), largest())
+  expect chart.lane_width == 15.0
+  chart.expect_names(21, "V W X")
+  chart.expect_names(47, "AV AW AX")
 }
 
 // A column of the beads is 5 threads wide, the pomegranate's 7 and the cloud's 9. Most come twice

@@ -55,6 +55,20 @@ pub fn ChartLayout.stretch(self, bundle: Int, along: Span, share: F64) -> Area {
   Area { left: @middle_of(bundle) - width / 2.0, top: @level_of(along.from), width, height }
 }
 
+const name_height = 12.0
+const name_gap = 6.0
+const widest_name = 22.0
+
+// The room for a bundle's name, above its lane. Where names of two letters have no space to stand
+// apart in one row, every other one is raised.
+pub fn ChartLayout.name_area(self, bundle: Int, name: Str) -> Area {
+  is_staggered = name.size > 1 and @lane_width < widest_name + name_gap
+  width = @lane_width - (if is_staggered { 1.0 } else { name_gap })
+  rows_up = if is_staggered and bundle % 2 == 0 { 2.0 } else { 1.0 }
+  top = @lanes.top - 3.0 - rows_up * name_height
+  Area { left: @middle_of(bundle) - width / 2.0, top, width, height: name_height }
+}
+
 pub fn ChartLayout.bundle_at(self, x: F64) -> Int? {
   cell_at(x - @lanes.left, @lane_width, @lanes.width)
 }

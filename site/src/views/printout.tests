@@ -73,17 +73,18 @@ test "the printout has the cloth, its size, and the order on the loom" {
 }
 
 test "a chart that's too wide for the paper is printed in parts, and not squeezed" {
-  set_time_limit(120s)
+  set_time_limit(600s)
   var design = largest()
   (design.pattern.length, design.baths) = (40, [:madder, :indigo])
   (tab, plan) = (open_design(design), design.plan())
   tab.resize(700, 1000)
   print(tab)
   expect tab.count(css(".printout section canvas")) == 3 * 3
-  for part, (from, to, first_name) in [(0, 41, "A"), (41, 82, "AP"), (82, 104, "CE")] {
+  for part, (from, to, names) in [(0, 41, "A B"), (41, 82, "AP AQ AR"), (82, 104, "CE CF")] {
     canvas = css(".printout section:nth-of-type(2) canvas:nth-of-type({part + 1})")
     chart = chart_in(tab, canvas, Span { from, to }, 40)
-    expect chart.lane_width >= 15.0 and chart.name_above(from)?.text == first_name
+    expect chart.lane_width >= 15.0
+    chart.expect_names(from, names)
     chart.expect_step(plan, 1, 10)
   }
 }
