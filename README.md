@@ -95,7 +95,7 @@ read them back:
 - **The cloth,** for its colors from edge to edge on two designs, and for the slip of each of forty
   threads, to a millimeter.
 - **The lists,** for every row at every step of two designs, and a lopsided cloth's whole order on
-  the loom.
+  the loom. On a phone, for their length, and that every range is in view with no sideways scrolling.
 - **The printout,** for its notice of flagged colors, its cloth, charts and lists, the step that
   each of those names, and the order on the loom. No test sees how it falls on sheets of paper.
 

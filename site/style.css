@@ -192,11 +192,22 @@ main { display: grid; grid-template-columns: 19rem minmax(0, 1fr); gap: 1rem; al
   .bench > section { grid-row: auto; border-radius: 12px; box-shadow: 0 0 0 1px var(--border) }
   .bench > .cloth { grid-template-rows: auto 24rem auto }
   .bench > .chart { grid-template-rows: auto 34rem auto }
-  .worksheet td.wrap { grid-column: 1 / -1; flex-basis: 100% }
   #step-summary { white-space: normal }
   .toolbar { gap: .2rem }
   .toolbar > button:not(.icon) { padding-inline: .55rem }
   .toolbar > button:not(.icon) svg { display: none }
+
+  /* A bundle's card runs on as text, in the order of the work, with a new line after each list. */
+  .worksheet > div { padding-inline: .6rem }
+  .worksheet [role=tablist] { flex-wrap: wrap; row-gap: 0 }
+  .worksheet .data-table { margin-inline: 0; padding-inline: 0 }
+  .worksheet tbody tr { display: block; padding: .25rem 0; font-size: .82rem; line-height: 1.3 }
+  .worksheet tbody td:not(:empty) { display: inline; padding: 0; margin-inline-end: .5em; font-size: inherit; line-height: inherit; white-space: normal }
+  .worksheet tbody td + td::before { all: unset; content: attr(data-label); margin-inline-end: .35em; color: var(--muted-foreground) }
+  .worksheet tbody td.wrap::before { font-weight: 600; color: light-dark(#a5302f, #f09a90) }
+  .worksheet tbody td:last-child::before { content: "Then" }
+  .worksheet tbody td.wrap { margin: 0 }
+  .worksheet tbody td.wrap::after { content: ""; display: block }
 }
 
 /* Paper */

@@ -1,8 +1,10 @@
 import test_tabs { BrowserTab, css }
 import ../looking { open_design, open_studio, press, rows_wanted, slide }
+import ../rules/plans { Plan }
 import ../rules/presets { Preset }
-import ../rules/samples { lopsided }
+import ../rules/samples { largest, lopsided }
 import ../rules/steps { step_title }
+import ../rules/worksheets { instructions }
 
 with test_tabs
 
@@ -51,4 +53,37 @@ test "every row of every step is on the page, whole" {
     show_step(tab, step_title(plan, step))
     expect rows(tab) == rows_wanted(plan, step)
   }
+}
+
+// Every range of the step is in the window, at a size to be read, and after the one before it.
+fn expect_ranges_in_view(tab: BrowserTab, plan: Plan, step: Int, width: Int) {
+  ranges = css(".worksheet .place")
+  wanted = instructions(plan, step).map(row => "{row.untie} {row.tie}").join(" ")
+  expect tab.texts(ranges) == wanted.words().list().map(range => "{range}")
+  boxes = tab.bounding_boxes(ranges)
+  expect boxes.all(box => box.x >= 0.0 and box.x + box.width <= F64(width) and box.height >= 14.0)
+  for at in 1..boxes.size { expect not boxes[at].overlaps(boxes[at - 1]) }
+  expect not tab.overflows_horizontally(css("html, .worksheet div, .worksheet tbody tr"))
+}
+
+// Each limit is half of what that step took as full cards, with the advice above it.
+test "on a phone the list is short, and has every range" {
+  set_time_limit(240s)
+  (tab, plan) = (open_studio(), Preset.bukhara.design().plan())
+  tab.resize(390, 800)
+  for step, limit in [2900.0, 2690.0, 2330.0, 3120.0] {
+    show_step(tab, step_title(plan, step))
+    expect tab.bounding_box(css(".worksheet")).height <= limit
+    expect_ranges_in_view(tab, plan, step, 390)
+  }
+}
+
+test "a small phone needs no sideways scrolling for the longest cloth, with five baths" {
+  set_time_limit(240s)
+  var design = largest()
+  design.pattern.stripes.truncate(1)
+  tab = open_design(design)
+  tab.resize(340, 800)
+  show_step(tab, "4. Indigo")
+  expect_ranges_in_view(tab, design.plan(), 3, 340)
 }
