@@ -7,23 +7,6 @@ written in Stet, whose pages are experimental, and it has only been tried in Chr
     stet test           # needs Node 22.15 or later, and Chromium
     stet prove
 
-## Questions for the owner
-
-The spec leaves these open. Most answers would change the plan for a saved design, which someone may
-be halfway through dyeing.
-
-1. **Should a lopsided middle stripe be kept whole?** Mirroring around the last stripe reflects that
-   stripe's left half and drops its right, and the page warns of that. Kept whole, the cloth
-   wouldn't be symmetric.
-2. **Are five baths enough?** The sixteen colors together need seven. A cloth that needs six or seven
-   stays flagged, and the notice says why once there are five.
-3. **Should the yarn beyond the cloth's ends be tied?** It isn't, and no length is allowed for it, so
-   it takes every bath that its bundle does. The preview instead carries each thread's end color
-   into the fringe, and into the gap that a slipped thread leaves.
-4. **Should there be more than one saved design, or an Undo that lasts?** Undo ends at a reload or at
-   another tab's change. After that a removed stripe, or a drawing that another motif has replaced,
-   is gone.
-
 ## Using it
 
 1. Pick a cloth from **Start from**, or change the one that's open.
@@ -36,9 +19,12 @@ be halfway through dyeing.
 4. Work from the lists below the chart, or **Print the plan**. On paper, a chart of more than 41
    bundles comes in parts.
 
-The design is kept in your browser, even through a crash, and **Copy link** shares it. Ctrl+Z undoes
-a change. The page asks before a preset or a link replaces your own design, and says so if the saved
-one can't be read.
+One design is kept in your browser, even through a crash, and **Copy link** shares it. Ctrl+Z undoes
+a change, but Undo ends at a reload or at another tab's change. The page asks before a preset or a
+link replaces your own design, and says so if the saved one can't be read.
+
+Mirroring around the last stripe reflects that stripe's left half and drops its right, which keeps
+the cloth symmetric. If the stripe is lopsided, the page warns you.
 
 You can draw with a pointer, or with the arrow keys, Space and Shift. A drawing isn't saved until you
 use it, so the page asks before it's discarded or left, but a crash would lose it.
@@ -95,7 +81,8 @@ read them back:
 - **The cloth,** for its colors from edge to edge on two designs, and for the slip of each of forty
   threads, to a millimeter.
 - **The lists,** for every row at every step of two designs, and a lopsided cloth's whole order on
-  the loom. On a phone, for their length, and that every range is in view with no sideways scrolling.
+  the loom. On a phone, for their length, and that every range is in view with no sideways
+  scrolling.
 - **The printout,** for its notice of flagged colors, its cloth, charts and lists, the step that
   each of those names, and the order on the loom. No test sees how it falls on sheets of paper.
 
@@ -119,6 +106,11 @@ time. No test kills the browser, so for a crash they only check where the design
   open as a slightly different design.
 - Ties begin and end on whole centimeters. A cloth is 40 to 240 cm long, with up to eight stripes
   before mirroring, and up to five baths. Its length allows nothing for loom waste or take-up.
+- Five baths are enough. The sixteen colors together need seven, so a cloth that needs six or seven
+  stays flagged, and the notice says why once there are five.
+- Yarn beyond the cloth's ends isn't tied, so it takes every bath that its bundle goes into, as the
+  tying advice says. The picture instead carries each thread's end color into the fringe, and into
+  the gap that a slipped thread leaves.
 
 ## The code
 

@@ -44,6 +44,17 @@ test "the printout names the flagged colors, and each legend explains their mark
   expect tab.texts(css(".printout .legend-flag")).size == 5
 }
 
+test "the advice on screen and on paper says what becomes of the yarn beyond the ends" {
+  set_time_limit(120s)
+  advice =
+    "Yarn beyond the cloth's ends isn't tied. It takes every bath that its bundle goes into, "
+      + "so its color may differ from the fringe in the picture."
+  tab = open_design(lopsided())
+  expect tab.texts(css(".worksheet p")).has(advice)
+  print(tab)
+  expect tab.texts(css(".printout > p")).has(advice)
+}
+
 test "each printed step has its own chart and its own lists" {
   set_time_limit(120s)
   (tab, plan) = (open_design(lopsided()), lopsided().plan())

@@ -27,6 +27,9 @@ pub view TyingAdvice() {
   <p>
     "Give each range its own tight wrapping, even where two touch, since they come off at different times. Rinse and dry the yarn before you untie it."
   </p>
+  <p>
+    "Yarn beyond the cloth's ends isn't tied. It takes every bath that its bundle goes into, so its color may differ from the fringe in the picture."
+  </p>
 }
 
 pub view StepTable(step: Int) {
