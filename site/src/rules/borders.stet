@@ -69,7 +69,6 @@ fn borders_in(spots: [Int], color_count: Size) -> List<Border> {
 
   var borders = List<Border>()
   for cm, below in spots {
-    invariant every border in borders { border.fits(color_count) }
     invariant every tied: List<List<Span>> {
       if tied.size == color_count {
         ties_at(borders, tied) == ties_down_to(cm, spots.map(spot => tied[spot]))

@@ -53,6 +53,7 @@ spec fn is_no_harder(ties: Int, is_dipped: [Bool], other_ties: Int, other_dipped
 
 pub fn Options.fewest_ties(self, colors: [Color]) -> Int { @easiest(coloring_of(colors)).ties }
 
+// The courses are in order of rank, so a later one only wins if it has fewer ties.
 fn Options.easiest(self, coloring: Coloring) -> Choice {
   claim result.is_for(coloring, @baths)
   claim every course in @courses { is_best_in(course.is_dipped, result, coloring, @baths) }
@@ -101,7 +102,7 @@ pub spec fn is_easiest(binding: Binding, colors: [Color], baths: Baths) -> Bool 
   }
 }
 
-pub spec fn along(colors: [Color], routes: [List<Bool>]) -> [List<Bool>] {
+spec fn along(colors: [Color], routes: [List<Bool>]) -> [List<Bool>] {
   colors.map(color => routes[Int(color)])
 }
 
@@ -122,6 +123,8 @@ pub fn Options.routes_for(self, colors: [Color]) -> List<List<Bool>> {
   coloring = coloring_of(colors)
   choice = @easiest(coloring)
   proof borders_count_the_ties(choice.routes, coloring, @baths)
+
+  // Any other choice has a course, in which the search found nothing easier.
   prove every others: List<List<Bool>> {
     if others.size == Color.all.size
         and every color in colors { suits(others[Int(color)], @baths, color) } {
@@ -142,6 +145,7 @@ pub fn Options.routes_for(self, colors: [Color]) -> List<List<Bool>> {
   coloring.spots.map(spot => choice.routes[spot])
 }
 
+// The search's count for a choice is that of the ties that would really be made.
 proof fn borders_count_the_ties(routes: [List<Bool>], coloring: Coloring, baths: Baths) {
   require suit(routes, coloring.palette, baths)
 
@@ -152,7 +156,6 @@ proof fn borders_count_the_ties(routes: [List<Bool>], coloring: Coloring, baths:
   }
 
   prove every at, route in routes { laid.has(route) } by { prove coloring.spots.has(at) }
-  prove every route in laid { routes.has(route) }
   if bind(laid, baths.size) returns binding {
     spec tied = routes.map(route => stretches_tied(route, binding.is_dipped))
     prove laid.map(route => stretches_tied(route, binding.is_dipped))

@@ -53,6 +53,8 @@ pub fn course_for(baths: Baths, is_dipped: [Bool], suited: [List<List<Bool>>]) -
   places = List.filled_by(routes.size, at => at)
   tied = routes.map(route => stretches_tied(route, is_dipped))
   picks = suited.map(its => places.filter(at => its.has(routes[at])))
+
+  // None of a color's routes within the course has been left out.
   prove every color: Color {
     every route: List<Bool> {
       if suits(route, baths, color) and keeps_to(route, is_dipped) {
@@ -60,11 +62,9 @@ pub fn course_for(baths: Baths, is_dipped: [Bool], suited: [List<List<Bool>>]) -
       }
     }
   } by {
-    prove suited[Int(color)].has(route)
     prove routes.has(route)
     spec at = routes.find(route) else 0
     prove places[at] == at
-    prove picks[Int(color)].has(at)
   }
 
   Course {
@@ -98,7 +98,6 @@ pub fn routes_within(is_dipped: [Bool]) -> List<List<Bool>> {
     }
   } by {
     prove rests.has(route[1..])
-    prove route == [route[0]] + route[1..]
   }
 
   if is_dipped[0] { taking + skipping } else { skipping }

@@ -68,7 +68,6 @@ pub fn plan_for(warp: [Thread], baths: Baths) -> Plan {
     prove warp[bundle.threads[0]] == bundle.colors
   }
 
-  proof ties_add_up(bundles, bindings, options)
   Plan { baths, bundles, bindings, flagged }
 }
 
@@ -76,20 +75,6 @@ pub fn plan_for(warp: [Thread], baths: Baths) -> Plan {
 pub fn ties_needed(bundles: [Bundle], baths: Baths) -> Int {
   options = options_for(baths)
   bundles.sum(bundle => options.fewest_ties(bundle.colors))
-}
-
-proof fn ties_add_up(bundles: [Bundle], bindings: [Binding], options: Options) {
-  require bindings.size == bundles.size
-  require every at, bundle in bundles {
-    bindings[at].ties.size == options.fewest_ties(bundle.colors)
-  }
-
-  claim bindings.sum(binding => binding.ties.size)
-    == bundles.sum(bundle => options.fewest_ties(bundle.colors))
-
-  if bundles.size > 0 {
-    ties_add_up(bundles[..bundles.size - 1], bindings[..bundles.size - 1], options)
-  }
 }
 
 fn flagged_colors(warp: [Thread], baths: Baths) -> List<Color> {
