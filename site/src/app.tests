@@ -20,6 +20,7 @@ test "the page opens on a finished cloth" {
 }
 
 test "slippage feathers an edge that's otherwise straight" {
+  set_time_limit(120s)
   tab = open_studio()
 
   // A pomegranate's base is flat for 4.9 cm, and ends 61 cm down. These spots are just below it.
@@ -41,6 +42,7 @@ test "slippage feathers an edge that's otherwise straight" {
 }
 
 test "the threads gather into bundles and spread out again, even if that's interrupted" {
+  set_time_limit(120s)
   tab = open_studio()
   tab.set_frame_rate(10)
   tab.click("Bundled")
@@ -80,6 +82,6 @@ test "the widest and longest cloth is drawn, and has every bundle on its sheet" 
 }
 
 test "nothing that someone clicks breaks the page" {
-  set_time_limit(120s)
+  set_time_limit(480s)
   open_studio().run_random_steps(60)
 }

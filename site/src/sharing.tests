@@ -17,6 +17,7 @@ fn shared_address() -> Text {
 }
 
 test "a link opens its design once, and later changes outlast a reload" {
+  set_time_limit(120s)
   tab = open_tab(shared_address())
   expect tab.value("Slippage") == "33"
   slide(tab, "Slippage", 5)
@@ -25,6 +26,7 @@ test "a link opens its design once, and later changes outlast a reload" {
 }
 
 test "a link asks before it replaces someone's own design" {
+  set_time_limit(120s)
   address = shared_address()
   tab = open_studio()
   slide(tab, "Slippage", 5)

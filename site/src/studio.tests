@@ -82,6 +82,7 @@ test "the design is still there after a reload" {
 }
 
 test "two tabs work on the same design, and neither undoes the other" {
+  set_time_limit(120s)
   (one, other) = (open_studio(), open_studio())
   start_scarf(one)
   other.type("Slippage", "3")

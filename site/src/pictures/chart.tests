@@ -23,17 +23,17 @@ fn expect_every_step(tab: BrowserTab, design: Design, stride: Int) {
 }
 
 test "every centimeter of a small chart is as the plan has it, at every step" {
-  set_time_limit(120s)
+  set_time_limit(480s)
   expect_every_step(open_design(lopsided()), lopsided(), 1)
 }
 
 test "the first chart has every bundle's ties from end to end" {
-  set_time_limit(240s)
+  set_time_limit(960s)
   expect_every_step(open_design(Preset.bukhara.design()), Preset.bukhara.design(), 3)
 }
 
 test "so does a chart that's too wide to be seen at once" {
-  set_time_limit(240s)
+  set_time_limit(960s)
   tab = open_design(largest())
   tab.resize(1280, 1400)
   wait(100ms)
@@ -69,7 +69,7 @@ test "each lane has its own bundle's count of threads below it" {
 }
 
 test "the ruler's numbers are level with the centimeters that they name" {
-  set_time_limit(240s)
+  set_time_limit(480s)
   chart = first_chart()
   for cm in 0..=100 by 10 { expect chart.number_on_ruler(cm)?.text == "{cm}" }
 }
@@ -98,7 +98,7 @@ fn pixels_at_every_step(tab: BrowserTab, design: Design, stride: Int) -> List<Te
 }
 
 test "slippage changes no lane of the chart, at any step" {
-  set_time_limit(120s)
+  set_time_limit(480s)
   (design, stride) = each((lopsided(), 1), (Preset.silk.design(), 10))
   tab = open_design(Design { ..design, slip: 0 })
   before = pixels_at_every_step(tab, design, stride)

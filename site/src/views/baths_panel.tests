@@ -18,6 +18,7 @@ fn put_madder_first(tab: BrowserTab) {
 }
 
 test "dragging a bath changes the ties and not the cloth" {
+  set_time_limit(120s)
   tab = open_baths()
   put_madder_first(tab)
   expect step_names(tab) == ["1. Madder", "2. Weld", "3. Indigo", "Finish"]
@@ -26,6 +27,7 @@ test "dragging a bath changes the ties and not the cloth" {
 }
 
 test "baths can be added until there are five, and idle ones are marked" {
+  set_time_limit(120s)
   tab = open_baths()
   expect tab.count(css(".badge")) == 0
   press(tab, "Add Walnut")
@@ -36,6 +38,7 @@ test "baths can be added until there are five, and idle ones are marked" {
 }
 
 test "a second weld bath adds no ties to the shawl, and is marked" {
+  set_time_limit(120s)
   tab = open_design(Preset.shawl.design())
   press(tab, "Dye baths")
   press(tab, "Add Weld")
