@@ -13,9 +13,9 @@ written in Stet, whose pages are experimental, and it has only been tried in Chr
 2. Under **Motifs**, give each stripe a motif and its colors, or draw your own. Put the **Dye baths**
    in order, and choose the **Mirror & size**. The slider under the cloth sets how far threads slip.
 3. Go through the **binding chart** a bath at a time. It shows every bundle at full length as it
-   comes out of that bath, between its letter and its count of threads. On narrow lanes, names of two
-  letters take turns in two rows. Point at a tie for its measurements, and to see its threads in the
-  cloth.
+   comes out of that bath, between its letter and its count of threads. On narrow lanes, names of
+   two letters take turns in two rows. Point at a tie for its measurements, and to see its threads
+   in the cloth.
 4. Work from the lists below the chart, or **Print the plan**. On paper, a chart of more than 41
    bundles comes in parts.
 
@@ -116,7 +116,7 @@ time. No test kills the browser, so for a crash they only check where the design
 
 In site/src, rules/ has the plain functions and their claims, pictures/ paints the canvases, and
 views/ has the markup. The files beside those hold the page's state. saved/ records the layout of a
-saved design.
+saved design. In rules/, choices.stet picks each bundle's baths, with courses.stet and borders.stet.
 
 The page uses Stet's look, icons, data_table, sortable, zoomable, undo, tabs, menus, dialog, toasts,
 tooltips and shortcuts. It leaves out panes, since the cloth and the chart share one grid to keep
