@@ -29,6 +29,27 @@ the cloth symmetric. If the stripe is lopsided, the page warns you.
 You can draw with a pointer, or with the arrow keys, Space and Shift. A drawing isn't saved until you
 use it, so the page asks before it's discarded or left, but a crash would lose it.
 
+## Measuring, winding and weighing
+
+A design has five settings for its warp, all whole numbers: take-up (0 to 30%), fringe (0 to 30 cm
+at each end), loom waste at the top and at the bottom (0 to 100 cm each), and yarn (100 to 3,000 m
+per 100 g). A save or a link from before these gets zeros and 700, and one with a value out of range
+is refused.
+
+- **Length** is the woven cloth's, without fringe. At 15% take-up, 100 cm of cloth needs 115 cm of
+  yarn. Fringe and waste get no take-up.
+- **Every measurement** is on the yarn, from a mark at the top of the fringe. A place is stretched
+  from the cloth's top and rounded to the nearest millimeter, halves up, and the fringe is added.
+- **The fringe** carries on each thread's end color, so a tie that reaches an end of the cloth runs
+  on to that fringe's tip, as one tie.
+- **The cut length** is the cloth's exact stretched length, and at each end the larger of its waste
+  and the fringe, rounded up to a whole centimeter. With no take-up and no waste, the page warns
+  that nothing is allowed for the loom.
+- **Each bath** that's needed gives two dry weights: the bundles that go in, at their cut length,
+  and how much of that is under no tie, by the listed measurements. Waste is bare.
+- **Meters and grams** are rounded up, each from its own exact sum, so the bundles' meters can add
+  up to more than the warp's.
+
 ## The rules that it keeps
 
 Each of these is proved, for calls that return. The words in italics say where a proof stops.
@@ -104,13 +125,13 @@ time. No test kills the browser, so for a crash they only check where the design
 - A drawing with a character that isn't one of its four parts is refused, in a link or a saved
   design, and so is a link that's cut short. A link has no checksum, so one with another change may
   open as a slightly different design.
-- Ties begin and end on whole centimeters. A cloth is 40 to 240 cm long, with up to eight stripes
-  before mirroring, and up to five baths. Its length allows nothing for loom waste or take-up.
+- Colors change on whole centimeters of the woven cloth. A cloth is 40 to 240 cm long, with up to
+  eight stripes before mirroring, and up to five baths.
 - Five baths are enough. The sixteen colors together need seven, so a cloth that needs six or seven
   stays flagged, and the notice says why once there are five.
-- Yarn beyond the cloth's ends isn't tied, so it takes every bath that its bundle goes into, as the
-  tying advice says. The picture instead carries each thread's end color into the fringe, and into
-  the gap that a slipped thread leaves.
+- Yarn beyond the fringe's tips isn't tied, so it takes every bath that its bundle goes into, as the
+  tying advice says. The picture instead carries each thread's end color into the gap that a slipped
+  thread leaves, and into the short tassels that it draws on a cloth with no fringe.
 
 ## The code
 
