@@ -135,6 +135,8 @@ main { display: grid; grid-template-columns: 19rem minmax(0, 1fr); gap: 1rem; al
 .flagged-swatch { position: relative; display: flex }
 .flagged-swatch svg { position: absolute; top: -3px; right: -3px; width: 13px; height: 13px; padding: 2px; border-radius: 50%; background: var(--linen); color: #f0144a; fill: currentColor }
 .controls .pairs { grid-template-columns: 1fr 1fr; gap: .3rem 1rem }
+.winding-controls { display: grid; grid-template-columns: repeat(2, minmax(0, 1fr)); gap: .5rem 1rem }
+.grist { display: grid; grid-template-columns: minmax(0, 1fr) 4rem; align-items: end; gap: .75rem }
 
 .choice { display: flex; align-items: center; gap: .5rem; width: auto; padding: .45rem .6rem; background: var(--card); border: 1px solid var(--border); border-radius: var(--radius) }
 .choice .muted { margin-inline-start: auto; white-space: nowrap }

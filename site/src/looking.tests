@@ -76,6 +76,13 @@ pub fn slide(tab: BrowserTab, slider: Str, amount: Int) {
   wait(100ms)
 }
 
+pub fn drag_slider(tab: BrowserTab, slider: Str, stops: [F64]) {
+  tab.point_at(slider, 100.0, 10.0)
+  tab.pointer_down()
+  for x in stops { tab.point_at(slider, x, 10.0) }
+  tab.pointer_up()
+}
+
 // The color this far across the middle of the first design's cloth. The cloud's ground is at 31 cm,
 // its accent at 33.7, its fill at 38.2 and its outline at 41.
 pub fn across_the_middle(tab: BrowserTab, across: F64) -> Color? {

@@ -3,7 +3,7 @@ import test_tabs { BrowserTab, open_tab, wait }
 import ./looking { open_design, open_studio, press, saved_design, slide }
 import ./rules/designs { Design }
 import ./rules/presets { Preset }
-import ./rules/samples { lopsided, text_with_drawing }
+import ./rules/samples { fringed_garden, lopsided, text_with_drawing, text_with_setting }
 
 with test_tabs
 
@@ -55,6 +55,19 @@ test "a link whose drawing has a stray character changes nothing, and a sound on
   tab.visit("/#design={codec.base64(text_with_drawing(["#o#", "..."]))}")
   wait(100ms)
   expect saved_design(tab).map(design => design.pattern.stripes[2].tile().rows) == ["#o#", "..."]
+}
+
+test "a link with 31% take-up is damaged, and the open design stays" {
+  set_time_limit(120s)
+  tab = open_design(fringed_garden())
+  tab.visit("/#design={codec.base64(text_with_setting(`"take_up":31`))}")
+  wait(100ms)
+  expect tab.is_visible("That link is damaged, so its design couldn't be opened.")
+  expect saved_design(tab) == fringed_garden()
+
+  tab.visit("/#design={codec.base64(text_with_setting(`"take_up":30`))}")
+  press(tab, "Open it")
+  expect saved_design(tab)?.winding.take_up == 30
 }
 
 // Picks a preset from the menu, or else follows a link, and returns the design that's on offer.

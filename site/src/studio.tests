@@ -1,8 +1,8 @@
 import json
 import test_tabs { BrowserTab, css, open_blank_tab, wait }
-import ./looking { open_studio, press }
+import ./looking { drag_slider, open_studio, press }
 import ./rules/presets { Preset }
-import ./rules/samples { text_with_drawing }
+import ./rules/samples { old_scarf, text_with_drawing, text_with_setting }
 
 with test_tabs
 
@@ -29,12 +29,7 @@ test "starting afresh can be undone and redone, and doing it twice is one step" 
   expect shown_size(tab) == first_cloth
 }
 
-fn drag_slippage(tab: BrowserTab, stops: [F64]) {
-  tab.point_at("Slippage", 100.0, 10.0)
-  tab.pointer_down()
-  for x in stops { tab.point_at("Slippage", x, 10.0) }
-  tab.pointer_up()
-}
+fn drag_slippage(tab: BrowserTab, stops: [F64]) { drag_slider(tab, "Slippage", stops) }
 
 test "Undo goes back through just the designs that the drags ended on" {
   set_time_limit(240s)
@@ -150,4 +145,20 @@ test "a saved drawing with a stray character can't be read" {
   wait(100ms)
   expect tab.is_visible("Your saved design couldn't be read, so this is a different one.")
   expect shown_size(tab) == first_cloth
+}
+
+test "a save from before the winding opens, and one with a setting out of range can't be read" {
+  set_time_limit(120s)
+  tab = open_studio()
+  area: test_tabs.TabStorageArea = each(:unsent, :local)
+  notice = "Your saved design couldn't be read, so this is a different one."
+  tab.store(area, "design", old_scarf)
+  tab.reload()
+  wait(100ms)
+  expect shown_size(tab) == scarf_cloth and not tab.is_visible(notice)
+
+  tab.store(area, "design", text_with_setting(`"bottom_waste":101`))
+  tab.reload()
+  wait(100ms)
+  expect shown_size(tab) == first_cloth and tab.is_visible(notice)
 }

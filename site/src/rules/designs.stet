@@ -4,6 +4,7 @@ import ./patterns { Pattern }
 import ./plans { Plan, plan_for }
 import ./routes { Baths }
 import ./slippage { Slip }
+import ./windings { Winding }
 
 // How many threads there are across a centimeter of cloth.
 pub type Sett = Int where 4 <= it <= 24
@@ -14,6 +15,7 @@ pub data Design {
   sett: Sett = 10,
   slip: Slip = 14,
   slip_seed: u32 = 1,
+  winding: Winding = Winding {},
 }
 
 pub Design is Json
@@ -22,4 +24,9 @@ pub fn Design.plan(self) -> Plan { plan_for(@pattern.warp(), @baths) }
 
 pub proof fn slippage_leaves_the_plan_alone(design: Design, slip: Slip, slip_seed: u32) {
   claim Design { ..design, slip, slip_seed }.plan() == design.plan()
+}
+
+// The plan has the bundles, their dips and their ties, in centimeters of the woven cloth.
+pub proof fn winding_leaves_the_plan_alone(design: Design, winding: Winding) {
+  claim Design { ..design, winding }.plan() == design.plan()
 }

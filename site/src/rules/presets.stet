@@ -5,6 +5,7 @@ import ./dyes { Color }
 import ./motifs { Motif }
 import ./patterns { Pattern }
 import ./stripes { Colors, Stripe, ThreadsPerCell }
+import ./windings { Winding }
 
 pub table Preset | label: Str {
   bukhara        | "Bukhara garden"
@@ -83,7 +84,8 @@ fn shawl() -> Design {
 fn scarf() -> Design {
   diamonds = Stripe { ..stripe(:diamond, 8, (:blue, :blue, :undyed, :undyed)), cm_per_cell: 2 }
   pattern = centered(140, [band(:blue, 4), diamonds])
-  Design { pattern, baths: [:indigo], sett: 6 }
+  winding = Winding { take_up: 10, fringe: 12, top_waste: 15, bottom_waste: 35, grist: 400 }
+  Design { pattern, baths: [:indigo], sett: 6, winding }
 }
 
 // The last stripe goes down the middle of the cloth, with the others mirrored around it.

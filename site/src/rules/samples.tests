@@ -15,6 +15,7 @@ import ./patterns { Pattern }
 import ./presets { Preset }
 import ./stripes { Colors, Stripe }
 import ./tiles { Tile }
+import ./windings { Winding }
 
 pub const sample_colors = Colors { ground: :blue, outline: :undyed, fill: :gold, accent: :green }
 
@@ -68,4 +69,18 @@ pub fn largest() -> Design {
 
   pattern = Pattern { stripes: clouds, length: 240, across: :beyond }
   Design { pattern, baths: Dye.all }
+}
+
+// The first design, with 15% take-up, 10 cm of fringe, and waste of 20 and 45 cm.
+pub fn fringed_garden() -> Design {
+  winding = Winding { take_up: 15, fringe: 10, top_waste: 20, bottom_waste: 45 }
+  Design { ..Preset.bukhara.design(), winding }
+}
+
+// "A first scarf", as it was saved and linked before a design had a winding.
+pub const old_scarf = `{"pattern":{"stripes":[{"id":0,"motif":"plain","colors":{"ground":"blue","outline":"undyed","fill":"blue","accent":"undyed"},"threads_per_cell":4,"cm_per_cell":1,"is_dropped":false,"is_flipped":false},{"id":1,"motif":"diamond","colors":{"ground":"blue","outline":"blue","fill":"undyed","accent":"undyed"},"threads_per_cell":8,"cm_per_cell":2,"is_dropped":false,"is_flipped":false}],"length":140,"across":"centered","mirrors_ends":false},"baths":["indigo"],"sett":6,"slip":14,"slip_seed":1}`
+
+// That scarf with one setting, sound or not, such as `"fringe":31`.
+pub fn text_with_setting(setting: Str) -> Text {
+  old_scarf.replace(`"sett":6`, `"sett":6,"winding":{` + setting + "}")
 }

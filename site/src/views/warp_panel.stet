@@ -1,4 +1,5 @@
 import ../rules/patterns { Mirror }
+import ../rules/windings { Winding }
 import ../studio
 import ./sliders { Slider }
 
@@ -50,12 +51,70 @@ pub view WarpPanel() {
       amount={studio.design.sett}
       on.slide={studio.adjust(it => it.sett = value)}
     />
+  </section>
+  <section>
+    <h3>"Loom and yarn"</h3>
+    <WindingControls winding={studio.design.winding}/>
     meters = (studio.threading.size * studio.pattern.length).ceil_div(100)
     <p class="muted">
       "The pattern takes "<strong id="yarn">"{meters.with_commas()} m"</strong>
       " of warp. Wind more for your loom's waste, take-up and fringe."
     </p>
   </section>
+}
+
+view WindingControls(winding: Winding) {
+  <div class="winding-controls">
+    <Slider
+      label="Take-up"
+      reading="{winding.take_up}%"
+      least={0}
+      most={30}
+      amount={winding.take_up}
+      on.slide={studio.adjust(it => it.winding.take_up = value)}
+    />
+    <Slider
+      label="Fringe"
+      reading="{winding.fringe} cm"
+      least={0}
+      most={30}
+      amount={winding.fringe}
+      on.slide={studio.adjust(it => it.winding.fringe = value)}
+    />
+    <Slider
+      label="Top waste"
+      reading="{winding.top_waste} cm"
+      least={0}
+      most={100}
+      amount={winding.top_waste}
+      on.slide={studio.adjust(it => it.winding.top_waste = value)}
+    />
+    <Slider
+      label="Bottom waste"
+      reading="{winding.bottom_waste} cm"
+      least={0}
+      most={100}
+      amount={winding.bottom_waste}
+      on.slide={studio.adjust(it => it.winding.bottom_waste = value)}
+    />
+  </div>
+  <div class="grist">
+    <Slider
+      label="Yarn"
+      reading="{winding.grist.with_commas()} m per 100 g"
+      least={100}
+      most={3000}
+      amount={winding.grist}
+      on.slide={studio.adjust(it => it.winding.grist = value)}
+    />
+    // The slider has more stops than pixels, so a finger can't reach every one.
+    <input
+      inputmode="numeric"
+      aria-label="Meters per 100 g"
+      value={winding.grist}
+      on.change={studio.change(it => it.winding.grist = value)}
+    />
+  </div>
 }
 
 pub view MirrorWarning() {

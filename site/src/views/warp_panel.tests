@@ -1,11 +1,12 @@
 import json
 import test_tabs { BrowserTab, css, wait }
-import ../looking { cloth_color, open_studio, press, slide }
+import ../looking { cloth_color, drag_slider, open_studio, press, saved_design, slide }
 import ../rules/designs { Design }
 import ../rules/motifs { Motif }
 import ../rules/patterns { Mirror, Pattern }
 import ../rules/samples { beads, red_band }
 import ../rules/stripes { Stripe }
+import ../rules/windings { Winding }
 
 with test_tabs
 
@@ -39,6 +40,48 @@ test "the length and the sett give the cloth's size and its yarn" {
   slide(tab, "Sett", 9)
   expect sizes(tab)[0] == "69.0 × 201 cm · 621 threads"
   expect tab.texts(css("#yarn")) == ["1,249 m"]
+}
+
+const settings = ["Take-up", "Fringe", "Top waste", "Bottom waste", "Yarn"]
+
+test "each setting of the winding is saved, and none changes the cloth's size or its ties" {
+  set_time_limit(120s)
+  tab = open_warp()
+  for at, amount in [15, 10, 20, 45, 1234] { slide(tab, settings[at], amount) }
+  expect saved_design(tab)?.winding
+    == Winding { take_up: 15, fringe: 10, top_waste: 20, bottom_waste: 45, grist: 1234 }
+  expect tab.texts(css(".winding-controls small, .grist small"))
+    == ["15%", "10 cm", "20 cm", "45 cm", "1,234 m per 100 g"]
+  expect sizes(tab) == ["62.1 × 108 cm · 621 threads", "29 bundles · 712 ties"]
+}
+
+test "a setting is dragged from end to end of its range, and one Undo takes back one drag" {
+  set_time_limit(240s)
+  tab = open_warp()
+  tab.resize(1280, 1000)
+  for at, (least, most) in [(0, 30), (0, 30), (0, 100), (0, 100), (100, 3000)] {
+    (slider, first) = (settings[at], tab.value(settings[at]))
+    drag_slider(tab, slider, [60.0, 300.0])
+    drag_slider(tab, slider, [60.0, 0.0])
+    expect tab.value(slider) == "{least}"
+    press(tab, "Undo")
+    expect tab.value(slider) == "{most}"
+    press(tab, "Undo")
+    expect tab.value(slider) == first and tab.is_disabled("Undo")
+  }
+}
+
+test "the yarn can be typed, if it's a whole number in range" {
+  set_time_limit(120s)
+  tab = open_warp()
+  for typed in ["437", "99", "3001", "437.5", ""] {
+    tab.type("Meters per 100 g", typed)
+    tab.press("enter")
+    expect tab.value("Yarn") == "437"
+  }
+
+  press(tab, "Undo")
+  expect tab.value("Meters per 100 g") == "700" and tab.is_disabled("Undo")
 }
 
 test "the page says when mirroring cuts away half of a motif" {
