@@ -3,7 +3,6 @@ import json
 import test_tabs { BoundingBox, BrowserTab, TestColor, css, open_tab, wait }
 import ./rules/designs { Design }
 import ./rules/dyes { Color }
-import ./rules/plans { Plan }
 import ./rules/worksheets { instructions }
 
 pub fn open_studio() -> BrowserTab {
@@ -92,8 +91,8 @@ pub fn across_the_middle(tab: BrowserTab, across: F64) -> Color? {
 pub fn chart_step(tab: BrowserTab, title: Str) { press(tab, css(".chart [role=tab]", text: title)) }
 
 // What each row of a step's table should read.
-pub fn rows_wanted(plan: Plan, step: Int) -> List<Text> {
-  instructions(plan, step).map(row => {
+pub fn rows_wanted(design: Design, step: Int) -> List<Text> {
+  instructions(design.plan(), design.tape(), step).map(row => {
     "{row.bundle} {row.threads} {row.untie} {row.tie} {row.next}".words().list().join(" ")
   })
 }

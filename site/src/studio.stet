@@ -41,6 +41,7 @@ pub live pattern = @design.pattern
 pub live baths = @design.baths
 pub live has_room_for_bath = @baths.size < max_baths
 pub live plan = @design.plan()
+pub live tape = @design.tape()
 pub live threading = @plan.threading()
 pub live width_cm = F64(@threading.size) / F64(@design.sett)
 pub live slips = slippage.slips(@threading.size, @design.slip, @design.slip_seed)

@@ -4,6 +4,7 @@ import ./patterns { Pattern }
 import ./plans { Plan, plan_for }
 import ./routes { Baths }
 import ./slippage { Slip }
+import ./tapes { Tape }
 import ./windings { Winding }
 
 // How many threads there are across a centimeter of cloth.
@@ -21,6 +22,8 @@ pub data Design {
 pub Design is Json
 
 pub fn Design.plan(self) -> Plan { plan_for(@pattern.warp(), @baths) }
+
+pub fn Design.tape(self) -> Tape { Tape { length: @pattern.length, winding: @winding } }
 
 pub proof fn slippage_leaves_the_plan_alone(design: Design, slip: Slip, slip_seed: u32) {
   claim Design { ..design, slip, slip_seed }.plan() == design.plan()

@@ -1,5 +1,7 @@
 import ./dyes { Dye }
 import ./presets { Preset }
+import ./tapes { Tape }
+import ./windings { Winding }
 import ./worksheets { instruction_for }
 
 const sample_warp: List<Thread> = [
@@ -60,7 +62,8 @@ test "blue and green share the first indigo bath, whatever is beside them" {
   navy: Thread = List.filled(40, Color.navy)
   warp: List<Thread> = each([halves], [halves, navy])
   plan = plan_for(warp, [:weld, :indigo, :indigo])
-  rows = List.filled_by(4, step => instruction_for(plan, 0, step))
+  tape = Tape { length: 40, winding: Winding {} }
+  rows = List.filled_by(4, step => instruction_for(plan, tape, 0, step))
   expect rows.map(row => (row.untie, row.tie, row.next)) == [
     ("", "0–20", "Dip in weld"),
     ("0–20", "", "Dip in indigo"),

@@ -1,6 +1,5 @@
 import codec
 import sha256
-import ./plans
 import ./worksheets
 
 test "every preset's baths make all its colors, and its plan weaves back into its pattern" {
@@ -13,11 +12,12 @@ test "every preset's baths make all its colors, and its plan weaves back into it
   }
 }
 
-// A digest of every row at every step.
-fn lists_digest(plan: plans.Plan) -> Text {
+// A digest of every row at every step, with no take-up and no fringe.
+fn lists_digest(design: Design) -> Text {
+  (plan, tape) = (design.plan(), Design { ..design, winding: Winding {} }.tape())
   var sheet = ""
   for step in 0..=plan.baths.size {
-    for row in worksheets.instructions(plan, step) {
+    for row in worksheets.instructions(plan, tape, step) {
       sheet.add("{row.bundle} {row.threads} {row.untie} / {row.tie} / {row.next}\n")
     }
   }
@@ -28,9 +28,9 @@ fn lists_digest(plan: plans.Plan) -> Text {
 
 // Someone may be halfway through dyeing one of them.
 test "the presets keep their ties and their lists" {
-  made = Preset.all.map(preset => preset.design().plan())
-  expect made.map(plan => plan.tie_count()) == [712, 626, 1436, 83, 752, 78]
-  expect made.map(plan => lists_digest(plan)) == [
+  made = Preset.all.map(preset => preset.design())
+  expect made.map(design => design.plan().tie_count()) == [712, 626, 1436, 83, 752, 78]
+  expect made.map(design => lists_digest(design)) == [
     "a1d9a68f5264", "ce95edfe7898", "ce3543eaa4ab", "e4e6fb1a9790", "119a0daabc19", "1c68d0963b9d",
   ]
 }

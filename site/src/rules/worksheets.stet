@@ -4,18 +4,19 @@ import ./bundles { bundle_name }
 import ./plans { Plan }
 import ./spans { Span }
 import ./steps { chore_for, places_due, places_for, sits_out }
+import ./tapes { Tape, in_cm }
 
 // What one bundle needs at one step.
 pub data Instruction { bundle: Text, threads: Int, untie: Text, tie: Text, next: Text }
 
 pub Instruction is fields.Fields
 
-pub fn instruction_for(plan: Plan, bundle: Int, step: Int) -> Instruction {
+pub fn instruction_for(plan: Plan, tape: Tape, bundle: Int, step: Int) -> Instruction {
   claim result.bundle == bundle_name(bundle) and result.threads == plan.bundles[bundle].threads.size
 
   // Its lists have just the ties that come off or go on at this step.
-  claim result.untie == listed(places_due(:untie, plan.bindings[bundle], step))
-  claim result.tie == listed(places_due(:tie, plan.bindings[bundle], step))
+  claim result.untie == listed(tape, places_due(:untie, plan.bindings[bundle], step))
+  claim result.tie == listed(tape, places_due(:tie, plan.bindings[bundle], step))
   claim if plan.baths.get(step) is some(dye) {
     result.next
       == if plan.bindings[bundle].is_dipped[step] {
@@ -31,8 +32,8 @@ pub fn instruction_for(plan: Plan, bundle: Int, step: Int) -> Instruction {
   Instruction {
     bundle: bundle_name(bundle),
     threads: plan.bundles[bundle].threads.size,
-    untie: listed(places_for(:untie, binding, step)),
-    tie: listed(places_for(:tie, binding, step)),
+    untie: listed(tape, places_for(:untie, binding, step)),
+    tie: listed(tape, places_for(:tie, binding, step)),
     next: match plan.baths.get(step) {
       none => "To the loom"
       some(dye) if sits_out(binding, step) => "Keep out of the {dye.name}"
@@ -41,14 +42,19 @@ pub fn instruction_for(plan: Plan, bundle: Int, step: Int) -> Instruction {
   }
 }
 
-pub fn instructions(plan: Plan, step: Int) -> List<Instruction> {
+pub fn instructions(plan: Plan, tape: Tape, step: Int) -> List<Instruction> {
   claim result.size == plan.bundles.size
-  claim every bundle, row in result { row == instruction_for(plan, bundle, step) }
+  claim every bundle, row in result { row == instruction_for(plan, tape, bundle, step) }
 
-  List.filled_by(plan.bundles.size, bundle => instruction_for(plan, bundle, step))
+  List.filled_by(plan.bundles.size, bundle => instruction_for(plan, tape, bundle, step))
 }
 
-fn listed(places: [Span]) -> Text { places.map(place => "{place.from}–{place.to}").join(", ") }
+// Places in the cloth, as they're measured on the yarn.
+fn listed(tape: Tape, places: [Span]) -> Text {
+  places.map(place => range_text(tape.range(place))).join(", ")
+}
+
+fn range_text(range: Span) -> Text { "{in_cm(range.from)}–{in_cm(range.to)}" }
 
 // Some neighboring threads on the loom, which all come from one bundle.
 pub data Handful { bundle: Int, threads: Span }
@@ -88,14 +94,14 @@ pub fn handfuls(threading: [Int]) -> List<Handful> {
   found
 }
 
-// Describes a bundle, and any tie that's dealt with at this centimeter of it.
-pub fn spot_summary(plan: Plan, step: Int, bundle: Int, cm: Int?) -> Text {
+// Describes a bundle, and any tie that's dealt with at this centimeter of the cloth.
+pub fn spot_summary(plan: Plan, tape: Tape, step: Int, bundle: Int, cm: Int?) -> Text {
   count = plan.bundles[bundle].threads.size
   title = "Bundle {bundle_name(bundle)}, {count.with_noun("thread", "threads")}."
   at = cm else return title
   for tie in plan.bindings[bundle].ties {
     if not tie.along.has(at) { continue }
-    place = "{listed([tie.along])} cm"
+    place = "{listed(tape, [tie.along])} cm"
     match chore_for(tie, step) {
       none => continue
       some(:tie) => return "{title} Tie {place}, until after bath {tie.baths.to}."

@@ -1,52 +1,102 @@
-import ./dyes { Dye, color_after }
+import ./dyes { Color, Dye, color_after }
 import ./routes { Baths, outcome }
 import ./stripes { Thread }
+import ./windings { Winding }
 
 test "neighbors from one bundle are one handful" {
   found = handfuls([0, 0, 1, 0]).map(it => (it.bundle, it.threads.from, it.threads.to))
   expect found == [(0, 0, 2), (1, 2, 3), (0, 3, 4)]
 }
 
-fn centimeters_in(places: Str) -> List<Int> {
-  var found = List<Int>()
+fn millimeters(number: Str) -> Int {
+  (whole, tenths) = number.cut('.')
+  expect tenths != "0"
+  "{whole}{tenths else "0"}".to_int() else panic("not a number")
+}
+
+fn ranges_in(places: Str) -> List<Span> {
+  var found = List<Span>()
   for place in places.split_text(", ") {
     (from, some(to)) = place.cut_text("–") else continue
-    for cm in (from.to_int() else panic("not a number"))..(to.to_int() else panic("not a number")) {
-      found.push(cm)
-    }
+    found.push(Span { from: millimeters(from), to: millimeters(to) })
   }
 
   found
 }
 
-// This dyer knows nothing but the words on the sheet.
-test "doing just what the sheet says dyes the yarn as planned" (thread: Thread, baths: Baths) {
-  plan = plans.plan_for([thread], baths)
-  var is_tied = List.filled(thread.size, false), dips = List.filled(thread.size, List<Dye>())
-  for step in 0..=baths.size {
-    line = instruction_for(plan, 0, step)
-    for cm in centimeters_in(line.untie) { expect replace(edit is_tied[cm], false) }
-    for cm in centimeters_in(line.tie) { expect not replace(edit is_tied[cm], true) }
+// This dyer knows nothing but the words on the sheet. They give the dips of each millimeter.
+fn dyed_by_the_sheet(plan: Plan, tape: Tape, size: Int) -> List<List<Dye>> {
+  var is_tied = List.filled(size, false), dips = List.filled(size, List<Dye>())
+  for step in 0..=plan.baths.size {
+    line = instruction_for(plan, tape, 0, step)
+    for range in ranges_in(line.untie) {
+      for mm in range.from..range.to { expect replace(edit is_tied[mm], false) }
+    }
+
+    for range in ranges_in(line.tie) {
+      for mm in range.from..range.to { expect not replace(edit is_tied[mm], true) }
+    }
+
     dye = Dye.all.first_where(it => line.next == "Dip in {it.name}") else continue
-    for cm in 0..thread.size {
-      if not is_tied[cm] { dips[cm].push(dye) }
+    for mm in 0..size {
+      if not is_tied[mm] { dips[mm].push(dye) }
     }
   }
 
   expect not is_tied.has(true)
-  for cm, color in thread { expect color_after(dips[cm]) == outcome(baths, color) }
+  dips
 }
 
-test "pointing at a centimeter says what the sheet does" (thread: Thread, baths: Baths) {
-  plan = plans.plan_for([thread], baths)
+// The centimeter of the cloth that the middle of each millimeter is woven into, from tip to tip.
+// A fringe counts as the centimeter next to it.
+fn woven_into(length: Int, winding: Winding) -> List<Int> {
+  if length == 0 { return [] }
+  fringe = 10 * winding.fringe
+  var found = List.filled(fringe, 0)
+  for cm in 0..length {
+    while 10 * (found.size - fringe) + 5 <= (cm + 1) * (100 + winding.take_up) { found.push(cm) }
+  }
+
+  found + List.filled(fringe, length - 1)
+}
+
+test "doing just what the sheet says dyes the yarn as planned, from tip to tip" (
+  thread: Thread,
+  baths: Baths,
+  winding: Winding,
+) {
+  (plan, tape) = (plans.plan_for([thread], baths), Tape { length: thread.size, winding })
+  wanted = woven_into(thread.size, winding).map(cm => some(outcome(baths, thread[cm])))
+  expect dyed_by_the_sheet(plan, tape, wanted.size).map(dips => color_after(dips)) == wanted
+}
+
+test "a tie that reaches the top of the cloth runs on to the tip, and keeps the fringe blue" {
+  halves: Thread = List.filled(20, Color.blue) + List.filled(20, Color.green)
+  plan = plans.plan_for(List.filled(12, halves), [:weld, :indigo, :indigo])
+  tape = Tape { length: 40, winding: Winding { take_up: 10, fringe: 5, bottom_waste: 30 } }
+  expect plan.tie_count() == 1 and instruction_for(plan, tape, 0, 0).tie == "0–27"
+  expect dyed_by_the_sheet(plan, tape, 540).filter_map(dips => color_after(dips))
+    == List.filled(270, Color.blue) + List.filled(270, Color.green)
+}
+
+test "pointing at a millimeter says what the sheet does" (
+  thread: Thread,
+  baths: Baths,
+  winding: Winding,
+) {
+  if thread.is_empty() { return }
+  (plan, tape) = (plans.plan_for([thread], baths), Tape { length: thread.size, winding })
   for step in 0..=baths.size {
-    line = instruction_for(plan, 0, step)
-    for cm in 0..thread.size {
-      said = spot_summary(plan, step, 0, cm)
-      for (verb, places) in [("Tie", line.tie), ("Untie", line.untie)] {
-        match places.split_text(", ").list().first_where(place => centimeters_in(place).has(cm)) {
-          some(place) => { expect said.contains("{verb} {place} cm") }
-          none => { expect not said.contains(verb) }
+    line = instruction_for(plan, tape, 0, step)
+    said = List.filled_by(thread.size, cm => spot_summary(plan, tape, step, 0, cm))
+    for (verb, places) in [("Tie", line.tie), ("Untie", line.untie)] {
+      (texts, ranges) = (places.split_text(", ").list(), ranges_in(places))
+      for mm in 0..tape.tip() {
+        match ranges.find_where(range => range.has(mm)) {
+          some(at) => {
+            expect said[tape.cm_at(mm)].contains("{verb} {texts[at]} cm")
+          }
+          none => { expect not said[tape.cm_at(mm)].contains(verb) }
         }
       }
     }

@@ -33,7 +33,7 @@ pub view ChartView() {
     <footer>
       <p id="step-summary" role="status" class.traced={viewing.spot is not none}>
         match viewing.spot {
-          some(spot) => "{spot_summary(studio.plan, viewing.step, spot.bundle, spot.cm)}"
+          some(spot) => "{spot_summary(studio.plan, studio.tape, viewing.step, spot.bundle, spot.cm)}"
           none => "{step_summary(studio.plan, viewing.step)}"
         }
       </p>

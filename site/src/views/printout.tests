@@ -3,7 +3,7 @@ import ../chart_reading { chart_in }
 import ../looking { cloth_point, nearest_color, open_design, open_studio, rows_wanted }
 import ../rules/dyes { Color }
 import ../rules/presets { Preset }
-import ../rules/samples { largest, lopsided }
+import ../rules/samples { fringed_garden, largest, lopsided }
 import ../rules/spans { Span }
 import ../rules/steps { step_title }
 
@@ -55,13 +55,23 @@ test "the advice on screen and on paper says what becomes of the yarn beyond the
   expect tab.texts(css(".printout > p")).has(advice)
 }
 
+test "with a fringe, the advice puts the mark at its top, and ties it to its tips" {
+  set_time_limit(120s)
+  tab = open_design(fringed_garden())
+  advice = tab.texts(css(".worksheet header p"))
+  expect advice[0].contains("mark where the top of the fringe will be")
+  expect advice[2].contains("runs on to the fringe's tip. Yarn beyond the tips isn't tied")
+  print(tab)
+  expect advice.all(line => tab.texts(css(".printout > p")).has(line))
+}
+
 test "each printed step has its own chart and its own lists" {
   set_time_limit(120s)
   (tab, plan) = (open_design(lopsided()), lopsided().plan())
   print(tab)
   for step in 0..=4 {
     section = ".printout section:nth-of-type({step + 1})"
-    expect tab.texts(css("{section} tbody tr")) == rows_wanted(plan, step)
+    expect tab.texts(css("{section} tbody tr")) == rows_wanted(lopsided(), step)
     chart_in(tab, css("{section} canvas"), Span { from: 0, to: 7 }, 47).expect_step(plan, step, 3)
   }
 }

@@ -21,19 +21,25 @@ pub view WorksheetView() {
 }
 
 pub view TyingAdvice() {
+  live has_fringe = studio.design.winding.fringe > 0
+
   <p>
-    "Wind each bundle, stretch it taut, and mark where the top of the cloth will be. Every measurement is in centimeters from that mark."
+    "Stretch each bundle taut, and mark where the top of the {if @has_fringe { "fringe" } else { "cloth" }} will be. Every measurement is in centimeters on the yarn, from that mark, with any take-up already in it."
   </p>
   <p>
     "Give each range its own tight wrapping, even where two touch, since they come off at different times. Rinse and dry the yarn before you untie it."
   </p>
   <p>
-    "Yarn beyond the cloth's ends isn't tied. It takes every bath that its bundle goes into, so its color may differ from the fringe in the picture."
+    if @has_fringe {
+      "The fringe carries on each thread's end color, so a tie that reaches an end of the cloth runs on to the fringe's tip. Yarn beyond the tips isn't tied, and takes every bath that its bundle goes into."
+    } else {
+      "Yarn beyond the cloth's ends isn't tied. It takes every bath that its bundle goes into, so its color may differ from the fringe in the picture."
+    }
   </p>
 }
 
 pub view StepTable(step: Int) {
-  live rows = instructions(studio.plan, step)
+  live rows = instructions(studio.plan, studio.tape, step)
   live columns = [
     column("bundle", "Bundle", sortable: false),
     column("threads", "Threads", sortable: false),

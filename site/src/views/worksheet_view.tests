@@ -1,9 +1,11 @@
-import test_tabs { BrowserTab, css }
+import codec
+import test_tabs { BrowserTab, css, wait }
 import ../looking { open_design, open_studio, press, rows_wanted, slide }
-import ../rules/plans { Plan }
+import ../rules/designs { Design }
 import ../rules/presets { Preset }
-import ../rules/samples { largest, lopsided }
+import ../rules/samples { fringed_garden, largest, lopsided, old_scarf }
 import ../rules/steps { step_title }
+import ../rules/windings { Winding }
 import ../rules/worksheets { instructions }
 
 with test_tabs
@@ -28,6 +30,26 @@ test "the sheet gives each bundle's measurements at each step" {
   expect rows(tab)[5] == "F 28 0–1, 3–20, 25–31, 33–50, 55–61, 63–80, 85–91, 93–108 To the loom"
 }
 
+test "take-up stretches the ranges, the fringe moves them down, and waste changes none" {
+  set_time_limit(120s)
+  var design = fringed_garden()
+  (design.winding.top_waste, design.winding.bottom_waste) = each((20, 45), (0, 5))
+  [_, b, c, ..] = rows(open_design(design)) else panic("rows are missing")
+  expect b.starts_with("B 20 0–11.2, 12.3–20.4, 21.5–29.6, 30.7–38.8, 39.9–48, ")
+  expect b.ends_with(", 131.9–144.2 Dip in weld")
+  expect c.starts_with("C 20 13.5–19.2, ") and c.ends_with(", 133.1–144.2 Dip in weld")
+}
+
+test "the first scarf comes with its take-up and fringe, and an old link to it has neither" {
+  set_time_limit(120s)
+  tab = open_design(Preset.scarf.design())
+  expect tab.texts(css("#plan-size"))[0].ends_with(" · 78 ties")
+  expect rows(tab)[1] == "B 16 40.6–51.6, 84.6–95.6, 128.6–139.6 Dip in indigo"
+  tab.visit("/#design={codec.base64(old_scarf)}")
+  wait(100ms)
+  expect rows(tab)[1] == "B 16 26–36, 66–76, 106–116 Dip in indigo"
+}
+
 test "the loom's order has every thread, and slippage changes neither sheet" {
   tab = open_studio()
   order = tab.texts(css(".handfuls li"))
@@ -47,18 +69,20 @@ test "a lopsided cloth goes on the loom from left to right" {
 }
 
 test "every row of every step is on the page, whole" {
-  design = each(lopsided(), Preset.bukhara.design())
+  set_time_limit(120s)
+  design = each(lopsided(), Preset.bukhara.design(), fringed_garden())
   (tab, plan) = (open_design(design), design.plan())
   for step in 0..=design.baths.size {
     show_step(tab, step_title(plan, step))
-    expect rows(tab) == rows_wanted(plan, step)
+    expect rows(tab) == rows_wanted(design, step)
   }
 }
 
 // Every range of the step is in the window, at a size to be read, and after the one before it.
-fn expect_ranges_in_view(tab: BrowserTab, plan: Plan, step: Int, width: Int) {
+fn expect_ranges_in_view(tab: BrowserTab, design: Design, step: Int, width: Int) {
   ranges = css(".worksheet .place")
-  wanted = instructions(plan, step).map(row => "{row.untie} {row.tie}").join(" ")
+  wanted =
+    instructions(design.plan(), design.tape(), step).map(row => "{row.untie} {row.tie}").join(" ")
   expect tab.texts(ranges) == wanted.words().list().map(range => "{range}")
   boxes = tab.bounding_boxes(ranges)
   expect boxes.all(box => box.x >= 0.0 and box.x + box.width <= F64(width) and box.height >= 14.0)
@@ -74,7 +98,7 @@ test "on a phone the list is short, and has every range" {
   for step, limit in [2900.0, 2690.0, 2330.0, 3120.0] {
     show_step(tab, step_title(plan, step))
     expect tab.bounding_box(css(".worksheet")).height <= limit
-    expect_ranges_in_view(tab, plan, step, 390)
+    expect_ranges_in_view(tab, Preset.bukhara.design(), step, 390)
   }
 }
 
@@ -82,8 +106,9 @@ test "a small phone needs no sideways scrolling for the longest cloth, with five
   set_time_limit(240s)
   var design = largest()
   design.pattern.stripes.truncate(1)
+  design.winding = each(Winding {}, Winding { take_up: 29, fringe: 30 })
   tab = open_design(design)
   tab.resize(340, 800)
   show_step(tab, "4. Indigo")
-  expect_ranges_in_view(tab, design.plan(), 3, 340)
+  expect_ranges_in_view(tab, design, 3, 340)
 }

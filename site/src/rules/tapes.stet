@@ -1,0 +1,60 @@
+// Where the woven cloth's centimeters are on the yarn. Places on the yarn are in millimeters, from
+// a mark at the top of the fringe.
+import ./spans { Span }
+import ./windings { Winding }
+
+// `length` is the woven cloth's, in centimeters.
+pub data Tape { length: Size, winding: Winding }
+
+// How much yarn this much cloth needs, exactly, in tenths of a millimeter.
+pub fn Tape.stretched(self, cm: Int) -> Int { cm * (100 + @winding.take_up) }
+
+// Where a centimeter of the cloth begins.
+pub fn Tape.place(self, cm: Int) -> Int {
+  require cm >= 0
+
+  // It's the nearest millimeter to the exact place, and the later one of two that are as near.
+  claim -5 < 10 * result - (100 * @winding.fringe + 100 * cm + @winding.take_up * cm) <= 5
+
+  (@stretched(cm) + 5) / 10 + 10 * @winding.fringe
+}
+
+// The yarn that's woven.
+pub fn Tape.cloth(self) -> Span { Span { from: @place(0), to: @place(@length) } }
+
+// The bottom fringe's tip.
+pub fn Tape.tip(self) -> Int { @place(@length) + 10 * @winding.fringe }
+
+// The yarn that's dyed as this stretch of the cloth is. At an end, that takes in the fringe.
+pub fn Tape.range(self, along: Span) -> Span {
+  // With no take-up and no fringe, the yarn's centimeters are the cloth's.
+  claim if @winding.take_up == 0 and @winding.fringe == 0 {
+    result.from == 10 * along.from and result.to == 10 * along.to
+  }
+
+  Span { from: @border(along.from), to: @border(along.to) }
+}
+
+pub fn Tape.border(self, cm: Int) -> Int {
+  if cm == 0 { 0 } else if cm == @length { @tip() } else { @place(cm) }
+}
+
+// The centimeter of the cloth whose color this millimeter of the yarn has.
+pub fn Tape.cm_at(self, mm: Int) -> Int {
+  require @length > 0
+  claim 0 <= result < @length
+  claim result == 0 or @place(result) <= mm
+  claim result == @length - 1 or mm < @place(result + 1)
+
+  // Each fringe carries on the color at its end.
+  claim if mm < @cloth().from { result == 0 }
+  claim if mm >= @cloth().to { result == @length - 1 }
+
+  tenths = 10 * (mm - @place(0)) + 4
+  (tenths / @stretched(1)).clamp(0, @length - 1)
+}
+
+// Millimeters as the sheet has them, such as 20.4 or 48.
+pub fn in_cm(mm: Int) -> Text {
+  if mm % 10 == 0 { "{mm / 10}" } else { "{mm / 10}.{mm % 10}" }
+}
