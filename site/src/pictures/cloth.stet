@@ -19,20 +19,50 @@ pub fn to_image(picture: Picture) -> OffscreenCanvas {
   image
 }
 
+// `area` is for all of the yarn, and `fringe` is how far into that the weaving begins at each end.
 // `magnification` is how many of the screen's pixels show each one that the pen counts.
-pub fn paint_cloth(pen: Pen, yarn: OffscreenCanvas, area: Area, magnification: F64) {
+pub fn paint_cloth(pen: Pen, yarn: OffscreenCanvas, area: Area, fringe: F64, magnification: F64) {
   thread_width = area.width / F64(yarn.width)
   is_close = thread_width * magnification >= close_up
   pen.image_smoothing_enabled = not is_close
   pen.image_smoothing_quality = :high
-  paint_fringe(pen, yarn, area, 0, area.top, 6.0 - end_margin)
-  paint_fringe(pen, yarn, area, yarn.height - 1, area.top + area.height, end_margin - 6.0)
+  woven = Area { ..area, top: area.top + fringe, height: area.height - 2.0 * fringe }
+  pen.save()
+  if fringe > 0.0 {
+    clip_to_fringe(pen, woven, fringe)
+  } else {
+    paint_tassels(pen, yarn, area, 0, area.top, 6.0 - end_margin)
+    paint_tassels(pen, yarn, area, yarn.height - 1, area.top + area.height, end_margin - 6.0)
+  }
+
   pen.draw_image(yarn, area.left, area.top, area.width, area.height)
-  if is_close { paint_weave(pen, area, thread_width) }
+  pen.restore()
+  if is_close { paint_weave(pen, woven, thread_width) }
 }
 
-// The warp's ends are twisted into tassels, which take their colors from one row of the yarn.
-fn paint_fringe(pen: Pen, yarn: OffscreenCanvas, area: Area, row: Int, edge: F64, reach: F64) {
+// Beyond the weaving, the threads are twisted into cords, which all reach the fringe's tip.
+fn clip_to_fringe(pen: Pen, woven: Area, fringe: F64) {
+  count = (woven.width / 6.0).to_int_clamped(1, 1000)
+  width = woven.width / F64(count)
+  pen.begin_path()
+  pen.rect(woven.left, woven.top, woven.width, woven.height)
+  for (edge, reach) in [(woven.top, -fringe), (woven.top + woven.height, fringe)] {
+    for cord in 0..count {
+      left = woven.left + F64(cord) * width
+      (middle, sway) = (left + width / 2.0, F64(cord * cord).sin())
+      (neck, tip, half) = (edge + reach * 0.1, edge + reach, width / 4.0)
+      pen.move_to(left, edge)
+      pen.quadratic_curve_to(middle - half, neck, middle - half + sway, tip)
+      pen.line_to(middle + half + sway, tip)
+      pen.quadratic_curve_to(middle + half, neck, left + width, edge)
+    }
+  }
+
+  pen.clip()
+}
+
+// A cloth with no fringe ends in short tassels, which take their colors from one row of the yarn.
+fn paint_tassels(pen: Pen, yarn: OffscreenCanvas, area: Area, row: Int, edge: F64, reach: F64) {
   count = (area.width / 6.0).to_int_clamped(1, 1000)
   width = area.width / F64(count)
   pen.save()

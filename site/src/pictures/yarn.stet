@@ -9,6 +9,18 @@ const creep = 3
 // `pixels` has four bytes for each, as a canvas wants them.
 pub data Picture { width: Int, height: Int, pixels: List<u8> }
 
+// A thread from tip to tip, with this many centimeters of fringe at each end.
+pub fn with_fringe(colors: [Color], fringe: Size) -> List<Color> {
+  require colors.size > 0
+  claim result.size == colors.size + 2 * fringe
+  claim every cm, color in colors { result[fringe + cm] == color }
+  claim every cm in 0..fringe {
+    result[cm] == colors[0] and result[result.size - 1 - cm] == colors[colors.size - 1]
+  }
+
+  List.filled_by(colors.size + 2 * fringe, cm => colors[(cm - fringe).clamp(0, colors.size - 1)])
+}
+
 // `dyed` has each bundle's colors, and `threading` and `slips` have an item for each thread.
 pub fn yarn_picture(dyed: [List<Color>], threading: [Int], slips: [Int]) -> Picture {
   require every colors in dyed { colors.size == dyed[0].size }

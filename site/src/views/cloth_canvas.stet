@@ -3,7 +3,7 @@ import ../pictures/cloth { fade_threads, paint_cloth, paint_strands, to_image }
 import ../pictures/gathering { strands }
 import ../pictures/layout { Extent, cloth_area }
 import ../pictures/pens { fresh_pen }
-import ../pictures/yarn { yarn_picture }
+import ../pictures/yarn { with_fringe, yarn_picture }
 import ../rules/worksheets { handfuls }
 import ../studio
 import ../viewing
@@ -13,7 +13,10 @@ const max_density = 6.0
 
 const spreading_ms = 1400.0
 
-live dyed = studio.plan.finished()
+live finished = studio.plan.finished()
+live fringe_cm = studio.design.winding.fringe
+live length_cm = F64(studio.pattern.length + 2 * @fringe_cm)
+live dyed = @finished.map(colors => with_fringe(colors, @fringe_cm))
 
 // `closeness` is how many times the canvas is enlarged on the screen.
 pub view ClothCanvas(room: Extent, closeness: F64, is_woven: Bool, ...canvas) {
@@ -21,7 +24,7 @@ pub view ClothCanvas(room: Extent, closeness: F64, is_woven: Bool, ...canvas) {
   var image: OffscreenCanvas? = none
   var spread = 1.0
 
-  live area = cloth_area(room, studio.width_cm, F64(studio.pattern.length))
+  live area = cloth_area(room, studio.width_cm, @length_cm)
 
   task dye {
     restart on @dyed, studio.threading, studio.slips
@@ -56,7 +59,8 @@ pub view ClothCanvas(room: Extent, closeness: F64, is_woven: Bool, ...canvas) {
       return
     }
 
-    paint_cloth(pen, threads, @area, window.device_pixel_ratio * closeness)
+    fringe = @area.height * F64(@fringe_cm) / @length_cm
+    paint_cloth(pen, threads, @area, fringe, window.device_pixel_ratio * closeness)
     traced = viewing.bundle else return
     fade_threads(pen, @area, studio.threading.map(bundle => bundle != traced))
   }

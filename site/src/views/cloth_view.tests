@@ -1,6 +1,7 @@
 import test_tabs { BoundingBox, BrowserTab, css }
 import ../looking { cloth_point, nearest_color, open_design, slide }
 import ../rules/designs { Design }
+import ../rules/dyes { Color }
 import ../rules/patterns { Pattern }
 import ../rules/presets { Preset }
 import ../rules/routes { outcome }
@@ -8,6 +9,7 @@ import ../rules/samples { beads, lopsided }
 import ../rules/slippage { slips }
 import ../rules/stripes { Stripe }
 import ../rules/tiles { Tile }
+import ../rules/windings { Winding }
 import ../rules/worksheets { handfuls }
 
 with test_tabs
@@ -35,6 +37,33 @@ fn half_dyed() -> Design {
   drawing = Tile(List.filled(5, "....") + List.filled(5, "####"))
   stripe = Stripe { ..beads(), drawing, threads_per_cell: 10, cm_per_cell: 4 }
   Design { pattern: Pattern { stripes: [stripe], length: 40 }, baths: [:indigo], sett: 4 }
+}
+
+// The colors at this level, in the middle of that cloth. None is a gap between the fringe's cords.
+fn colors_across(tab: BrowserTab, length: F64, down: F64) -> Set<Color?> {
+  (x, y) = cloth_point(tab.bounding_box(css("#cloth")), (10.0, length), 5.0, down)
+  Set.of(List.filled_by(7, aside => nearest_color(tab.color_at(css("#cloth"), x + F64(aside), y))))
+}
+
+test "the fringe is to scale and has each thread's end color, and take-up stretches nothing" {
+  set_time_limit(240s)
+  winding = Winding { take_up: each(0, 30), fringe: 10, bottom_waste: 50 }
+  tab = open_design(Design { ..half_dyed(), slip: 0, winding })
+  wanted: List<(F64, List<Color?>)> = [
+    (-0.3, [none]),
+    (0.3, [:undyed, none]),
+    (9.0, [:undyed, none]),
+    (10.44, [:undyed]),
+    (29.44, [:undyed]),
+    (30.44, [:blue]),
+    (49.44, [:blue]),
+    (51.0, [:blue, none]),
+    (59.7, [:blue, none]),
+    (60.3, [none]),
+  ]
+  for (down, colors) in wanted {
+    expect (down, colors_across(tab, 60.0, down)) == (down, Set.of(colors))
+  }
 }
 
 // How many millimeters below the middle of that cloth a thread turns blue.
