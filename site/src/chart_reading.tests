@@ -5,39 +5,56 @@ import ./looking { nearest_color }
 import ./rules/dyes { Color }
 import ./rules/plans { Plan }
 import ./rules/spans { Span }
+import ./rules/windings { Winding }
 
 pub data Chart {
   tab: BrowserTab,
   canvas: Text,
   bundles: Span,
   length: Int,
+  winding: Winding,
   lane_width: F64,
   cm_height: F64,
 }
 
 // The chart in this canvas, which should have a lane for each of these bundles.
-pub fn chart_in(tab: BrowserTab, canvas: Str, bundles: Span, length: Int) -> Chart {
+pub fn chart_in(
+  tab: BrowserTab,
+  canvas: Str,
+  bundles: Span,
+  length: Int,
+  winding: Winding = Winding {},
+) -> Chart {
   box = tab.bounding_box(canvas)
   lane_width = min(64.0, (box.width - 52.0) / F64(bundles.to - bundles.from))
-  Chart { tab, canvas, bundles, length, lane_width, cm_height: (box.height - 56.0) / F64(length) }
+  cm_height = (box.height - 56.0) / F64(length + 2 * winding.fringe)
+  Chart { tab, canvas, bundles, length, winding, lane_width, cm_height }
 }
 
 pub fn Chart.middle_of(self, bundle: Int) -> F64 {
   38.0 + @lane_width * (F64(bundle - @bundles.from) + 0.5)
 }
 
-pub fn Chart.level_of(self, cm: F64) -> F64 { 28.0 + @cm_height * cm }
+// This is where the picture of the cloth has that centimeter.
+pub fn Chart.level_of(self, cm: F64) -> F64 { 28.0 + @cm_height * (F64(@winding.fringe) + cm) }
+
+// Where the yarn is this many centimeters from the mark.
+pub fn Chart.level_on_yarn(self, cm: F64) -> F64 {
+  @level_of((cm - F64(@winding.fringe)) * 100.0 / F64(100 + @winding.take_up))
+}
 
 // `aside` is a share of the lane's width from its middle, and `down` is in pixels.
 pub fn Chart.pixel(self, bundle: Int, cm: Int, aside: F64, down: F64 = 0.0) -> TestColor {
   @tab.color_at(@canvas, @middle_of(bundle) + aside * @lane_width, @level_of(F64(cm) + 0.5) + down)
 }
 
-// One centimeter in every `stride` of each bundle, and its last. Neighbors get different ones.
+// One centimeter in every `stride` of each bundle, and its last. Neighbors get different ones. They
+// go on into the fringes, from tip to tip.
 pub fn Chart.spots(self, stride: Int) -> List<(Int, Int)> {
+  beyond = @winding.fringe * 100 / (100 + @winding.take_up)
   var spots = List<(Int, Int)>()
   for bundle in @bundles.from..@bundles.to {
-    for cm in 0..@length {
+    for cm in -beyond..@length + beyond {
       if (bundle + cm) % stride == 0 or cm == @length - 1 { spots.push((bundle, cm)) }
     }
   }
@@ -47,8 +64,8 @@ pub fn Chart.spots(self, stride: Int) -> List<(Int, Int)> {
 
 pub fn Chart.expect_step(self, plan: Plan, step: Int, stride: Int) {
   colors = List.filled_by(plan.bundles.size, at => plan.dyed(at, min(step + 1, plan.baths.size)))
-  for (bundle, cm) in @spots(stride) {
-    binding = plan.bindings[bundle]
+  for (bundle, spot) in @spots(stride) {
+    (binding, cm) = (plan.bindings[bundle], spot.clamp(0, @length - 1))
     ties = binding.ties.filter(tie => tie.along.from <= cm < tie.along.to)
     wanted = Reading {
       surface: match ties.first_where(tie => tie.baths.from <= step < tie.baths.to) {
@@ -60,7 +77,7 @@ pub fn Chart.expect_step(self, plan: Plan, step: Int, stride: Int) {
       is_dashed: @can_read_dashes() and ties.any(tie => tie.baths.to == step),
     }
 
-    expect (step, bundle, cm, @reading_at(bundle, cm)) == (step, bundle, cm, wanted)
+    expect (step, bundle, spot, @reading_at(bundle, spot)) == (step, bundle, spot, wanted)
   }
 }
 
@@ -98,9 +115,10 @@ fn surface_of(seen: TestColor) -> Surface {
 
 // A name is in one of two rows.
 pub fn Chart.name_above(self, bundle: Int) -> Lettering? {
-  lower = lettering_in(@tab, @canvas, @box_in_lane(bundle, 19.0), letters)
+  top = @level_on_yarn(0.0)
+  lower = lettering_in(@tab, @canvas, @box_in_lane(bundle, top - 9.0), letters)
   if lower is none {
-    lettering_in(@tab, @canvas, @box_in_lane(bundle, 7.0), letters)
+    lettering_in(@tab, @canvas, @box_in_lane(bundle, top - 21.0), letters)
   } else {
     lower
   }
@@ -127,11 +145,12 @@ pub fn are_apart(left: BoundingBox, right: BoundingBox) -> Bool {
 }
 
 pub fn Chart.count_below(self, bundle: Int) -> Lettering? {
-  lettering_in(@tab, @canvas, @box_in_lane(bundle, @level_of(F64(@length)) + 10.5), digits)
+  bottom = @level_of(F64(@length)) + @level_of(0.0) - @level_on_yarn(0.0)
+  lettering_in(@tab, @canvas, @box_in_lane(bundle, bottom + 10.5), digits)
 }
 
-pub fn Chart.number_on_ruler(self, cm: Int) -> Lettering? {
-  box = BoundingBox { x: 6.0, y: @level_of(F64(cm)) - 6.0, width: 24.0, height: 12.0 }
+pub fn Chart.number_on_ruler(self, cm: F64) -> Lettering? {
+  box = BoundingBox { x: 0.0, y: @level_on_yarn(cm) - 6.0, width: 29.5, height: 12.0 }
   lettering_in(@tab, @canvas, box, digits)
 }
 

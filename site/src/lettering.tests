@@ -96,8 +96,9 @@ fn inked_rows(ink: [List<Int>], faintest: Int) -> Span {
   Span { from: found[0].from, to: found[found.size - 1].to }
 }
 
-// A patch of ink is one character, or two that touch, as the feet of AA do.
+// A patch of ink is a decimal point, one character, or two that touch, as the feet of AA do.
 fn read_patch(ink: [List<Int>], faintest: Int, shapes: [Shape]) -> Text {
+  if ink.size <= 3 and inked_rows(ink, faintest).size() <= 3 { return "." }
   var best = best_match(ink, faintest, shapes)
   for cut in ink.size / 3 + 1..ink.size * 2 / 3 {
     (one, other) =

@@ -1,8 +1,9 @@
-// Paints the binding chart: every bundle at full length, as it comes out of one step.
+// Paints the binding chart: every bundle from tip to tip, as it comes out of one step.
 import browser
 import ../rules/charts { Lane }
 import ../rules/dyes { Color }
 import ../rules/spans { Span, runs }
+import ../rules/tapes { in_cm }
 import ./layout { Area, ChartLayout }
 import ./pens { Pen, fill_area }
 
@@ -12,6 +13,7 @@ const paper = "#fffdf8"
 const fresh_tape = "#2a2a2a"
 const old_tape = "#c2c2c2"
 const flag_red = "#f0144a"
+const cloth_end = "#00a5b8"
 
 // These are shares of a lane's width.
 const yarn_share = 0.56
@@ -20,7 +22,7 @@ const flag_share = 0.16
 
 pub fn paint_chart(pen: Pen, lanes: [Lane], chart: ChartLayout) {
   pen.text_baseline = :middle
-  paint_ruler(pen, lanes[0].colors.size, chart)
+  paint_ruler(pen, chart)
   for at, lane in lanes {
     pen.global_alpha = if lane.sits_out { 0.3 } else { 1.0 }
     paint_labels(pen, at, lane, chart)
@@ -37,25 +39,42 @@ pub fn paint_chart(pen: Pen, lanes: [Lane], chart: ChartLayout) {
     pen.global_alpha = 1
     for place in lane.flagged { paint_flag(pen, chart.stretch(at, place, flag_share)) }
   }
+
+  // With no fringe, the cloth ends where the lanes do.
+  if chart.tape.winding.fringe > 0 { paint_cloth_ends(pen, chart) }
 }
 
-fn paint_ruler(pen: Pen, length: Int, chart: ChartLayout) {
-  pen.font = "10px sans-serif"
-  pen.text_align = :right
-  left = chart.lanes.left
-  for cm in 0..=length {
-    if cm % 5 != 0 and chart.cm_height < 3.0 { continue }
-    top = chart.level_of(cm) - 0.5
-    width = if cm % 5 == 0 { 7.0 } else { 3.0 }
-    fill_area(pen, Area { left: left - width, top, width, height: 1.0 }, "#a89f92")
-    if cm % 10 != 0 { continue }
-    fill_area(pen, Area { ..chart.lanes, top, height: 1.0 }, "#ddd5c6")
-    pen.fill_style = ink
-    pen.fill_text("{cm}", left - 10.0, top + 1.0)
+fn paint_ruler(pen: Pen, chart: ChartLayout) {
+  (left, tip) = (chart.lanes.left, chart.tape.tip())
+  for mm in 0..=tip by 10 {
+    if mm % 50 != 0 and 10.0 * chart.mm_height < 3.0 { continue }
+    paint_tick(pen, chart, mm, if mm % 50 == 0 { 7.0 } else { 3.0 })
+    if mm % chart.line_spacing() != 0 { continue }
+    fill_area(pen, Area { ..chart.lanes, top: chart.level_of(mm) - 0.5, height: 1.0 }, "#ddd5c6")
   }
 
+  paint_tick(pen, chart, tip, 7.0)
+  pen.font = "10px sans-serif"
+  pen.text_align = :right
   pen.fill_style = ink
+  for mm in chart.numbered() {
+    pen.fill_text(in_cm(mm), left - 10.0, chart.level_of(mm) + 0.5, left - 11.0)
+  }
+
   pen.fill_text("cm", left - 10.0, chart.lanes.top - 13.0)
+}
+
+fn paint_tick(pen: Pen, chart: ChartLayout, mm: Int, width: F64) {
+  area = Area { left: chart.lanes.left - width, top: chart.level_of(mm) - 0.5, width, height: 1.0 }
+  fill_area(pen, area, "#a89f92")
+}
+
+// These lines have no pale edge, which would look like a seam between two ties.
+fn paint_cloth_ends(pen: Pen, chart: ChartLayout) {
+  (left, width) = (chart.lanes.left - 8.0, chart.lanes.width + 12.0)
+  for mm in [chart.tape.cloth().from, chart.tape.cloth().to] {
+    fill_area(pen, Area { left, top: chart.level_of(mm) - 0.75, width, height: 1.5 }, cloth_end)
+  }
 }
 
 // A bundle has its letter above it, and its count of threads below.

@@ -3,14 +3,15 @@ import ../chart_reading { Chart, chart_in }
 import ../looking { chart_step, open_design, press, slide }
 import ../rules/designs { Design }
 import ../rules/presets { Preset }
-import ../rules/samples { largest, lopsided }
+import ../rules/samples { fringed_garden, largest, lopsided }
 import ../rules/steps { step_title }
+import ../rules/windings { Winding }
 
 with test_tabs
 
 fn chart_of(tab: BrowserTab, design: Design) -> Chart {
   bundles = Span { from: 0, to: design.plan().bundles.size }
-  chart_in(tab, css("#chart"), bundles, design.pattern.length)
+  chart_in(tab, css("#chart"), bundles, design.pattern.length, winding: design.winding)
 }
 
 fn expect_every_step(tab: BrowserTab, design: Design, stride: Int) {
@@ -71,7 +72,55 @@ test "each lane has its own bundle's count of threads below it" {
 test "the ruler's numbers are level with the centimeters that they name" {
   set_time_limit(480s)
   chart = first_chart()
-  for cm in 0..=100 by 10 { expect chart.number_on_ruler(cm)?.text == "{cm}" }
+  for cm in 0..=100 by 10 { expect chart.number_on_ruler(F64(cm))?.text == "{cm}" }
+}
+
+// At 41 cm, the middle of the beads begins and ends in gold, which is flagged.
+test "ties, colors and flags run on through the fringes, and stay level with the picture's" {
+  set_time_limit(480s)
+  var design = Design { ..lopsided(), winding: Winding { take_up: 25, fringe: 5, top_waste: 40 } }
+  design.pattern.length = 41
+  expect design.plan().bundles
+    .any(bundle => bundle.colors[0] == :gold and bundle.colors[40] == :gold)
+  expect_every_step(open_design(design), design, 2)
+}
+
+fn Chart.expect_numbers(self, numbers: Str) {
+  for number in numbers.words() {
+    expect @number_on_ruler(number.to_float() else panic("not a number"))?.text == number
+  }
+}
+
+// What's in the first lane at this many centimeters from the mark.
+fn Chart.seen_at(self, cm: F64) -> TestColor {
+  @tab.color_at(@canvas, @middle_of(0), @level_on_yarn(cm))
+}
+
+const cloth_end_color = TestColor { r: 0, g: 165, b: 184, a: 255 }
+
+test "the ruler measures the yarn from tip to tip, and lines mark the cloth's ends" {
+  set_time_limit(480s)
+  chart = chart_of(open_design(fringed_garden()), fringed_garden())
+  chart.expect_numbers("0 10 20 70 130 134.2 140 144.2")
+  expect [9.0, 10.0, 11.0, 133.2, 134.2, 135.2].filter(cm => chart.seen_at(cm) == cloth_end_color)
+    == [10.0, 134.2]
+  expect [-0.4, 0.4, 143.8, 144.6].map(cm => chart.seen_at(cm).a > 0) == [false, true, true, false]
+  expect chart.tab.texts(css(".legend-cloth")) == ["Cloth 10–134.2 cm"]
+  chart.expect_names(0, "A B")
+  expect chart.count_below(1)?.text == "20"
+}
+
+test "the longest chart is all in view, and its ruler can be read, even in a low window" {
+  set_time_limit(480s)
+  var design = Preset.scarf.design()
+  design.pattern.length = 240
+  design.winding = Winding { take_up: 30, fringe: 30, top_waste: 100, bottom_waste: 100 }
+  tab = open_design(design)
+  tab.resize(1280, 500)
+  wait(100ms)
+  (frame, canvas) = (tab.bounding_box(css(".chart .picture")), tab.bounding_box(css("#chart")))
+  expect (canvas.y, canvas.height) == (frame.y, 384.0) and frame.height == 384.0
+  chart_of(tab, design).expect_numbers("0 30 60 80 100 200 300 320 342 372")
 }
 
 // Bundle F is tied at 20–25 and 25–31 for the weld, and those come off at different times.

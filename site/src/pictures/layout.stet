@@ -1,5 +1,6 @@
 // Where things go in the pictures, in CSS pixels.
 import ../rules/spans { Span }
+import ../rules/tapes { Tape }
 
 // The cloth and the chart leave the same room above and below, so that their centimeters line up.
 pub const end_margin = 28.0
@@ -25,17 +26,23 @@ const narrowest_lane = 15.0
 const widest_lane = 64.0
 
 // The chart has a lane for each bundle. If the lanes don't fit, it's wider than its room.
-pub data ChartLayout { size: Extent, lanes: Area, lane_width: F64, cm_height: F64 }
+pub data ChartLayout { size: Extent, lanes: Area, lane_width: F64, tape: Tape, mm_height: F64 }
 
-pub fn chart_layout(room: Extent, bundle_count: Int, length: Int) -> ChartLayout {
+pub fn chart_layout(room: Extent, bundle_count: Int, tape: Tape) -> ChartLayout {
   margins = ruler_width + chart_right_margin
   lane_width = ((room.width - margins) / F64(bundle_count)).clamp(narrowest_lane, widest_lane)
-  (width, height) = (lane_width * F64(bundle_count), room.height - 2.0 * end_margin)
+
+  // The yarn that's woven is as tall as the cloth beside it. Take-up makes that a finer scale than
+  // the picture's, so the same fringe is a little shorter here.
+  woven_share = F64(tape.length) / F64(tape.length + 2 * tape.winding.fringe)
+  mm_height = (room.height - 2.0 * end_margin) * woven_share / F64(tape.cloth().size())
+  (width, height) = (lane_width * F64(bundle_count), mm_height * F64(tape.tip()))
   ChartLayout {
     size: Extent { ..room, width: max(room.width, (width + margins).floor()) },
-    lanes: Area { left: ruler_width, top: end_margin, width, height },
+    lanes: Area { left: ruler_width, top: (room.height - height) / 2.0, width, height },
     lane_width,
-    cm_height: height / F64(length),
+    tape,
+    mm_height,
   }
 }
 
@@ -47,12 +54,35 @@ pub fn ChartLayout.middle_of(self, bundle: Int) -> F64 {
   @lanes.left + (F64(bundle) + 0.5) * @lane_width
 }
 
-pub fn ChartLayout.level_of(self, cm: Int) -> F64 { @lanes.top + F64(cm) * @cm_height }
+pub fn ChartLayout.level_of(self, mm: Int) -> F64 { @lanes.top + F64(mm) * @mm_height }
 
-// A stretch of a bundle, as wide as this share of its lane.
+// A bundle's yarn for this stretch of the cloth, as wide as this share of its lane.
 pub fn ChartLayout.stretch(self, bundle: Int, along: Span, share: F64) -> Area {
-  (width, height) = (@lane_width * share, F64(along.to - along.from) * @cm_height)
-  Area { left: @middle_of(bundle) - width / 2.0, top: @level_of(along.from), width, height }
+  range = @tape.range(along)
+  (width, height) = (@lane_width * share, F64(range.size()) * @mm_height)
+  Area { left: @middle_of(bundle) - width / 2.0, top: @level_of(range.from), width, height }
+}
+
+// The ruler's numbers are at least this far apart.
+const number_height = 12.0
+
+// How many millimeters there are between the ruler's lines.
+pub fn ChartLayout.line_spacing(self) -> Int {
+  if 100.0 * @mm_height >= number_height { 100 } else { 200 }
+}
+
+// The millimeters that have a number on the ruler. Where two would touch, the tips come first, then
+// the cloth's ends, and then the lines.
+pub fn ChartLayout.numbered(self) -> List<Int> {
+  var wanted: List<Int> = [0, @tape.tip(), @tape.cloth().from, @tape.cloth().to]
+  for mm in 0..@tape.tip() by @line_spacing() { wanted.push(mm) }
+
+  var found = List<Int>()
+  for mm in wanted {
+    if found.all(other => F64((mm - other).abs()) * @mm_height >= number_height) { found.push(mm) }
+  }
+
+  found
 }
 
 const name_height = 12.0
@@ -73,8 +103,9 @@ pub fn ChartLayout.bundle_at(self, x: F64) -> Int? {
   cell_at(x - @lanes.left, @lane_width, @lanes.width)
 }
 
+// The centimeter of the cloth that the yarn at this level is dyed as.
 pub fn ChartLayout.cm_at(self, y: F64) -> Int? {
-  cell_at(y - @lanes.top, @cm_height, @lanes.height)
+  cell_at(y - @lanes.top, @mm_height, @lanes.height).map(mm => @tape.cm_at(mm))
 }
 
 fn cell_at(distance: F64, cell_size: F64, whole: F64) -> Int? {

@@ -7,7 +7,8 @@ import ./spans { Span, runs }
 import ./steps { places_due, places_for, sits_out }
 import ./stripes { Thread }
 
-// One bundle at full length, as it comes out of one step.
+// One bundle at full length, as it comes out of one step. Its places are the woven cloth's, which
+// the chart measures onto the yarn just as the lists do.
 pub data Lane {
   name: Text,
   thread_count: Int,

@@ -5,6 +5,8 @@ pub data Span { from: Int, to: Int }
 
 pub fn Span.has(self, at: Int) -> Bool { @from <= at < @to }
 
+pub fn Span.size(self) -> Int { @to - @from }
+
 // The unbroken stretches in which `marks` is true, in order.
 pub fn runs(marks: [Bool]) -> List<Span> {
   claim every span in result { 0 <= span.from < span.to <= marks.size }

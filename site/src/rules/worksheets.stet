@@ -54,7 +54,7 @@ fn listed(tape: Tape, places: [Span]) -> Text {
   places.map(place => range_text(tape.range(place))).join(", ")
 }
 
-fn range_text(range: Span) -> Text { "{in_cm(range.from)}–{in_cm(range.to)}" }
+pub fn range_text(range: Span) -> Text { "{in_cm(range.from)}–{in_cm(range.to)}" }
 
 // Some neighboring threads on the loom, which all come from one bundle.
 pub data Handful { bundle: Int, threads: Span }

@@ -6,7 +6,7 @@ import ../pictures/pens { fresh_pen }
 import ../rules/charts { lanes_for }
 import ../rules/spans { Span }
 import ../rules/steps { step_summary, step_title }
-import ../rules/worksheets { spot_summary }
+import ../rules/worksheets { range_text, spot_summary }
 import ../studio
 import ../viewing
 import ./measured { Measured }
@@ -15,7 +15,7 @@ import ./swatches { Swatch }
 pub view ChartView() {
   var room = Extent {}
 
-  live layout = chart_layout(@room, studio.plan.bundles.size, studio.pattern.length)
+  live layout = chart_layout(@room, studio.plan.bundles.size, studio.tape)
 
   <section class="chart light" aria-labelledby="chart-title">
     <header>
@@ -33,7 +33,9 @@ pub view ChartView() {
     <footer>
       <p id="step-summary" role="status" class.traced={viewing.spot is not none}>
         match viewing.spot {
-          some(spot) => "{spot_summary(studio.plan, studio.tape, viewing.step, spot.bundle, spot.cm)}"
+          some(
+            spot
+          ) => "{spot_summary(studio.plan, studio.tape, viewing.step, spot.bundle, spot.cm)}"
           none => "{step_summary(studio.plan, viewing.step)}"
         }
       </p>
@@ -124,6 +126,9 @@ pub view Legend() {
     <li class="legend-untie">"Untie"</li>
     <li class="legend-out">"Sits out this bath"</li>
     <li class="legend-count">"Thread count"</li>
+    if studio.design.winding.fringe > 0 {
+      <li class="legend-cloth">"Cloth {range_text(studio.tape.cloth())} cm"</li>
+    }
     if not studio.plan.flagged.is_empty() { <li class="legend-flag">"Flagged"</li> }
   </ul>
 }

@@ -1,5 +1,7 @@
 import test_tabs { BrowserTab, css, wait }
-import ../looking { chart_shows, chart_step, open_studio, press }
+import ../chart_reading { chart_in }
+import ../looking { chart_shows, chart_step, open_design, open_studio, press }
+import ../rules/samples { fringed_garden }
 
 with test_tabs
 
@@ -66,6 +68,26 @@ test "pointing at a tie gives its measurements, and picks out its bundle in the 
   tab.hover(css("h1"))
   wait(100ms)
   expect looking.across_the_middle(tab, 31.0) == :red
+}
+
+test "pointing at the yarn, even in a fringe, gives the range that the list does" {
+  set_time_limit(120s)
+  tab = open_design(fringed_garden())
+  bundles = Span { from: 0, to: 29 }
+  chart = chart_in(tab, css("#chart"), bundles, 108, winding: fringed_garden().winding)
+  for (cm, said) in [
+    (-1.0, ""),
+    (0.5, " Tie 0–11.2 cm, until after bath 1."),
+    (11.75, ""),
+    (12.8, " Tie 12.3–20.4 cm, until after bath 1."),
+    (131.3, ""),
+    (143.7, " Tie 131.9–144.2 cm, until after bath 1."),
+    (145.0, ""),
+  ] {
+    tab.point_at(css("#chart"), chart.middle_of(1), chart.level_on_yarn(cm))
+    wait(100ms)
+    expect summary(tab) == "Bundle B, 20 threads.{said}"
+  }
 }
 
 test "the arrow keys trace bundles, and an Undo can take one away" {

@@ -63,7 +63,7 @@ view PrintedStep(step: Int) {
       <ChartCanvas
         step={step}
         bundles={bundles}
-        layout={chart_layout(picture_room, bundles.to - bundles.from, studio.pattern.length)}
+        layout={chart_layout(picture_room, bundles.to - bundles.from, studio.tape)}
       />
     }
     <StepTable step={step}/>

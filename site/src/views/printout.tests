@@ -1,11 +1,13 @@
 import test_tabs { BrowserTab, css, wait }
 import ../chart_reading { chart_in }
 import ../looking { cloth_point, nearest_color, open_design, open_studio, rows_wanted }
+import ../rules/designs { Design }
 import ../rules/dyes { Color }
 import ../rules/presets { Preset }
 import ../rules/samples { fringed_garden, largest, lopsided }
 import ../rules/spans { Span }
 import ../rules/steps { step_title }
+import ../rules/windings { Winding }
 
 with test_tabs
 
@@ -66,13 +68,16 @@ test "with a fringe, the advice puts the mark at its top, and ties it to its tip
 }
 
 test "each printed step has its own chart and its own lists" {
-  set_time_limit(120s)
-  (tab, plan) = (open_design(lopsided()), lopsided().plan())
+  set_time_limit(240s)
+  winding = each(Winding {}, Winding { take_up: 25, fringe: 5 })
+  design = Design { ..lopsided(), winding }
+  (tab, plan) = (open_design(design), design.plan())
   print(tab)
   for step in 0..=4 {
     section = ".printout section:nth-of-type({step + 1})"
-    expect tab.texts(css("{section} tbody tr")) == rows_wanted(lopsided(), step)
-    chart_in(tab, css("{section} canvas"), Span { from: 0, to: 7 }, 47).expect_step(plan, step, 3)
+    expect tab.texts(css("{section} tbody tr")) == rows_wanted(design, step)
+    chart = chart_in(tab, css("{section} canvas"), Span { from: 0, to: 7 }, 47, winding: winding)
+    chart.expect_step(plan, step, 3)
   }
 }
 
