@@ -146,9 +146,20 @@ main { display: grid; grid-template-columns: 19rem minmax(0, 1fr); gap: 1rem; al
 
 .sheet { grid-column: 1 / -1; display: grid; grid-template-columns: subgrid; gap: .75rem 1rem; margin-top: 1.5rem }
 .sheet > header p { margin: .5rem 1rem 0 0; color: var(--muted-foreground) }
-.worksheet > div { padding: .5rem 1rem; border-radius: 12px; background: var(--background); box-shadow: 0 0 0 1px var(--border) }
+.worksheet > div, .winding > div { padding: .5rem 1rem; border-radius: 12px; background: var(--background); box-shadow: 0 0 0 1px var(--border) }
 .worksheet [role=tabpanel] { margin: 0; padding: 0 }
 .place { white-space: nowrap; font-variant-numeric: tabular-nums }
+
+.settings { display: grid; gap: .2rem; max-width: 24rem; margin: .5rem 0 0; padding-inline-end: 1rem }
+.settings div { display: flex; justify-content: space-between; gap: 1rem }
+.settings dt, .settings dd { margin: 0; font-size: inherit; font-weight: 400 }
+.settings dt { color: var(--muted-foreground) }
+.winding .alert { margin: .5rem 0; max-width: none }
+.lengths { display: flex; flex-wrap: wrap; gap: .2rem 1.5rem; margin: .5rem 0; padding: 0; list-style: none }
+.lengths li { margin: 0 }
+.skeins { display: grid; grid-template-columns: repeat(auto-fill, minmax(max(12.5rem, 30%), 1fr)); align-items: start; gap: 0 4.5% }
+.skeins .data-table { margin: 0; padding: 0 }
+.skeins td, .skeins th { height: auto; padding: .15rem .4rem }
 
 .handfuls { display: grid; grid-template-columns: repeat(auto-fill, minmax(4.4rem, 1fr)); align-content: start; gap: 3px; margin: 0; padding: 0 }
 .handfuls li { display: grid; justify-items: center; margin: 0; padding: .2rem 0; background: var(--background); border: 1px solid var(--border); border-radius: 5px; break-inside: avoid }
@@ -201,7 +212,7 @@ main { display: grid; grid-template-columns: 19rem minmax(0, 1fr); gap: 1rem; al
   .toolbar > button:not(.icon) svg { display: none }
 
   /* A bundle's card runs on as text, in the order of the work, with a new line after each list. */
-  .worksheet > div { padding-inline: .6rem }
+  .worksheet > div, .winding > div { padding-inline: .6rem }
   .worksheet [role=tablist] { flex-wrap: wrap; row-gap: 0 }
   .worksheet .data-table { margin-inline: 0; padding-inline: 0 }
   .worksheet tbody tr { display: block; padding: .25rem 0; font-size: .82rem; line-height: 1.3 }
@@ -225,6 +236,8 @@ main { display: grid; grid-template-columns: 19rem minmax(0, 1fr); gap: 1rem; al
   .page { padding: 0 }
   .printout { --background: white; print-color-adjust: exact }
   .printout > section { display: block; break-before: page }
+  .printout .winding > div { padding: 0; box-shadow: none }
+  .printout .advice { margin-top: 1.5rem; break-inside: avoid }
   .printout p, .printout .legend, .printout .handfuls { margin-block: .5rem }
   .printout h3 { margin: .5rem 0 0; font-size: .85rem; break-after: avoid }
   .printout canvas { display: block; max-width: 100% }

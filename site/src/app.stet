@@ -10,6 +10,7 @@ import ./views/flags { Flags }
 import ./views/printout { Printout }
 import ./views/toolbar { Toolbar }
 import ./views/warp_panel { MirrorWarning }
+import ./views/winding_view { WindingView }
 import ./views/worksheet_view { LoomOrder, WorksheetView }
 
 type Shortcut = undo | redo
@@ -45,6 +46,7 @@ view Page() {
         <MirrorWarning/>
         <div class="bench"><ClothView/><ChartView/></div>
       </div>
+      <WindingView/>
       <WorksheetView/>
       <LoomOrder/>
     </main>

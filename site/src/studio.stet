@@ -3,6 +3,7 @@ import storage
 import extra/undo
 import widgets/dialog
 import widgets/toasts
+import ./rules/amounts { whole_warp }
 import ./rules/designs { Design }
 import ./rules/dyes { Dye }
 import ./rules/plans { plan_for }
@@ -42,6 +43,7 @@ pub live baths = @design.baths
 pub live has_room_for_bath = @baths.size < max_baths
 pub live plan = @design.plan()
 pub live tape = @design.tape()
+pub live amount = whole_warp(@plan, @tape)
 pub live threading = @plan.threading()
 pub live width_cm = F64(@threading.size) / F64(@design.sett)
 pub live slips = slippage.slips(@threading.size, @design.slip, @design.slip_seed)

@@ -54,6 +54,27 @@ pub fn Tape.cm_at(self, mm: Int) -> Int {
   (tenths / @stretched(1)).clamp(0, @length - 1)
 }
 
+// How many centimeters the mark is from the top cut end. The fringe is cut from the waste.
+pub fn Tape.mark(self) -> Int {
+  claim result + @winding.fringe == max(@winding.top_waste, @winding.fringe)
+
+  max(0, @winding.top_waste - @winding.fringe)
+}
+
+// How many centimeters long each thread is cut.
+pub fn Tape.cut_length(self) -> Int {
+  spec ends = max(@winding.top_waste, @winding.fringe) + max(@winding.bottom_waste, @winding.fringe)
+  claim 100 * (result - 1) < 100 * (ends + @length) + @winding.take_up * @length <= 100 * result
+
+  // Both tips are on the yarn, and the loom has its waste above and below the cloth.
+  claim @mark() >= 0 and 10 * @mark() + @tip() <= 10 * result
+  claim 10 * @mark() + @cloth().from >= 10 * @winding.top_waste
+  claim 10 * @mark() + @cloth().to <= 10 * (result - @winding.bottom_waste)
+
+  top = @mark() + @winding.fringe
+  top + @stretched(@length).ceil_div(100) + max(@winding.bottom_waste, @winding.fringe)
+}
+
 // Millimeters as the sheet has them, such as 20.4 or 48.
 pub fn in_cm(mm: Int) -> Text {
   if mm % 10 == 0 { "{mm / 10}" } else { "{mm / 10}.{mm % 10}" }

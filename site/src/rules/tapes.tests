@@ -21,6 +21,11 @@ test "only a range that reaches an end of the cloth takes in the fringe" {
   expect garden.range(Span { from: 0, to: 108 }) == Span { from: 0, to: 1442 }
 }
 
+// 41 cm of cloth needs 45.1 cm of yarn. 43 cm at 7% needs 46.01, though it's listed as 46.
+expect Tape { length: 41, winding: Winding { take_up: 10 } }.cut_length() == 46
+expect Tape { length: 43, winding: Winding { take_up: 7 } }.cut_length() == 47
+expect Tape { length: 100, winding: Winding { take_up: 15 } }.cut_length() == 115
+
 test "a millimeter is in the range of its own centimeter" (length: Length, winding: Winding) {
   tape = Tape { length, winding }
   for mm in 0..tape.tip() {

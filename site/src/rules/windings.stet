@@ -22,3 +22,8 @@ pub data Winding {
 }
 
 pub Winding is Json
+
+// A fringe doesn't count, since it's meant to be left hanging.
+pub fn Winding.allows_nothing(self) -> Bool {
+  @take_up == 0 and @top_waste == 0 and @bottom_waste == 0
+}

@@ -9,6 +9,7 @@ import ../viewing
 import ./chart_view { ChartCanvas, Legend }
 import ./cloth_canvas { ClothCanvas }
 import ./flags { Flags }
+import ./winding_view { WindingView }
 import ./worksheet_view { LoomOrder, StepTable, TyingAdvice }
 
 // This fits both A4 and Letter, with a heading above it.
@@ -43,7 +44,8 @@ pub view Printout() {
     <p>"{studio.cloth_size} · {studio.design.sett} threads per cm · {studio.plan_size}"</p>
     <Flags/>
     <ClothCanvas room={picture_room} closeness={1.0} is_woven/>
-    <TyingAdvice/>
+    <WindingView/>
+    <div class="advice"><h2>"Tie and dye"</h2><TyingAdvice/></div>
     for step in viewing.steps { <PrintedStep step={step}/> }
     <LoomOrder/>
   </div>
@@ -52,7 +54,7 @@ pub view Printout() {
 view PrintedStep(step: Int) {
   title = step_title(studio.plan, step)
 
-  <section>
+  <section class="step">
     <h2>{title}</h2>
     <p>{step_summary(studio.plan, step)}</p>
     <Legend/>

@@ -15,17 +15,19 @@ test "the printout has every step, with its chart and every bundle" {
   tab = open_studio()
   tab.set_printing(true)
   wait(100ms)
-  expect tab.texts(css("h2")) == ["1. Weld", "2. Madder", "3. Indigo", "Finish", "Dress the loom"]
+  expect tab.texts(css("h2")) == [
+    "Wind the warp", "Tie and dye", "1. Weld", "2. Madder", "3. Indigo", "Finish", "Dress the loom",
+  ]
   expect tab.texts(css(".printout section > p"))[..2] == [
     "Tie 392 places. Dip 23 bundles in weld.",
     "Untie 173 places. Tie 199 places. Dip 27 bundles in madder.",
   ]
   expect tab.count(css(".printout canvas")) == 5
-  expect tab.count(css(".printout tbody tr")) == 4 * 29
+  expect tab.count(css(".printout .step tbody tr")) == 4 * 29
 
   // Bundle A is red after the second bath, and plum after the third.
   for number, color in [Color.red, Color.plum] {
-    seen = tab.color_at(css(".printout section:nth-of-type({number + 2}) canvas"), 48.0, 100.0)
+    seen = tab.color_at(css(".printout section:nth-of-type({number + 3}) canvas"), 48.0, 100.0)
     expect nearest_color(seen) == color
   }
 
@@ -54,7 +56,7 @@ test "the advice on screen and on paper says what becomes of the yarn beyond the
   tab = open_design(lopsided())
   expect tab.texts(css(".worksheet p")).has(advice)
   print(tab)
-  expect tab.texts(css(".printout > p")).has(advice)
+  expect tab.texts(css(".printout .advice p")).has(advice)
 }
 
 test "with a fringe, the advice puts the mark at its top, and ties it to its tips" {
@@ -64,7 +66,7 @@ test "with a fringe, the advice puts the mark at its top, and ties it to its tip
   expect advice[0].contains("mark where the top of the fringe will be")
   expect advice[2].contains("runs on to the fringe's tip. Yarn beyond the tips isn't tied")
   print(tab)
-  expect advice.all(line => tab.texts(css(".printout > p")).has(line))
+  expect advice.all(line => tab.texts(css(".printout .advice p")).has(line))
 }
 
 test "each printed step has its own chart and its own lists" {
@@ -74,7 +76,7 @@ test "each printed step has its own chart and its own lists" {
   (tab, plan) = (open_design(design), design.plan())
   print(tab)
   for step in 0..=4 {
-    section = ".printout section:nth-of-type({step + 1})"
+    section = ".printout section:nth-of-type({step + 2})"
     expect tab.texts(css("{section} tbody tr")) == rows_wanted(design, step)
     chart = chart_in(tab, css("{section} canvas"), Span { from: 0, to: 7 }, 47, winding: winding)
     chart.expect_step(plan, step, 3)
@@ -107,7 +109,7 @@ test "a chart that's too wide for the paper is printed in parts, and not squeeze
   print(tab)
   expect tab.count(css(".printout section canvas")) == 3 * 3
   for part, (from, to, names) in [(0, 41, "A B"), (41, 82, "AP AQ AR"), (82, 104, "CE CF")] {
-    canvas = css(".printout section:nth-of-type(2) canvas:nth-of-type({part + 1})")
+    canvas = css(".printout section:nth-of-type(3) canvas:nth-of-type({part + 1})")
     chart = chart_in(tab, canvas, Span { from, to }, 40)
     expect chart.lane_width >= 15.0
     chart.expect_names(from, names)
@@ -120,7 +122,7 @@ test "a part of a chart that gets a sheet to itself says which step it's for" {
   (design.pattern.length, design.baths) = (40, [:madder, :indigo])
   tab = open_design(design)
   print(tab)
-  expect tab.texts(css(".printout section:nth-of-type(2) h3"))
+  expect tab.texts(css(".printout section:nth-of-type(3) h3"))
     == ["2. Indigo: bundles A to AO", "2. Indigo: bundles AP to CD", "2. Indigo: bundles CE to CZ"]
 }
 
@@ -132,7 +134,7 @@ test "wherever a sheet begins, it names its step" {
   print(tab)
   for step in 0..=design.baths.size {
     (section, title) =
-      (".printout section:nth-of-type({step + 1})", step_title(design.plan(), step))
+      (".printout section:nth-of-type({step + 2})", step_title(design.plan(), step))
     expect tab.has_text(css("{section} thead"), title)
     expect tab.count(css("{section} :has(+ canvas)"), showing: title)
       == tab.count(css("{section} canvas"))

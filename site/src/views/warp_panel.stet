@@ -2,6 +2,7 @@ import ../rules/patterns { Mirror }
 import ../rules/windings { Winding }
 import ../studio
 import ./sliders { Slider }
+import ./winding_view { WarpAmount }
 
 pub view WarpPanel() {
   <section role="radiogroup" aria-labelledby="across-title">
@@ -55,11 +56,7 @@ pub view WarpPanel() {
   <section>
     <h3>"Loom and yarn"</h3>
     <WindingControls winding={studio.design.winding}/>
-    meters = (studio.threading.size * studio.pattern.length).ceil_div(100)
-    <p class="muted">
-      "The pattern takes "<strong id="yarn">"{meters.with_commas()} m"</strong>
-      " of warp. Wind more for your loom's waste, take-up and fringe."
-    </p>
+    <p id="yarn" class="muted"><WarpAmount/></p>
   </section>
 }
 

@@ -39,7 +39,7 @@ test "the length and the sett give the cloth's size and its yarn" {
   slide(tab, "Length", 201)
   slide(tab, "Sett", 9)
   expect sizes(tab)[0] == "69.0 × 201 cm · 621 threads"
-  expect tab.texts(css("#yarn")) == ["1,249 m"]
+  expect tab.texts(css("#yarn")) == ["The whole warp is 1,249 m of yarn, and weighs 179 g."]
 }
 
 const settings = ["Take-up", "Fringe", "Top waste", "Bottom waste", "Yarn"]

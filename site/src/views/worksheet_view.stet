@@ -24,7 +24,7 @@ pub view TyingAdvice() {
   live has_fringe = studio.design.winding.fringe > 0
 
   <p>
-    "Stretch each bundle taut, and mark where the top of the {if @has_fringe { "fringe" } else { "cloth" }} will be. Every measurement is in centimeters on the yarn, from that mark, with any take-up already in it."
+    "Stretch each bundle taut, and mark where the top of the {if @has_fringe { "fringe" } else { "cloth" }} will be, as “Wind the warp” says. Every measurement is in centimeters on the yarn, from that mark, with any take-up already in it."
   </p>
   <p>
     "Give each range its own tight wrapping, even where two touch, since they come off at different times. Rinse and dry the yarn before you untie it."
