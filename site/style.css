@@ -148,6 +148,7 @@ main { display: grid; grid-template-columns: 19rem minmax(0, 1fr); gap: 1rem; al
 .sheet > header p { margin: .5rem 1rem 0 0; color: var(--muted-foreground) }
 .worksheet > div, .winding > div { padding: .5rem 1rem; border-radius: 12px; background: var(--background); box-shadow: 0 0 0 1px var(--border) }
 .worksheet [role=tabpanel] { margin: 0; padding: 0 }
+.weights { margin: .5rem 0 }
 .place { white-space: nowrap; font-variant-numeric: tabular-nums }
 
 .settings { display: grid; gap: .2rem; max-width: 24rem; margin: .5rem 0 0; padding-inline-end: 1rem }

@@ -14,7 +14,7 @@ fn millimeters(number: Str) -> Int {
   "{whole}{tenths else "0"}".to_int() else panic("not a number")
 }
 
-fn ranges_in(places: Str) -> List<Span> {
+pub fn ranges_in(places: Str) -> List<Span> {
   var found = List<Span>()
   for place in places.split_text(", ") {
     (from, some(to)) = place.cut_text("–") else continue

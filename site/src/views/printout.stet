@@ -10,7 +10,7 @@ import ./chart_view { ChartCanvas, Legend }
 import ./cloth_canvas { ClothCanvas }
 import ./flags { Flags }
 import ./winding_view { WindingView }
-import ./worksheet_view { LoomOrder, StepTable, TyingAdvice }
+import ./worksheet_view { LoomOrder, StepTable, StepWeights, TyingAdvice }
 
 // This fits both A4 and Letter, with a heading above it.
 const picture_room = Extent { width: 680.0, height: 680.0 }
@@ -57,6 +57,7 @@ view PrintedStep(step: Int) {
   <section class="step">
     <h2>{title}</h2>
     <p>{step_summary(studio.plan, step)}</p>
+    <StepWeights step={step}/>
     <Legend/>
     // Paper doesn't scroll, so a wide chart is printed in parts, which may be on sheets of their
     // own.

@@ -18,9 +18,11 @@ test "the printout has every step, with its chart and every bundle" {
   expect tab.texts(css("h2")) == [
     "Wind the warp", "Tie and dye", "1. Weld", "2. Madder", "3. Indigo", "Finish", "Dress the loom",
   ]
-  expect tab.texts(css(".printout section > p"))[..2] == [
+  expect tab.texts(css(".printout section > p"))[..4] == [
     "Tie 392 places. Dip 23 bundles in weld.",
+    "Weld takes 75 g of dry yarn, with 15 g bare.",
     "Untie 173 places. Tie 199 places. Dip 27 bundles in madder.",
+    "Madder takes 90 g of dry yarn, with 42 g bare.",
   ]
   expect tab.count(css(".printout canvas")) == 5
   expect tab.count(css(".printout .step tbody tr")) == 4 * 29

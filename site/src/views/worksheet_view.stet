@@ -2,6 +2,7 @@ import extra/data_table { column }
 import widgets/tabs
 import ../rules/bundles { bundle_name }
 import ../rules/steps { step_title }
+import ../rules/weights { weights_for }
 import ../rules/worksheets { handfuls, instructions }
 import ../studio
 import ../viewing
@@ -15,7 +16,10 @@ pub view WorksheetView() {
     </header>
     <div>
       <StepTabs id="sheets"/>
-      <tabs.Panel id="sheets"><StepTable step={viewing.step}/></tabs.Panel>
+      <tabs.Panel id="sheets">
+        <StepWeights step={viewing.step}/>
+        <StepTable step={viewing.step}/>
+      </tabs.Panel>
     </div>
   </section>
 }
@@ -35,6 +39,18 @@ pub view TyingAdvice() {
     } else {
       "Yarn beyond the cloth's ends isn't tied. It takes every bath that its bundle goes into, so its color may differ from the fringe in the picture."
     }
+  </p>
+}
+
+pub view StepWeights(step: Int) {
+  weights = weights_for(studio.plan, studio.tape, step) else return
+
+  <p class="weights">
+    "{studio.plan.baths[step].label} takes "
+    <strong>"{weights.dipped.with_commas()} g"</strong>
+    " of dry yarn, with "
+    <strong>"{weights.bare.with_commas()} g"</strong>
+    " bare."
   </p>
 }
 

@@ -50,6 +50,30 @@ test "the first scarf comes with its take-up and fringe, and an old link to it h
   expect rows(tab)[1] == "B 16 26–36, 66–76, 106–116 Dip in indigo"
 }
 
+test "each bath that's needed gives its weights, on screen and on paper" {
+  set_time_limit(120s)
+  var design = fringed_garden()
+  design.baths.insert(1, :walnut)
+  tab = open_design(design)
+  wanted: List<List<Text>> = [
+    ["Weld takes 132 g of dry yarn, with 51 g bare."],
+    [],
+    ["Madder takes 157 g of dry yarn, with 97 g bare."],
+    ["Indigo takes 157 g of dry yarn, with 80 g bare."],
+    [],
+  ]
+  for step, lines in wanted {
+    show_step(tab, step_title(design.plan(), step))
+    expect tab.texts(css(".weights")) == lines
+  }
+
+  tab.set_printing(true)
+  wait(100ms)
+  for step, lines in wanted {
+    expect tab.texts(css(".printout section:nth-of-type({step + 2}) .weights")) == lines
+  }
+}
+
 test "the loom's order has every thread, and slippage changes neither sheet" {
   tab = open_studio()
   order = tab.texts(css(".handfuls li"))
