@@ -21,7 +21,14 @@ pub data Design {
 
 pub Design is Json
 
-pub fn Design.plan(self) -> Plan { plan_for(@pattern.warp(), @baths) }
+pub fn Design.plan(self) -> Plan {
+  claim every bundle in result.bundles { bundle.colors.size == @tape().length }
+
+  warp = @pattern.warp()
+  plan = plan_for(warp, @baths)
+  prove every bundle in plan.bundles { warp[bundle.threads[0]] == bundle.colors }
+  plan
+}
 
 pub fn Design.tape(self) -> Tape { Tape { length: @pattern.length, winding: @winding } }
 

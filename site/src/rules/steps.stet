@@ -2,6 +2,7 @@
 // rest.
 import ./plans { Plan }
 import ./spans { Span }
+import ./tapes { Tape, ranges_follow_the_cloth }
 import ./ties { Binding, Tie }
 
 pub type Chore = tie | keep | untie
@@ -75,7 +76,45 @@ pub proof fn the_lists_are_enough(plan: Plan, bundle: Size, cm: Size, step: Size
   at_most_one_tie(binding, plan.bundles[bundle].colors.size, plan.baths.size, cm, step)
 }
 
-proof fn at_most_one_tie(binding: Binding, length: Size, bath_count: Size, cm: Size, step: Size) {
+// So it is with the ranges that are measured on the yarn. From tip to tip, each millimeter is tied
+// and untied just when its centimeter of the cloth is, and so comes out the same color.
+pub proof fn the_ranges_are_enough(
+  plan: Plan,
+  tape: Tape,
+  bundle: Size,
+  mm: Size,
+  chore: Chore,
+  step: Size,
+) {
+  require bundle < plan.bundles.size and plan.bundles[bundle].colors.size == tape.length
+  require tape.length > 0 and mm < tape.tip()
+
+  spec binding = plan.bindings[bundle]
+  claim places_due(chore, binding, step).count(place => tape.range(place).has(mm))
+    == times_listed(chore, binding, step, tape.cm_at(mm))
+
+  measured_alike(places_due(chore, binding, step), tape, mm)
+}
+
+proof fn measured_alike(places: [Span], tape: Tape, mm: Size) {
+  require tape.length > 0 and mm < tape.tip()
+  require every place in places { 0 <= place.from < place.to <= tape.length }
+  claim places.count(place => tape.range(place).has(mm))
+    == places.count(place => place.from <= tape.cm_at(mm) < place.to)
+
+  if places.size > 0 {
+    measured_alike(places[..places.size - 1], tape, mm)
+    ranges_follow_the_cloth(tape, places[places.size - 1], mm)
+  }
+}
+
+pub proof fn at_most_one_tie(
+  binding: Binding,
+  length: Size,
+  bath_count: Size,
+  cm: Size,
+  step: Size,
+) {
   require binding.is_workable(length, bath_count) and cm < length
   claim binding.ties.count(tie => tie.covers(cm, step)) <= (if step < bath_count { 1 } else { 0 })
 }

@@ -3,11 +3,13 @@
 import ./spans { Span }
 import ./windings { Winding }
 
-// `length` is the woven cloth's, in centimeters.
-pub data Tape { length: Size, winding: Winding }
+// The woven cloth's length. The bound is far past any pattern's, and only rules out an overflow.
+pub type Centimeters = Int where 0 <= it <= 4_000_000_000
+
+pub data Tape { length: Centimeters, winding: Winding }
 
 // How much yarn this much cloth needs, exactly, in tenths of a millimeter.
-pub fn Tape.stretched(self, cm: Int) -> Int { cm * (100 + @winding.take_up) }
+fn Tape.stretched(self, cm: Int) -> Int { cm * (100 + @winding.take_up) }
 
 // Where a centimeter of the cloth begins.
 pub fn Tape.place(self, cm: Int) -> Int {
@@ -35,7 +37,7 @@ pub fn Tape.range(self, along: Span) -> Span {
   Span { from: @border(along.from), to: @border(along.to) }
 }
 
-pub fn Tape.border(self, cm: Int) -> Int {
+fn Tape.border(self, cm: Int) -> Int {
   if cm == 0 { 0 } else if cm == @length { @tip() } else { @place(cm) }
 }
 
@@ -54,9 +56,19 @@ pub fn Tape.cm_at(self, mm: Int) -> Int {
   (tenths / @stretched(1)).clamp(0, @length - 1)
 }
 
+// A range is between the tips, and has just the yarn that's dyed as its own centimeters are.
+pub proof fn ranges_follow_the_cloth(tape: Tape, along: Span, mm: Int) {
+  require 0 <= along.from < along.to <= tape.length and 0 <= mm < tape.tip()
+  claim 0 <= tape.range(along).from < tape.range(along).to <= tape.tip()
+  claim tape.range(along).has(mm) == along.has(tape.cm_at(mm))
+}
+
 // How many centimeters the mark is from the top cut end. The fringe is cut from the waste.
 pub fn Tape.mark(self) -> Int {
   claim result + @winding.fringe == max(@winding.top_waste, @winding.fringe)
+
+  // The mark is on the yarn, and the loom has its waste above the cloth.
+  claim result >= 0 and 10 * result + @cloth().from >= 10 * @winding.top_waste
 
   max(0, @winding.top_waste - @winding.fringe)
 }
@@ -66,9 +78,8 @@ pub fn Tape.cut_length(self) -> Int {
   spec ends = max(@winding.top_waste, @winding.fringe) + max(@winding.bottom_waste, @winding.fringe)
   claim 100 * (result - 1) < 100 * (ends + @length) + @winding.take_up * @length <= 100 * result
 
-  // Both tips are on the yarn, and the loom has its waste above and below the cloth.
-  claim @mark() >= 0 and 10 * @mark() + @tip() <= 10 * result
-  claim 10 * @mark() + @cloth().from >= 10 * @winding.top_waste
+  // The bottom tip is on the yarn, and the loom has its waste below the cloth.
+  claim 10 * @mark() + @tip() <= 10 * result
   claim 10 * @mark() + @cloth().to <= 10 * (result - @winding.bottom_waste)
 
   top = @mark() + @winding.fringe

@@ -1,15 +1,28 @@
 // How much dry yarn goes into each bath, to weigh its dye by.
 import ./amounts { grams_in }
 import ./plans { Plan }
-import ./steps { sits_out }
-import ./tapes { Tape }
-import ./ties { Binding }
+import ./steps { at_most_one_tie, sits_out }
+import ./tapes { Tape, ranges_follow_the_cloth }
+import ./ties { Binding, Tie }
 
 // In grams. `bare` is the part of `dipped` that's under no tie.
 pub data Weights { dipped: Int, bare: Int }
 
 // It's none for a bath that no bundle goes into, and for the last step, which has no bath.
 pub fn weights_for(plan: Plan, tape: Tape, step: Size) -> Weights? {
+  require tape.length > 0 and plan.bundles.all(bundle => bundle.colors.size == tape.length)
+  claim (result is none) == every binding in plan.bindings { binding.is_dipped.get(step) != true }
+
+  // Each is rounded up from its own exact sum.
+  claim if result is some(weights) {
+    (exact, gram) = (yarn_in_bath(plan, tape, step, plan.bundles.size), 10 * tape.winding.grist)
+    gram * (weights.dipped - 1) < exact.0 <= gram * weights.dipped
+      and gram * (weights.bare - 1) < exact.1 <= gram * weights.bare
+  }
+
+  // Nobody is told to weigh dye for less than no yarn, or for more than goes in.
+  claim if result is some(weights) { 0 <= weights.bare <= weights.dipped }
+
   if step >= plan.baths.size or plan.bindings.all(binding => sits_out(binding, step)) {
     return none
   }
@@ -17,6 +30,8 @@ pub fn weights_for(plan: Plan, tape: Tape, step: Size) -> Weights? {
   cut = 10 * tape.cut_length()
   var dipped = 0, tied = 0
   for at, binding in plan.bindings {
+    invariant yarn_in_bath(plan, tape, step, at) == (dipped, dipped - tied) and 0 <= tied <= dipped
+
     if sits_out(binding, step) { continue }
     threads = plan.bundles[at].threads.size
     dipped += threads * cut
@@ -27,7 +42,69 @@ pub fn weights_for(plan: Plan, tape: Tape, step: Size) -> Weights? {
   Weights { dipped: grams_in(dipped, grist), bare: grams_in(dipped - tied, grist) }
 }
 
+// How many millimeters of the first few bundles go into a bath, and how many of those are bare.
+spec fn yarn_in_bath(plan: Plan, tape: Tape, bath: Int, bundles: Int) -> (Int, Int) {
+  if bundles <= 0 or bundles > plan.bundles.size { return (0, 0) }
+  (dipped, bare) = yarn_in_bath(plan, tape, bath, bundles - 1)
+  (threads, binding) = (plan.bundles[bundles - 1].threads.size, plan.bindings[bundles - 1])
+  if binding.is_dipped.get(bath) != true { return (dipped, bare) }
+  cut = 10 * tape.cut_length()
+  (dipped + threads * cut, bare + threads * (cut - covered_above(tape.tip(), binding, tape, bath)))
+}
+
+// This counts the millimeters that are in a tie's range one by one, from the mark down to `end`.
+spec fn covered_above(end: Int, binding: Binding, tape: Tape, bath: Int) -> Int {
+  claim 0 <= result <= max(0, end)
+
+  if end <= 0 { return 0 }
+  covered_above(end - 1, binding, tape, bath) + Int(ties_at(end - 1, binding.ties, tape, bath) > 0)
+}
+
+spec fn ties_at(mm: Int, ties: [Tie], tape: Tape, bath: Int) -> Int {
+  ties.count(tie => tie.baths.has(bath) and tape.range(tie.along).has(mm))
+}
+
 // How many millimeters of a bundle are under its ties during a bath, new or left on.
 fn length_tied(binding: Binding, tape: Tape, bath: Size) -> Int {
+  proved require tape.length > 0 and bath < binding.is_dipped.size
+  proved require binding.is_workable(tape.length, binding.is_dipped.size)
+  claim result == covered_above(tape.tip(), binding, tape, bath)
+
+  proof no_yarn_counts_twice(binding, tape, bath, tape.tip())
   binding.ties.sum(tie => if tie.baths.has(bath) { tape.range(tie.along).size() } else { 0 })
+}
+
+spec fn part_above(end: Int, tie: Tie, tape: Tape, bath: Int) -> Int {
+  range = tape.range(tie.along)
+  if tie.baths.has(bath) { max(0, min(end, range.to) - range.from) } else { 0 }
+}
+
+// No tie lies on another, so their lengths add up to the yarn that they cover.
+proof fn no_yarn_counts_twice(binding: Binding, tape: Tape, bath: Size, end: Int) {
+  require tape.length > 0 and bath < binding.is_dipped.size and 0 <= end <= tape.tip()
+  require binding.is_workable(tape.length, binding.is_dipped.size)
+  claim binding.ties.sum(tie => part_above(end, tie, tape, bath))
+    == covered_above(end, binding, tape, bath)
+
+  if end == 0 {
+    prove every tie in binding.ties { part_above(0, tie, tape, bath) == 0 }
+  } else {
+    no_yarn_counts_twice(binding, tape, bath, end - 1)
+    one_millimeter(binding.ties, tape, bath, end - 1)
+    at_most_one_tie(binding, tape.length, binding.is_dipped.size, tape.cm_at(end - 1), bath)
+    prove 0 <= ties_at(end - 1, binding.ties, tape, bath) <= 1
+  }
+}
+
+proof fn one_millimeter(ties: [Tie], tape: Tape, bath: Size, mm: Int) {
+  require tape.length > 0 and 0 <= mm < tape.tip()
+  require every tie in ties { 0 <= tie.along.from < tie.along.to <= tape.length }
+  claim ties_at(mm, ties, tape, bath) == ties.count(tie => tie.covers(tape.cm_at(mm), bath))
+  claim ties.sum(tie => part_above(mm + 1, tie, tape, bath))
+    == ties.sum(tie => part_above(mm, tie, tape, bath)) + ties_at(mm, ties, tape, bath)
+
+  if ties.size > 0 {
+    one_millimeter(ties[..ties.size - 1], tape, bath, mm)
+    ranges_follow_the_cloth(tape, ties[ties.size - 1].along, mm)
+  }
 }
