@@ -86,16 +86,14 @@ proof fn no_yarn_counts_twice(binding: Binding, tape: Tape, bath: Size, end: Int
   claim binding.ties.sum(tie => part_above(end, tie, tape, bath))
     == covered_above(end, binding, tape, bath)
 
-  if end == 0 {
-    prove every tie in binding.ties { part_above(0, tie, tape, bath) == 0 }
-  } else {
+  if end > 0 {
     no_yarn_counts_twice(binding, tape, bath, end - 1)
     one_millimeter(binding.ties, tape, bath, end - 1)
     at_most_one_tie(binding, tape.length, binding.is_dipped.size, tape.cm_at(end - 1), bath)
-    prove 0 <= ties_at(end - 1, binding.ties, tape, bath) <= 1
   }
 }
 
+// Each tie over this millimeter adds it to the sum, and those are the ties over its centimeter.
 proof fn one_millimeter(ties: [Tie], tape: Tape, bath: Size, mm: Int) {
   require tape.length > 0 and 0 <= mm < tape.tip()
   require every tie in ties { 0 <= tie.along.from < tie.along.to <= tape.length }
