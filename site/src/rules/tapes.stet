@@ -25,7 +25,11 @@ pub fn Tape.place(self, cm: Int) -> Int {
 pub fn Tape.cloth(self) -> Span { Span { from: @place(0), to: @place(@length) } }
 
 // The bottom fringe's tip.
-pub fn Tape.tip(self) -> Int { @place(@length) + 10 * @winding.fringe }
+pub fn Tape.tip(self) -> Int {
+  claim -5 < 10 * result - (200 * @winding.fringe + 100 * @length + @winding.take_up * @length) <= 5
+
+  @place(@length) + 10 * @winding.fringe
+}
 
 // The yarn that's dyed as this stretch of the cloth is. At an end, that takes in the fringe.
 pub fn Tape.range(self, along: Span) -> Span {
