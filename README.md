@@ -7,17 +7,24 @@ written in Stet, whose pages are experimental, and it has only been tried in Chr
     stet test           # needs Node 22.15 or later, and Chromium
     stet prove
 
+## A question for the owner
+
+Should the chart shrink to stay level with a cloth that's too wide for its frame? The picture keeps
+its true shape, so there it's shorter than the chart, as it was before there was a fringe. The chart
+keeps its full height, to stay readable. Whenever the picture fills its height, the two are level.
+
 ## Using it
 
 1. Pick a cloth from **Start from**, or change the one that's open.
 2. Under **Motifs**, give each stripe a motif and its colors, or draw your own. Put the **Dye baths**
-   in order, and choose the **Mirror & size**. The slider under the cloth sets how far threads slip.
-3. Go through the **binding chart** a bath at a time. It shows every bundle at full length as it
+   in order, and choose the **Mirror & size**, which also has the take-up, fringe, loom waste and
+   yarn. The slider under the cloth sets how far threads slip.
+3. Go through the **binding chart** a bath at a time. It shows every bundle from tip to tip as it
    comes out of that bath, between its letter and its count of threads. On narrow lanes, names of
    two letters take turns in two rows. Point at a tie for its measurements, and to see its threads
    in the cloth.
-4. Work from the lists below the chart, or **Print the plan**. On paper, a chart of more than 41
-   bundles comes in parts.
+4. **Wind the warp**, and then tie and dye it from the lists below that, or **Print the plan**. On
+   paper, a chart of more than 41 bundles comes in parts.
 
 One design is kept in your browser, even through a crash, and **Copy link** shares it. Ctrl+Z undoes
 a change, but Undo ends at a reload or at another tab's change. The page asks before a preset or a
@@ -34,7 +41,7 @@ use it, so the page asks before it's discarded or left, but a crash would lose i
 A design has five settings for its warp, all whole numbers: take-up (0 to 30%), fringe (0 to 30 cm
 at each end), loom waste at the top and at the bottom (0 to 100 cm each), and yarn (100 to 3,000 m
 per 100 g). A save or a link from before these gets zeros and 700, and one with a value out of range
-is refused.
+is refused. The yarn can be typed too, since its slider is too fine for a finger.
 
 - **Length** is the woven cloth's, without fringe. At 15% take-up, 100 cm of cloth needs 115 cm of
   yarn. Fringe and waste get no take-up.
@@ -49,6 +56,10 @@ is refused.
   and how much of that is under no tie, by the listed measurements. Waste is bare.
 - **Meters and grams** are rounded up, each from its own exact sum, so the bundles' meters can add
   up to more than the warp's.
+- **The chart** is to the yarn's scale, and the picture to the cloth's. They keep the pattern level,
+  so with take-up the same fringe looks a little shorter on the chart. Where there's a fringe, two
+  lines mark the cloth's ends. The ruler numbers the tips, and as room allows, the cloth's ends and
+  every 10 or 20 cm.
 
 ## The rules that it keeps
 
@@ -75,17 +86,28 @@ Each of these is proved, for calls that return. The words in italics say where a
   dip it. Someone who follows those lists has the plan's ties on in each bath, and is never told to
   untie bare yarn. *Writing the places as text from the top down, and lettering the bundles, are
   only tested.*
+- Measured on the yarn, those lists tie and untie each millimeter just when they do its centimeter
+  of the cloth, and each fringe with the centimeter at its end. So every change of color is within
+  half a millimeter of its exact stretched place, and each fringe has its thread's end color. With
+  no take-up and no fringe, the ranges are the cloth's own centimeters. *Writing millimeters as
+  centimeters is only tested.*
+- The cut length and the mark are as given above. Both tips are on the yarn, and the loom has at
+  least its waste at each end. *The warning is only tested.*
+- Each bundle's meters, the warp's meters and grams, and each bath's two weights are their exact
+  sums, rounded up. Bare yarn is every millimeter that's in no range tied during that bath, and
+  never weighs more than goes in. A bath has no weights just when no bundle goes into it.
+- The five settings change no bundle, dip or count of ties.
 - The order on the loom takes each thread once, from its own bundle, and uses up every bundle.
 - Dyed and laid in that order, the threads have their planned colors everywhere but where those are
   flagged. There they have the color that the notice names.
 - In the picture of the yarn, each thread shows its own bundle's colors, moved by its own slip and
-  darkened by at most a sixteenth. No thread slips further than was allowed. *Each color's shade on
-  the screen, the blending within 3 mm of another color, and that threads do slip, both up and down,
-  are only tested.*
+  darkened by at most a sixteenth. Its fringes carry on its end colors. No thread slips further than
+  was allowed. *Each color's shade on the screen, the blending within 3 mm of another color, and
+  that threads do slip, both up and down, are only tested.*
 - A lane of the chart holds its own bundle's letter, count of threads and colors so far, every tie
   to make, leave or undo, and a mark on just the flagged centimeters. *Placing and painting those,
-  and the ruler, are only tested.*
-- Slippage changes neither the plan nor what the lanes hold.
+  through the fringes and level with the cloth, and the ruler, are only tested.*
+- Slippage changes neither the plan, nor what the lanes hold, nor any length or weight.
 - The search for an order of baths keeps the same baths, and the page's plan for no other order of
   them has fewer ties. It leaves the present order unless another is better.
 
@@ -94,22 +116,26 @@ read them back:
 
 - **The chart,** for ties, colors, fading and flags, on every lane at every step. They read each
   centimeter of a small design, every third of the first design, and a few down each lane of one
-  with 104 bundles. On two designs, pixels down every lane must stay just the same as the slippage
+  with 104 bundles. With take-up and a fringe, they read every second one of a small design, from
+  tip to tip. On two designs, pixels down every lane must stay just the same as the slippage
   changes.
-- **Its lettering,** on the first design: each lane's letter and count of threads, and each number
-  on the ruler. Every character is read by its shape, as DejaVu Sans or Liberation Sans draws it.
-  The space between names is measured there too, and for a few of 104, on screen and on paper.
-- **The cloth,** for its colors from edge to edge on two designs, and for the slip of each of forty
-  threads, to a millimeter.
-- **The lists,** for every row at every step of two designs, and a lopsided cloth's whole order on
+- **Its lettering,** on the first design: each lane's letter and count of threads, and every tenth
+  centimeter on the ruler. Every character is read by its shape, as DejaVu Sans or Liberation Sans
+  draws it. The space between names is measured there too, and for a few of 104, on screen and on
+  paper. Some of the ruler's numbers are read on two fringed charts, one of them the longest.
+- **The cloth,** for its colors from edge to edge on two designs, for the slip of each of forty
+  threads, to a millimeter, and for the length and colors of a fringe.
+- **The lists,** for every row at every step of three designs, and a lopsided cloth's whole order on
   the loom. On a phone, for their length, and that every range is in view with no sideways
   scrolling.
+- **The winding and the weights,** for every figure of a fringed design, on screen and on paper.
 - **The printout,** for its notice of flagged colors, its cloth, charts and lists, the step that
   each of those names, and the order on the loom. No test sees how it falls on sheets of paper.
 
 These are only tested too: the totals and summaries, the notice's advice on baths, drawing a motif,
-undo, saving, links, and asking before work is lost. One test dyes generated threads by reading
-nothing but the sheet's words, and another compares the search with every order of generated baths.
+undo, saving, links, and asking before work is lost. Tests dye and weigh generated threads a
+millimeter at a time, by reading nothing but the sheet's words, and another compares the search with
+every order of generated baths.
 Others compare generated bundles with every choice of their baths, and pin the presets' lists.
 That half-dyed yarn always has a color in the table is tested for each recipe, and checked at run
 time. No test kills the browser, so for a crash they only check where the design is saved.
@@ -138,6 +164,8 @@ time. No test kills the browser, so for a crash they only check where the design
 In site/src, rules/ has the plain functions and their claims, pictures/ paints the canvases, and
 views/ has the markup. The files beside those hold the page's state. saved/ records the layout of a
 saved design. In rules/, choices.stet picks each bundle's baths, with courses.stet and borders.stet.
+A plan is in centimeters of the woven cloth, and tapes.stet measures those onto the yarn, for the
+lists, the chart and the weights alike.
 
 The page uses Stet's look, icons, data_table, sortable, zoomable, undo, tabs, menus, dialog, toasts,
 tooltips and shortcuts. It leaves out panes, since the cloth and the chart share one grid to keep
