@@ -9,9 +9,10 @@ written in Stet, whose pages are experimental, and it has only been tried in Chr
 
 ## A question for the owner
 
-Should the chart shrink to stay level with a cloth that's too wide for its frame? The picture keeps
-its true shape, so there it's shorter than the chart, as it was before there was a fringe. The chart
-keeps its full height, to stay readable. Whenever the picture fills its height, the two are level.
+Is a millimeter fine enough for the fold? It's rounded as every other place is, and the lower layer
+takes its ties from the upper one. So where the cloth's middle isn't on a whole millimeter, a change
+of color below the fold can be up to 1.5 mm from its exact place, and not the usual half. Keeping to
+half would need a fold such as 21.935 cm, which no tape measure shows.
 
 ## Using it
 
@@ -59,7 +60,26 @@ is refused. The yarn can be typed too, since its slider is too fine for a finger
 - **The chart** is to the yarn's scale, and the picture to the cloth's. They keep the pattern level,
   so with take-up the same fringe looks a little shorter on the chart. Where there's a fringe, two
   lines mark the cloth's ends. The ruler numbers the tips, and as room allows, the cloth's ends and
-  every 10 or 20 cm.
+  every 10 or 20 cm. The chart always keeps its full height, so a cloth that's too wide for its
+  frame is drawn shorter than the chart, and there the two aren't level.
+
+## Folding
+
+While the bottom half reflects the top, **Fold the bundles to tie them** has each tie wrap both
+halves at once. With that mirror off, the switch can't be used and has no effect, but keeps its
+setting. It's saved, shared and undone with the design, and is off in the presets and in old saves
+and links.
+
+- **The fold** is at the middle of the cloth, measured and rounded like any other place. On a cloth
+  of odd length, that's halfway through a centimeter. With more waste at one end, it isn't the middle
+  of the cut thread, so the advice says to measure it, and not to match the cut ends.
+- **The lists** have only the ties from the mark down to the fold, and one that reaches the fold ends
+  there. The weights count both layers under a tie as covered.
+- **Every count of ties** counts each wrapping once. So does the choice of each bundle's baths, and
+  the search for an order of baths, which may both come out differently once the bundles are folded.
+- **The chart** shows each bundle unfolded, with a line at the fold. Pointing at a tie on either side
+  of that line gives its range in the list.
+- Folding changes neither the bundles nor the order on the loom, and never adds a tie.
 
 ## The rules that it keeps
 
