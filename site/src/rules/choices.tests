@@ -1,6 +1,7 @@
 import ./dyes { Color, Dye, count_of }
 import ./plans { plan_for }
 import ./routes { Baths, max_baths }
+import ./samples { mirrored }
 import ./stripes { Thread }
 import ./ties { Binding, bind }
 
@@ -112,4 +113,37 @@ test "a pale shade takes whichever bath saves a tie" {
   first = plan_for([thread], [:indigo, :indigo, :madder])
   expect (last.tie_count(), first.tie_count()) == (4, 4)
   expect last.bindings[0].takes_dye(0, 2) and first.bindings[0].takes_dye(0, 0)
+}
+
+test "a folded bundle has the easiest choice for the ties that begin above its fold" (
+  parts: Parts,
+  is_odd: Bool,
+  colors: [Color; 4],
+  picks: Repeating,
+) {
+  set_time_limit(120s)
+  baths: Baths = picks.map(pick => [Dye.indigo, Dye.weld, Dye.madder][pick])
+  thread = mirrored(parts.map(part => colors[part]), is_odd)
+  ranks = every_binding(thread, baths).map(binding => {
+    rank(Binding { ..binding, ties: binding.ties.filter(tie => 2 * tie.along.from < thread.size) })
+  })
+
+  expect ranks.min() == rank(plan_for([thread], baths, is_folded: true).bindings[0])
+}
+
+// Its ties and its dips, as it lies flat and when it's folded.
+fn work_either_way(top: [Color], baths: Baths) -> List<(Int, Int)> {
+  [false, true].map(is_folded => {
+    binding = plan_for([mirrored(top, false)], baths, is_folded: is_folded).bindings[0]
+    (binding.ties.size, binding.is_dipped.count(it => it))
+  })
+}
+
+// A separate program found these. Halving the flat bundle's plan would give 6 ties for the first,
+// and 4 dips for the second.
+test "folding can make another choice the easiest" {
+  expect work_either_way([:navy, :crimson, :orange], [:indigo, :madder, :indigo, :weld, :madder])
+    == [(9, 5), (5, 5)]
+  expect work_either_way([:orange, :gold, :umber], [:madder, :weld, :indigo, :madder])
+    == [(3, 4), (2, 3)]
 }

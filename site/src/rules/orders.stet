@@ -9,18 +9,20 @@ pub fn easiest_order(plan: Plan) -> Baths {
   claim is_permutation(result, plan.baths)
   claim every order: Baths {
     if is_permutation(order, plan.baths) {
-      ties_needed(plan.bundles, result) <= ties_needed(plan.bundles, order)
+      ties_needed(plan.bundles, result, plan.is_folded)
+        <= ties_needed(plan.bundles, order, plan.is_folded)
     }
   }
 
   claim result == plan.baths
-    or ties_needed(plan.bundles, result) < ties_needed(plan.bundles, plan.baths)
+    or ties_needed(plan.bundles, result, plan.is_folded)
+      < ties_needed(plan.bundles, plan.baths, plan.is_folded)
 
-  var best = plan.baths, fewest = ties_needed(plan.bundles, plan.baths)
+  var best = plan.baths, fewest = ties_needed(plan.bundles, plan.baths, plan.is_folded)
   for order in orders_of(plan.baths) {
-    invariant fewest == ties_needed(plan.bundles, best)
+    invariant fewest == ties_needed(plan.bundles, best, plan.is_folded)
 
-    count = ties_needed(plan.bundles, order)
+    count = ties_needed(plan.bundles, order, plan.is_folded)
     if count < fewest { (best, fewest) = (order, count) }
   }
 

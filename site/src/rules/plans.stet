@@ -2,23 +2,35 @@
 import ./bundles { Bundle, bundle_up, has_each_thread_once, threads_in, times_listed }
 import ./choices { Options, is_easiest, options_for }
 import ./dyes { Color, can_make, color_after, recipes_differ }
+import ./folds { can_fold, layer_length, tied_with, top_layer }
 import ./routes { Baths, dips_along, is_nearest, max_baths, outcome, suits }
 import ./stripes { Thread }
 import ./ties { Binding, bind }
 
-// Each bundle's binding is at the same place in `bindings`.
+// Each bundle's binding is at the same place in `bindings`. A binding has the ties that are really
+// made, so a folded bundle's goes only as far as the fold.
 pub type Plan {
   pub readonly baths: Baths,
+  pub readonly is_folded: Bool,
   pub readonly bundles: List<Bundle>,
   pub readonly bindings: List<Binding>,
   pub readonly flagged: List<Color>,
 }
   claim @bindings.size == @bundles.size
-  claim every at, bundle in @bundles { @bindings[at].is_workable(bundle.colors.size, @baths.size) }
+  claim every bundle in @bundles { not @is_folded or can_fold(bundle.colors) }
+  claim every at, bundle in @bundles {
+    @bindings[at].is_workable(layer_length(bundle.colors.size, @is_folded), @baths.size)
+  }
   claim every binding in @bindings { binding.is_dipped.size == @baths.size }
-  claim every at, bundle in @bundles { is_bound_for(bundle.colors, @bindings[at], @baths) }
-  claim every at, bundle in @bundles { is_uniform(bundle.colors, @bindings[at], @baths) }
-  claim every at, bundle in @bundles { is_easiest(@bindings[at], bundle.colors, @baths) }
+  claim every at, bundle in @bundles {
+    is_bound_for(top_layer(bundle.colors, @is_folded), @bindings[at], @baths)
+  }
+  claim every at, bundle in @bundles {
+    is_uniform(top_layer(bundle.colors, @is_folded), @bindings[at], @baths)
+  }
+  claim every at, bundle in @bundles {
+    is_easiest(@bindings[at], top_layer(bundle.colors, @is_folded), @baths)
+  }
   claim has_each_thread_once(@bundles)
 
 // Each centimeter takes as much of its color's recipe as the baths have, and no other dye.
@@ -37,16 +49,25 @@ spec fn is_uniform(colors: [Color], binding: Binding, baths: Baths) -> Bool {
   }
 }
 
-pub fn plan_for(warp: [Thread], baths: Baths) -> Plan {
-  claim result.baths == baths and result.bundles == bundle_up(warp)
-  claim if ties_needed(result.bundles, baths) returns count {
+pub fn plan_for(warp: [Thread], baths: Baths, is_folded: Bool = false) -> Plan {
+  proved require every thread in warp { not is_folded or can_fold(thread) }
+  claim result.baths == baths
+    and result.is_folded == is_folded
+    and result.bundles == bundle_up(warp)
+  claim if ties_needed(result.bundles, baths, is_folded) returns count {
     result.bindings.sum(binding => binding.ties.size) == count
   }
 
   // Following the plan gives every centimeter its planned color, unless that color is flagged.
   claim every at, bundle in result.bundles {
     every cm, color in bundle.colors {
-      result.flagged.has(color) or comes_out(color, result.bindings[at], baths, cm)
+      result.flagged.has(color)
+        or comes_out(
+          color,
+          result.bindings[at],
+          baths,
+          tied_with(cm, bundle.colors.size, is_folded),
+        )
     }
   }
 
@@ -58,23 +79,24 @@ pub fn plan_for(warp: [Thread], baths: Baths) -> Plan {
 
   bundles = bundle_up(warp)
   options = options_for(baths)
-  bindings = bundles.map(bundle => binding_for(bundle.colors, baths, options))
+  bindings = bundles.map(bundle => binding_for(top_layer(bundle.colors, is_folded), baths, options))
   flagged = flagged_colors(warp, baths)
   prove every at, bundle in bundles {
     every cm, color in bundle.colors {
-      flagged.has(color) or comes_out(color, bindings[at], baths, cm)
+      flagged.has(color)
+        or comes_out(color, bindings[at], baths, tied_with(cm, bundle.colors.size, is_folded))
     }
   } by {
     prove warp[bundle.threads[0]] == bundle.colors
   }
 
-  Plan { baths, bundles, bindings, flagged }
+  Plan { baths, is_folded, bundles, bindings, flagged }
 }
 
 // How many ties a plan for these bundles would have. It's quicker than making the plan.
-pub fn ties_needed(bundles: [Bundle], baths: Baths) -> Int {
+pub fn ties_needed(bundles: [Bundle], baths: Baths, is_folded: Bool) -> Int {
   options = options_for(baths)
-  bundles.sum(bundle => options.fewest_ties(bundle.colors))
+  bundles.sum(bundle => options.fewest_ties(top_layer(bundle.colors, is_folded)))
 }
 
 fn flagged_colors(warp: [Thread], baths: Baths) -> List<Color> {
@@ -114,13 +136,21 @@ fn route_taken(binding: Binding, cm: Int, baths_done: Size) -> List<Bool> {
   List.filled_by(baths_done, bath => binding.takes_dye(cm, bath))
 }
 
+// The centimeter of a bundle's binding that has the ties over this one.
+pub fn Plan.tied_with(self, bundle: Int, cm: Int) -> Int {
+  tied_with(cm, @bundles[bundle].colors.size, @is_folded)
+}
+
 // A bundle's colors after some of the baths. They're found by following its ties, and not from the
 // pattern, so the pictures show what the plan would really give.
 pub fn Plan.dyed(self, bundle: Int, baths_done: Size) -> Thread {
   claim result.size == @bundles[bundle].colors.size
   claim every cm, color in result {
     color.is_made_by(
-      dips_along(@baths[..baths_done], route_taken(@bindings[bundle], cm, baths_done))
+      dips_along(
+        @baths[..baths_done],
+        route_taken(@bindings[bundle], @tied_with(bundle, cm), baths_done),
+      )
     )
   }
 
@@ -129,7 +159,7 @@ pub fn Plan.dyed(self, bundle: Int, baths_done: Size) -> Thread {
   }
 
   List.filled_by(@bundles[bundle].colors.size, cm => {
-    route = route_taken(@bindings[bundle], cm, baths_done)
+    route = route_taken(@bindings[bundle], @tied_with(bundle, cm), baths_done)
     color_after(dips_along(@baths[..baths_done], route))
       else panic("every part of a recipe is a color")
   })
@@ -149,11 +179,18 @@ pub fn Plan.finished(self) -> List<Thread> {
 // The cloth is drawn from `finished` and `threading`. Together they give each thread of the warp
 // its planned colors, or for a flagged color, the one that the notice names. Nothing calls this,
 // which is here for its claim.
-pub fn the_cloth_is_as_planned(warp: [Thread], baths: Baths, thread: Size, cm: Size) -> Bool {
+pub fn the_cloth_is_as_planned(
+  warp: [Thread],
+  baths: Baths,
+  is_folded: Bool,
+  thread: Size,
+  cm: Size,
+) -> Bool {
+  proved require every colors in warp { not is_folded or can_fold(colors) }
   require thread < warp.size and cm < warp[thread].size
   claim result
 
-  plan = plan_for(warp, baths)
+  plan = plan_for(warp, baths, is_folded: is_folded)
   (threading, finished) = (plan.threading(), plan.finished())
   if threading.size != warp.size { return false }
   woven = finished[threading[thread]]

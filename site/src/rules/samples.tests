@@ -13,7 +13,7 @@ import ./designs { Design }
 import ./dyes { Color, Dye }
 import ./patterns { Pattern }
 import ./presets { Preset }
-import ./stripes { Colors, Stripe }
+import ./stripes { Colors, Stripe, Thread }
 import ./tiles { Tile }
 import ./windings { Winding }
 
@@ -30,6 +30,12 @@ pub fn red_band() -> Stripe {
     colors: Colors { ..sample_colors, ground: :red },
     threads_per_cell: 1,
   }
+}
+
+// A thread that goes down `top` and back again. If its length is odd, the last color isn't
+// repeated.
+pub fn mirrored(top: [Color], is_odd: Bool) -> Thread {
+  top + top[..max(0, top.size - Int(is_odd))].reversed()
 }
 
 // The presets are all symmetric and have just the baths that they need, so this is unlike them. It
