@@ -1,8 +1,9 @@
 // The work is done in steps. Each bath has one that leads up to it, and a last step unties the
 // rest.
+import ./folds { layer_length }
 import ./plans { Plan }
 import ./spans { Span }
-import ./tapes { Tape, ranges_follow_the_cloth }
+import ./tapes { Tape, tie_ranges_follow_the_cloth }
 import ./ties { Binding, Tie }
 
 pub type Chore = tie | keep | untie
@@ -73,11 +74,18 @@ pub proof fn the_lists_are_enough(plan: Plan, bundle: Size, cm: Size, step: Size
 
   if step > 0 { the_lists_are_enough(plan, bundle, cm, step - 1) }
   one_step(binding.ties, cm, step)
-  at_most_one_tie(binding, plan.bundles[bundle].colors.size, plan.baths.size, cm, step)
+  at_most_one_tie(
+    binding,
+    layer_length(plan.bundles[bundle].colors.size, plan.is_folded),
+    plan.baths.size,
+    cm,
+    step,
+  )
 }
 
-// So it is with the ranges that are measured on the yarn. From tip to tip, each millimeter is tied
-// and untied just when its centimeter of the cloth is, and so comes out the same color.
+// So it is with the ranges that are measured on the yarn. From the mark to the other tip, or to the
+// fold, each millimeter is tied and untied just when its centimeter of the cloth is, and so comes
+// out the same color.
 pub proof fn the_ranges_are_enough(
   plan: Plan,
   tape: Tape,
@@ -87,24 +95,27 @@ pub proof fn the_ranges_are_enough(
   step: Size,
 ) {
   require bundle < plan.bundles.size and plan.bundles[bundle].colors.size == tape.length
-  require tape.length > 0 and mm < tape.tip()
+  require tape.length > 0 and tape.is_folded == plan.is_folded and mm < tape.reach()
 
   spec binding = plan.bindings[bundle]
-  claim places_due(chore, binding, step).count(place => tape.range(place).has(mm))
+  claim places_due(chore, binding, step).count(place => tape.tie_range(place).has(mm))
     == times_listed(chore, binding, step, tape.cm_at(mm))
 
   measured_alike(places_due(chore, binding, step), tape, mm)
 }
 
 proof fn measured_alike(places: [Span], tape: Tape, mm: Size) {
-  require tape.length > 0 and mm < tape.tip()
-  require every place in places { 0 <= place.from < place.to <= tape.length }
-  claim places.count(place => tape.range(place).has(mm))
+  require tape.length > 0 and mm < tape.reach()
+  require every place in places {
+    0 <= place.from < place.to <= layer_length(tape.length, tape.is_folded)
+  }
+
+  claim places.count(place => tape.tie_range(place).has(mm))
     == places.count(place => place.from <= tape.cm_at(mm) < place.to)
 
   if places.size > 0 {
     measured_alike(places[..places.size - 1], tape, mm)
-    ranges_follow_the_cloth(tape, places[places.size - 1], mm)
+    tie_ranges_follow_the_cloth(tape, places[places.size - 1], mm)
   }
 }
 
@@ -115,7 +126,7 @@ pub proof fn at_most_one_tie(
   cm: Size,
   step: Size,
 ) {
-  require binding.is_workable(length, bath_count) and cm < length
+  require binding.is_workable(length, bath_count)
   claim binding.ties.count(tie => tie.covers(cm, step)) <= (if step < bath_count { 1 } else { 0 })
 }
 

@@ -1,12 +1,13 @@
 // Where the woven cloth's centimeters are on the yarn. Places on the yarn are in millimeters, from
 // a mark at the top of the fringe.
+import ./folds { layer_length }
 import ./spans { Span }
 import ./windings { Winding }
 
 // The woven cloth's length. The bound is far past any pattern's, and only rules out an overflow.
 pub type Centimeters = Int where 0 <= it <= 4_000_000_000
 
-pub data Tape { length: Centimeters, winding: Winding }
+pub data Tape { length: Centimeters, winding: Winding, is_folded: Bool = false }
 
 // How much yarn this much cloth needs, exactly, in tenths of a millimeter.
 fn Tape.stretched(self, cm: Int) -> Int { cm * (100 + @winding.take_up) }
@@ -65,6 +66,39 @@ pub proof fn ranges_follow_the_cloth(tape: Tape, along: Span, mm: Int) {
   require 0 <= along.from < along.to <= tape.length and 0 <= mm < tape.tip()
   claim 0 <= tape.range(along).from < tape.range(along).to <= tape.tip()
   claim tape.range(along).has(mm) == along.has(tape.cm_at(mm))
+}
+
+// Where a folded bundle turns back. It's the middle of the cloth, whatever waste each end has.
+pub fn Tape.fold(self) -> Int {
+  // It's rounded as any other place is.
+  claim -10
+    < 20 * result - (200 * @winding.fringe + 100 * @length + @winding.take_up * @length)
+    <= 10
+
+  (@stretched(@length) + 10) / 20 + 10 * @winding.fringe
+}
+
+// How far down from the mark the ties are measured.
+pub fn Tape.reach(self) -> Int {
+  if @is_folded { @fold() } else { @tip() }
+}
+
+// The range that the lists give for a tie. One that reaches the fold ends there.
+pub fn Tape.tie_range(self, along: Span) -> Span {
+  claim if not @is_folded { result == @range(along) }
+
+  range = @range(along)
+  if @is_folded { Span { ..range, to: min(range.to, @fold()) } } else { range }
+}
+
+// A tie's range is within reach, and has just the yarn there that's dyed as its centimeters are.
+pub proof fn tie_ranges_follow_the_cloth(tape: Tape, along: Span, mm: Int) {
+  require 0 <= along.from < along.to <= layer_length(tape.length, tape.is_folded)
+  require 0 <= mm < tape.reach()
+  claim 0 <= tape.tie_range(along).from < tape.tie_range(along).to <= tape.reach()
+  claim tape.tie_range(along).has(mm) == along.has(tape.cm_at(mm))
+
+  ranges_follow_the_cloth(tape, along, mm)
 }
 
 // How many centimeters the mark is from the top cut end. The fringe is cut from the waste.

@@ -21,6 +21,22 @@ test "only a range that reaches an end of the cloth takes in the fringe" {
   expect garden.range(Span { from: 0, to: 108 }) == Span { from: 0, to: 1442 }
 }
 
+// The exact middles are 20.5, 22.55, 21.935 and 23.005 cm down the cloth.
+test "the fold is the cloth's middle to the nearest millimeter, whatever the waste" {
+  (top_waste, bottom_waste) = each((0, 0), (0, 100), (35, 15))
+  folds = [(41, 0), (41, 10), (41, 7), (43, 7)].map(((length, take_up)) => {
+    Tape { length, winding: Winding { take_up, fringe: 10, top_waste, bottom_waste } }.fold()
+  })
+
+  expect folds == [305, 326, 319, 330]
+}
+
+test "a tie that reaches the fold ends there, even within a centimeter" {
+  tape = Tape { length: 41, winding: Winding { fringe: 10 }, is_folded: true }
+  expect tape.tie_range(Span { from: 0, to: 20 }) == Span { from: 0, to: 300 }
+  expect tape.tie_range(Span { from: 20, to: 21 }) == Span { from: 300, to: 305 }
+}
+
 // 41 cm of cloth needs 45.1 cm of yarn. 43 cm at 7% needs 46.01, though it's listed as 46.
 expect Tape { length: 41, winding: Winding { take_up: 10 } }.cut_length() == 46
 expect Tape { length: 43, winding: Winding { take_up: 7 } }.cut_length() == 47

@@ -1,8 +1,9 @@
 // How much dry yarn goes into each bath, to weigh its dye by.
 import ./amounts { grams_in }
+import ./folds { layer_length }
 import ./plans { Plan }
 import ./steps { at_most_one_tie, sits_out }
-import ./tapes { Tape, ranges_follow_the_cloth }
+import ./tapes { Tape, tie_ranges_follow_the_cloth }
 import ./ties { Binding, Tie }
 
 // In grams. `bare` is the part of `dipped` that's under no tie.
@@ -11,6 +12,7 @@ pub data Weights { dipped: Int, bare: Int }
 // It's none for a bath that no bundle goes into, and for the last step, which has no bath.
 pub fn weights_for(plan: Plan, tape: Tape, step: Size) -> Weights? {
   require tape.length > 0 and plan.bundles.all(bundle => bundle.colors.size == tape.length)
+  require tape.is_folded == plan.is_folded
   claim (result is none) == every binding in plan.bindings { binding.is_dipped.get(step) != true }
 
   // Each is rounded up from its own exact sum.
@@ -27,7 +29,7 @@ pub fn weights_for(plan: Plan, tape: Tape, step: Size) -> Weights? {
     return none
   }
 
-  cut = 10 * tape.cut_length()
+  (cut, layers) = (10 * tape.cut_length(), if tape.is_folded { 2 } else { 1 })
   var dipped = 0, tied = 0
   for at, binding in plan.bindings {
     invariant yarn_in_bath(plan, tape, step, at) == (dipped, dipped - tied) and 0 <= tied <= dipped
@@ -35,7 +37,7 @@ pub fn weights_for(plan: Plan, tape: Tape, step: Size) -> Weights? {
     if sits_out(binding, step) { continue }
     threads = plan.bundles[at].threads.size
     dipped += threads * cut
-    tied += threads * length_tied(binding, tape, step)
+    tied += threads * layers * length_tied(binding, tape, step)
   }
 
   grist = tape.winding.grist
@@ -49,7 +51,13 @@ spec fn yarn_in_bath(plan: Plan, tape: Tape, bath: Int, bundles: Int) -> (Int, I
   (threads, binding) = (plan.bundles[bundles - 1].threads.size, plan.bindings[bundles - 1])
   if binding.is_dipped.get(bath) != true { return (dipped, bare) }
   cut = 10 * tape.cut_length()
-  (dipped + threads * cut, bare + threads * (cut - covered_above(tape.tip(), binding, tape, bath)))
+  covered = if plan.is_folded {
+    2 * covered_above(tape.fold(), binding, tape, bath)
+  } else {
+    covered_above(tape.tip(), binding, tape, bath)
+  }
+
+  (dipped + threads * cut, bare + threads * (cut - covered))
 }
 
 // This counts the millimeters that are in a tie's range one by one, from the mark down to `end`.
@@ -61,48 +69,60 @@ spec fn covered_above(end: Int, binding: Binding, tape: Tape, bath: Int) -> Int 
 }
 
 spec fn ties_at(mm: Int, ties: [Tie], tape: Tape, bath: Int) -> Int {
-  ties.count(tie => tie.baths.has(bath) and tape.range(tie.along).has(mm))
+  ties.count(tie => tie.baths.has(bath) and tape.tie_range(tie.along).has(mm))
 }
 
-// How many millimeters of a bundle are under its ties during a bath, new or left on.
+// How many millimeters of one layer are under a bundle's ties during a bath, new or left on.
 fn length_tied(binding: Binding, tape: Tape, bath: Size) -> Int {
   proved require tape.length > 0 and bath < binding.is_dipped.size
-  proved require binding.is_workable(tape.length, binding.is_dipped.size)
-  claim result == covered_above(tape.tip(), binding, tape, bath)
+  proved require binding.is_workable(
+    layer_length(tape.length, tape.is_folded),
+    binding.is_dipped.size,
+  )
+  claim result == covered_above(tape.reach(), binding, tape, bath)
 
-  proof no_yarn_counts_twice(binding, tape, bath, tape.tip())
-  binding.ties.sum(tie => if tie.baths.has(bath) { tape.range(tie.along).size() } else { 0 })
+  proof no_yarn_counts_twice(binding, tape, bath, tape.reach())
+  binding.ties.sum(tie => if tie.baths.has(bath) { tape.tie_range(tie.along).size() } else { 0 })
 }
 
 spec fn part_above(end: Int, tie: Tie, tape: Tape, bath: Int) -> Int {
-  range = tape.range(tie.along)
+  range = tape.tie_range(tie.along)
   if tie.baths.has(bath) { max(0, min(end, range.to) - range.from) } else { 0 }
 }
 
 // No tie lies on another, so their lengths add up to the yarn that they cover.
 proof fn no_yarn_counts_twice(binding: Binding, tape: Tape, bath: Size, end: Int) {
-  require tape.length > 0 and bath < binding.is_dipped.size and 0 <= end <= tape.tip()
-  require binding.is_workable(tape.length, binding.is_dipped.size)
+  require tape.length > 0 and bath < binding.is_dipped.size and 0 <= end <= tape.reach()
+  require binding.is_workable(layer_length(tape.length, tape.is_folded), binding.is_dipped.size)
   claim binding.ties.sum(tie => part_above(end, tie, tape, bath))
     == covered_above(end, binding, tape, bath)
 
   if end > 0 {
     no_yarn_counts_twice(binding, tape, bath, end - 1)
     one_millimeter(binding.ties, tape, bath, end - 1)
-    at_most_one_tie(binding, tape.length, binding.is_dipped.size, tape.cm_at(end - 1), bath)
+    at_most_one_tie(
+      binding,
+      layer_length(tape.length, tape.is_folded),
+      binding.is_dipped.size,
+      tape.cm_at(end - 1),
+      bath,
+    )
   }
 }
 
 // Each tie over this millimeter adds it to the sum, and those are the ties over its centimeter.
 proof fn one_millimeter(ties: [Tie], tape: Tape, bath: Size, mm: Int) {
-  require tape.length > 0 and 0 <= mm < tape.tip()
-  require every tie in ties { 0 <= tie.along.from < tie.along.to <= tape.length }
+  require tape.length > 0 and 0 <= mm < tape.reach()
+  require every tie in ties {
+    0 <= tie.along.from < tie.along.to <= layer_length(tape.length, tape.is_folded)
+  }
+
   claim ties_at(mm, ties, tape, bath) == ties.count(tie => tie.covers(tape.cm_at(mm), bath))
   claim ties.sum(tie => part_above(mm + 1, tie, tape, bath))
     == ties.sum(tie => part_above(mm, tie, tape, bath)) + ties_at(mm, ties, tape, bath)
 
   if ties.size > 0 {
     one_millimeter(ties[..ties.size - 1], tape, bath, mm)
-    ranges_follow_the_cloth(tape, ties[ties.size - 1].along, mm)
+    tie_ranges_follow_the_cloth(tape, ties[ties.size - 1].along, mm)
   }
 }

@@ -2,10 +2,10 @@ import ./designs { Design }
 import ./dyes { Color }
 import ./presets { Preset }
 import ./routes { Baths }
-import ./samples { fringed_garden, lopsided }
+import ./samples { fringed_garden, lopsided, mirrored }
 import ./stripes { Thread }
 import ./windings { Winding }
-import ./worksheets { instructions, ranges_in }
+import ./worksheets { instructions, ranges_in, under }
 
 fn at_every_step(plan: Plan, tape: Tape) -> List<Weights?> {
   List.filled_by(plan.baths.size + 1, step => weights_for(plan, tape, step))
@@ -40,12 +40,13 @@ test "a bath with no ties is all bare, and one that's not needed has no weights"
 fn weighed_by_the_sheet(plan: Plan, tape: Tape) -> List<Weights?> {
   var is_tied = List.filled(plan.bundles.size, List.filled(10 * tape.cut_length(), false))
   var found = List<Weights?>()
+  fold: Int? = if tape.is_folded { tape.fold() } else { none }
   for step in 0..=plan.baths.size {
     var dipped = 0, bare = 0
     for at, line in instructions(plan, tape, step) {
       for (places, is_on) in [(line.untie, false), (line.tie, true)] {
         for range in ranges_in(places) {
-          for mm in range.from..range.to { is_tied[at][10 * tape.mark() + mm] = is_on }
+          for mm in under(range, fold) { is_tied[at][10 * tape.mark() + mm] = is_on }
         }
       }
 
@@ -87,4 +88,18 @@ test "so they are where bundles sit out a bath with their ties left on" (winding
   design = Design { ..lopsided(), winding }
   expect at_every_step(design.plan(), design.tape())
     == weighed_by_the_sheet(design.plan(), design.tape())
+}
+
+test "a folded bundle's ties cover both of its layers" (
+  top: Thread,
+  is_odd: Bool,
+  baths: Baths,
+  winding: Winding,
+) {
+  thread = mirrored(top, is_odd)
+  if thread.is_empty() { return }
+  warp = List.filled(1000, thread) + [mirrored(top.reversed(), is_odd)]
+  plan = plans.plan_for(warp, baths, is_folded: true)
+  tape = Tape { length: thread.size, winding: Winding { ..winding, grist: 100 }, is_folded: true }
+  expect at_every_step(plan, tape) == weighed_by_the_sheet(plan, tape)
 }

@@ -51,7 +51,7 @@ pub fn instructions(plan: Plan, tape: Tape, step: Int) -> List<Instruction> {
 
 // Places in the cloth, as they're measured on the yarn.
 fn listed(tape: Tape, places: [Span]) -> Text {
-  places.map(place => range_text(tape.range(place))).join(", ")
+  places.map(place => range_text(tape.tie_range(place))).join(", ")
 }
 
 pub fn range_text(range: Span) -> Text { "{in_cm(range.from)}–{in_cm(range.to)}" }
@@ -94,13 +94,14 @@ pub fn handfuls(threading: [Int]) -> List<Handful> {
   found
 }
 
-// Describes a bundle, and any tie that's dealt with at this centimeter of the cloth.
+// Describes a bundle, and any tie that's dealt with at this centimeter of the cloth, on
+// either side of a fold.
 pub fn spot_summary(plan: Plan, tape: Tape, step: Int, bundle: Int, cm: Int?) -> Text {
   count = plan.bundles[bundle].threads.size
   title = "Bundle {bundle_name(bundle)}, {count.with_noun("thread", "threads")}."
   at = cm else return title
   for tie in plan.bindings[bundle].ties {
-    if not tie.along.has(at) { continue }
+    if not tie.along.has(plan.tied_with(bundle, at)) { continue }
     place = "{listed(tape, [tie.along])} cm"
     match chore_for(tie, step) {
       none => continue

@@ -1,6 +1,8 @@
 import ./dyes { Color, Dye, color_after }
 import ./routes { Baths, outcome }
+import ./samples { mirrored }
 import ./stripes { Thread }
+import ./weights
 import ./windings { Winding }
 
 test "neighbors from one bundle are one handful" {
@@ -24,17 +26,26 @@ pub fn ranges_in(places: Str) -> List<Span> {
   found
 }
 
+// The millimeters that a wrapping covers. With a fold, they're on both layers.
+pub fn under(range: Span, fold: Int?) -> List<Int> {
+  upper = List.filled_by(range.size(), at => range.from + at)
+  turn = fold else return upper
+  expect range.to <= turn
+  upper + upper.map(mm => 2 * turn - 1 - mm)
+}
+
 // This dyer knows nothing but the words on the sheet. They give the dips of each millimeter.
 fn dyed_by_the_sheet(plan: Plan, tape: Tape, size: Int) -> List<List<Dye>> {
+  fold: Int? = if tape.is_folded { tape.fold() } else { none }
   var is_tied = List.filled(size, false), dips = List.filled(size, List<Dye>())
   for step in 0..=plan.baths.size {
     line = instruction_for(plan, tape, 0, step)
     for range in ranges_in(line.untie) {
-      for mm in range.from..range.to { expect replace(edit is_tied[mm], false) }
+      for mm in under(range, fold) { expect replace(edit is_tied[mm], false) }
     }
 
     for range in ranges_in(line.tie) {
-      for mm in range.from..range.to { expect not replace(edit is_tied[mm], true) }
+      for mm in under(range, fold) { expect not replace(edit is_tied[mm], true) }
     }
 
     dye = Dye.all.first_where(it => line.next == "Dip in {it.name}") else continue
@@ -70,6 +81,40 @@ test "doing just what the sheet says dyes the yarn as planned, from tip to tip" 
   expect dyed_by_the_sheet(plan, tape, wanted.size).map(dips => color_after(dips)) == wanted
 }
 
+// Rounding the fold can move the lower layer, so each millimeter there is only within two of one
+// that's meant to have its color.
+test "so it does when the bundle is folded, on both layers" (
+  top: Thread,
+  is_odd: Bool,
+  baths: Baths,
+  winding: Winding,
+) {
+  thread = mirrored(top, is_odd)
+  if thread.is_empty() { return }
+  plan = plans.plan_for([thread], baths, is_folded: true)
+  tape = Tape { length: thread.size, winding, is_folded: true }
+  wanted = woven_into(thread.size, winding).map(cm => some(outcome(baths, thread[cm])))
+  dyed = dyed_by_the_sheet(plan, tape, 2 * tape.fold()).map(dips => color_after(dips))
+  expect (dyed.size - wanted.size).abs() <= 1
+  expect dyed[..tape.fold()] == wanted[..tape.fold()]
+  if winding.take_up == 0 { expect dyed == wanted }
+  for mm, color in dyed {
+    expect wanted[max(0, mm - 2)..min(wanted.size, mm + 3)].has(color)
+  }
+}
+
+test "a folded bundle has one tie for both of its ends, or for its middle" {
+  (end, middle, range) =
+    each((Color.undyed, Color.blue, "0–10"), (Color.blue, Color.undyed, "10–20"))
+  thread = mirrored(List.filled(10, end) + List.filled(10, middle), false)
+  plan = plans.plan_for(List.filled(12, thread), [:indigo], is_folded: true)
+  tape = Tape { length: 40, winding: Winding { grist: 100 }, is_folded: true }
+  expect (tape.fold(), plan.tie_count()) == (200, 1)
+  expect [0, 1].map(step => instruction_for(plan, tape, 0, step)).map(row => (row.untie, row.tie))
+    == [("", range), (range, "")]
+  expect weights.weights_for(plan, tape, 0) == weights.Weights { dipped: 5, bare: 3 }
+}
+
 test "a tie that reaches the top of the cloth runs on to the tip, and keeps the fringe blue" {
   halves: Thread = List.filled(20, Color.blue) + List.filled(20, Color.green)
   plan = plans.plan_for(List.filled(12, halves), [:weld, :indigo, :indigo])
@@ -79,19 +124,13 @@ test "a tie that reaches the top of the cloth runs on to the tip, and keeps the 
     == List.filled(270, Color.blue) + List.filled(270, Color.green)
 }
 
-test "pointing at a millimeter says what the sheet does" (
-  thread: Thread,
-  baths: Baths,
-  winding: Winding,
-) {
-  if thread.is_empty() { return }
-  (plan, tape) = (plans.plan_for([thread], baths), Tape { length: thread.size, winding })
-  for step in 0..=baths.size {
+fn expect_pointing_matches(plan: Plan, tape: Tape, end: Int) {
+  for step in 0..=plan.baths.size {
     line = instruction_for(plan, tape, 0, step)
-    said = List.filled_by(thread.size, cm => spot_summary(plan, tape, step, 0, cm))
+    said = List.filled_by(tape.length, cm => spot_summary(plan, tape, step, 0, cm))
     for (verb, places) in [("Tie", line.tie), ("Untie", line.untie)] {
       (texts, ranges) = (places.split_text(", ").list(), ranges_in(places))
-      for mm in 0..tape.tip() {
+      for mm in 0..end {
         match ranges.find_where(range => range.has(mm)) {
           some(at) => {
             expect said[tape.cm_at(mm)].contains("{verb} {texts[at]} cm")
@@ -100,5 +139,32 @@ test "pointing at a millimeter says what the sheet does" (
         }
       }
     }
+  }
+}
+
+test "pointing at a millimeter says what the sheet does" (
+  thread: Thread,
+  baths: Baths,
+  winding: Winding,
+) {
+  if thread.is_empty() { return }
+  (plan, tape) = (plans.plan_for([thread], baths), Tape { length: thread.size, winding })
+  expect_pointing_matches(plan, tape, tape.tip())
+}
+
+test "pointing at either side of a fold says what the sheet does" (
+  top: Thread,
+  is_odd: Bool,
+  baths: Baths,
+  winding: Winding,
+) {
+  thread = mirrored(top, is_odd)
+  if thread.is_empty() { return }
+  plan = plans.plan_for([thread], baths, is_folded: true)
+  tape = Tape { length: thread.size, winding, is_folded: true }
+  expect_pointing_matches(plan, tape, tape.fold())
+  for step in 0..=baths.size {
+    said = List.filled_by(thread.size, cm => spot_summary(plan, tape, step, 0, cm))
+    expect said == said.reversed()
   }
 }
