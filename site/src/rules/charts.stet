@@ -1,14 +1,15 @@
 // What the binding chart has to show. pictures/chart.stet paints just this.
 import ./bundles { bundle_name }
 import ./designs { Design }
+import ./folds { is_laid_flat, laid_flat }
 import ./plans { Plan }
 import ./slippage { Slip }
 import ./spans { Span, runs }
 import ./steps { places_due, places_for, sits_out }
 import ./stripes { Thread }
 
-// One bundle at full length, as it comes out of one step. Its places are the woven cloth's, which
-// the chart measures onto the yarn just as the lists do.
+// One bundle, unfolded and at full length, as it comes out of one step. Its places are the woven
+// cloth's, which the chart measures onto the yarn just as the lists do.
 pub data Lane {
   name: Text,
   thread_count: Int,
@@ -35,9 +36,25 @@ fn lane_for(plan: Plan, at: Int, step: Size) -> Lane {
     == plan.dyed(at, if step < plan.baths.size { step + 1 } else { plan.baths.size })
 
   // It has every tie that's dealt with at this step, and no other.
-  claim result.to_tie == places_due(:tie, plan.bindings[at], step)
-  claim result.to_keep == places_due(:keep, plan.bindings[at], step)
-  claim result.to_untie == places_due(:untie, plan.bindings[at], step)
+  spec length = plan.bundles[at].colors.size
+  claim is_laid_flat(
+    result.to_tie,
+    places_due(:tie, plan.bindings[at], step),
+    length,
+    plan.is_folded,
+  )
+  claim is_laid_flat(
+    result.to_keep,
+    places_due(:keep, plan.bindings[at], step),
+    length,
+    plan.is_folded,
+  )
+  claim is_laid_flat(
+    result.to_untie,
+    places_due(:untie, plan.bindings[at], step),
+    length,
+    plan.is_folded,
+  )
 
   claim every cm, planned in plan.bundles[at].colors {
     result.flagged.count(place => place.has(cm)) == Int(plan.flagged.has(planned))
@@ -49,9 +66,9 @@ fn lane_for(plan: Plan, at: Int, step: Size) -> Lane {
     thread_count: bundle.threads.size,
     sits_out: sits_out(binding, step),
     colors: plan.dyed(at, min(step + 1, plan.baths.size)),
-    to_tie: places_for(:tie, binding, step),
-    to_keep: places_for(:keep, binding, step),
-    to_untie: places_for(:untie, binding, step),
+    to_tie: laid_flat(places_for(:tie, binding, step), bundle.colors.size, plan.is_folded),
+    to_keep: laid_flat(places_for(:keep, binding, step), bundle.colors.size, plan.is_folded),
+    to_untie: laid_flat(places_for(:untie, binding, step), bundle.colors.size, plan.is_folded),
     flagged: runs(bundle.colors.map(color => plan.flagged.has(color))),
   }
 }
