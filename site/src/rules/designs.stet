@@ -17,20 +17,26 @@ pub data Design {
   slip: Slip = 14,
   slip_seed: u32 = 1,
   winding: Winding = Winding {},
+  folds_bundles: Bool = false,
 }
 
 pub Design is Json
 
+// The switch keeps its setting while the ends aren't mirrored, but has no effect then.
+pub fn Design.is_folded(self) -> Bool { @folds_bundles and @pattern.mirrors_ends }
+
 pub fn Design.plan(self) -> Plan {
+  claim result.is_folded == @tape().is_folded
+  claim result.is_folded == (@folds_bundles and @pattern.mirrors_ends)
   claim every bundle in result.bundles { bundle.colors.size == @tape().length }
 
   warp = @pattern.warp()
-  plan = plan_for(warp, @baths)
+  plan = plan_for(warp, @baths, is_folded: @is_folded())
   prove every bundle in plan.bundles { warp[bundle.threads[0]] == bundle.colors }
   plan
 }
 
-pub fn Design.tape(self) -> Tape { Tape { length: @pattern.length, winding: @winding } }
+pub fn Design.tape(self) -> Tape { Tape { length: @pattern.length, winding: @winding, is_folded: @is_folded() } }
 
 pub proof fn slippage_leaves_the_plan_alone(design: Design, slip: Slip, slip_seed: u32) {
   claim Design { ..design, slip, slip_seed }.plan() == design.plan()

@@ -1,7 +1,9 @@
+import json
+import ./designs { Design }
 import ./plans { plan_for }
 import ./presets { Preset }
 import ./routes { Baths }
-import ./samples { mirrored }
+import ./samples { folded_horns, mirrored, old_horns, old_scarf }
 import ./stripes { Thread }
 
 test "a fold is between two centimeters, or within the middle one" {
@@ -11,8 +13,7 @@ test "a fold is between two centimeters, or within the middle one" {
 }
 
 test "Sumba horns has 733 ties when it's folded" {
-  design = Preset.sumba.design()
-  plan = plan_for(design.pattern.warp(), design.baths, is_folded: true)
+  plan = folded_horns().plan()
   expect (plan.bundles.size, plan.tie_count()) == (31, 733)
 }
 
@@ -26,4 +27,10 @@ test "folding changes no bundle, color or place on the loom, and adds no tie" (
   expect folded.bundles == flat.bundles and folded.threading() == flat.threading()
   expect folded.finished() == flat.finished() and folded.flagged == flat.flagged
   for at, binding in folded.bindings { expect binding.ties.size <= flat.bindings[at].ties.size }
+}
+
+test "no preset is folded, and nor is a design from before the switch" {
+  expect Preset.all.all(preset => not preset.design().folds_bundles)
+  expect json.try_decode<Design>(old_horns) == Preset.sumba.design()
+  expect json.try_decode<Design>(old_scarf)?.folds_bundles == false
 }

@@ -83,6 +83,11 @@ pub fn fringed_garden() -> Design {
   Design { ..Preset.bukhara.design(), winding }
 }
 
+pub fn folded_horns() -> Design { Design { ..Preset.sumba.design(), folds_bundles: true } }
+
+// "Sumba horns", as it was saved and linked before bundles could be folded.
+pub const old_horns = `{"pattern":{"stripes":[{"id":0,"motif":"chevrons","colors":{"ground":"charcoal","outline":"tan","fill":"rust","accent":"undyed"},"threads_per_cell":4,"cm_per_cell":1,"is_dropped":false,"is_flipped":false},{"id":1,"motif":"plain","colors":{"ground":"tan","outline":"undyed","fill":"tan","accent":"undyed"},"threads_per_cell":3,"cm_per_cell":1,"is_dropped":false,"is_flipped":false},{"id":2,"motif":"diamond","colors":{"ground":"rust","outline":"charcoal","fill":"undyed","accent":"tan"},"threads_per_cell":7,"cm_per_cell":1,"is_dropped":false,"is_flipped":false},{"id":3,"motif":"plain","colors":{"ground":"tan","outline":"undyed","fill":"tan","accent":"undyed"},"threads_per_cell":3,"cm_per_cell":1,"is_dropped":false,"is_flipped":false},{"id":4,"motif":"horns","colors":{"ground":"charcoal","outline":"undyed","fill":"red","accent":"blue"},"threads_per_cell":12,"cm_per_cell":1,"is_dropped":false,"is_flipped":false}],"length":156,"across":"centered","mirrors_ends":true},"baths":["indigo","walnut","madder"],"sett":8,"slip":10,"slip_seed":1,"winding":{"take_up":0,"fringe":0,"top_waste":0,"bottom_waste":0,"grist":700}}`
+
 // "A first scarf", as it was saved and linked before a design had a winding.
 pub const old_scarf = `{"pattern":{"stripes":[{"id":0,"motif":"plain","colors":{"ground":"blue","outline":"undyed","fill":"blue","accent":"undyed"},"threads_per_cell":4,"cm_per_cell":1,"is_dropped":false,"is_flipped":false},{"id":1,"motif":"diamond","colors":{"ground":"blue","outline":"blue","fill":"undyed","accent":"undyed"},"threads_per_cell":8,"cm_per_cell":2,"is_dropped":false,"is_flipped":false}],"length":140,"across":"centered","mirrors_ends":false},"baths":["indigo"],"sett":6,"slip":14,"slip_seed":1}`
 

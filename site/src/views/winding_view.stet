@@ -1,6 +1,7 @@
 import extra/data_table { column }
 import ../rules/amounts { Skein, skeins }
 import ../rules/spans { pieces }
+import ../rules/tapes { in_cm }
 import ../studio
 
 pub view WindingView() {
@@ -47,6 +48,9 @@ view Lengths() {
       </strong>
       "."
     </li>
+    if studio.tape.is_folded {
+      <li>"The fold is "<strong>"{in_cm(studio.tape.fold())} cm from the mark"</strong>"."</li>
+    }
     <li><WarpAmount/></li>
   </ul>
 }

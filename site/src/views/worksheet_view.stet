@@ -2,6 +2,7 @@ import extra/data_table { column }
 import widgets/tabs
 import ../rules/bundles { bundle_name }
 import ../rules/steps { step_title }
+import ../rules/tapes { in_cm }
 import ../rules/weights { weights_for }
 import ../rules/worksheets { handfuls, instructions }
 import ../studio
@@ -30,6 +31,11 @@ pub view TyingAdvice() {
   <p>
     "Stretch each bundle taut, and mark where the top of the {if @has_fringe { "fringe" } else { "cloth" }} will be, as “Wind the warp” says. Every measurement is in centimeters on the yarn, from that mark, with any take-up already in it."
   </p>
+  if studio.tape.is_folded {
+    <p>
+      "Fold each bundle before the first tie, {in_cm(studio.tape.fold())} cm from the mark. Measure that, since the cut ends may not meet. Each tie wraps both layers, and one that reaches the fold ends there. Unfold the bundle after the last tie comes off."
+    </p>
+  }
   <p>
     "Give each range its own tight wrapping, even where two touch, since they come off at different times. Rinse and dry the yarn before you untie it."
   </p>

@@ -1,0 +1,105 @@
+// The whole page, with its bundles folded.
+import test_tabs { BrowserTab, css, wait }
+import ./looking { chart_step, open_design }
+import ./rules/designs { Design }
+import ./rules/presets { Preset }
+import ./rules/samples { folded_horns }
+import ./rules/windings { Winding }
+
+with test_tabs
+
+fn plan_size(tab: BrowserTab) -> Text { tab.texts(css("#plan-size"))[0] }
+
+fn lengths(tab: BrowserTab) -> List<Text> { tab.texts(css(".lengths li")) }
+
+fn rows(tab: BrowserTab) -> List<Text> { tab.texts(css(".worksheet tbody tr")) }
+
+fn mentions_a_fold(tab: BrowserTab) -> Bool {
+  tab.texts(css(".stage, .sheet, .printout")).any(text => text.lower_ascii().contains("fold"))
+}
+
+fn print(tab: BrowserTab) {
+  tab.set_printing(true)
+  wait(100ms)
+}
+
+const bundle_u = 20
+
+test "Sumba horns says nothing of folding as it comes, on screen or on paper" {
+  set_time_limit(120s)
+  tab = open_design(Preset.sumba.design())
+  expect plan_size(tab) == "31 bundles · 1,436 ties" and not mentions_a_fold(tab)
+  print(tab)
+  expect not mentions_a_fold(tab)
+}
+
+const horns_advice = "Fold each bundle before the first tie, 78 cm from the mark. "
+  + "Measure that, since the cut ends may not meet. "
+  + "Each tie wraps both layers, and one that reaches the fold ends there. "
+  + "Unfold the bundle after the last tie comes off."
+
+test "folded, its sheet says where to fold, and counts and lists each wrapping once" {
+  set_time_limit(240s)
+  tab = open_design(folded_horns())
+  expect plan_size(tab) == "31 bundles · 733 ties"
+  expect lengths(tab)[2] == "The fold is 78 cm from the mark."
+  expect tab.texts(css(".worksheet header p"))[1] == horns_advice
+  expect rows(tab)[bundle_u] == "U 24 5–11, 31–37, 57–63 Dip in indigo"
+  expect tab.texts(css(".weights")) == ["Indigo takes 151 g of dry yarn, with 66 g bare."]
+  var summaries = List<Text>()
+  for title in ["1. Indigo", "2. Walnut", "3. Madder"] {
+    chart_step(tab, title)
+    summaries.append(tab.texts(css("#step-summary")))
+  }
+
+  for step, count in [378, 18, 337] { expect summaries[step].contains("Tie {count} places.") }
+
+  print(tab)
+  expect tab.texts(css(".printout > p"))[0].ends_with(" · 31 bundles · 733 ties")
+  expect lengths(tab)[2] == "The fold is 78 cm from the mark."
+  expect tab.texts(css(".printout .advice p"))[1] == horns_advice
+  expect tab.texts(css(".printout .step > h2 + p"))[..3] == summaries
+  expect tab.texts(css(".printout .step tbody tr"))[bundle_u]
+    == "U 24 5–11, 31–37, 57–63 Dip in indigo"
+}
+
+fn fringed_horns() -> Design {
+  var design = folded_horns()
+  design.pattern.length = 160
+  design.winding = Winding { take_up: 10, fringe: 10, top_waste: 30, bottom_waste: 30 }
+  design
+}
+
+test "with take-up, fringe and waste, the fold and the ties are measured from the mark" {
+  set_time_limit(240s)
+  expect Design { ..fringed_horns(), folds_bundles: false }.plan().tie_count() == 1462
+  tab = open_design(fringed_horns())
+  expect plan_size(tab) == "31 bundles · 746 ties"
+  expect lengths(tab)[..3] == [
+    "Cut each thread 236 cm long.",
+    "The mark is 20 cm from the top cut end.",
+    "The fold is 98 cm from the mark.",
+  ]
+  expect rows(tab)[bundle_u] == "U 24 17.7–24.3, 46.3–52.9, 74.9–81.5 Dip in indigo"
+  print(tab)
+  expect tab.texts(css(".weights")) == [
+    "Indigo takes 228 g of dry yarn, with 122 g bare.",
+    "Walnut takes 244 g of dry yarn, with 197 g bare.",
+    "Madder takes 212 g of dry yarn, with 95 g bare.",
+  ]
+}
+
+// The scarf has 15 cm of waste at the top and 35 at the bottom. 70.5 cm of it needs 77.55 of yarn.
+// Its motif is centered, so at this length B is undyed from 27 to 37 cm, and from 67 to the middle.
+test "with uneven waste and an odd length, the fold is still at the cloth's middle" {
+  set_time_limit(120s)
+  var design = Design { ..Preset.scarf.design(), folds_bundles: true }
+  (design.pattern.length, design.pattern.mirrors_ends) = (141, true)
+  tab = open_design(design)
+  expect lengths(tab)[..3] == [
+    "Cut each thread 206 cm long.",
+    "The mark is 3 cm from the top cut end.",
+    "The fold is 89.6 cm from the mark.",
+  ]
+  expect rows(tab)[1] == "B 16 41.7–52.7, 85.7–89.6 Dip in indigo"
+}
