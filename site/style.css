@@ -87,6 +87,7 @@ main { display: grid; grid-template-columns: 19rem minmax(0, 1fr); gap: 1rem; al
 .legend-untie::before { border: 1px dashed #2b2622 }
 .legend .legend-flag::before { min-width: 3px; background: #f0144a }
 .legend .legend-cloth::before { height: 2px; background: #00a5b8 }
+.legend .legend-fold::before { height: 2px; background: #c026d3 }
 .legend .legend-out::before { content: "A" / ""; font-weight: 700; line-height: .9rem; opacity: .45 }
 .legend .legend-count::before { content: "12" / ""; font-size: .6rem; line-height: .9rem; color: #2b2622 }
 

@@ -14,6 +14,7 @@ const fresh_tape = "#2a2a2a"
 const old_tape = "#c2c2c2"
 const flag_red = "#f0144a"
 const cloth_end = "#00a5b8"
+const fold_line = "#c026d3"
 
 // These are shares of a lane's width.
 const yarn_share = 0.56
@@ -41,7 +42,13 @@ pub fn paint_chart(pen: Pen, lanes: [Lane], chart: ChartLayout) {
   }
 
   // With no fringe, the cloth ends where the lanes do.
-  if chart.tape.winding.fringe > 0 { paint_cloth_ends(pen, chart) }
+  if chart.tape.winding.fringe > 0 {
+    for mm in [chart.tape.cloth().from, chart.tape.cloth().to] {
+      paint_line(pen, chart, mm, cloth_end)
+    }
+  }
+
+  if chart.tape.is_folded { paint_line(pen, chart, chart.tape.fold(), fold_line) }
 }
 
 fn paint_ruler(pen: Pen, chart: ChartLayout) {
@@ -70,11 +77,9 @@ fn paint_tick(pen: Pen, chart: ChartLayout, mm: Int, width: F64) {
 }
 
 // These lines have no pale edge, which would look like a seam between two ties.
-fn paint_cloth_ends(pen: Pen, chart: ChartLayout) {
+fn paint_line(pen: Pen, chart: ChartLayout, mm: Int, color: Str) {
   (left, width) = (chart.lanes.left - 8.0, chart.lanes.width + 12.0)
-  for mm in [chart.tape.cloth().from, chart.tape.cloth().to] {
-    fill_area(pen, Area { left, top: chart.level_of(mm) - 0.75, width, height: 1.5 }, cloth_end)
-  }
+  fill_area(pen, Area { left, top: chart.level_of(mm) - 0.75, width, height: 1.5 }, color)
 }
 
 // A bundle has its letter above it, and its count of threads below.

@@ -3,7 +3,7 @@ import ../chart_reading { Chart, chart_in }
 import ../looking { chart_step, open_design, press, slide }
 import ../rules/designs { Design }
 import ../rules/presets { Preset }
-import ../rules/samples { fringed_garden, largest, lopsided }
+import ../rules/samples { folded_horns, fringed_garden, largest, lopsided }
 import ../rules/steps { step_title }
 import ../rules/windings { Winding }
 
@@ -121,6 +121,53 @@ test "the longest chart is all in view, and its ruler can be read, even in a low
   (frame, canvas) = (tab.bounding_box(css(".chart .picture")), tab.bounding_box(css("#chart")))
   expect (canvas.y, canvas.height) == (frame.y, 384.0) and frame.height == 384.0
   chart_of(tab, design).expect_numbers("0 30 60 80 100 200 300 320 342 372")
+}
+
+const fold_color = TestColor { r: 192, g: 38, b: 211, a: 255 }
+
+fn Chart.folds_among(self, places: [F64]) -> List<F64> {
+  places.filter(cm => @seen_at(cm) == fold_color)
+}
+
+test "a folded chart still runs from tip to tip, and has a line at the fold, on screen and on paper" {
+  set_time_limit(480s)
+  var design = folded_horns()
+  design.pattern.length = 160
+  design.winding = Winding { take_up: 10, fringe: 10, top_waste: 30, bottom_waste: 30 }
+  tab = open_design(design)
+  chart = chart_of(tab, design)
+  chart.expect_numbers("0 196")
+  expect chart.folds_among([97.0, 98.0, 99.0]) == [98.0]
+  expect tab.texts(css(".legend-fold")) == ["Fold at 98 cm"]
+
+  tab.set_printing(true)
+  wait(100ms)
+  expect tab.texts(css(".printout .legend-fold")) == List.filled(4, "Fold at 98 cm")
+  for step in 0..=3 {
+    canvas = css(".printout section:nth-of-type({step + 2}) canvas")
+    printed = chart_in(tab, canvas, chart.bundles, 160, winding: design.winding)
+    expect printed.folds_among([97.0, 98.0, 99.0]) == [98.0]
+  }
+}
+
+test "with the ends not mirrored, a chart has no fold" {
+  design = Design { ..Preset.scarf.design(), folds_bundles: true }
+  chart = chart_of(open_design(design), design)
+  expect chart.folds_among([89.0]) == [] and chart.tab.count(css(".legend-fold")) == 0
+}
+
+// With no dye repeated, the flat plan has the same ties. The length is even, so that the fold's
+// line is clear of the spots that are read.
+test "a folded chart has its ties, colors and flags on both sides of the fold" {
+  set_time_limit(480s)
+  var flat = Design {
+    ..lopsided(),
+    baths: [:indigo, :cochineal, :madder],
+    winding: Winding { take_up: 25, fringe: 5 },
+  }
+
+  (flat.pattern.length, flat.pattern.mirrors_ends) = (42, true)
+  expect_every_step(open_design(Design { ..flat, folds_bundles: true }), flat, 2)
 }
 
 // Bundle F is tied at 20–25 and 25–31 for the weld, and those come off at different times.

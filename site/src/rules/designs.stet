@@ -36,7 +36,9 @@ pub fn Design.plan(self) -> Plan {
   plan
 }
 
-pub fn Design.tape(self) -> Tape { Tape { length: @pattern.length, winding: @winding, is_folded: @is_folded() } }
+pub fn Design.tape(self) -> Tape {
+  Tape { length: @pattern.length, winding: @winding, is_folded: @is_folded() }
+}
 
 pub proof fn slippage_leaves_the_plan_alone(design: Design, slip: Slip, slip_seed: u32) {
   claim Design { ..design, slip, slip_seed }.plan() == design.plan()

@@ -6,6 +6,7 @@ import ../pictures/pens { fresh_pen }
 import ../rules/charts { lanes_for }
 import ../rules/spans { Span }
 import ../rules/steps { step_summary, step_title }
+import ../rules/tapes { in_cm }
 import ../rules/worksheets { range_text, spot_summary }
 import ../studio
 import ../viewing
@@ -128,6 +129,9 @@ pub view Legend() {
     <li class="legend-count">"Thread count"</li>
     if studio.design.winding.fringe > 0 {
       <li class="legend-cloth">"Cloth {range_text(studio.tape.cloth())} cm"</li>
+    }
+    if studio.tape.is_folded {
+      <li class="legend-fold">"Fold at {in_cm(studio.tape.fold())} cm"</li>
     }
     if not studio.plan.flagged.is_empty() { <li class="legend-flag">"Flagged"</li> }
   </ul>

@@ -1,7 +1,7 @@
 import test_tabs { BrowserTab, css, wait }
 import ../chart_reading { chart_in }
 import ../looking { chart_shows, chart_step, open_design, open_studio, press }
-import ../rules/samples { fringed_garden }
+import ../rules/samples { folded_horns, fringed_garden }
 
 with test_tabs
 
@@ -87,6 +87,23 @@ test "pointing at the yarn, even in a fringe, gives the range that the list does
     tab.point_at(css("#chart"), chart.middle_of(1), chart.level_on_yarn(cm))
     wait(100ms)
     expect summary(tab) == "Bundle B, 20 threads.{said}"
+  }
+}
+
+// Bundle U is to stay undyed at these places.
+test "pointing at a tie on either side of the fold gives its range in the list" {
+  set_time_limit(120s)
+  tab = open_design(folded_horns())
+  for (cm, said) in [
+    (8.0, " Tie 5–11 cm, until after bath 3."),
+    (148.0, " Tie 5–11 cm, until after bath 3."),
+    (144.5, ""),
+    (93.5, " Tie 57–63 cm, until after bath 3."),
+  ] {
+    chart = chart_in(tab, css("#chart"), Span { from: 0, to: 31 }, 156)
+    tab.point_at(css("#chart"), chart.middle_of(20), chart.level_on_yarn(cm))
+    wait(100ms)
+    expect summary(tab) == "Bundle U, 24 threads.{said}"
   }
 }
 
