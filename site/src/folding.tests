@@ -1,9 +1,10 @@
 // The whole page, with its bundles folded.
-import test_tabs { BrowserTab, css, wait }
-import ./looking { chart_step, open_design }
+import codec
+import test_tabs { BrowserTab, css, open_tab, wait }
+import ./looking { chart_step, open_design, press, saved_design, slide }
 import ./rules/designs { Design }
 import ./rules/presets { Preset }
-import ./rules/samples { folded_horns }
+import ./rules/samples { folded_horns, old_horns }
 import ./rules/windings { Winding }
 
 with test_tabs
@@ -102,4 +103,66 @@ test "with uneven waste and an odd length, the fold is still at the cloth's midd
     "The fold is 89.6 cm from the mark.",
   ]
   expect rows(tab)[1] == "B 16 41.7–52.7, 85.7–89.6 Dip in indigo"
+}
+
+const mirror = "The bottom half reflects the top"
+const fold = "Fold the bundles to tie them"
+
+test "the switch works only while the ends are mirrored, and keeps its setting meanwhile" {
+  set_time_limit(240s)
+  tab = open_design(Preset.scarf.design())
+  press(tab, "Mirror & size")
+  expect tab.is_disabled(fold) and not tab.is_checked(fold)
+  press(tab, mirror)
+  slide(tab, "Top waste", 35)
+  expect plan_size(tab).ends_with(" · 78 ties")
+  press(tab, fold)
+  expect plan_size(tab).ends_with(" · 40 ties")
+  expect (lengths(tab)[0], lengths(tab)[2])
+    == ("Cut each thread 224 cm long.", "The fold is 89 cm from the mark.")
+  expect rows(tab)[1] == "B 16 40.6–51.6, 84.6–89 Dip in indigo"
+  expect tab.texts(css(".weights")) == ["Indigo takes 112 g of dry yarn, with 91 g bare."]
+  sheet = tab.texts(css(".chart, .sheet"))
+
+  press(tab, mirror)
+  expect tab.is_disabled(fold) and tab.is_checked(fold)
+  expect plan_size(tab).ends_with(" · 78 ties") and not mentions_a_fold(tab)
+  expect rows(tab)[1] == "B 16 40.6–51.6, 84.6–95.6, 128.6–139.6 Dip in indigo"
+  press(tab, mirror)
+  expect tab.texts(css(".chart, .sheet")) == sheet
+}
+
+test "folding is undone, saved and shared with the design, and an old link isn't folded" {
+  set_time_limit(240s)
+  (flat, folded) = ("31 bundles · 1,436 ties", "31 bundles · 733 ties")
+  tab = open_design(Preset.sumba.design())
+  order = tab.texts(css(".handfuls li"))
+  press(tab, "Mirror & size")
+  press(tab, fold)
+  expect plan_size(tab) == folded and tab.texts(css(".handfuls li")) == order
+  press(tab, "Undo")
+  expect plan_size(tab) == flat and not tab.is_checked(fold)
+  press(tab, "Redo")
+  tab.reload()
+  wait(100ms)
+  expect plan_size(tab) == folded and saved_design(tab) == folded_horns()
+
+  press(tab, "Copy link")
+  other = open_tab("/#{tab.copied()?.cut('#').1 else ""}", browser: "other")
+  wait(100ms)
+  expect plan_size(other) == folded
+  other.visit("/#design={codec.base64(old_horns)}")
+  press(other, "Open it")
+  expect plan_size(other) == flat
+}
+
+test "the search for an order of baths counts the folded ties that it saves" {
+  set_time_limit(240s)
+  flat = Design { ..Preset.sumba.design(), baths: [:walnut, :madder, :indigo] }
+  expect flat.plan().bindings.sum(it => it.ties.count(tie => tie.along.from < 78)) == 889
+  tab = open_design(Design { ..flat, folds_bundles: true })
+  expect plan_size(tab) == "31 bundles · 889 ties"
+  press(tab, "Dye baths")
+  press(tab, "Find the order with fewest ties")
+  expect plan_size(tab) == "31 bundles · 733 ties" and tab.is_visible("This order saves 156 ties.")
 }

@@ -33,6 +33,16 @@ pub view WarpPanel() {
       />
       "The bottom half reflects the top"
     </label>
+    <label>
+      <input
+        type="checkbox"
+        role="switch"
+        disabled={not studio.pattern.mirrors_ends}
+        checked={studio.design.folds_bundles}
+        on.change={studio.change(it => it.folds_bundles = checked)}
+      />
+      "Fold the bundles to tie them"
+    </label>
   </section>
   <section>
     <h3>"Size"</h3>
