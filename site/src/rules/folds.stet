@@ -37,7 +37,9 @@ pub fn laid_flat(places: [Span], length: Size, is_folded: Bool) -> List<Span> {
 
   if not is_folded { return places }
   var flat = List<Span>()
-  for place in places {
+  for done, place in places {
+    invariant is_laid_flat(flat, places[..done], length, true)
+
     reflection = Span { from: length - place.to, to: length - place.from }
     if place.to < reflection.from {
       flat.extend([place, reflection])
@@ -53,7 +55,6 @@ pub fn laid_flat(places: [Span], length: Size, is_folded: Bool) -> List<Span> {
 pub spec fn is_laid_flat(flat: [Span], places: [Span], length: Size, is_folded: Bool) -> Bool {
   if not is_folded { return flat == places }
   every cm: Int {
-    flat.count(place => place.has(cm))
-      == places.count(place => place.has(tied_with(cm, length, true)))
+    flat.count(place => place.has(cm)) == places.count(place => place.has(min(cm, length - 1 - cm)))
   }
 }

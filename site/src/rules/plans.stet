@@ -90,6 +90,10 @@ pub fn plan_for(warp: [Thread], baths: Baths, is_folded: Bool = false) -> Plan {
     prove warp[bundle.threads[0]] == bundle.colors
   }
 
+  prove every bundle in bundles { not is_folded or can_fold(bundle.colors) } by {
+    prove warp[bundle.threads[0]] == bundle.colors
+  }
+
   Plan { baths, is_folded, bundles, bindings, flagged }
 }
 

@@ -78,6 +78,21 @@ pub fn Tape.fold(self) -> Int {
   (@stretched(@length) + 10) / 20 + 10 * @winding.fringe
 }
 
+// A tie that begins or ends at this centimeter does so on the lower layer too. That's within 1.5 mm
+// of the exact place of its reflection, and within half of one if the fold needed no rounding.
+pub proof fn the_lower_layer_follows_the_cloth(tape: Tape, cm: Size) {
+  require cm <= tape.length
+
+  spec exact = 100 * tape.winding.fringe + (100 + tape.winding.take_up) * (tape.length - cm)
+  spec error = 10 * (2 * tape.fold() - tape.place(cm)) - exact
+  claim -15 < error < 15
+  claim if (100 + tape.winding.take_up) * tape.length % 20 == 0 { -5 <= error <= 5 }
+
+  // A tie at the mark wraps the bottom fringe's tip, to a millimeter, and has yarn under it there.
+  claim -1 <= 2 * tape.fold() - tape.tip() <= 1
+  claim 10 * tape.mark() + 2 * tape.fold() <= 10 * tape.cut_length()
+}
+
 // How far down from the mark the ties are measured.
 pub fn Tape.reach(self) -> Int {
   if @is_folded { @fold() } else { @tip() }
