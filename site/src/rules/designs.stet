@@ -48,3 +48,11 @@ pub proof fn slippage_leaves_the_plan_alone(design: Design, slip: Slip, slip_see
 pub proof fn winding_leaves_the_plan_alone(design: Design, winding: Winding) {
   claim Design { ..design, winding }.plan() == design.plan()
 }
+
+pub proof fn folding_needs_the_mirror(design: Design, folds_bundles: Bool) {
+  require not design.pattern.mirrors_ends
+
+  spec switched = Design { ..design, folds_bundles }
+  claim switched.tape() == design.tape()
+  claim if (switched.plan(), design.plan()) returns (one, other) { one == other }
+}

@@ -58,6 +58,12 @@ pub fn plan_for(warp: [Thread], baths: Baths, is_folded: Bool = false) -> Plan {
     result.bindings.sum(binding => binding.ties.size) == count
   }
 
+  claim if options_for(baths) returns choices {
+    every at, bundle in result.bundles {
+      result.bindings[at].ties.size == choices.fewest_ties(top_layer(bundle.colors, is_folded))
+    }
+  }
+
   // Following the plan gives every centimeter its planned color, unless that color is flagged.
   claim every at, bundle in result.bundles {
     every cm, color in bundle.colors {
@@ -262,4 +268,29 @@ pub fn Plan.threading(self) -> List<Int> {
   }
 
   sources
+}
+
+// Folding changes neither the bundles nor the order on the loom, and never adds a tie. Nothing
+// calls this, which is here for its claim.
+pub fn folding_only_saves_ties(warp: [Thread], baths: Baths) -> Bool {
+  proved require every thread in warp { can_fold(thread) }
+  claim result
+
+  (flat, folded) = (plan_for(warp, baths), plan_for(warp, baths, is_folded: true))
+  options = options_for(baths)
+  for at, bundle in flat.bundles {
+    invariant folded.bindings[..at].sum(binding => binding.ties.size)
+      <= flat.bindings[..at].sum(binding => binding.ties.size)
+
+    prove warp[bundle.threads[0]] == bundle.colors
+    if not options.top_is_no_harder(bundle.colors, layer_length(bundle.colors.size, true)) {
+      return false
+    }
+
+    if folded.bindings[at].ties.size > flat.bindings[at].ties.size { return false }
+  }
+
+  folded.bundles == flat.bundles
+    and folded.threading() == flat.threading()
+    and folded.tie_count() <= flat.tie_count()
 }

@@ -85,6 +85,14 @@ pub spec fn ties_down_to(end: Int, tied: [List<Span>]) -> Int {
   ties_down_to(end - 1, tied) + ties_begun(tied[end - 2], tied[end - 1])
 }
 
+// Those ties don't depend on what's below them, and going further down can only add more.
+pub proof fn ties_only_mount_up(tied: [List<Span>], top: Size, end: Size) {
+  require top <= tied.size and end <= tied.size
+  claim ties_down_to(min(top, end), tied[..top]) <= ties_down_to(end, tied)
+
+  if end > 0 { ties_only_mount_up(tied, top, end - 1) }
+}
+
 // A bundle that sits out a bath is left as it is, rather than wrapped from end to end.
 fn when_covered(route: [Bool], is_dipped: [Bool]) -> List<Bool> {
   require route.size == is_dipped.size
