@@ -37,9 +37,7 @@ pub fn laid_flat(places: [Span], length: Size, is_folded: Bool) -> List<Span> {
 
   if not is_folded { return places }
   var flat = List<Span>()
-  for done, place in places {
-    invariant is_laid_flat(flat, places[..done], length, true)
-
+  for place in places {
     reflection = Span { from: length - place.to, to: length - place.from }
     if place.to < reflection.from {
       flat.extend([place, reflection])

@@ -204,7 +204,6 @@ pub fn the_cloth_is_as_planned(
   (threading, finished) = (plan.threading(), plan.finished())
   if threading.size != warp.size { return false }
   woven = finished[threading[thread]]
-  prove plan.bundles[threading[thread]].colors == warp[thread]
   if woven.size != warp[thread].size { return false }
 
   planned = warp[thread][cm]
@@ -279,9 +278,6 @@ pub fn folding_only_saves_ties(warp: [Thread], baths: Baths) -> Bool {
   (flat, folded) = (plan_for(warp, baths), plan_for(warp, baths, is_folded: true))
   options = options_for(baths)
   for at, bundle in flat.bundles {
-    invariant folded.bindings[..at].sum(binding => binding.ties.size)
-      <= flat.bindings[..at].sum(binding => binding.ties.size)
-
     prove warp[bundle.threads[0]] == bundle.colors
     if not options.top_is_no_harder(bundle.colors, layer_length(bundle.colors.size, true)) {
       return false

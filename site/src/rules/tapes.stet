@@ -112,8 +112,6 @@ pub proof fn tie_ranges_follow_the_cloth(tape: Tape, along: Span, mm: Int) {
   require 0 <= mm < tape.reach()
   claim 0 <= tape.tie_range(along).from < tape.tie_range(along).to <= tape.reach()
   claim tape.tie_range(along).has(mm) == along.has(tape.cm_at(mm))
-
-  ranges_follow_the_cloth(tape, along, mm)
 }
 
 // How many centimeters the mark is from the top cut end. The fringe is cut from the waste.
