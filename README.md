@@ -18,8 +18,8 @@ half would need a fold such as 21.935 cm, which no tape measure shows.
 
 1. Pick a cloth from **Start from**, or change the one that's open.
 2. Under **Motifs**, give each stripe a motif and its colors, or draw your own. Put the **Dye baths**
-   in order, and choose the **Mirror & size**, which also has the take-up, fringe, loom waste and
-   yarn. The slider under the cloth sets how far threads slip.
+   in order, and choose the **Mirror & size**, which also has the folding, take-up, fringe, loom
+   waste and yarn. The slider under the cloth sets how far threads slip.
 3. Go through the **binding chart** a bath at a time. It shows every bundle from tip to tip as it
    comes out of that bath, between its letter and its count of threads. On narrow lanes, names of
    two letters take turns in two rows. Point at a tie for its measurements, and to see its threads
@@ -34,8 +34,8 @@ link replaces your own design, and says so if the saved one can't be read.
 Mirroring around the last stripe reflects that stripe's left half and drops its right, which keeps
 the cloth symmetric. If the stripe is lopsided, the page warns you.
 
-You can draw with a pointer, or with the arrow keys, Space and Shift. A drawing isn't saved until you
-use it, so the page asks before it's discarded or left, but a crash would lose it.
+You can draw with a pointer, or with the arrow keys, Space and Shift. A drawing isn't saved until
+you use it, so the page asks before it's discarded or left, but a crash would lose it.
 
 ## Measuring, winding and weighing
 
@@ -71,19 +71,19 @@ setting. It's saved, shared and undone with the design, and is off in the preset
 and links.
 
 - **The fold** is at the middle of the cloth, measured and rounded like any other place. On a cloth
-  of odd length, that's halfway through a centimeter. With more waste at one end, it isn't the middle
-  of the cut thread, so the advice says to measure it, and not to match the cut ends.
-- **The lists** have only the ties from the mark down to the fold, and one that reaches the fold ends
-  there. The weights count both layers under a tie as covered.
-- **Every count of ties** counts each wrapping once. So does the choice of each bundle's baths, and
-  the search for an order of baths, which may both come out differently once the bundles are folded.
-- **The chart** shows each bundle unfolded, with a line at the fold. Pointing at a tie on either side
-  of that line gives its range in the list.
-- Folding changes neither the bundles nor the order on the loom, and never adds a tie.
+  of odd length, that's halfway through a centimeter. With more waste at one end, it isn't the
+  middle of the cut thread, so the advice says to measure it, since the cut ends may not meet.
+- **The lists** have only the ties from the mark down to the fold, and one that reaches the fold
+  ends there. The weights count both layers under a tie as covered.
+- **Every count of ties** counts each wrapping once. So do the search for an order of baths and,
+  where a dye has several baths, each bundle's choice of them. Folding can change either answer.
+- **The chart** shows each bundle unfolded, with a line at the fold. Pointing at a tie on either
+  side of that line gives its range in the list.
 
 ## The rules that it keeps
 
-Each of these is proved, for calls that return. The words in italics say where a proof stops.
+Each of these is proved, for calls that return. The words in italics say where a proof stops. The
+rules hold for folded bundles too, where a tie is one wrapping around both layers.
 
 - A warp has its stripes' threads in order, each at full length. Mirroring keeps the left or the top
   half, and reflects it, so the rest of a lopsided middle stripe is lost. From side to side it
@@ -110,12 +110,19 @@ Each of these is proved, for calls that return. The words in italics say where a
   of the cloth, and each fringe with the centimeter at its end. So every change of color is within
   half a millimeter of its exact stretched place, and each fringe has its thread's end color. With
   no take-up and no fringe, the ranges are the cloth's own centimeters. *Writing millimeters as
-  centimeters is only tested.*
+  centimeters is only tested.* On a folded bundle, this rule goes as far as the fold, and the next
+  one takes over.
+- The fold is within half a millimeter of the cloth's exact middle, and no listed range goes past
+  it. Below it, a change of color is within 1.5 mm of its exact place, or half a millimeter if the
+  fold needed no rounding. The bottom tip comes to within a millimeter of the mark.
+- Folding changes neither the bundles nor the order on the loom, and never adds a tie to any bundle.
+  With the ends not mirrored, the switch changes neither the plan nor how it's measured.
 - The cut length and the mark are as given above. Both tips are on the yarn, and the loom has at
   least its waste at each end. *The warning is only tested.*
 - Each bundle's meters, the warp's meters and grams, and each bath's two weights are their exact
-  sums, rounded up. Bare yarn is every millimeter that's in no range tied during that bath, and
-  never weighs more than goes in. A bath has no weights just when no bundle goes into it.
+  sums, rounded up. Bare yarn is every millimeter that's in no range tied during that bath, nor
+  folded under one, and never weighs more than goes in. A bath has no weights just when no bundle
+  goes into it.
 - The five settings change no bundle, dip or count of ties.
 - The order on the loom takes each thread once, from its own bundle, and uses up every bundle.
 - Dyed and laid in that order, the threads have their planned colors everywhere but where those are
@@ -125,20 +132,21 @@ Each of these is proved, for calls that return. The words in italics say where a
   was allowed. *Each color's shade on the screen, the blending within 3 mm of another color, and
   that threads do slip, both up and down, are only tested.*
 - A lane of the chart holds its own bundle's letter, count of threads and colors so far, every tie
-  to make, leave or undo, and a mark on just the flagged centimeters. *Placing and painting those,
-  through the fringes and level with the cloth, and the ruler, are only tested.*
+  to make, leave or undo, on both sides of any fold, and a mark on just the flagged centimeters.
+  *Placing and painting those, through the fringes and level with the cloth, the ruler, the fold's
+  line, and what pointing says are only tested.*
 - Slippage changes neither the plan, nor what the lanes hold, nor any length or weight.
 - The search for an order of baths keeps the same baths, and the page's plan for no other order of
   them has fewer ties. It leaves the present order unless another is better.
 
-No proof covers the views or the canvases, or that they pass these rules the right values. Page tests
-read them back:
+No proof covers the views or the canvases, or that they pass these rules the right values. Page
+tests read them back:
 
 - **The chart,** for ties, colors, fading and flags, on every lane at every step. They read each
   centimeter of a small design, every third of the first design, and a few down each lane of one
   with 104 bundles. With take-up and a fringe, they read every second one of a small design, from
-  tip to tip. On two designs, pixels down every lane must stay just the same as the slippage
-  changes.
+  tip to tip, both flat and folded. On two designs, pixels down every lane must stay just the same
+  as the slippage changes.
 - **Its lettering,** on the first design: each lane's letter and count of threads, and every tenth
   centimeter on the ruler. Every character is read by its shape, as DejaVu Sans or Liberation Sans
   draws it. The space between names is measured there too, and for a few of 104, on screen and on
@@ -149,16 +157,18 @@ read them back:
   the loom. On a phone, for their length, and that every range is in view with no sideways
   scrolling.
 - **The winding and the weights,** for every figure of a fringed design, on screen and on paper.
+- **Folding,** for the switch, the fold's place, line and advice, the counts of ties, a bundle's
+  row, the weights, and pointing on each side of the fold.
 - **The printout,** for its notice of flagged colors, its cloth, charts and lists, the step that
   each of those names, and the order on the loom. No test sees how it falls on sheets of paper.
 
 These are only tested too: the totals and summaries, the notice's advice on baths, drawing a motif,
 undo, saving, links, and asking before work is lost. Tests dye and weigh generated threads a
-millimeter at a time, by reading nothing but the sheet's words, and another compares the search with
-every order of generated baths.
-Others compare generated bundles with every choice of their baths, and pin the presets' lists.
-That half-dyed yarn always has a color in the table is tested for each recipe, and checked at run
-time. No test kills the browser, so for a crash they only check where the design is saved.
+millimeter at a time, flat and folded, by reading nothing but the sheet's words and the fold's
+place. Another compares the search with every order of generated baths. Others compare generated
+bundles with every choice of their baths, and pin the presets' lists. That half-dyed yarn always has
+a color in the table is tested for each recipe, and checked at run time. No test kills the browser,
+so for a crash they only check where the design is saved.
 
 ## What it assumes
 
@@ -175,6 +185,7 @@ time. No test kills the browser, so for a crash they only check where the design
   eight stripes before mirroring, and up to five baths.
 - Five baths are enough. The sixteen colors together need seven, so a cloth that needs six or seven
   stays flagged, and the notice says why once there are five.
+- No yarn is allowed for the turn at a fold, though a thick bundle will need a little.
 - Yarn beyond the fringe's tips isn't tied, so it takes every bath that its bundle goes into, as the
   tying advice says. The picture instead carries each thread's end color into the gap that a slipped
   thread leaves, and into the short tassels that it draws on a cloth with no fringe.
@@ -185,7 +196,8 @@ In site/src, rules/ has the plain functions and their claims, pictures/ paints t
 views/ has the markup. The files beside those hold the page's state. saved/ records the layout of a
 saved design. In rules/, choices.stet picks each bundle's baths, with courses.stet and borders.stet.
 A plan is in centimeters of the woven cloth, and tapes.stet measures those onto the yarn, for the
-lists, the chart and the weights alike.
+lists, the chart and the weights alike. A folded plan has ties for just the top layer, and
+folds.stet says which yarn lies under that.
 
 The page uses Stet's look, icons, data_table, sortable, zoomable, undo, tabs, menus, dialog, toasts,
 tooltips and shortcuts. It leaves out panes, since the cloth and the chart share one grid to keep
