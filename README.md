@@ -82,65 +82,86 @@ and links.
 
 ## The rules that it keeps
 
-Each of these is proved, for calls that return. The words in italics say where a proof stops. The
-rules hold for folded bundles too, where a tie is one wrapping around both layers.
+These rules are proved for every design, folded or not, though no proof rules out the page stopping
+with an error. *Words in italics say what's only tested.*
 
-- A warp has its stripes' threads in order, each at full length. Mirroring keeps the left or the top
-  half, and reflects it, so the rest of a lopsided middle stripe is lost. From side to side it
-  doubles the count of threads, less the last stripe's if that's the middle. *Reading a motif's
-  cells, which row falls on which centimeter, and the warning of a lost half are only tested.*
+The proofs are about the calculations. *Handing your design to them, and turning their answers into
+the words, numbers and pictures that you see, are only tested.* That includes writing each measured
+range into the lists, from the top down and in centimeters, and lettering the bundles.
+
+**Threads and bundles**
+
+- The warp has its stripes' threads in order, each at full length. *Reading a motif's cells, and
+  which row falls on which centimeter, are only tested.*
+- Mirroring keeps the left or the top half, and reflects it. From side to side, it doubles the count
+  of threads, but counts a middle stripe once. So a lopsided middle stripe loses its right half.
+  *The warning about that is only tested.*
 - Every thread belongs to exactly one bundle.
 - Threads share a bundle only if their planned colors match all along. No bundle is empty, and no
   two are alike.
+- The order on the loom takes each thread once, from its own bundle, and uses up every bundle.
+
+**Colors and ties**
+
 - A color is flagged just when the warp has it and the baths lack part of its recipe. No way of
   tying could make such a color.
-- With the plan's ties and dips, every centimeter whose color isn't flagged gets exactly the dyes of
-  its recipe. A flagged one gets as much of its recipe as the baths have, and nothing else.
-- Every tie is within its bundle, none lies on top of another, and all are off by the end. *That
-  two ties are never made where one would do is only tested.*
-- Where a dye has several baths, a color takes the same ones all along a bundle, and no other choice
-  of them would give that bundle fewer ties. Among equals it has the fewest dips, and then the
-  earliest. Bundles may choose differently from each other. *How dips are ranked is only tested. So
-  is what follows from the rule: when no color is flagged, adding a bath anywhere never adds a tie.*
-- A step has a row for every bundle, with just the ties to put on and take off then, and whether to
-  dip it. Someone who follows those lists has the plan's ties on in each bath, and is never told to
-  untie bare yarn. *Writing the places as text from the top down, and lettering the bundles, are
-  only tested.*
-- Measured on the yarn, those lists tie and untie each millimeter just when they do its centimeter
-  of the cloth, and each fringe with the centimeter at its end. So every change of color is within
-  half a millimeter of its exact stretched place, and each fringe has its thread's end color. With
-  no take-up and no fringe, the ranges are the cloth's own centimeters. *Writing millimeters as
-  centimeters is only tested.* On a folded bundle, this rule goes as far as the fold, and the next
-  one takes over.
-- The fold is within half a millimeter of the cloth's exact middle, and no listed range goes past
-  it. Below it, a change of color is within 1.5 mm of its exact place, or half a millimeter if the
-  fold needed no rounding. The bottom tip comes to within a millimeter of the mark.
+- Tied, dyed and laid on the loom as planned, every centimeter of every thread has its planned
+  color, unless that's flagged. A flagged one gets as much of its recipe as the baths have, and
+  nothing else, which is the color that the notice names.
+- Every tie is within its bundle, none lies on top of another, and all are off by the end.
+- Each step has a row for every bundle, with just the ties to put on and take off then, and whether
+  to dip it. Someone who follows the rows has the right ties on in each bath, and is never told to
+  untie bare yarn.
+
+**Fewest ties**
+
+The plan leaves a tie on for as long as its yarn must stay covered. "Fewest" is for that way of
+tying. Wrapping neighboring ties as one, and redoing them between baths, can take fewer. *That
+neighbors which go on and come off together are listed as one tie is only tested.*
+
+- Where a dye has several baths, a color takes the same ones all along a bundle, and no other such
+  choice gives that bundle fewer ties. Bundles may choose differently from each other. *That it then
+  prefers fewer dips, and then earlier ones, is only tested. So is that adding a bath never adds a
+  tie when no color is flagged.*
+- The search for an order of baths keeps the same baths, and no other order of them has fewer ties.
+  It leaves the present order unless another is better.
+
+**Measuring and weighing**
+
+- Every change of color is measured to within half a millimeter of its exact place on the yarn,
+  take-up included. Each fringe has its thread's end color. With no take-up and no fringe, the
+  measurements are the cloth's own centimeters. Below a fold, see the next rule.
+- The fold is within half a millimeter of the cloth's exact middle, and no tie's range goes past it.
+  Below it, a change of color is within 1.5 mm of its exact place, or half a millimeter if the fold
+  needed no rounding. The bottom tip comes to within a millimeter of the mark. All this takes the
+  turn to use no yarn.
+- The cut length and the mark are as given above. Both tips are on the yarn, and the loom has at
+  least its waste at each end. *The warning that nothing is allowed for the loom is only tested.*
+- Each bundle's meters, the warp's meters and grams, and each bath's two weights are their exact
+  sums, rounded up. The bare weight is of all the yarn that no tie covers in that bath, on either
+  layer, and is never more than goes in. A bath has no weights just when no bundle goes into it.
+
+**What a setting leaves alone**
+
+- Slippage changes neither the plan, nor what the chart holds, nor any length or weight.
+- Take-up, fringe, loom waste and yarn change no bundle, dip or count of ties.
 - Folding changes neither the bundles nor the order on the loom, and never adds a tie to any bundle.
   With the ends not mirrored, the switch changes neither the plan nor how it's measured.
-- The cut length and the mark are as given above. Both tips are on the yarn, and the loom has at
-  least its waste at each end. *The warning is only tested.*
-- Each bundle's meters, the warp's meters and grams, and each bath's two weights are their exact
-  sums, rounded up. Bare yarn is every millimeter that's in no range tied during that bath, nor
-  folded under one, and never weighs more than goes in. A bath has no weights just when no bundle
-  goes into it.
-- The five settings change no bundle, dip or count of ties.
-- The order on the loom takes each thread once, from its own bundle, and uses up every bundle.
-- Dyed and laid in that order, the threads have their planned colors everywhere but where those are
-  flagged. There they have the color that the notice names.
-- In the picture of the yarn, each thread shows its own bundle's colors, moved by its own slip and
-  darkened by at most a sixteenth. Its fringes carry on its end colors. No thread slips further than
-  was allowed. *Each color's shade on the screen, the blending within 3 mm of another color, and
-  that threads do slip, both up and down, are only tested.*
-- A lane of the chart holds its own bundle's letter, count of threads and colors so far, every tie
-  to make, leave or undo, on both sides of any fold, and a mark on just the flagged centimeters.
-  *Placing and painting those, through the fringes and level with the cloth, the ruler, the fold's
-  line, and what pointing says are only tested.*
-- Slippage changes neither the plan, nor what the lanes hold, nor any length or weight.
-- The search for an order of baths keeps the same baths, and the page's plan for no other order of
-  them has fewer ties. It leaves the present order unless another is better.
 
-No proof covers the views or the canvases, or that they pass these rules the right values. Page
-tests read them back:
+**The pictures**
+
+- The cloth is painted from an image of its threads. In that image, each thread has its own bundle's
+  colors, moved by its own slip and darkened by at most a sixteenth, and its fringes carry on its
+  end colors. No thread slips further than was allowed. *Each color's shade, the blending within
+  3 mm of another color, and that threads do slip, both up and down, are only tested.*
+- A lane of the chart holds its own bundle's letter, count of threads and colors so far. It has
+  every tie to make, leave or undo, on both sides of any fold, and marks just the flagged
+  centimeters. *Placing those on the chart and level with the cloth, the ruler, the fold's line, and
+  what pointing says are only tested.*
+
+## What's tested
+
+Page tests read back what the page shows:
 
 - **The chart,** for ties, colors, fading and flags, on every lane at every step. They read each
   centimeter of a small design, every third of the first design, and a few down each lane of one
