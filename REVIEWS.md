@@ -58,3 +58,59 @@ All of it was on the built page, in headless Chromium.
 - **Should a folded bundle get yarn for its turn?** None is allowed, however thick it is, so whatever
   the turn takes would shift the lower layer's colors. README.md says that none is allowed, but the
   sheet doesn't. I couldn't try this on yarn.
+
+## 2027-01-08, of 7b89b51
+
+A second look at the same code, where the first didn't go. I found three more small bugs, and
+another way into the first review's bug 1. None of the three loses work or changes the plan.
+
+### What I tried
+
+All of it was on the built page, in headless Chromium. Touch and high contrast were emulated.
+
+- 27 sessions of 150 random clicks, drags and keys, with Ctrl+Z in the middle of some drags. None
+  gave an error. Each ended with the same lists, charts and cloth as a fresh page of its design, and
+  undoing and then redoing everything gave back the first design and the last.
+- Storage that's full, blocked or unreadable, each of which gets a notice. A tab that's frozen, or
+  left and then reached by Back, while another tab changes the design. 300 changes, all undone.
+- Links that arrive during a question or a drawing, or that have lost or escaped their `=`.
+- Swiping on a phone, drawing with two fingers or off the grid's edge, pointing at a scrolled chart,
+  five baths in windows from 320 to 1,280 pixels wide, dark mode, and high contrast.
+- PDFs made without the page's button: in dark mode, in landscape, on A5, and with a dialog open.
+
+### Bugs, worst first
+
+1. **In high contrast, the colors can't be seen, nor in a dark theme the chart's lettering.**
+   - Input: open the page with `forced-colors: active`, which Windows' contrast themes turn on.
+   - Right answer: the sixteen colors show, as the motifs and the cloth still do, and the chart's
+     letters and numbers can be read. Picking colors and reading the chart are what the page is for.
+   - What it did: in a light theme or a dark one, every color but the chosen one is an empty ring.
+     The chosen stripe's name, the chosen part's name and the legend's keys for "Tie now" and "Leave
+     tied" vanish. In a dark theme, the chart's letters, ruler and counts are near black on black.
+2. **Pointing at a tie cuts off the bath that it stays on for.**
+   - Input: Sumba horns in a window of 1,024 × 768. Choose "2. Walnut" on the chart, and point at
+     U's tie at 148 cm.
+   - Right answer: "Bundle U, 24 threads. Leave 145–151 cm tied until after bath 3." It's all there
+     in a wider window.
+   - What it did: the line runs off the chart's edge at "until after b", and can't be scrolled. With
+     10% take-up, the bath's number is also lost at 1,100 × 768, and on a tablet of 768 × 1,024.
+3. **A link is dropped without a word while a preset's question is open.**
+   - Input: remove stripe 1, and pick Sumba horns from "Start from". Leave its question unanswered,
+     and go to a link to A first scarf in the same tab.
+   - Right answer: the page asks "Open the design in this link?", as it does when the open question
+     is about another link.
+   - What it did: the question closed, no other came, and the link went from the address bar. The
+     weaver's own design stayed, with no notice.
+
+**The first review's bug 1 needs no second tab.** In Bukhara garden as it comes, choose stripe 2,
+press Draw, and paint a cell. Go to a link to Sumba horns in the same tab, which opens behind the
+drawing. "Use this motif" then turns its plain band of 12 threads into the pomegranate, unasked.
+
+### For the owner to decide
+
+- **Should scrolling on a phone be able to move a slider?** At 390 × 800, under Mirror & size, swipe
+  straight up from a spot near the right end of Length. The page scrolls, and Bukhara garden goes
+  from 108 cm and 712 ties to 203 cm and 1,312, which is saved. Take-up and Slippage do the same. So
+  does a bare slider in Chromium, which is why I don't call it a bug. But the sliders lie on the way
+  down to the lists, so someone who's halfway through tying could change every measurement without
+  noticing, and Undo ends at a reload. It's worth trying on a real phone.
