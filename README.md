@@ -31,6 +31,9 @@ One design is kept in your browser, even through a crash, and **Copy link** shar
 a change, but Undo ends at a reload or at another tab's change. The page asks before a preset or a
 link replaces your own design, and says so if the saved one can't be read.
 
+Scrolling never changes the design, even if the swipe starts on a slider. A finger sets a slider by
+dragging sideways, or by a tap while the page is still. A drag that's interrupted is taken back.
+
 Mirroring around the last stripe reflects that stripe's left half and drops its right, which keeps
 the cloth symmetric. If the stripe is lopsided, the page warns you.
 

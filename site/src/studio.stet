@@ -75,6 +75,11 @@ pub fn settle() {
   if @before_adjusting.take() is some(before) and before != @design { @history.record(before) }
 }
 
+// Takes back the changes that haven't been settled, and leaves Undo and Redo as they were.
+pub fn abandon() {
+  if @before_adjusting.take() is some(before) { @saved.set(before) }
+}
+
 pub fn undo_change() {
   settle()
   var restored = copy @design
