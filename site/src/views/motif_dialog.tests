@@ -1,8 +1,10 @@
+import codec
 import json
 import test_tabs { BrowserTab, css, wait }
 import ../looking {
   across_the_middle, cloth_color, nearest_color, open_design, open_studio, press, saved_design,
 }
+import ../rules/designs { Design }
 import ../rules/motifs { Motif }
 import ../rules/presets { Preset }
 
@@ -140,6 +142,40 @@ test "whatever another tab does to the stripes, a drawing goes to its own, or el
   press(tab, "Use this motif")
   press(tab, "Put it on stripe {ids.size}")
   expect stripes_drawn_on(tab) == [ids[ids.size - 1]]
+}
+
+const another_stripe = "Put this drawing on another stripe?"
+
+// Paints a cell of a drawing for the first design's stripe 2.
+fn draw_on_the_pomegranate() -> BrowserTab {
+  tab = open_studio()
+  press(tab, "Stripe 2: Pomegranate")
+  press(tab, "Draw your own")
+  tab.press_in(css("#draft"), "space")
+  tab
+}
+
+fn save_in_another_tab(tab: BrowserTab, design: Design) {
+  tab.store(:unsent, "design", json.encode(design))
+  wait(100ms)
+}
+
+test "a drawing doesn't go onto another design's stripe unasked, however that was opened" {
+  set_time_limit(240s)
+  (tab, horns) = (draw_on_the_pomegranate(), Preset.sumba.design())
+  if each(false, true) {
+    tab.visit("/#design={codec.base64(json.encode(horns))}")
+    wait(100ms)
+  } else {
+    save_in_another_tab(tab, horns)
+  }
+
+  press(tab, "Use this motif")
+  expect tab.is_visible(another_stripe)
+  press(tab, "Keep drawing")
+  expect tab.texts(css(".cursor")) == ["Column 1, row 1: Outline"] and tab.is_enabled("Take back")
+  expect saved_design(tab) == horns and tab.texts(css(".row-name"))[1] == "Plain 12 threads"
+  expect tab.texts(css("#plan-size")) == ["31 bundles · 1,436 ties"]
 }
 
 test "Tab reaches the grid, and Space paints a cell of it" {
