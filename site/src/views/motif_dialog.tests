@@ -7,6 +7,7 @@ import ../looking {
 import ../rules/designs { Design }
 import ../rules/motifs { Motif }
 import ../rules/presets { Preset }
+import ../rules/stripes { Stripe }
 
 with test_tabs
 
@@ -176,6 +177,89 @@ test "a drawing doesn't go onto another design's stripe unasked, however that wa
   expect tab.texts(css(".cursor")) == ["Column 1, row 1: Outline"] and tab.is_enabled("Take back")
   expect saved_design(tab) == horns and tab.texts(css(".row-name"))[1] == "Plain 12 threads"
   expect tab.texts(css("#plan-size")) == ["31 bundles · 1,436 ties"]
+}
+
+// The first design's pomegranate, with each thing about it changed in turn.
+fn changed_pomegranates() -> List<Stripe> {
+  stripe = Preset.bukhara.design().pattern.stripes[1]
+  var recolored = stripe
+  recolored.colors.accent = :blue
+  [
+    recolored,
+    Stripe { ..stripe, motif: :beads },
+    Stripe { ..stripe, threads_per_cell: 6 },
+    Stripe { ..stripe, cm_per_cell: 2 },
+    Stripe { ..stripe, is_dropped: false },
+    Stripe { ..stripe, is_flipped: true },
+    Stripe { ..stripe, drawing: Tile(["#.", ".#"]) },
+  ]
+}
+
+fn with_stripe_2(stripe: Stripe) -> Design {
+  var design = Preset.bukhara.design()
+  design.pattern.stripes[1] = stripe
+  design
+}
+
+test "the page asks, and says why, whatever has changed about the stripe or taken its place" {
+  set_time_limit(480s)
+  tab = draw_on_the_pomegranate()
+  others = Preset.all.filter(preset => preset != :bukhara).map(preset => preset.design())
+  for design in changed_pomegranates().map(with_stripe_2) + others {
+    save_in_another_tab(tab, design)
+    press(tab, "Use this motif")
+    expect saved_design(tab) == design and tab.is_visible(another_stripe)
+    expect tab.is_visible("The one that you drew it for has been changed or replaced.")
+    press(tab, "Keep drawing")
+  }
+
+  var design = Preset.bukhara.design()
+  _ = design.pattern.stripes.remove(1)
+  save_in_another_tab(tab, design)
+  press(tab, "Use this motif")
+  expect tab.is_visible("The one that you drew it for has been removed.")
+}
+
+type Meanwhile = slippage | moved | neighbor_recolored | removed_and_restored
+
+test "a stripe that's as it was takes the drawing with no question, wherever it is now" {
+  set_time_limit(480s)
+  tab = draw_on_the_pomegranate()
+  var design = Preset.bukhara.design()
+  match each(Meanwhile.all) {
+    :slippage => design.slip = 3
+    :moved => design.pattern.stripes.swap(1, 3)
+    :neighbor_recolored => design.pattern.stripes[2].colors.ground = :red
+    :removed_and_restored => {
+      pomegranate = design.pattern.stripes.remove(1)
+      save_in_another_tab(tab, design)
+      design.pattern.stripes.insert(1, pomegranate)
+    }
+  }
+
+  save_in_another_tab(tab, design)
+  expect nearest_color(tab.color_at(css("#draft"), 2.0, 2.0)) == :plum
+  press(tab, "Use this motif")
+  expect stripes_drawn_on(tab) == [1] and tab.count(css("#draft")) == 0
+}
+
+test "agreeing to a stripe covers just that one, even if the design changes under the question" {
+  set_time_limit(480s)
+  (tab, horns) = (draw_on_the_pomegranate(), Preset.sumba.design())
+  save_in_another_tab(tab, horns)
+  press(tab, "Use this motif")
+  var moved = horns
+  moved.pattern.stripes.swap(0, 1)
+  last = each(moved, Preset.silk.design())
+  save_in_another_tab(tab, last)
+  press(tab, "Put it on stripe 2")
+  if last != moved {
+    expect saved_design(tab) == last and tab.is_visible(another_stripe)
+    wait(1s)
+    press(tab, "Put it on stripe 2")
+  }
+
+  expect stripes_drawn_on(tab) == [1] and tab.count(css("#draft")) == 0
 }
 
 test "Tab reaches the grid, and Space paints a cell of it" {
