@@ -40,6 +40,11 @@ the cloth symmetric. If the stripe is lopsided, the page warns you.
 You can draw with a pointer, or with the arrow keys, Space and Shift. A drawing isn't saved until
 you use it, so the page asks before it's discarded or left, but a crash would lose it.
 
+A drawing never goes onto a stripe that you didn't choose. If its stripe has gone or changed in any
+way since you pressed **Draw**, as it can by a link or in another tab, the page says so and asks
+"Put this drawing on another stripe?" It asks again if the stripe on offer changes before you
+answer. A stripe that has only moved, or has been put back just as it was, needs no question.
+
 ## Measuring, winding and weighing
 
 A design has five settings for its warp, all whole numbers: take-up (0 to 30%), fringe (0 to 30 cm
