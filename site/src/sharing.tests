@@ -1,5 +1,6 @@
 import codec
-import test_tabs { BrowserTab, open_tab, wait }
+import json
+import test_tabs { BrowserTab, css, open_tab, wait }
 import ./looking { open_design, open_studio, press, saved_design, slide }
 import ./rules/designs { Design }
 import ./rules/presets { Preset }
@@ -98,4 +99,28 @@ test "however another design is opened, the weaver's own is only replaced with t
   expect saved_design(tab) == offered
   press(tab, "Undo")
   expect saved_design(tab) == own
+}
+
+const link_question = "Open the design in this link?"
+
+fn follow_link(tab: BrowserTab, design: Design) {
+  tab.visit("/#design={codec.base64(json.encode(design))}")
+  wait(100ms)
+}
+
+fn has_ties(tab: BrowserTab, count: Int) -> Bool {
+  tab.texts(css("#plan-size"))[0].ends_with(" · {count} ties")
+}
+
+test "a link that's followed while a preset's question is open asks its own instead" {
+  set_time_limit(240s)
+  (answer, ties) = each(("Keep mine", 560), ("Open it", 78))
+  tab = open_studio()
+  press(tab, "Remove stripe 1")
+  _ = offer(tab, Preset.sumba)
+  expect tab.is_visible("Open the design “Sumba horns”?")
+  follow_link(tab, Preset.scarf.design())
+  expect tab.is_visible(link_question) and has_ties(tab, 560)
+  press(tab, answer)
+  expect has_ties(tab, ties) and tab.count(css("dialog")) == 0
 }
