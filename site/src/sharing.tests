@@ -124,3 +124,47 @@ test "a link that's followed while a preset's question is open asks its own inst
   press(tab, answer)
   expect has_ties(tab, ties) and tab.count(css("dialog")) == 0
 }
+
+type Question = preset | other_link | same_link | discarding | another_stripe
+
+// Leaves one of the page's questions unanswered, over the weaver's own design.
+fn raise(tab: BrowserTab, question: Question, linked: Design) {
+  match question {
+    :preset => _ = offer(tab, Preset.sumba)
+    :other_link => follow_link(tab, Preset.sumba.design())
+    :same_link => follow_link(tab, linked)
+    :discarding | :another_stripe => {
+      press(tab, "Draw your own")
+      press(tab, "Clear")
+      tab.store(:unsent, "design", json.encode(Design { ..Preset.silk.design(), sett: 7 }))
+      wait(100ms)
+      press(tab, if question == :discarding { "Cancel" } else { "Use this motif" })
+    }
+  }
+
+  expect tab.count(css("dialog.confirm")) == 1
+}
+
+test "whatever question is open, a link declines it, and then asks its own" {
+  set_time_limit(960s)
+  (question, linked) = (each(Question.all), Preset.scarf.design())
+  tab = open_design(lopsided())
+  raise(tab, question, linked)
+  own = saved_design(tab)
+  follow_link(tab, linked)
+  expect tab.is_visible(link_question) and saved_design(tab) == own
+  wait(1s)
+  press(tab, "Open it")
+  expect saved_design(tab) == linked and tab.count(css("dialog.confirm")) == 0
+  expect tab.count(css("#draft")) == Int(question is :discarding | :another_stripe)
+}
+
+test "Back declines a link's question, and doesn't ask it again" {
+  set_time_limit(120s)
+  tab = open_design(lopsided())
+  follow_link(tab, Preset.scarf.design())
+  expect tab.is_visible(link_question)
+  tab.back()
+  wait(1s)
+  expect not tab.is_visible(link_question) and saved_design(tab) == lopsided()
+}
