@@ -29,7 +29,8 @@ half would need a fold such as 21.935 cm, which no tape measure shows.
 
 One design is kept in your browser, even through a crash, and **Copy link** shares it. Ctrl+Z undoes
 a change, but Undo ends at a reload or at another tab's change. The page asks before a preset or a
-link replaces your own design, and says so if the saved one can't be read.
+link replaces your own design, and says so if the saved one can't be read. Following a link declines
+any question that's open, and the link is then opened or asked about as usual.
 
 Scrolling never changes the design, even if the swipe starts on a slider. A finger sets a slider by
 dragging sideways, or by a tap while the page is still. A drag that's interrupted is taken back.

@@ -22,10 +22,25 @@ pub action copy_link() {
 
 live fragment = router.fragment()
 
+// Following a link within the page counts as a move through the browser's history, as Back does,
+// and so declines any question that's open. That may be this very link's, with no change of
+// fragment.
+var moves = 0
+
+task count_moves {
+  loop {
+    await Window.wait_for(["popstate"])
+    @moves += 1
+  }
+}
+
 task open_link {
-  restart on @fragment
+  restart on @fragment, @moves
 
   code = @fragment.strip_prefix(marker) else return
+
+  // The move has to be over first, or it would decline the link's own question.
+  await sleep(0s)
   if design_in(code) is some(design) {
     await studio.open(design, "Open the design in this link?")
   } else {
