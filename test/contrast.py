@@ -1,5 +1,6 @@
 #!/usr/bin/env python3
 """Reads the screen's pixels in a light contrast theme, and in a dark one."""
+import itertools
 import re
 import sys
 
@@ -61,6 +62,16 @@ FIND = """selector => {
     }
   }
   return found
+}"""
+
+FRINGE_AND_FOLD = """async () => {
+  const fringe = document.querySelector("[aria-label=Fringe]")
+  fringe.value = 5
+  fringe.dispatchEvent(new Event("input", { bubbles: true }))
+  for (const toggle of document.querySelectorAll("[role=switch]")) {
+    await new Promise(requestAnimationFrame)
+    toggle.click()
+  }
 }"""
 
 
@@ -166,6 +177,56 @@ def check_the_first_screen(tab):
         expect_readable(screen, name, box)
 
 
+def check_every_lane(tab):
+    screen = Screen(tab)
+    letter, count, number = chart_boxes(screen)
+    for at in range(29):
+        expect_readable(screen, f"lane {at}'s letter", letter(at))
+        expect_readable(screen, f"lane {at}'s count", count(at))
+    for cm in range(0, 101, 10):
+        expect_readable(screen, f"the ruler's {cm}", number(cm))
+
+
+def check_all_that_shows(tab):
+    screen = Screen(tab)
+    for text in screen.find("text"):
+        expect_readable(screen, text["name"], text["box"])
+    expect_shades(screen, screen.find(".swatch"))
+
+    keys = screen.find(".legend li")
+    for key in keys:
+        expect(screen.contrast_in(key_box(key)) >= VISIBLE, f"{key['name']!r} has no key")
+    for one, other in itertools.combinations(keys, 2):
+        is_alike = screen.colors(key_box(one)) == screen.colors(key_box(other))
+        expect(not is_alike, f"{one['name']!r} and {other['name']!r} have the same key")
+
+    # What's chosen is filled with a color that stands out from the page, or else has a ring.
+    page = screen.middle([0, 0, 4, 4])
+    pictures = screen.find(":is(.motifs, .colors) [aria-pressed=true]")
+    for choice in screen.find("[aria-pressed=true], [aria-selected=true]"):
+        left, top, width, _ = choice["box"]
+        mark = screen.middle([left, top + (-3 if choice in pictures else 3), width, 0])
+        expect(contrast(page, mark) >= VISIBLE, f"{choice['name']!r} doesn't look chosen")
+
+
+def tour(tab):
+    """Goes to each panel and the drawing, and brings out every key of the legend."""
+    for label in ["Dye baths", "Remove bath 3", "Mirror & size"]:
+        tab.press(label)
+        check_all_that_shows(tab)
+    tab.run(FRINGE_AND_FOLD)
+    tab.wait_for("Fold at")
+    check_all_that_shows(tab)
+    for label in ["Motifs", "Draw your own"]:
+        tab.press(label)
+        check_all_that_shows(tab)
+
+    # The cloud's first two cells are both in its fill, so only the grid parts them.
+    screen = Screen(tab)
+    left, top, width, _ = screen.find("#draft")[0]["box"]
+    expect(len(screen.colors([left + width / 25 - 2, top + 4, 4, 1])) > 1, "the drawing has no grid")
+
+
 for theme in ["light", "dark"]:
     with serving_the_site() as site, new_profile() as profile, open_tab(profile) as tab:
         media = [("forced-colors", "active"), ("prefers-color-scheme", theme)]
@@ -175,5 +236,7 @@ for theme in ["light", "dark"]:
         tab.call("Page.navigate", url=site)
         tab.wait_for("712 ties")
         check_the_first_screen(tab)
+        check_every_lane(tab)
+        tour(tab)
 
-sys.exit("\n".join(faults) or None)
+sys.exit("\n".join(dict.fromkeys(faults)) or None)
