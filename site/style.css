@@ -226,6 +226,27 @@ main { display: grid; grid-template-columns: 19rem minmax(0, 1fr); gap: 1rem; al
   .worksheet tbody td.wrap::after { content: ""; display: block }
 }
 
+/* A contrast theme replaces the page's colors, so those that mean something have to opt out. */
+
+@media (forced-colors: active) {
+  .swatch, .drawing-grid { forced-color-adjust: none }
+  .swatch { box-shadow: inset 0 0 0 1px CanvasText }
+
+  /* The chart's ink and its keys are meant for its own paper. */
+  .chart .picture, .printout .step canvas { forced-color-adjust: none; background: var(--paper) }
+  .legend :is(.legend-tie, .legend-keep, .legend-flag, .legend-cloth, .legend-fold)::before {
+    forced-color-adjust: none;
+    margin-inline-end: 2px;
+    box-shadow: 0 0 0 1px var(--paper), 0 0 0 2px CanvasText;
+  }
+  .legend .legend-out::before { opacity: .7 }
+
+  /* Stet's look gives what's chosen the theme's highlighted text, which needs this behind it. */
+  .rows button.row-name[aria-pressed=true], .parts [aria-pressed=true], .cloth .segmented [aria-pressed=true] { background: Highlight }
+  .row-name[aria-pressed=true] small { color: inherit }
+  .motifs [aria-pressed=true], .colors [aria-pressed=true] { box-shadow: 0 0 0 2px Canvas, 0 0 0 4px CanvasText }
+}
+
 /* Paper */
 
 @media screen {

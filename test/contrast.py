@@ -127,7 +127,11 @@ def expect_readable(screen, name, box):
 def expect_shades(screen, swatches):
     for swatch in swatches:
         shade = tuple(int(part) for part in re.findall(r"\d+", swatch["style"]))
-        expect(screen.middle(swatch["box"]) == shade, f"{swatch['name']!r} hasn't its own shade")
+        left, top, width, height = swatch["box"]
+
+        # A flag covers the upper right of a small swatch, and its middle.
+        seen = screen.middle([left + 0.3 * width, top + 0.75 * height, 0, 0])
+        expect(seen == shade, f"{swatch['name']!r} hasn't its own shade")
 
 
 def has_ring(screen, circle):

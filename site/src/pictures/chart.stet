@@ -21,12 +21,15 @@ const yarn_share = 0.56
 const tie_share = 0.8
 const flag_share = 0.16
 
-pub fn paint_chart(pen: Pen, lanes: [Lane], chart: ChartLayout) {
+pub fn paint_chart(pen: Pen, lanes: [Lane], chart: ChartLayout, is_high_contrast: Bool) {
   pen.text_baseline = :middle
   paint_ruler(pen, chart)
   for at, lane in lanes {
-    pen.global_alpha = if lane.sits_out { 0.3 } else { 1.0 }
+    // A lane that sits out is faded, but in high contrast its labels have to stay easy to read.
+    strength = if lane.sits_out { 0.3 } else { 1.0 }
+    pen.global_alpha = if is_high_contrast { max(0.7, strength) } else { strength }
     paint_labels(pen, at, lane, chart)
+    pen.global_alpha = strength
     paint_yarn(pen, at, lane.colors, chart)
     for place in lane.to_untie { paint_untied(pen, chart.stretch(at, place, tie_share)) }
     for place in lane.to_keep {

@@ -98,16 +98,26 @@ view TraceableChart(layout: ChartLayout) {
   }
 }
 
+var is_high_contrast = false
+
+task follow_contrast {
+  theme = window.match_media("(forced-colors: active)")
+  loop {
+    @is_high_contrast = theme.matches
+    _ = await theme.next_change()
+  }
+}
+
 pub view ChartCanvas(step: Int, bundles: Span, layout: ChartLayout, ...canvas) {
   var surface: HTMLCanvasElement? = none
 
   task paint {
-    restart on @surface, studio.plan, step, bundles, layout
+    restart on @surface, studio.plan, step, bundles, layout, @is_high_contrast
 
     await next_draw()
     canvas = @surface else return
     pen = fresh_pen(canvas, layout.size, window.device_pixel_ratio.clamp(2.0, 3.0)) else return
-    paint_chart(pen, lanes_for(studio.plan, step, bundles), layout)
+    paint_chart(pen, lanes_for(studio.plan, step, bundles), layout, @is_high_contrast)
   }
 
   <canvas
