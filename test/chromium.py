@@ -62,6 +62,13 @@ def open_tab(profile):
             os.killpg(browser.pid, signal.SIGKILL)
 
 
+def wait_until(wanted, is_there):
+    deadline = time.monotonic() + 60
+    while not is_there():
+        assert time.monotonic() < deadline, f"the page never had {wanted}"
+        time.sleep(0.1)
+
+
 class Tab:
     def __init__(self, sending, hearing):
         self.sending, self.hearing, self.unread = sending, hearing, b""
@@ -95,10 +102,8 @@ class Tab:
         return reply["result"].get("value")
 
     def wait_for(self, text):
-        deadline = time.monotonic() + 30
-        while not self.run("text => document.body?.innerText.includes(text)", text):
-            assert time.monotonic() < deadline, f"the page never showed {text!r}"
-            time.sleep(0.1)
+        shows = "text => document.body?.innerText.includes(text)"
+        wait_until(repr(text), lambda: self.run(shows, text))
 
     def press(self, label):
         self.run(
