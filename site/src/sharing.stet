@@ -41,6 +41,10 @@ task open_link {
 
   // The move has to be over first, or it would decline the link's own question.
   await sleep(0s)
+
+  // What a crash took is put back a moment after the page opens, and would replace the link's
+  // design. A read of a file waits its turn behind that.
+  _ = await Storage.get_file("design")
   if design_in(code) is some(design) {
     await studio.open(design, "Open the design in this link?")
   } else {
