@@ -1,6 +1,7 @@
 import test_tabs { BrowserTab, css, wait }
 import ../chart_reading { chart_in }
 import ../looking { chart_shows, chart_step, open_design, open_studio, press }
+import ../rules/presets { Preset }
 import ../rules/samples { folded_horns, fringed_garden }
 
 with test_tabs
@@ -105,6 +106,32 @@ test "pointing at a tie on either side of the fold gives its range in the list" 
     wait(100ms)
     expect summary(tab) == "Bundle U, 24 threads.{said}"
   }
+}
+
+// None of the line is cut off by its frame or the window, or runs into the legend.
+fn expect_whole_line(tab: BrowserTab) {
+  (line, frame) = (tab.bounding_box(css("#step-summary")), tab.bounding_box(css(".chart")))
+  expect frame.x <= line.x and line.x + line.width <= frame.x + frame.width
+  expect line.y + line.height <= tab.bounding_box(css(".chart .legend")).y
+  expect not tab.overflows_horizontally(css("#step-summary, .chart > footer, html"))
+}
+
+test "in a small window, pointing gives all of a tie's line, and leaves the chart where it is" {
+  set_time_limit(240s)
+  (width, take_up, range) = each((1024, 0, "145–151"), (1100, 10, "159.5–166.1"))
+  var design = Preset.sumba.design()
+  design.winding.take_up = take_up
+  tab = open_design(design)
+  tab.resize(width, 768)
+  chart_step(tab, "2. Walnut")
+  before = tab.bounding_box(css("#chart"))
+  chart = chart_in(tab, css("#chart"), Span { from: 0, to: 31 }, 156)
+  tab.point_at(css("#chart"), chart.middle_of(20), chart.level_of(148.0))
+  wait(100ms)
+  expect summary(tab) == "Bundle U, 24 threads. Leave {range} cm tied until after bath 3."
+  expect_whole_line(tab)
+  line = tab.bounding_box(css("#step-summary"))
+  expect line.y + line.height <= 768.0 and tab.bounding_box(css("#chart")) == before
 }
 
 test "the arrow keys trace bundles, and an Undo can take one away" {
