@@ -1,8 +1,13 @@
 import test_tabs { BrowserTab, css, wait }
 import ../chart_reading { chart_in }
 import ../looking { chart_shows, chart_step, open_design, open_studio, press }
+import ../rules/designs { Design }
+import ../rules/patterns { Pattern }
 import ../rules/presets { Preset }
 import ../rules/samples { folded_horns, fringed_garden }
+import ../rules/stripes { Colors, Stripe }
+import ../rules/tiles { Tile }
+import ../rules/windings { Winding }
 
 with test_tabs
 
@@ -132,6 +137,56 @@ test "in a small window, pointing gives all of a tie's line, and leaves the char
   expect_whole_line(tab)
   line = tab.bounding_box(css("#step-summary"))
   expect line.y + line.height <= 768.0 and tab.bounding_box(css("#chart")) == before
+}
+
+// Its one bundle has over a thousand threads, and bars whose places have as many digits as any can.
+fn barred_cloth() -> Design {
+  bars = Stripe {
+    id: 0,
+    motif: :plain,
+    drawing: Tile([".".repeat(25), "#".repeat(25)]),
+    colors: Colors { ground: :green, outline: :undyed, fill: :green, accent: :green },
+    threads_per_cell: 12,
+    cm_per_cell: 4,
+  }
+
+  stripes = List.filled_by(2, id => Stripe { ..bars, id })
+  Design {
+    pattern: Pattern { stripes, length: 239, across: :beyond, mirrors_ends: true },
+    baths: [:weld, :indigo, :cochineal],
+    winding: Winding { take_up: 11, fringe: 30 },
+    folds_bundles: true,
+  }
+}
+
+// The layout changes after 704 and 1,008 pixels, and the chart is at its narrowest just past those.
+const widths = [320, 360, 390, 480, 600, 704, 705, 768, 900, 1008, 1009, 1100, 1200, 1280, 1920]
+
+test "in any window, the longest lines show whole, and pointing moves nothing" {
+  set_time_limit(960s)
+  (step, at_rest, verb) = each(
+    ("2. Indigo", "Dip 1 bundle in indigo.", "Leave"),
+    ("3. Cochineal", "Untie 15 places. No bundle needs this cochineal bath, so skip it.", "Untie"),
+  )
+  tab = open_design(barred_cloth())
+  chart_step(tab, step)
+  for width in widths {
+    tab.resize(width, 768)
+    tab.point_at(css("#chart"), 5.0, 200.0)
+    wait(100ms)
+    expect summary(tab) == at_rest
+    expect_whole_line(tab)
+
+    parts = css("#chart, #cloth, .chart .legend, .winding")
+    before = tab.bounding_boxes(parts)
+    chart =
+      chart_in(tab, css("#chart"), Span { from: 0, to: 1 }, 239, winding: barred_cloth().winding)
+    tab.point_at(css("#chart"), chart.middle_of(0), chart.level_of(118.0))
+    wait(100ms)
+    expect summary(tab).starts_with("Bundle A, 1,200 threads. {verb} 158.8–162.6")
+    expect_whole_line(tab)
+    expect (width, tab.bounding_boxes(parts)) == (width, before)
+  }
 }
 
 test "the arrow keys trace bundles, and an Undo can take one away" {
