@@ -24,7 +24,7 @@ half would need a fold such as 21.935 cm, which no tape measure shows.
 3. Go through the **binding chart** a bath at a time. It shows every bundle from tip to tip as it
    comes out of that bath, between its letter and its count of threads. On narrow lanes, names of
    two letters take turns in two rows. Point at a tie for its measurements, and to see its threads
-   in the cloth.
+   in the cloth. In a window from 320 pixels wide, all of that line shows and the chart stays still.
 4. **Wind the warp**, and then tie and dye it from the lists below that, or **Print the plan**. On
    paper, a chart of more than 41 bundles comes in parts.
 

@@ -75,9 +75,10 @@ main { display: grid; grid-template-columns: 19rem minmax(0, 1fr); gap: 1rem; al
 #traced-lane { position: absolute; inset-block: 0 6px; translate: -50%; border: 1.5px solid #2b2622; border-radius: 6px; pointer-events: none }
 #chart { cursor: crosshair; outline-offset: -2px }
 
-/* A second line would resize the chart under the pointer. */
-#step-summary { margin: 0; white-space: nowrap; font-size: .93rem }
-#step-summary:not(.traced) { font-weight: 600 }
+.summary { display: grid; align-items: center; font-size: .93rem }
+.summary p { grid-area: 1 / 1; margin: 0 }
+.summary p:not(.traced) { font-weight: 600 }
+.summary .room { visibility: hidden }
 
 .legend { display: flex; flex-wrap: wrap; gap: .1rem .9rem; margin: 0; padding: 0; font-size: .78rem; color: var(--muted-foreground) }
 .legend li { display: flex; align-items: center; gap: .3rem; margin: 0 }
@@ -208,7 +209,6 @@ main { display: grid; grid-template-columns: 19rem minmax(0, 1fr); gap: 1rem; al
   .bench > section { grid-row: auto; border-radius: 12px; box-shadow: 0 0 0 1px var(--border) }
   .bench > .cloth { grid-template-rows: auto 24rem auto }
   .bench > .chart { grid-template-rows: auto 34rem auto }
-  #step-summary { white-space: normal }
   .toolbar { gap: .2rem }
   .toolbar > button:not(.icon) { padding-inline: .55rem }
   .toolbar > button:not(.icon) svg { display: none }

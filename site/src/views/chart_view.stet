@@ -32,20 +32,35 @@ pub view ChartView() {
       </Measured>
     </tabs.Panel>
     <footer>
-      <p id="step-summary" role="status" class.traced={viewing.spot is not none}>
-        match viewing.spot {
-          some(
-            spot
-          ) => "{spot_summary(studio.plan, studio.tape, viewing.step, spot.bundle, spot.cm)}"
-          none => "{step_summary(studio.plan, viewing.step)}"
-        }
-      </p>
+      <Summary/>
       <Legend/>
       if @layout.size.width > @room.width {
         <small class="muted">"Scroll the chart sideways for more bundles →"</small>
       }
     </footer>
   </section>
+}
+
+// No word that pointing gives is wider than the one in its place here.
+const longest_spot_summary =
+  "Bundle WW, 8,888 threads. Leave 888.8–888.888 cm tied until after bath 8."
+
+// The hidden lines lie under the one that shows, and keep room for it to wrap. Otherwise the chart
+// would change size under the pointer.
+view Summary() {
+  live of_step = step_summary(studio.plan, viewing.step)
+
+  <div class="summary">
+    <p id="step-summary" role="status" class.traced={viewing.spot is not none}>
+      if viewing.spot is some(spot) {
+        "{spot_summary(studio.plan, studio.tape, viewing.step, spot.bundle, spot.cm)}"
+      } else {
+        "{@of_step}"
+      }
+    </p>
+    <p class="room">{@of_step}</p>
+    <p class="room traced">{longest_spot_summary}</p>
+  </div>
 }
 
 pub view StepTabs(id: HtmlName) {

@@ -153,7 +153,7 @@ fn barred_cloth() -> Design {
   stripes = List.filled_by(2, id => Stripe { ..bars, id })
   Design {
     pattern: Pattern { stripes, length: 239, across: :beyond, mirrors_ends: true },
-    baths: [:weld, :indigo, :cochineal],
+    baths: [:weld, :indigo],
     winding: Winding { take_up: 11, fringe: 30 },
     folds_bundles: true,
   }
@@ -166,7 +166,7 @@ test "in any window, the longest lines show whole, and pointing moves nothing" {
   set_time_limit(960s)
   (step, at_rest, verb) = each(
     ("2. Indigo", "Dip 1 bundle in indigo.", "Leave"),
-    ("3. Cochineal", "Untie 15 places. No bundle needs this cochineal bath, so skip it.", "Untie"),
+    ("Finish", "Untie 15 places. Lay the threads out on the loom.", "Untie"),
   )
   tab = open_design(barred_cloth())
   chart_step(tab, step)
