@@ -8,13 +8,6 @@ written in Stet, whose pages are experimental, and it has only been tried in Chr
     stet test --scripts # also runs those in test/, which need Python 3.10 or later
     stet prove
 
-## A question for the owner
-
-Is a millimeter fine enough for the fold? It's rounded as every other place is, and the lower layer
-takes its ties from the upper one. So where the cloth's middle isn't on a whole millimeter, a change
-of color below the fold can be up to 1.5 mm from its exact place, and not the usual half. Keeping to
-half would need a fold such as 21.935 cm, which no tape measure shows.
-
 ## Using it
 
 1. Pick a cloth from **Start from**, or change the one that's open.
@@ -61,6 +54,7 @@ is refused. The yarn can be typed too, since its slider is too fine for a finger
   yarn. Fringe and waste get no take-up.
 - **Every measurement** is on the yarn, from a mark at the top of the fringe. A place is stretched
   from the cloth's top and rounded to the nearest millimeter, halves up, and the fringe is added.
+  Only a fold isn't rounded.
 - **The fringe** carries on each thread's end color, so a tie that reaches an end of the cloth runs
   on to that fringe's tip, as one tie.
 - **The cut length** is the cloth's exact stretched length, and at each end the larger of its waste
@@ -83,11 +77,12 @@ halves at once. With that mirror off, the switch can't be used and has no effect
 setting. It's saved, shared and undone with the design, and is off in the presets and in old saves
 and links.
 
-- **The fold** is at the middle of the cloth, measured and rounded like any other place. On a cloth
-  of odd length, that's halfway through a centimeter. With more waste at one end, it isn't the
-  middle of the cut thread, so the advice says to measure it, since the cut ends may not meet.
+- **The fold** is at the cloth's exact middle. It's written in full wherever it's given, with no
+  trailing zeros, as in 78, 89.55 or 132.645. On a cloth of odd length, it's halfway through a
+  centimeter. With more waste at one end, it isn't the middle of the cut thread, so the advice says
+  to measure it, since the cut ends may not meet.
 - **The lists** have only the ties from the mark down to the fold, and one that reaches the fold
-  ends there. The weights count both layers under a tie as covered.
+  ends exactly there. The weights go by those figures, and count both layers under a tie as covered.
 - **Every count of ties** counts each wrapping once. So do the search for an order of baths and,
   where a dye has several baths, each bundle's choice of them. Folding can change either answer.
 - **The chart** shows each bundle unfolded, with a line at the fold. Pointing at a tie on either
