@@ -1,6 +1,6 @@
 // Where things go in the pictures, in CSS pixels.
 import ../rules/spans { Span }
-import ../rules/tapes { Tape }
+import ../rules/tapes { Tape, per_cm, per_mm }
 
 // The cloth and the chart leave the same room above and below, so that their centimeters line up.
 pub const end_margin = 28.0
@@ -35,8 +35,8 @@ pub fn chart_layout(room: Extent, bundle_count: Int, tape: Tape) -> ChartLayout 
   // The yarn that's woven is as tall as the cloth beside it. Take-up makes that a finer scale than
   // the picture's, so the same fringe is a little shorter here.
   woven_share = F64(tape.length) / F64(tape.length + 2 * tape.winding.fringe)
-  mm_height = (room.height - 2.0 * end_margin) * woven_share / F64(tape.cloth().size())
-  (width, height) = (lane_width * F64(bundle_count), mm_height * F64(tape.tip()))
+  mm_height = (room.height - 2.0 * end_margin) * woven_share / in_mm(tape.cloth().size())
+  (width, height) = (lane_width * F64(bundle_count), mm_height * in_mm(tape.tip()))
   ChartLayout {
     size: Extent { ..room, width: max(room.width, (width + margins).floor()) },
     lanes: Area { left: ruler_width, top: (room.height - height) / 2.0, width, height },
@@ -46,6 +46,8 @@ pub fn chart_layout(room: Extent, bundle_count: Int, tape: Tape) -> ChartLayout 
   }
 }
 
+fn in_mm(yarn: Int) -> F64 { F64(yarn) / F64(per_mm) }
+
 pub fn lanes_that_fit(room: Extent) -> Int {
   ((room.width - ruler_width - chart_right_margin) / narrowest_lane).floor().to_int_clamped(1, 1000)
 }
@@ -54,32 +56,34 @@ pub fn ChartLayout.middle_of(self, bundle: Int) -> F64 {
   @lanes.left + (F64(bundle) + 0.5) * @lane_width
 }
 
-pub fn ChartLayout.level_of(self, mm: Int) -> F64 { @lanes.top + F64(mm) * @mm_height }
+pub fn ChartLayout.level_of(self, place: Int) -> F64 { @lanes.top + in_mm(place) * @mm_height }
 
 // A bundle's yarn for this stretch of the cloth, as wide as this share of its lane.
 pub fn ChartLayout.stretch(self, bundle: Int, along: Span, share: F64) -> Area {
   range = @tape.range(along)
-  (width, height) = (@lane_width * share, F64(range.size()) * @mm_height)
+  (width, height) = (@lane_width * share, in_mm(range.size()) * @mm_height)
   Area { left: @middle_of(bundle) - width / 2.0, top: @level_of(range.from), width, height }
 }
 
 // The ruler's numbers are at least this far apart.
 const number_height = 12.0
 
-// How many millimeters there are between the ruler's lines.
+// How much yarn there is between the ruler's lines.
 pub fn ChartLayout.line_spacing(self) -> Int {
-  if 100.0 * @mm_height >= number_height { 100 } else { 200 }
+  if 100.0 * @mm_height >= number_height { 10 * per_cm } else { 20 * per_cm }
 }
 
-// The millimeters that have a number on the ruler. Where two would touch, the tips come first, then
+// The places that have a number on the ruler. Where two would touch, the tips come first, then
 // the cloth's ends, and then the lines.
 pub fn ChartLayout.numbered(self) -> List<Int> {
   var wanted: List<Int> = [0, @tape.tip(), @tape.cloth().from, @tape.cloth().to]
-  for mm in 0..@tape.tip() by @line_spacing() { wanted.push(mm) }
+  for place in 0..@tape.tip() by @line_spacing() { wanted.push(place) }
 
   var found = List<Int>()
-  for mm in wanted {
-    if found.all(other => F64((mm - other).abs()) * @mm_height >= number_height) { found.push(mm) }
+  for place in wanted {
+    if found.all(other => in_mm((place - other).abs()) * @mm_height >= number_height) {
+      found.push(place)
+    }
   }
 
   found
@@ -105,7 +109,7 @@ pub fn ChartLayout.bundle_at(self, x: F64) -> Int? {
 
 // The centimeter of the cloth that the yarn at this level is dyed as.
 pub fn ChartLayout.cm_at(self, y: F64) -> Int? {
-  cell_at(y - @lanes.top, @mm_height, @lanes.height).map(mm => @tape.cm_at(mm))
+  cell_at(y - @lanes.top, @mm_height, @lanes.height).map(mm => @tape.cm_at(mm * per_mm))
 }
 
 fn cell_at(distance: F64, cell_size: F64, whole: F64) -> Int? {

@@ -69,6 +69,6 @@ test "the ruler's numbers go from tip to tip, and are never crowded or far apart
   expect numbered[0] == 0 and numbered.last() == chart.tape.tip()
   for at in 1..numbered.size {
     expect chart.level_of(numbered[at]) - chart.level_of(numbered[at - 1]) > 11.9
-    expect numbered[at] - numbered[at - 1] < 400
+    expect numbered[at] - numbered[at - 1] < 40_000
   }
 }

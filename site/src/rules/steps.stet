@@ -84,38 +84,38 @@ pub proof fn the_lists_are_enough(plan: Plan, bundle: Size, cm: Size, step: Size
 }
 
 // So it is with the ranges that are measured on the yarn. From the mark to the other tip, or to the
-// fold, each millimeter is tied and untied just when its centimeter of the cloth is, and so comes
+// fold, each spot of yarn is tied and untied just when its centimeter of the cloth is, and so comes
 // out the same color.
 pub proof fn the_ranges_are_enough(
   plan: Plan,
   tape: Tape,
   bundle: Size,
-  mm: Size,
+  spot: Size,
   chore: Chore,
   step: Size,
 ) {
   require bundle < plan.bundles.size and plan.bundles[bundle].colors.size == tape.length
-  require tape.length > 0 and tape.is_folded == plan.is_folded and mm < tape.reach()
+  require tape.length > 0 and tape.is_folded == plan.is_folded and spot < tape.reach()
 
   spec binding = plan.bindings[bundle]
-  claim places_due(chore, binding, step).count(place => tape.tie_range(place).has(mm))
-    == times_listed(chore, binding, step, tape.cm_at(mm))
+  claim places_due(chore, binding, step).count(place => tape.tie_range(place).has(spot))
+    == times_listed(chore, binding, step, tape.cm_at(spot))
 
-  measured_alike(places_due(chore, binding, step), tape, mm)
+  measured_alike(places_due(chore, binding, step), tape, spot)
 }
 
-proof fn measured_alike(places: [Span], tape: Tape, mm: Size) {
-  require tape.length > 0 and mm < tape.reach()
+proof fn measured_alike(places: [Span], tape: Tape, spot: Size) {
+  require tape.length > 0 and spot < tape.reach()
   require every place in places {
     0 <= place.from < place.to <= layer_length(tape.length, tape.is_folded)
   }
 
-  claim places.count(place => tape.tie_range(place).has(mm))
-    == places.count(place => place.from <= tape.cm_at(mm) < place.to)
+  claim places.count(place => tape.tie_range(place).has(spot))
+    == places.count(place => place.from <= tape.cm_at(spot) < place.to)
 
   if places.size > 0 {
-    measured_alike(places[..places.size - 1], tape, mm)
-    tie_ranges_follow_the_cloth(tape, places[places.size - 1], mm)
+    measured_alike(places[..places.size - 1], tape, spot)
+    tie_ranges_follow_the_cloth(tape, places[places.size - 1], spot)
   }
 }
 

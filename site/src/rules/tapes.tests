@@ -3,22 +3,22 @@ import ./patterns { Length }
 const garden = Tape { length: 108, winding: Winding { take_up: 15, fringe: 10 } }
 
 test in_cm {
-  0    => "0"
-  5    => "0.5"
-  204  => "20.4"
-  480  => "48"
-  3000 => "300"
+  0       => "0"
+  500     => "0.5"
+  20_400  => "20.4"
+  48_000  => "48"
+  300_000 => "300"
 }
 
 // The exact places are 1.15, 2.3, 3.45 and 10.35 cm.
-expect [1, 2, 3, 9].map(cm => garden.place(cm)) == [112, 123, 135, 204]
-expect (garden.cloth(), garden.tip()) == (Span { from: 100, to: 1342 }, 1442)
+expect [1, 2, 3, 9].map(cm => garden.place(cm)) == [11_200, 12_300, 13_500, 20_400]
+expect (garden.cloth(), garden.tip()) == (Span { from: 10_000, to: 134_200 }, 144_200)
 
 test "only a range that reaches an end of the cloth takes in the fringe" {
-  expect garden.range(Span { from: 0, to: 1 }) == Span { from: 0, to: 112 }
-  expect garden.range(Span { from: 1, to: 107 }) == Span { from: 112, to: 1331 }
-  expect garden.range(Span { from: 107, to: 108 }) == Span { from: 1331, to: 1442 }
-  expect garden.range(Span { from: 0, to: 108 }) == Span { from: 0, to: 1442 }
+  expect garden.range(Span { from: 0, to: 1 }) == Span { from: 0, to: 11_200 }
+  expect garden.range(Span { from: 1, to: 107 }) == Span { from: 11_200, to: 133_100 }
+  expect garden.range(Span { from: 107, to: 108 }) == Span { from: 133_100, to: 144_200 }
+  expect garden.range(Span { from: 0, to: 108 }) == Span { from: 0, to: 144_200 }
 }
 
 // The exact middles are 20.5, 22.55, 21.935 and 23.005 cm down the cloth.
@@ -28,13 +28,13 @@ test "the fold is the cloth's middle to the nearest millimeter, whatever the was
     Tape { length, winding: Winding { take_up, fringe: 10, top_waste, bottom_waste } }.fold()
   })
 
-  expect folds == [305, 326, 319, 330]
+  expect folds == [30_500, 32_600, 31_900, 33_000]
 }
 
 test "a tie that reaches the fold ends there, even within a centimeter" {
   tape = Tape { length: 41, winding: Winding { fringe: 10 }, is_folded: true }
-  expect tape.tie_range(Span { from: 0, to: 20 }) == Span { from: 0, to: 300 }
-  expect tape.tie_range(Span { from: 20, to: 21 }) == Span { from: 300, to: 305 }
+  expect tape.tie_range(Span { from: 0, to: 20 }) == Span { from: 0, to: 30_000 }
+  expect tape.tie_range(Span { from: 20, to: 21 }) == Span { from: 30_000, to: 30_500 }
 }
 
 // 41 cm of cloth needs 45.1 cm of yarn. 43 cm at 7% needs 46.01, though it's listed as 46.
@@ -44,8 +44,10 @@ expect Tape { length: 100, winding: Winding { take_up: 15 } }.cut_length() == 11
 
 test "a millimeter is in the range of its own centimeter" (length: Length, winding: Winding) {
   tape = Tape { length, winding }
-  for mm in 0..tape.tip() {
-    cm = tape.cm_at(mm)
-    expect tape.range(Span { from: cm, to: cm + 1 }).has(mm)
+  for top in 0..tape.tip() by per_mm {
+    for spot in [top, top + per_mm - 1] {
+      cm = tape.cm_at(spot)
+      expect tape.range(Span { from: cm, to: cm + 1 }).has(spot)
+    }
   }
 }

@@ -3,7 +3,7 @@ import ./amounts { grams_in }
 import ./folds { layer_length }
 import ./plans { Plan }
 import ./steps { at_most_one_tie, sits_out }
-import ./tapes { Tape, tie_ranges_follow_the_cloth }
+import ./tapes { Tape, per_cm, per_mm, tie_ranges_follow_the_cloth }
 import ./ties { Binding, Tie }
 
 // In grams. `bare` is the part of `dipped` that's under no tie.
@@ -17,7 +17,7 @@ pub fn weights_for(plan: Plan, tape: Tape, step: Size) -> Weights? {
 
   // Each is rounded up from its own exact sum.
   claim if result is some(weights) {
-    (exact, gram) = (yarn_in_bath(plan, tape, step, plan.bundles.size), 10 * tape.winding.grist)
+    (exact, gram) = (yarn_in_bath(plan, tape, step, plan.bundles.size), 1000 * tape.winding.grist)
     gram * (weights.dipped - 1) < exact.0 <= gram * weights.dipped
       and gram * (weights.bare - 1) < exact.1 <= gram * weights.bare
   }
@@ -29,7 +29,7 @@ pub fn weights_for(plan: Plan, tape: Tape, step: Size) -> Weights? {
     return none
   }
 
-  (cut, layers) = (10 * tape.cut_length(), if tape.is_folded { 2 } else { 1 })
+  (cut, layers) = (per_cm * tape.cut_length(), if tape.is_folded { 2 } else { 1 })
   var dipped = 0, tied = 0
   for at, binding in plan.bindings {
     invariant yarn_in_bath(plan, tape, step, at) == (dipped, dipped - tied) and 0 <= tied <= dipped
@@ -40,17 +40,21 @@ pub fn weights_for(plan: Plan, tape: Tape, step: Size) -> Weights? {
     tied += threads * layers * length_tied(binding, tape, step)
   }
 
+  // A gram is a whole number of millimeters, so rounding up to one of those first changes nothing.
   grist = tape.winding.grist
-  Weights { dipped: grams_in(dipped, grist), bare: grams_in(dipped - tied, grist) }
+  Weights {
+    dipped: grams_in(dipped.ceil_div(per_mm), grist),
+    bare: grams_in((dipped - tied).ceil_div(per_mm), grist),
+  }
 }
 
-// How many millimeters of the first few bundles go into a bath, and how many of those are bare.
+// What length of the first few bundles goes into a bath, and how much of that is bare.
 spec fn yarn_in_bath(plan: Plan, tape: Tape, bath: Int, bundles: Int) -> (Int, Int) {
   if bundles <= 0 or bundles > plan.bundles.size { return (0, 0) }
   (dipped, bare) = yarn_in_bath(plan, tape, bath, bundles - 1)
   (threads, binding) = (plan.bundles[bundles - 1].threads.size, plan.bindings[bundles - 1])
   if binding.is_dipped.get(bath) != true { return (dipped, bare) }
-  cut = 10 * tape.cut_length()
+  cut = 1000 * tape.cut_length()
   covered = if plan.is_folded {
     2 * covered_above(tape.fold(), binding, tape, bath)
   } else {
@@ -60,7 +64,7 @@ spec fn yarn_in_bath(plan: Plan, tape: Tape, bath: Int, bundles: Int) -> (Int, I
   (dipped + threads * cut, bare + threads * (cut - covered))
 }
 
-// This counts the millimeters that are in a tie's range one by one, from the mark down to `end`.
+// This counts the spots that are in a tie's range one by one, from the mark down to `end`.
 spec fn covered_above(end: Int, binding: Binding, tape: Tape, bath: Int) -> Int {
   claim 0 <= result <= max(0, end)
 
@@ -68,11 +72,11 @@ spec fn covered_above(end: Int, binding: Binding, tape: Tape, bath: Int) -> Int 
   covered_above(end - 1, binding, tape, bath) + Int(ties_at(end - 1, binding.ties, tape, bath) > 0)
 }
 
-spec fn ties_at(mm: Int, ties: [Tie], tape: Tape, bath: Int) -> Int {
-  ties.count(tie => tie.baths.has(bath) and tape.tie_range(tie.along).has(mm))
+spec fn ties_at(spot: Int, ties: [Tie], tape: Tape, bath: Int) -> Int {
+  ties.count(tie => tie.baths.has(bath) and tape.tie_range(tie.along).has(spot))
 }
 
-// How many millimeters of one layer are under a bundle's ties during a bath, new or left on.
+// What length of one layer is under a bundle's ties during a bath, new or left on.
 fn length_tied(binding: Binding, tape: Tape, bath: Size) -> Int {
   proved require tape.length > 0 and bath < binding.is_dipped.size
   proved require binding.is_workable(
@@ -99,7 +103,7 @@ proof fn no_yarn_counts_twice(binding: Binding, tape: Tape, bath: Size, end: Int
 
   if end > 0 {
     no_yarn_counts_twice(binding, tape, bath, end - 1)
-    one_millimeter(binding.ties, tape, bath, end - 1)
+    one_spot(binding.ties, tape, bath, end - 1)
     at_most_one_tie(
       binding,
       layer_length(tape.length, tape.is_folded),
@@ -110,19 +114,19 @@ proof fn no_yarn_counts_twice(binding: Binding, tape: Tape, bath: Size, end: Int
   }
 }
 
-// Each tie over this millimeter adds it to the sum, and those are the ties over its centimeter.
-proof fn one_millimeter(ties: [Tie], tape: Tape, bath: Size, mm: Int) {
-  require tape.length > 0 and 0 <= mm < tape.reach()
+// Each tie over this spot adds it to the sum, and those are the ties over its centimeter.
+proof fn one_spot(ties: [Tie], tape: Tape, bath: Size, spot: Int) {
+  require tape.length > 0 and 0 <= spot < tape.reach()
   require every tie in ties {
     0 <= tie.along.from < tie.along.to <= layer_length(tape.length, tape.is_folded)
   }
 
-  claim ties_at(mm, ties, tape, bath) == ties.count(tie => tie.covers(tape.cm_at(mm), bath))
-  claim ties.sum(tie => part_above(mm + 1, tie, tape, bath))
-    == ties.sum(tie => part_above(mm, tie, tape, bath)) + ties_at(mm, ties, tape, bath)
+  claim ties_at(spot, ties, tape, bath) == ties.count(tie => tie.covers(tape.cm_at(spot), bath))
+  claim ties.sum(tie => part_above(spot + 1, tie, tape, bath))
+    == ties.sum(tie => part_above(spot, tie, tape, bath)) + ties_at(spot, ties, tape, bath)
 
   if ties.size > 0 {
-    one_millimeter(ties[..ties.size - 1], tape, bath, mm)
-    tie_ranges_follow_the_cloth(tape, ties[ties.size - 1].along, mm)
+    one_spot(ties[..ties.size - 1], tape, bath, spot)
+    tie_ranges_follow_the_cloth(tape, ties[ties.size - 1].along, spot)
   }
 }

@@ -40,7 +40,7 @@ test "a bath with no ties is all bare, and one that's not needed has no weights"
 fn weighed_by_the_sheet(plan: Plan, tape: Tape) -> List<Weights?> {
   var is_tied = List.filled(plan.bundles.size, List.filled(10 * tape.cut_length(), false))
   var found = List<Weights?>()
-  fold: Int? = if tape.is_folded { tape.fold() } else { none }
+  fold: Int? = if tape.is_folded { tape.fold() / 100 } else { none }
   for step in 0..=plan.baths.size {
     var dipped = 0, bare = 0
     for at, line in instructions(plan, tape, step) {

@@ -36,7 +36,7 @@ pub fn under(range: Span, fold: Int?) -> List<Int> {
 
 // This dyer knows nothing but the words on the sheet. They give the dips of each millimeter.
 fn dyed_by_the_sheet(plan: Plan, tape: Tape, size: Int) -> List<List<Dye>> {
-  fold: Int? = if tape.is_folded { tape.fold() } else { none }
+  fold: Int? = if tape.is_folded { tape.fold() / 100 } else { none }
   var is_tied = List.filled(size, false), dips = List.filled(size, List<Dye>())
   for step in 0..=plan.baths.size {
     line = instruction_for(plan, tape, 0, step)
@@ -94,9 +94,9 @@ test "so it does when the bundle is folded, on both layers" (
   plan = plans.plan_for([thread], baths, is_folded: true)
   tape = Tape { length: thread.size, winding, is_folded: true }
   wanted = woven_into(thread.size, winding).map(cm => some(outcome(baths, thread[cm])))
-  dyed = dyed_by_the_sheet(plan, tape, 2 * tape.fold()).map(dips => color_after(dips))
+  dyed = dyed_by_the_sheet(plan, tape, 2 * tape.fold() / 100).map(dips => color_after(dips))
   expect (dyed.size - wanted.size).abs() <= 1
-  expect dyed[..tape.fold()] == wanted[..tape.fold()]
+  expect dyed[..tape.fold() / 100] == wanted[..tape.fold() / 100]
   if winding.take_up == 0 { expect dyed == wanted }
   for mm, color in dyed {
     expect wanted[max(0, mm - 2)..min(wanted.size, mm + 3)].has(color)
@@ -109,7 +109,7 @@ test "a folded bundle has one tie for both of its ends, or for its middle" {
   thread = mirrored(List.filled(10, end) + List.filled(10, middle), false)
   plan = plans.plan_for(List.filled(12, thread), [:indigo], is_folded: true)
   tape = Tape { length: 40, winding: Winding { grist: 100 }, is_folded: true }
-  expect (tape.fold(), plan.tie_count()) == (200, 1)
+  expect (tape.fold(), plan.tie_count()) == (20_000, 1)
   expect [0, 1].map(step => instruction_for(plan, tape, 0, step)).map(row => (row.untie, row.tie))
     == [("", range), (range, "")]
   expect weights.weights_for(plan, tape, 0) == weights.Weights { dipped: 5, bare: 3 }
@@ -130,12 +130,12 @@ fn expect_pointing_matches(plan: Plan, tape: Tape, end: Int) {
     said = List.filled_by(tape.length, cm => spot_summary(plan, tape, step, 0, cm))
     for (verb, places) in [("Tie", line.tie), ("Untie", line.untie)] {
       (texts, ranges) = (places.split_text(", ").list(), ranges_in(places))
-      for mm in 0..end {
+      for mm in 0..end / 100 {
         match ranges.find_where(range => range.has(mm)) {
           some(at) => {
-            expect said[tape.cm_at(mm)].contains("{verb} {texts[at]} cm")
+            expect said[tape.cm_at(100 * mm)].contains("{verb} {texts[at]} cm")
           }
-          none => { expect not said[tape.cm_at(mm)].contains(verb) }
+          none => { expect not said[tape.cm_at(100 * mm)].contains(verb) }
         }
       }
     }
