@@ -137,12 +137,11 @@ neighbors which go on and come off together are listed as one tie is only tested
 **Measuring and weighing**
 
 - Every change of color is measured to within half a millimeter of its exact place on the yarn,
-  take-up included. Each fringe has its thread's end color. With no take-up and no fringe, the
-  measurements are the cloth's own centimeters. Below a fold, see the next rule.
-- The fold is within half a millimeter of the cloth's exact middle, and no tie's range goes past it.
-  Below it, a change of color is within 1.5 mm of its exact place, or half a millimeter if the fold
-  needed no rounding. The bottom tip comes to within a millimeter of the mark. All this takes the
-  turn to use no yarn.
+  take-up included, and on both layers of a folded bundle. Each fringe has its thread's end color.
+  With no take-up and no fringe, the measurements are the cloth's own centimeters.
+- The fold is at the cloth's exact middle. A tie that reaches it ends just there, and none goes past
+  it. The bottom tip comes exactly to the mark. All this takes the turn to use no yarn. *That the
+  sheet writes the fold in full, with no trailing zeros, is only tested.*
 - The cut length and the mark are as given above. Both tips are on the yarn, and the loom has at
   least its waste at each end. *The warning that nothing is allowed for the loom is only tested.*
 - Each bundle's meters, the warp's meters and grams, and each bath's two weights are their exact
@@ -193,8 +192,8 @@ Page tests read back what the page shows:
 
 These are only tested too: the totals and summaries, the notice's advice on baths, drawing a motif,
 undo, saving, links, and asking before work is lost. Tests dye and weigh generated threads a
-millimeter at a time, flat and folded, by reading nothing but the sheet's words and the fold's
-place. Another compares the search with every order of generated baths. Others compare generated
+millimeter at a time, or a twentieth of one if they're folded, by reading nothing but the sheet's
+words. Another compares the search with every order of generated baths. Others compare generated
 bundles with every choice of their baths, and pin the presets' lists. That half-dyed yarn always has
 a color in the table is tested for each recipe, and checked at run time. No test kills the browser,
 so for a crash they only check where the design is saved.

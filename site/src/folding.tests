@@ -1,5 +1,6 @@
 // The whole page, with its bundles folded.
 import codec
+import json
 import test_tabs { BrowserTab, css, open_tab, wait }
 import ./looking { chart_step, open_design, press, saved_design, slide }
 import ./rules/designs { Design }
@@ -100,9 +101,36 @@ test "with uneven waste and an odd length, the fold is still at the cloth's midd
   expect lengths(tab)[..3] == [
     "Cut each thread 206 cm long.",
     "The mark is 3 cm from the top cut end.",
-    "The fold is 89.6 cm from the mark.",
+    "The fold is 89.55 cm from the mark.",
   ]
-  expect rows(tab)[1] == "B 16 41.7–52.7, 85.7–89.6 Dip in indigo"
+  expect rows(tab)[1] == "B 16 41.7–52.7, 85.7–89.55 Dip in indigo"
+  expect tab.texts(css(".legend-fold")) == ["Fold at 89.55 cm"]
+  advice = "Fold each bundle before the first tie, 89.55 cm from the mark."
+  expect tab.texts(css(".worksheet header p"))[1].starts_with(advice)
+
+  print(tab)
+  expect lengths(tab)[2] == "The fold is 89.55 cm from the mark."
+  expect tab.texts(css(".printout .step tbody tr"))[1] == "B 16 41.7–52.7, 85.7–89.55 Dip in indigo"
+  expect tab.texts(css(".printout .legend-fold")) == List.filled(2, "Fold at 89.55 cm")
+  expect tab.texts(css(".printout .advice p"))[1].starts_with(advice)
+}
+
+test "a fold can need three decimals, and the other places are still rounded" {
+  set_time_limit(240s)
+  var design = folded_horns()
+  (design.pattern.length, design.winding) = (239, Winding { take_up: 11 })
+  tab = open_design(design)
+  expect plan_size(tab) == "31 bundles · 1,107 ties"
+  expect lengths(tab)[2] == "The fold is 132.645 cm from the mark."
+  expect rows(tab).any(row => row.contains("–127.7"))
+    and rows(tab).any(row => row.contains("–132.645 "))
+
+  (design.pattern.length, design.winding) = (157, Winding { take_up: 15, fringe: 10 })
+  tab.store(:unsent, "design", json.encode(design))
+  wait(100ms)
+  expect plan_size(tab) == "31 bundles · 740 ties"
+  expect lengths(tab)[2] == "The fold is 100.275 cm from the mark."
+  expect rows(tab)[bundle_u] == "U 24 16.9–23.8, 46.8–53.7, 76.7–83.6 Dip in indigo"
 }
 
 const mirror = "The bottom half reflects the top"

@@ -99,7 +99,7 @@ pub proof fn the_ranges_are_enough(
 
   spec binding = plan.bindings[bundle]
   claim places_due(chore, binding, step).count(place => tape.tie_range(place).has(spot))
-    == times_listed(chore, binding, step, tape.cm_at(spot))
+    == times_listed(chore, binding, step, tape.cm_tied_at(spot))
 
   measured_alike(places_due(chore, binding, step), tape, spot)
 }
@@ -111,7 +111,7 @@ proof fn measured_alike(places: [Span], tape: Tape, spot: Size) {
   }
 
   claim places.count(place => tape.tie_range(place).has(spot))
-    == places.count(place => place.from <= tape.cm_at(spot) < place.to)
+    == places.count(place => place.from <= tape.cm_tied_at(spot) < place.to)
 
   if places.size > 0 {
     measured_alike(places[..places.size - 1], tape, spot)

@@ -1,6 +1,6 @@
 // Where the woven cloth's centimeters are on the yarn. Places on the yarn are in thousandths of a
 // centimeter, from a mark at the top of the fringe.
-import ./folds { layer_length }
+import ./folds { layer_length, tied_with }
 import ./spans { Span }
 import ./windings { Winding }
 
@@ -77,25 +77,22 @@ pub proof fn ranges_follow_the_cloth(tape: Tape, along: Span, spot: Int) {
   claim tape.range(along).has(spot) == along.has(tape.cm_at(spot))
 }
 
-// Where a folded bundle turns back. It's the middle of the cloth, whatever waste each end has.
+// Where a folded bundle turns back. It's the middle of the cloth, whatever waste each end has. It
+// isn't rounded, since that would move the whole lower layer by twice as much.
 pub fn Tape.fold(self) -> Int {
-  // It's rounded as any other place is.
-  claim result % 100 == 0 and -100 < 2 * result - (@exact_place(0) + @exact_place(@length)) <= 100
+  claim 2 * result == @exact_place(0) + @exact_place(@length)
 
-  (@stretched(@length) / 2 + per_mm / 2) / per_mm * per_mm + per_cm * @winding.fringe
+  @stretched(@length) / 2 + per_cm * @winding.fringe
 }
 
-// A tie that begins or ends at this centimeter does so on the lower layer too. That's within 1.5 mm
-// of the exact place of its reflection, and within half of one if the fold needed no rounding.
+// A tie that begins or ends at this centimeter does so on the lower layer too, and that's within
+// half a millimeter of the exact place of its reflection.
 pub proof fn the_lower_layer_follows_the_cloth(tape: Tape, cm: Size) {
   require cm <= tape.length
+  claim -50 <= 2 * tape.fold() - tape.place(cm) - tape.exact_place(tape.length - cm) <= 50
 
-  spec error = 2 * tape.fold() - tape.place(cm) - tape.exact_place(tape.length - cm)
-  claim -150 < error < 150
-  claim if (100 + tape.winding.take_up) * tape.length % 20 == 0 { -50 <= error <= 50 }
-
-  // A tie at the mark wraps the bottom fringe's tip, to a millimeter, and has yarn under it there.
-  claim -100 <= 2 * tape.fold() - tape.tip() <= 100
+  // A tie at the mark wraps the bottom fringe's very tip, and has yarn under it there.
+  claim 2 * tape.fold() == tape.exact_place(tape.length) + 1000 * tape.winding.fringe
   claim 1000 * tape.mark() + 2 * tape.fold() <= 1000 * tape.cut_length()
 }
 
@@ -104,20 +101,46 @@ pub fn Tape.reach(self) -> Int {
   if @is_folded { @fold() } else { @tip() }
 }
 
-// The range that the lists give for a tie. One that reaches the fold ends there.
+// The range that the lists give for a tie. One that reaches the fold ends exactly there, whichever
+// way its last centimeter would have been rounded.
 pub fn Tape.tie_range(self, along: Span) -> Span {
-  claim if not @is_folded { result == @range(along) }
+  claim result.from == @range(along).from
+  claim result.to == if @is_folded and 2 * along.to >= @length { @fold() } else { @range(along).to }
 
   range = @range(along)
-  if @is_folded { Span { ..range, to: min(range.to, @fold()) } } else { range }
+  reaches_fold = @is_folded and along.to >= layer_length(@length, @is_folded)
+  if reaches_fold { Span { ..range, to: @fold() } } else { range }
 }
+
+// The centimeter of the top layer whose ties a spot has. Rounding can leave a sliver of the next
+// one above the fold, and that's wrapped with the last.
+pub spec fn Tape.cm_tied_at(self, spot: Int) -> Int { tied_with(@cm_at(spot), @length, @is_folded) }
 
 // A tie's range is within reach, and has just the yarn there that's dyed as its centimeters are.
 pub proof fn tie_ranges_follow_the_cloth(tape: Tape, along: Span, spot: Int) {
   require 0 <= along.from < along.to <= layer_length(tape.length, tape.is_folded)
   require 0 <= spot < tape.reach()
   claim 0 <= tape.tie_range(along).from < tape.tie_range(along).to <= tape.reach()
-  claim tape.tie_range(along).has(spot) == along.has(tape.cm_at(spot))
+  claim tape.tie_range(along).has(spot) == along.has(tape.cm_tied_at(spot))
+}
+
+// No color strays by more than half a millimeter, on either layer. Yarn that's further than that
+// inside a centimeter's exact bounds, or in its fringe, is under just that centimeter's ties.
+pub proof fn no_color_strays(tape: Tape, along: Span, cm: Size, spot: Size) {
+  require 0 <= along.from < along.to <= layer_length(tape.length, tape.is_folded)
+  require cm < tape.length and spot < (if tape.is_folded { 2 * tape.fold() } else { tape.tip() })
+  require cm == 0 or tape.exact_place(cm) + 50 <= spot
+  require cm == tape.length - 1 or spot < tape.exact_place(cm + 1) - 50
+
+  spec on_top = if spot < tape.reach() { spot } else { 2 * tape.fold() - 1 - spot }
+  claim tape.tie_range(along).has(on_top) == along.has(tied_with(cm, tape.length, tape.is_folded))
+
+  // The spot is in the range of a tie on its own centimeter alone.
+  top = tied_with(cm, tape.length, tape.is_folded)
+  own = Span { from: top, to: top + 1 }
+  prove tape.tie_range(own).has(on_top)
+  tie_ranges_follow_the_cloth(tape, own, on_top)
+  tie_ranges_follow_the_cloth(tape, along, on_top)
 }
 
 // How many centimeters the mark is from the top cut end. The fringe is cut from the waste.
@@ -143,7 +166,7 @@ pub fn Tape.cut_length(self) -> Int {
   top + @stretched(@length).ceil_div(per_cm) + max(@winding.bottom_waste, @winding.fringe)
 }
 
-// A place as the sheet has it, with no trailing zeros, such as 20.4 or 48.
+// A place as the sheet has it, with no trailing zeros, such as 48, 20.4 or 132.645.
 pub fn in_cm(place: Int) -> Text {
   var decimals = (place % per_cm).zero_pad(3)
   while decimals.ends_with("0") { decimals.truncate(decimals.size - 1) }

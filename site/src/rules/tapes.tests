@@ -8,6 +8,10 @@ test in_cm {
   20_400  => "20.4"
   48_000  => "48"
   300_000 => "300"
+  89_550  => "89.55"
+  132_645 => "132.645"
+  23_005  => "23.005"
+  20_050  => "20.05"
 }
 
 // The exact places are 1.15, 2.3, 3.45 and 10.35 cm.
@@ -21,20 +25,32 @@ test "only a range that reaches an end of the cloth takes in the fringe" {
   expect garden.range(Span { from: 0, to: 108 }) == Span { from: 0, to: 144_200 }
 }
 
-// The exact middles are 20.5, 22.55, 21.935 and 23.005 cm down the cloth.
-test "the fold is the cloth's middle to the nearest millimeter, whatever the waste" {
+test "the fold is the cloth's exact middle, whatever the waste" {
   (top_waste, bottom_waste) = each((0, 0), (0, 100), (35, 15))
   folds = [(41, 0), (41, 10), (41, 7), (43, 7)].map(((length, take_up)) => {
     Tape { length, winding: Winding { take_up, fringe: 10, top_waste, bottom_waste } }.fold()
   })
 
-  expect folds == [30_500, 32_600, 31_900, 33_000]
+  expect folds == [30_500, 32_550, 31_935, 33_005]
 }
 
 test "a tie that reaches the fold ends there, even within a centimeter" {
   tape = Tape { length: 41, winding: Winding { fringe: 10 }, is_folded: true }
   expect tape.tie_range(Span { from: 0, to: 20 }) == Span { from: 0, to: 30_000 }
   expect tape.tie_range(Span { from: 20, to: 21 }) == Span { from: 30_000, to: 30_500 }
+}
+
+// Any other place at 21 cm would be rounded, down to 21.2 or up to 22.5.
+test "so it does where the middle of an even length isn't on a millimeter" {
+  (take_up, fold) = each((1, 21_210), (7, 22_470))
+  tape = Tape { length: 42, winding: Winding { take_up }, is_folded: true }
+  expect tape.tie_range(Span { from: 0, to: 21 }) == Span { from: 0, to: fold }
+}
+
+test "a tie's end at 127.7 lies at 137.59 on the lower layer, where 137.64 is exact" {
+  tape = Tape { length: 239, winding: Winding { take_up: 11 }, is_folded: true }
+  end = tape.tie_range(Span { from: 110, to: 115 }).to
+  expect (in_cm(end), in_cm(2 * tape.fold() - end)) == ("127.7", "137.59")
 }
 
 // 41 cm of cloth needs 45.1 cm of yarn. 43 cm at 7% needs 46.01, though it's listed as 46.

@@ -108,7 +108,7 @@ proof fn no_yarn_counts_twice(binding: Binding, tape: Tape, bath: Size, end: Int
       binding,
       layer_length(tape.length, tape.is_folded),
       binding.is_dipped.size,
-      tape.cm_at(end - 1),
+      tape.cm_tied_at(end - 1),
       bath,
     )
   }
@@ -121,7 +121,8 @@ proof fn one_spot(ties: [Tie], tape: Tape, bath: Size, spot: Int) {
     0 <= tie.along.from < tie.along.to <= layer_length(tape.length, tape.is_folded)
   }
 
-  claim ties_at(spot, ties, tape, bath) == ties.count(tie => tie.covers(tape.cm_at(spot), bath))
+  claim ties_at(spot, ties, tape, bath)
+    == ties.count(tie => tie.covers(tape.cm_tied_at(spot), bath))
   claim ties.sum(tie => part_above(spot + 1, tie, tape, bath))
     == ties.sum(tie => part_above(spot, tie, tape, bath)) + ties_at(spot, ties, tape, bath)
 

@@ -5,7 +5,7 @@ import ./routes { Baths }
 import ./samples { fringed_garden, lopsided, mirrored }
 import ./stripes { Thread }
 import ./windings { Winding }
-import ./worksheets { instructions, ranges_in, under }
+import ./worksheets { bit_of, instructions, ranges_in, under }
 
 fn at_every_step(plan: Plan, tape: Tape) -> List<Weights?> {
   List.filled_by(plan.baths.size + 1, step => weights_for(plan, tape, step))
@@ -36,17 +36,17 @@ test "a bath with no ties is all bare, and one that's not needed has no weights"
     == [Weights { dipped: 10, bare: 7 }, Weights { dipped: 10, bare: 10 }, none, none]
 }
 
-// This dyer ties by the sheet's words, and then counts the bare yarn a millimeter at a time.
+// This dyer ties by the sheet's words, and then counts the bare yarn a bit at a time.
 fn weighed_by_the_sheet(plan: Plan, tape: Tape) -> List<Weights?> {
-  var is_tied = List.filled(plan.bundles.size, List.filled(10 * tape.cut_length(), false))
+  bits_per_cm = 1000 / bit_of(tape)
+  var is_tied = List.filled(plan.bundles.size, List.filled(bits_per_cm * tape.cut_length(), false))
   var found = List<Weights?>()
-  fold: Int? = if tape.is_folded { tape.fold() / 100 } else { none }
   for step in 0..=plan.baths.size {
     var dipped = 0, bare = 0
     for at, line in instructions(plan, tape, step) {
       for (places, is_on) in [(line.untie, false), (line.tie, true)] {
         for range in ranges_in(places) {
-          for mm in under(range, fold) { is_tied[at][10 * tape.mark() + mm] = is_on }
+          for bit in under(range, tape) { is_tied[at][bits_per_cm * tape.mark() + bit] = is_on }
         }
       }
 
@@ -55,7 +55,7 @@ fn weighed_by_the_sheet(plan: Plan, tape: Tape) -> List<Weights?> {
       bare += line.threads * is_tied[at].count(it => not it)
     }
 
-    per_100_g = 1000 * tape.winding.grist
+    per_100_g = 100 * bits_per_cm * tape.winding.grist
     weights = Weights {
       dipped: (100 * dipped).ceil_div(per_100_g),
       bare: (100 * bare).ceil_div(per_100_g),

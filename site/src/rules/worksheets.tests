@@ -10,47 +10,54 @@ test "neighbors from one bundle are one handful" {
   expect found == [(0, 0, 2), (1, 2, 3), (0, 3, 4)]
 }
 
-fn millimeters(number: Str) -> Int {
-  (whole, tenths) = number.cut('.')
-  expect tenths != "0"
-  "{whole}{tenths else "0"}".to_int() else panic("not a number")
+fn thousandths(number: Str) -> Int {
+  (whole, decimals) = number.cut('.')
+  expect decimals != "" and not (decimals else "").ends_with("0")
+  "{whole}{(decimals else "").pad_end(3, '0')}".to_int() else panic("not a number")
 }
 
 pub fn ranges_in(places: Str) -> List<Span> {
   var found = List<Span>()
   for place in places.split_text(", ") {
     (from, some(to)) = place.cut_text("–") else continue
-    found.push(Span { from: millimeters(from), to: millimeters(to) })
+    found.push(Span { from: thousandths(from), to: thousandths(to) })
   }
 
   found
 }
 
-// The millimeters that a wrapping covers. With a fold, they're on both layers.
-pub fn under(range: Span, fold: Int?) -> List<Int> {
-  upper = List.filled_by(range.size(), at => range.from + at)
-  turn = fold else return upper
-  expect range.to <= turn
-  upper + upper.map(mm => 2 * turn - 1 - mm)
+// The tests take the yarn in bits of this length. A bit is a millimeter, or a twentieth of one
+// where there's a fold.
+pub fn bit_of(tape: Tape) -> Int {
+  if tape.is_folded { 5 } else { 100 }
 }
 
-// This dyer knows nothing but the words on the sheet. They give the dips of each millimeter.
+// The bits that a wrapping covers. With a fold, they're on both layers.
+pub fn under(range: Span, tape: Tape) -> List<Int> {
+  (bit, fold) = (bit_of(tape), thousandths(in_cm(tape.fold())))
+  expect [range.from, range.to].all(end => end % 100 == 0 or (tape.is_folded and end == fold))
+  upper = List.filled_by(range.size() / bit, at => range.from / bit + at)
+  if not tape.is_folded { return upper }
+  expect range.to <= fold
+  upper + upper.map(at => 2 * fold / bit - 1 - at)
+}
+
+// This dyer knows nothing but the words on the sheet. They give the dips of each bit.
 fn dyed_by_the_sheet(plan: Plan, tape: Tape, size: Int) -> List<List<Dye>> {
-  fold: Int? = if tape.is_folded { tape.fold() / 100 } else { none }
   var is_tied = List.filled(size, false), dips = List.filled(size, List<Dye>())
   for step in 0..=plan.baths.size {
     line = instruction_for(plan, tape, 0, step)
     for range in ranges_in(line.untie) {
-      for mm in under(range, fold) { expect replace(edit is_tied[mm], false) }
+      for at in under(range, tape) { expect replace(edit is_tied[at], false) }
     }
 
     for range in ranges_in(line.tie) {
-      for mm in under(range, fold) { expect not replace(edit is_tied[mm], true) }
+      for at in under(range, tape) { expect not replace(edit is_tied[at], true) }
     }
 
     dye = Dye.all.first_where(it => line.next == "Dip in {it.name}") else continue
-    for mm in 0..size {
-      if not is_tied[mm] { dips[mm].push(dye) }
+    for at in 0..size {
+      if not is_tied[at] { dips[at].push(dye) }
     }
   }
 
@@ -81,9 +88,14 @@ test "doing just what the sheet says dyes the yarn as planned, from tip to tip" 
   expect dyed_by_the_sheet(plan, tape, wanted.size).map(dips => color_after(dips)) == wanted
 }
 
-// Rounding the fold can move the lower layer, so each millimeter there is only within two of one
-// that's meant to have its color.
-test "so it does when the bundle is folded, on both layers" (
+// The same for each twentieth of a millimeter, where nothing needs rounding.
+fn exactly_woven_into(length: Int, winding: Winding) -> List<Int> {
+  var found = List.filled(200 * winding.fringe, 0)
+  for cm in 0..length { found.grow_by(2 * (100 + winding.take_up), cm) }
+  found + List.filled(200 * winding.fringe, length - 1)
+}
+
+test "so it does when the bundle is folded, to half a millimeter on both layers" (
   top: Thread,
   is_odd: Bool,
   baths: Baths,
@@ -94,12 +106,12 @@ test "so it does when the bundle is folded, on both layers" (
   plan = plans.plan_for([thread], baths, is_folded: true)
   tape = Tape { length: thread.size, winding, is_folded: true }
   wanted = woven_into(thread.size, winding).map(cm => some(outcome(baths, thread[cm])))
-  dyed = dyed_by_the_sheet(plan, tape, 2 * tape.fold() / 100).map(dips => color_after(dips))
-  expect (dyed.size - wanted.size).abs() <= 1
-  expect dyed[..tape.fold() / 100] == wanted[..tape.fold() / 100]
-  if winding.take_up == 0 { expect dyed == wanted }
-  for mm, color in dyed {
-    expect wanted[max(0, mm - 2)..min(wanted.size, mm + 3)].has(color)
+  exact = exactly_woven_into(thread.size, winding).map(cm => some(outcome(baths, thread[cm])))
+  dyed = dyed_by_the_sheet(plan, tape, exact.size).map(dips => color_after(dips))
+  expect dyed[..dyed.size / 2] == List.filled_by(dyed.size / 2, at => wanted[at / 20])
+  if winding.take_up == 0 { expect dyed == exact }
+  for at, color in dyed {
+    expect exact[max(0, at - 10)..min(exact.size, at + 11)].has(color)
   }
 }
 
@@ -130,12 +142,12 @@ fn expect_pointing_matches(plan: Plan, tape: Tape, end: Int) {
     said = List.filled_by(tape.length, cm => spot_summary(plan, tape, step, 0, cm))
     for (verb, places) in [("Tie", line.tie), ("Untie", line.untie)] {
       (texts, ranges) = (places.split_text(", ").list(), ranges_in(places))
-      for mm in 0..end / 100 {
-        match ranges.find_where(range => range.has(mm)) {
+      for spot in List.filled_by(end.ceil_div(100), mm => 100 * mm) + [end - 1] {
+        match ranges.find_where(range => range.has(spot)) {
           some(at) => {
-            expect said[tape.cm_at(100 * mm)].contains("{verb} {texts[at]} cm")
+            expect said[tape.cm_at(spot)].contains("{verb} {texts[at]} cm")
           }
-          none => { expect not said[tape.cm_at(100 * mm)].contains(verb) }
+          none => { expect not said[tape.cm_at(spot)].contains(verb) }
         }
       }
     }

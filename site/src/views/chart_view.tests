@@ -183,7 +183,7 @@ test "in any window, the longest lines show whole, and pointing moves nothing" {
       chart_in(tab, css("#chart"), Span { from: 0, to: 1 }, 239, winding: barred_cloth().winding)
     tab.point_at(css("#chart"), chart.middle_of(0), chart.level_of(118.0))
     wait(100ms)
-    expect summary(tab).starts_with("Bundle A, 1,200 threads. {verb} 158.8–162.6")
+    expect summary(tab).starts_with("Bundle A, 1,200 threads. {verb} 158.8–162.645 cm")
     expect_whole_line(tab)
     expect (width, tab.bounding_boxes(parts)) == (width, before)
   }
