@@ -3,9 +3,9 @@
 A page for designing a warp ikat, which gives you the plan for tying and dyeing its threads. It's
 written in Stet, whose pages are experimental, and it has only been tried in Chromium.
 
-    stet run --watch    # serves it, and prints its address
-    stet test           # needs Node 22.15 or later, and Chromium
-    stet test --scripts # also runs those in test/, which need Python 3.10 or later
+    stet run --watch       # serves it, and prints its address
+    stet test              # needs Node 22.15 or later, and Chromium
+    stet test --scripts    # also runs those in test/, which need Python 3.10 or later
     stet prove
 
 ## Using it
@@ -36,7 +36,8 @@ Mirroring around the last stripe reflects that stripe's left half and drops its 
 the cloth symmetric. If the stripe is lopsided, the page warns you.
 
 You can draw with a pointer, or with the arrow keys, Space and Shift. A drawing isn't saved until
-you use it, so the page asks before it's discarded or left, but a crash would lose it.
+you use it, so the page asks before it's discarded or left, but a crash would lose it. Picking
+a motif replaces a stripe's drawing with no question, as a change that you can undo.
 
 A drawing never goes onto a stripe that you didn't choose. If its stripe has gone or changed in any
 way since you pressed **Draw**, as it can by a link or in another tab, the page says so and asks
@@ -189,14 +190,19 @@ Page tests read back what the page shows:
   row, the weights, and pointing on each side of the fold.
 - **The printout,** for its notice of flagged colors, its cloth, charts and lists, the step that
   each of those names, and the order on the loom. No test sees how it falls on sheets of paper.
+- **The line under the chart,** for showing whole and moving nothing, in fifteen widths of window.
+- **Scrolling,** by five kinds of swipe from every slider, and by the wheel and a second finger from
+  one. The touch screen is emulated, and no real phone has been tried.
+- **High contrast,** by a script that reads the screen in Chromium's emulated light and dark themes,
+  for the text, swatches, keys and choices of each panel, and the first chart's lettering.
 
-These are only tested too: the totals and summaries, the notice's advice on baths, drawing a motif,
-undo, saving, links, and asking before work is lost. Tests dye and weigh generated threads a
-millimeter at a time, or a twentieth of one if they're folded, by reading nothing but the sheet's
-words. Another compares the search with every order of generated baths. Others compare generated
-bundles with every choice of their baths, and pin the presets' lists. That half-dyed yarn always has
-a color in the table is tested for each recipe, and checked at run time. No test kills the browser,
-so for a crash they only check where the design is saved.
+These are only tested too: the totals and summaries, the notice's advice on baths, drawing a motif
+and which stripe it goes onto, undo, saving, links, and asking before work is lost. Tests dye and
+weigh generated threads a millimeter at a time, or a twentieth of one if they're folded, by reading
+nothing but the sheet's words. Another compares the search with every order of generated baths.
+Others compare generated bundles with every choice of their baths, and pin the presets' lists. That
+half-dyed yarn always has a color in the table is tested for each recipe, and checked at run time. A
+script kills the browser after a change, and starts it again with a link.
 
 ## What it assumes
 
@@ -225,7 +231,8 @@ views/ has the markup. The files beside those hold the page's state. saved/ reco
 saved design. In rules/, choices.stet picks each bundle's baths, with courses.stet and borders.stet.
 A plan is in centimeters of the woven cloth, and tapes.stet measures those onto the yarn, for the
 lists, the chart and the weights alike. A folded plan has ties for just the top layer, and
-folds.stet says which yarn lies under that.
+folds.stet says which yarn lies under that. Places on the yarn are in thousandths of a centimeter,
+which is what an exact fold needs. test/ has the scripts, for what a page test can't set up.
 
 The page uses Stet's look, icons, data_table, sortable, zoomable, undo, tabs, menus, dialog, toasts,
 tooltips and shortcuts. It leaves out panes, since the cloth and the chart share one grid to keep
