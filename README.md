@@ -29,8 +29,8 @@ any question that's open, and the link is then opened or asked about as usual.
 Scrolling never changes the design, even if the swipe starts on a slider. A finger sets a slider by
 dragging sideways, or by a tap while the page is still. A drag that's interrupted is taken back.
 
-In a light or a dark contrast theme, the colors keep their shades and the chart keeps its pale paper.
-What's chosen has the theme's highlight, or a ring.
+In a light or a dark contrast theme, the colors keep their shades and the chart keeps its pale
+paper. What's chosen has the theme's highlight, or a ring.
 
 Mirroring around the last stripe reflects that stripe's left half and drops its right, which keeps
 the cloth symmetric. If the stripe is lopsided, the page warns you.

@@ -97,7 +97,8 @@ class Tab:
     def run(self, function, *arguments):
         """Calls a JavaScript function in the page."""
         code = f"({function})(...{json.dumps(arguments)})"
-        reply = self.call("Runtime.evaluate", expression=code, returnByValue=True, awaitPromise=True)
+        options = dict(returnByValue=True, awaitPromise=True)
+        reply = self.call("Runtime.evaluate", expression=code, **options)
         assert "exceptionDetails" not in reply, reply
         return reply["result"].get("value")
 

@@ -228,7 +228,8 @@ def tour(tab):
     # The cloud's first two cells are both in its fill, so only the grid parts them.
     screen = Screen(tab)
     left, top, width, _ = screen.find("#draft")[0]["box"]
-    expect(len(screen.colors([left + width / 25 - 2, top + 4, 4, 1])) > 1, "the drawing has no grid")
+    across_the_line = screen.colors([left + width / 25 - 2, top + 4, 4, 1])
+    expect(len(across_the_line) > 1, "the drawing has no grid")
 
 
 for theme in ["light", "dark"]:
