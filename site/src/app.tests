@@ -1,6 +1,6 @@
 import json
 import test_tabs { css, wait }
-import ./looking { cloth_color, open_studio }
+import ./testing/looking { cloth_color, open_studio }
 import ./rules/samples { largest }
 
 with test_tabs

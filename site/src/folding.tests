@@ -2,7 +2,7 @@
 import codec
 import json
 import test_tabs { BrowserTab, css, open_tab, wait }
-import ./looking { chart_step, open_design, press, saved_design, slide }
+import ./testing/looking { chart_step, open_design, press, saved_design, slide }
 import ./rules/designs { Design }
 import ./rules/presets { Preset }
 import ./rules/samples { folded_horns, old_horns }

@@ -1,7 +1,7 @@
 import codec
 import json
 import test_tabs { BrowserTab, css, open_tab, wait }
-import ./looking { open_design, open_studio, press, saved_design, slide }
+import ./testing/looking { open_design, open_studio, press, saved_design, slide }
 import ./rules/designs { Design }
 import ./rules/presets { Preset }
 import ./rules/samples { fringed_garden, lopsided, text_with_drawing, text_with_setting }

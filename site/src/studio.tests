@@ -1,6 +1,6 @@
 import json
 import test_tabs { BrowserTab, css, open_blank_tab, wait }
-import ./looking { drag_slider, open_studio, press }
+import ./testing/looking { drag_slider, open_studio, press }
 import ./rules/presets { Preset }
 import ./rules/samples { old_scarf, text_with_drawing, text_with_setting }
 

@@ -1,6 +1,6 @@
 import test_tabs { BrowserTab, TestColor, css, wait }
-import ../chart_reading { Chart, chart_in }
-import ../looking { chart_step, open_design, press, slide }
+import ../testing/chart_reading { Chart, chart_in, chart_of, first_chart }
+import ../testing/looking { chart_step, open_design, open_studio, press, slide }
 import ../rules/designs { Design }
 import ../rules/presets { Preset }
 import ../rules/samples { folded_horns, fringed_garden, largest, lopsided }
@@ -8,11 +8,6 @@ import ../rules/steps { step_title }
 import ../rules/windings { Winding }
 
 with test_tabs
-
-fn chart_of(tab: BrowserTab, design: Design) -> Chart {
-  bundles = Span { from: 0, to: design.plan().bundles.size }
-  chart_in(tab, css("#chart"), bundles, design.pattern.length, winding: design.winding)
-}
 
 fn expect_every_step(tab: BrowserTab, design: Design, stride: Int) {
   (plan, chart) = (design.plan(), chart_of(tab, design))
@@ -41,13 +36,10 @@ test "so does a chart that's too wide to be seen at once" {
   expect_every_step(tab, largest(), 80)
 }
 
-fn first_chart() -> Chart {
-  chart_of(open_design(Preset.bukhara.design()), Preset.bukhara.design())
-}
-
 test "each lane has its own bundle's letter above it, clear of its neighbors'" {
   set_time_limit(960s)
-  first_chart().expect_names(0, "A B C D E F G H I J K L M N O P Q R S T U V W X Y Z AA AB AC")
+  first_chart(open_studio())
+    .expect_names(0, "A B C D E F G H I J K L M N O P Q R S T U V W X Y Z AA AB AC")
 }
 
 test "the widest names stand apart on the narrowest lanes" {
@@ -62,7 +54,7 @@ test "the widest names stand apart on the narrowest lanes" {
 // in their motif, and all but the cloud's come again in the mirror. The bands add 16 threads each.
 test "each lane has its own bundle's count of threads below it" {
   set_time_limit(960s)
-  chart = first_chart()
+  chart = first_chart(open_studio())
   counts = [36, 20, 20, 10] + List.filled(10, 28) + [14, 16] + List.filled(12, 18) + [9]
   for bundle, count in counts {
     expect (bundle, chart.count_below(bundle)?.text) == (bundle, some("{count}"))
@@ -71,7 +63,7 @@ test "each lane has its own bundle's count of threads below it" {
 
 test "the ruler's numbers are level with the centimeters that they name" {
   set_time_limit(480s)
-  chart = first_chart()
+  chart = first_chart(open_studio())
   for cm in 0..=100 by 10 { expect chart.number_on_ruler(F64(cm))?.text == "{cm}" }
 }
 
@@ -172,7 +164,7 @@ test "a folded chart has its ties, colors and flags on both sides of the fold" {
 
 // Bundle F is tied at 20–25 and 25–31 for the weld, and those come off at different times.
 test "a pale seam parts two ties that touch" {
-  chart = first_chart()
+  chart = first_chart(open_studio())
   is_pale = [24.0, 25.0, 26.0].map(
     cm => chart.tab.color_at(chart.canvas, chart.middle_of(5), chart.level_of(cm)).r > 200
   )

@@ -1,5 +1,5 @@
 import test_tabs { BoundingBox }
-import ../chart_reading { are_apart }
+import ../testing/chart_reading { are_apart }
 import ../rules/bundles { bundle_name }
 import ../rules/patterns { Length }
 import ../rules/windings { Winding }

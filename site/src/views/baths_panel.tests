@@ -1,5 +1,6 @@
 import test_tabs { BrowserTab, css, wait }
-import ../looking { chart_shows, chart_step, cloth_color, open_design, open_studio, press }
+import ../testing/chart_reading { first_chart }
+import ../testing/looking { chart_step, cloth_color, open_design, open_studio, press }
 import ../rules/presets { Preset }
 
 with test_tabs
@@ -22,7 +23,7 @@ test "dragging a bath changes the ties and not the cloth" {
   tab = open_baths()
   put_madder_first(tab)
   expect step_names(tab) == ["1. Madder", "2. Weld", "3. Indigo", "Finish"]
-  expect [54, 55].map(cm => chart_shows(tab, (29, 108), 3, cm)) == ["red", "new tie"]
+  expect [54, 55].map(cm => first_chart(tab).shows(3, cm)) == ["red", "new tie"]
   expect cloth_color(tab, (62.1, 108.0), 38.2, 54.0) == :blue
 }
 

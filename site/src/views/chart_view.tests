@@ -1,6 +1,6 @@
 import test_tabs { BrowserTab, css, wait }
-import ../chart_reading { chart_in }
-import ../looking { chart_shows, chart_step, open_design, open_studio, press }
+import ../testing/chart_reading { chart_of, first_chart }
+import ../testing/looking { chart_step, open_design, open_studio, press }
 import ../rules/designs { Design }
 import ../rules/patterns { Pattern }
 import ../rules/presets { Preset }
@@ -11,13 +11,9 @@ import ../rules/windings { Winding }
 
 with test_tabs
 
-// The beads have 4 different threads, the pomegranate 11 and the cloud 13. The gold band adds one,
-// and the plum band is the same as the beads' edge.
-const first_size = (29, 108)
-
 // Bundle D is the middle of the beads. At these centimeters it's to be plum, gold, red and undyed.
 fn bundle_d(tab: BrowserTab) -> List<Text> {
-  [54, 55, 57, 61].map(cm => chart_shows(tab, first_size, 3, cm))
+  [54, 55, 57, 61].map(cm => first_chart(tab).shows(3, cm))
 }
 
 test "the chart follows a bundle through every step" {
@@ -34,9 +30,9 @@ test "the chart follows a bundle through every step" {
 
 test "a plain plum bundle sits out the weld" {
   tab = open_studio()
-  expect chart_shows(tab, first_size, 0, 54) == "faded"
+  expect first_chart(tab).shows(0, 54) == "faded undyed"
   chart_step(tab, "2. Madder")
-  expect chart_shows(tab, first_size, 0, 54) == "red"
+  expect first_chart(tab).shows(0, 54) == "red"
 }
 
 test "slippage leaves the chart alone" {
@@ -53,9 +49,8 @@ test "slippage leaves the chart alone" {
 fn summary(tab: BrowserTab) -> Text { tab.texts(css("#step-summary"))[0] }
 
 fn point_at_bundle(tab: BrowserTab, bundle: Int, cm: Int) {
-  (x, y) = looking.chart_point(tab, first_size, bundle, cm)
-  tab.point_at(css("#chart"), x, y)
-  wait(100ms)
+  chart = first_chart(tab)
+  chart.point_at(bundle, chart.level_of(F64(cm) + 0.5))
 }
 
 test "pointing at a tie gives its measurements, and picks out its bundle in the cloth" {
@@ -79,8 +74,7 @@ test "pointing at a tie gives its measurements, and picks out its bundle in the 
 test "pointing at the yarn, even in a fringe, gives the range that the list does" {
   set_time_limit(120s)
   tab = open_design(fringed_garden())
-  bundles = Span { from: 0, to: 29 }
-  chart = chart_in(tab, css("#chart"), bundles, 108, winding: fringed_garden().winding)
+  chart = chart_of(tab, fringed_garden())
   for (cm, said) in [
     (-1.0, ""),
     (0.5, " Tie 0–11.2 cm, until after bath 1."),
@@ -90,8 +84,7 @@ test "pointing at the yarn, even in a fringe, gives the range that the list does
     (143.7, " Tie 131.9–144.2 cm, until after bath 1."),
     (145.0, ""),
   ] {
-    tab.point_at(css("#chart"), chart.middle_of(1), chart.level_on_yarn(cm))
-    wait(100ms)
+    chart.point_at(1, chart.level_on_yarn(cm))
     expect summary(tab) == "Bundle B, 20 threads.{said}"
   }
 }
@@ -100,15 +93,14 @@ test "pointing at the yarn, even in a fringe, gives the range that the list does
 test "pointing at a tie on either side of the fold gives its range in the list" {
   set_time_limit(120s)
   tab = open_design(folded_horns())
+  chart = chart_of(tab, folded_horns())
   for (cm, said) in [
     (8.0, " Tie 5–11 cm, until after bath 3."),
     (148.0, " Tie 5–11 cm, until after bath 3."),
     (144.5, ""),
     (93.5, " Tie 57–63 cm, until after bath 3."),
   ] {
-    chart = chart_in(tab, css("#chart"), Span { from: 0, to: 31 }, 156)
-    tab.point_at(css("#chart"), chart.middle_of(20), chart.level_on_yarn(cm))
-    wait(100ms)
+    chart.point_at(20, chart.level_on_yarn(cm))
     expect summary(tab) == "Bundle U, 24 threads.{said}"
   }
 }
@@ -130,9 +122,8 @@ test "in a small window, pointing gives all of a tie's line, and leaves the char
   tab.resize(width, 768)
   chart_step(tab, "2. Walnut")
   before = tab.bounding_box(css("#chart"))
-  chart = chart_in(tab, css("#chart"), Span { from: 0, to: 31 }, 156)
-  tab.point_at(css("#chart"), chart.middle_of(20), chart.level_of(148.0))
-  wait(100ms)
+  chart = chart_of(tab, design)
+  chart.point_at(20, chart.level_of(148.0))
   expect summary(tab) == "Bundle U, 24 threads. Leave {range} cm tied until after bath 3."
   expect_whole_line(tab)
   line = tab.bounding_box(css("#step-summary"))
@@ -179,10 +170,8 @@ test "in any window, the longest lines show whole, and pointing moves nothing" {
 
     parts = css("#chart, #cloth, .chart .legend, .winding")
     before = tab.bounding_boxes(parts)
-    chart =
-      chart_in(tab, css("#chart"), Span { from: 0, to: 1 }, 239, winding: barred_cloth().winding)
-    tab.point_at(css("#chart"), chart.middle_of(0), chart.level_of(118.0))
-    wait(100ms)
+    chart = chart_of(tab, barred_cloth())
+    chart.point_at(0, chart.level_of(118.0))
     expect summary(tab).starts_with("Bundle A, 1,200 threads. {verb} 158.8–162.645 cm")
     expect_whole_line(tab)
     expect (width, tab.bounding_boxes(parts)) == (width, before)
@@ -211,23 +200,19 @@ test "a tapped bundle stays traced until something else is tapped" {
 
 // Looks for dashes down the edge of a bundle's lane.
 fn is_marked_to_untie(tab: BrowserTab, bundle: Int, cm: Int) -> Bool {
-  (x, y) = looking.chart_point(tab, first_size, bundle, cm)
-  edge = x + 0.4 * (looking.chart_point(tab, first_size, bundle + 1, cm).0 - x)
-  [0.0, 1.0, 2.0, 3.0].any(down => tab.color_at(css("#chart"), edge, y + down).a > 128)
+  [0.0, 1.0, 2.0, 3.0].any(down => first_chart(tab).pixel(bundle, cm, 0.4, down: down).a > 128)
 }
 
 test "yarn is marked for untying only where it was tied" {
   tab = open_studio()
   chart_step(tab, "2. Madder")
-  expect [0, 5].map(bundle => chart_shows(tab, first_size, bundle, 22)) == ["red", "red"]
+  expect [0, 5].map(bundle => first_chart(tab).shows(bundle, 22)) == ["red", "red"]
   expect [0, 5].map(bundle => is_marked_to_untie(tab, bundle, 22)) == [false, true]
 }
 
 test "the ruler's lines are level with every tenth centimeter of the bundles" {
-  tab = open_studio()
+  chart = first_chart(open_studio())
   for cm in [9, 10, 11, 99, 100, 101] {
-    above = looking.chart_point(tab, first_size, 0, cm - 1).1
-    below = looking.chart_point(tab, first_size, 0, cm).1
-    expect (tab.color_at(css("#chart"), 39.0, (above + below) / 2.0).a > 0) == (cm % 10 == 0)
+    expect (chart.tab.color_at(chart.canvas, 39.0, chart.level_of(F64(cm))).a > 0) == (cm % 10 == 0)
   }
 }

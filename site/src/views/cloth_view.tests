@@ -1,5 +1,5 @@
 import test_tabs { BoundingBox, BrowserTab, css }
-import ../looking { cloth_point, nearest_color, open_design, slide }
+import ../testing/looking { cloth_point, nearest_color, open_design, slide }
 import ../rules/designs { Design }
 import ../rules/dyes { Color }
 import ../rules/patterns { Pattern }

@@ -1,6 +1,7 @@
 import json
 import test_tabs { BrowserTab, css, wait }
-import ../looking { chart_shows, cloth_color, open_design, open_studio, press }
+import ../testing/chart_reading { first_chart }
+import ../testing/looking { cloth_color, open_design, open_studio, press }
 import ../rules/designs { Design }
 import ../rules/dyes { Color, Dye, can_make }
 import ../rules/patterns { Pattern }
@@ -11,7 +12,7 @@ with test_tabs
 
 // Bundle D is to be plum at 54 cm and gold at 55.
 fn flags_on_chart(tab: BrowserTab) -> List<Bool> {
-  [54, 55].map(cm => chart_shows(tab, (29, 108), 3, cm) == "flag")
+  [54, 55].map(cm => first_chart(tab).shows(3, cm) == "flag")
 }
 
 test "without indigo, its colors are flagged until it's put back" {

@@ -1,7 +1,7 @@
 import codec
 import json
 import test_tabs { BrowserTab, css, wait }
-import ../looking {
+import ../testing/looking {
   across_the_middle, cloth_color, nearest_color, open_design, open_studio, press, saved_design,
 }
 import ../rules/designs { Design }

@@ -1,6 +1,6 @@
 import test_tabs { BrowserTab, css, wait }
-import ../chart_reading { chart_in }
-import ../looking { cloth_point, nearest_color, open_design, open_studio, rows_wanted }
+import ../testing/chart_reading { chart_in }
+import ../testing/looking { cloth_point, nearest_color, open_design, open_studio, rows_wanted }
 import ../rules/designs { Design }
 import ../rules/dyes { Color }
 import ../rules/presets { Preset }

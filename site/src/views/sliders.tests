@@ -1,5 +1,5 @@
 import test_tabs { BrowserTab, css, open_blank_tab, wait }
-import ../looking { press, saved_design }
+import ../testing/looking { press, saved_design }
 
 with test_tabs
 

@@ -1,5 +1,5 @@
 import test_tabs { css }
-import ../looking { across_the_middle, cloth_color, open_studio, press, slide }
+import ../testing/looking { across_the_middle, cloth_color, open_studio, press, slide }
 
 with test_tabs
 

@@ -1,5 +1,5 @@
 import test_tabs { BrowserTab, css, wait }
-import ../looking { cloth_color, open_studio, press }
+import ../testing/looking { cloth_color, open_studio, press }
 
 with test_tabs
 

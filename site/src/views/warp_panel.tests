@@ -1,6 +1,6 @@
 import json
 import test_tabs { BrowserTab, css, wait }
-import ../looking { cloth_color, drag_slider, open_studio, press, saved_design, slide }
+import ../testing/looking { cloth_color, drag_slider, open_studio, press, saved_design, slide }
 import ../rules/designs { Design }
 import ../rules/motifs { Motif }
 import ../rules/patterns { Mirror, Pattern }

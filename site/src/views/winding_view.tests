@@ -1,5 +1,5 @@
 import test_tabs { BrowserTab, css, open_tab, wait }
-import ../looking { open_design, open_studio, press, slide }
+import ../testing/looking { open_design, open_studio, press, slide }
 import ../rules/designs { Design }
 import ../rules/samples { fringed_garden, largest }
 import ../rules/windings { Winding }

@@ -1,6 +1,6 @@
 import codec
 import test_tabs { BrowserTab, css, wait }
-import ../looking { open_design, open_studio, press, rows_wanted, slide }
+import ../testing/looking { open_design, open_studio, press, rows_wanted, slide }
 import ../rules/designs { Design }
 import ../rules/presets { Preset }
 import ../rules/samples { fringed_garden, largest, lopsided, old_scarf }

@@ -1,9 +1,9 @@
 // Reads the pictures as someone would with a ruler.
 import json
 import test_tabs { BoundingBox, BrowserTab, TestColor, css, open_tab, wait }
-import ./rules/designs { Design }
-import ./rules/dyes { Color }
-import ./rules/worksheets { instructions }
+import ../rules/designs { Design }
+import ../rules/dyes { Color }
+import ../rules/worksheets { instructions }
 
 pub fn open_studio() -> BrowserTab {
   tab = open_tab("/")
@@ -41,27 +41,6 @@ pub fn cloth_point(box: BoundingBox, size: (F64, F64), across: F64, down: F64) -
 pub fn cloth_color(tab: BrowserTab, size: (F64, F64), across: F64, down: F64) -> Color? {
   (x, y) = cloth_point(tab.bounding_box(css("#cloth")), size, across, down)
   nearest_color(tab.color_at(css("#cloth"), x, y))
-}
-
-// A point in the middle of a bundle's lane. `size` is how many bundles and centimeters there are.
-pub fn chart_point(tab: BrowserTab, size: (Int, Int), bundle: Int, cm: Int) -> (F64, F64) {
-  box = tab.bounding_box(css("#chart"))
-  x = 38.0 + min(64.0, (box.width - 52.0) / F64(size.0)) * (F64(bundle) + 0.5)
-  y = 28.0 + (box.height - 56.0) / F64(size.1) * (F64(cm) + 0.5)
-  (x, y)
-}
-
-pub fn chart_shows(tab: BrowserTab, size: (Int, Int), bundle: Int, cm: Int) -> Text {
-  (x, y) = chart_point(tab, size, bundle, cm)
-  seen = tab.color_at(css("#chart"), x, y)
-  is_tape = (seen.r - seen.g).abs() < 6 and (seen.r - seen.b).abs() < 6
-  if seen.a < 128 { return "faded" }
-  if (seen.r, seen.g, seen.b) == (240, 20, 74) { return "flag" }
-  if is_tape {
-    return if seen.r < 160 { "new tie" } else { "old tie" }
-  }
-
-  nearest_color(seen)?.name else "nothing"
 }
 
 // Clicks, and gives the page time to paint.

@@ -1,6 +1,6 @@
 // Reads the lettering on a canvas, by finding the shape below that each character is most like.
 import test_tabs { BoundingBox, BrowserTab }
-import ./rules/spans { Span, runs }
+import ../rules/spans { Span, runs }
 
 // Each shape is stretched to fill its cells. They suit both DejaVu Sans and Liberation Sans.
 const shape_columns = 6

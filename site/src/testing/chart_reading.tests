@@ -1,11 +1,12 @@
 // Reads a binding chart back from its pixels, and compares it with the plan.
-import test_tabs { BoundingBox, BrowserTab, TestColor }
+import test_tabs { BoundingBox, BrowserTab, TestColor, css, wait }
 import ./lettering { Lettering, digits, lettering_in, letters }
 import ./looking { nearest_color }
-import ./rules/dyes { Color }
-import ./rules/plans { Plan }
-import ./rules/spans { Span }
-import ./rules/windings { Winding }
+import ../rules/designs { Design }
+import ../rules/dyes { Color }
+import ../rules/plans { Plan }
+import ../rules/spans { Span }
+import ../rules/windings { Winding }
 
 pub data Chart {
   tab: BrowserTab,
@@ -31,6 +32,18 @@ pub fn chart_in(
   Chart { tab, canvas, bundles, length, winding, lane_width, cm_height }
 }
 
+// The chart on the screen, while this design is open.
+pub fn chart_of(tab: BrowserTab, design: Design) -> Chart {
+  bundles = Span { from: 0, to: design.plan().bundles.size }
+  chart_in(tab, css("#chart"), bundles, design.pattern.length, winding: design.winding)
+}
+
+// The same for the first design. Its beads have 4 different threads, its pomegranate 11 and its
+// cloud 13. The gold band adds one, and the plum band is the same as the beads' edge.
+pub fn first_chart(tab: BrowserTab) -> Chart {
+  chart_in(tab, css("#chart"), Span { from: 0, to: 29 }, 108)
+}
+
 pub fn Chart.middle_of(self, bundle: Int) -> F64 {
   38.0 + @lane_width * (F64(bundle - @bundles.from) + 0.5)
 }
@@ -41,6 +54,11 @@ pub fn Chart.level_of(self, cm: F64) -> F64 { 28.0 + @cm_height * (F64(@winding.
 // Where the yarn is this many centimeters from the mark.
 pub fn Chart.level_on_yarn(self, cm: F64) -> F64 {
   @level_of((cm - F64(@winding.fringe)) * 100.0 / F64(100 + @winding.take_up))
+}
+
+pub fn Chart.point_at(self, bundle: Int, level: F64) {
+  @tab.point_at(@canvas, @middle_of(bundle), level)
+  wait(100ms)
 }
 
 // `aside` is a share of the lane's width from its middle, and `down` is in pixels.
@@ -84,6 +102,21 @@ pub fn Chart.expect_step(self, plan: Plan, step: Int, stride: Int) {
 type Surface = yarn(Color?) | new_tie | old_tie
 data Reading { surface: Surface, is_faded: Bool, is_flagged: Bool, is_dashed: Bool }
 
+const flag_color = TestColor { r: 240, g: 20, b: 74, a: 255 }
+
+// What's in the middle of a lane, such as "flag", "new tie", "plum" or "faded undyed".
+pub fn Chart.shows(self, bundle: Int, cm: Int) -> Text {
+  seen = @pixel(bundle, cm, 0.0)
+  if seen == flag_color { return "flag" }
+  name = match surface_of(seen) {
+    :yarn(color) => color?.name else "nothing"
+    :new_tie => "new tie"
+    :old_tie => "old tie"
+  }
+
+  if seen.a < 255 { "faded {name}" } else { name }
+}
+
 // A flag runs down the middle of a lane, the yarn shows beside it, and dashes go down the edge.
 fn Chart.reading_at(self, bundle: Int, cm: Int) -> Reading {
   seen = @pixel(bundle, cm, 0.21)
@@ -91,7 +124,7 @@ fn Chart.reading_at(self, bundle: Int, cm: Int) -> Reading {
   Reading {
     surface,
     is_faded: seen.a < 255,
-    is_flagged: @pixel(bundle, cm, 0.0) == TestColor { r: 240, g: 20, b: 74, a: 255 },
+    is_flagged: @pixel(bundle, cm, 0.0) == flag_color,
     is_dashed: @can_read_dashes()
       and surface is :yarn(_)
       and [-1.0, 1.0].any(down => @pixel(bundle, cm, 0.4, down: down).a > 64),
