@@ -1,7 +1,7 @@
-import json
 import test_tabs { css, wait }
-import ./testing/looking { cloth_color, open_studio }
 import ./rules/samples { largest }
+import ./testing/driving { open_studio, save_in_another_tab }
+import ./testing/looking { cloth_color }
 
 with test_tabs
 
@@ -74,8 +74,7 @@ test "the page fits a phone and a tablet" {
 test "the widest and longest cloth is drawn, and has every bundle on its sheet" {
   set_time_limit(120s)
   tab = open_studio()
-  tab.store(:unsent, "design", json.encode(largest()))
-  wait(100ms)
+  save_in_another_tab(tab, largest())
   expect tab.texts(css("#cloth-size")) == ["480.0 × 240 cm · 4,800 threads"]
   expect tab.count(css(".worksheet tbody tr")) == 8 * 13
   expect cloth_color(tab, (480.0, 240.0), 15.0, 120.0) == :blue

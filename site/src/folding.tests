@@ -2,11 +2,15 @@
 import codec
 import json
 import test_tabs { BrowserTab, css, open_tab, wait }
-import ./testing/looking { chart_step, open_design, press, saved_design, slide }
 import ./rules/designs { Design }
 import ./rules/presets { Preset }
 import ./rules/samples { folded_horns, old_horns }
 import ./rules/windings { Winding }
+import ./testing/driving {
+  chart_step, copy_address, follow_link_to_text, open_design, press, print, save_in_another_tab,
+  slide,
+}
+import ./testing/looking { saved_design }
 
 with test_tabs
 
@@ -18,11 +22,6 @@ fn rows(tab: BrowserTab) -> List<Text> { tab.texts(css(".worksheet tbody tr")) }
 
 fn mentions_a_fold(tab: BrowserTab) -> Bool {
   tab.texts(css(".stage, .sheet, .printout")).any(text => text.lower_ascii().contains("fold"))
-}
-
-fn print(tab: BrowserTab) {
-  tab.set_printing(true)
-  wait(100ms)
 }
 
 const bundle_u = 20
@@ -126,8 +125,7 @@ test "a fold can need three decimals, and the other places are still rounded" {
     and rows(tab).any(row => row.contains("–132.645 "))
 
   (design.pattern.length, design.winding) = (157, Winding { take_up: 15, fringe: 10 })
-  tab.store(:unsent, "design", json.encode(design))
-  wait(100ms)
+  save_in_another_tab(tab, design)
   expect plan_size(tab) == "31 bundles · 740 ties"
   expect lengths(tab)[2] == "The fold is 100.275 cm from the mark."
   expect rows(tab)[bundle_u] == "U 24 16.9–23.8, 46.8–53.7, 76.7–83.6 Dip in indigo"
@@ -175,11 +173,10 @@ test "folding is undone, saved and shared with the design, and an old link isn't
   wait(100ms)
   expect plan_size(tab) == folded and saved_design(tab) == folded_horns()
 
-  press(tab, "Copy link")
-  other = open_tab("/#{tab.copied()?.cut('#').1 else ""}", browser: "other")
+  other = open_tab(copy_address(tab), browser: "other")
   wait(100ms)
   expect plan_size(other) == folded
-  other.visit("/#design={codec.base64(old_horns)}")
+  follow_link_to_text(other, old_horns)
   press(other, "Open it")
   expect plan_size(other) == flat
 }

@@ -1,10 +1,12 @@
-import codec
-import json
 import test_tabs { BrowserTab, css, open_tab, wait }
-import ./testing/looking { open_design, open_studio, press, saved_design, slide }
 import ./rules/designs { Design }
 import ./rules/presets { Preset }
 import ./rules/samples { fringed_garden, lopsided, text_with_drawing, text_with_setting }
+import ./testing/driving {
+  copy_address, follow_link, follow_link_to_text, open_design, open_studio, press,
+  save_in_another_tab, slide, start_from,
+}
+import ./testing/looking { saved_design }
 
 with test_tabs
 
@@ -12,9 +14,7 @@ with test_tabs
 fn shared_address() -> Text {
   sender = open_tab("/", browser: "sender")
   slide(sender, "Slippage", 33)
-  press(sender, "Copy link")
-  link = sender.copied() else panic("nothing was copied")
-  "/#{link.cut('#').1 else ""}"
+  copy_address(sender)
 }
 
 test "a link opens its design once, and later changes outlast a reload" {
@@ -48,25 +48,22 @@ test "a link that was cut short changes nothing" {
 test "a link whose drawing has a stray character changes nothing, and a sound one opens" {
   set_time_limit(120s)
   tab = open_design(Preset.scarf.design())
-  tab.visit("/#design={codec.base64(text_with_drawing(["#x#", "..."]))}")
-  wait(100ms)
+  follow_link_to_text(tab, text_with_drawing(["#x#", "..."]))
   expect tab.is_visible("That link is damaged, so its design couldn't be opened.")
   expect saved_design(tab) == Preset.scarf.design()
 
-  tab.visit("/#design={codec.base64(text_with_drawing(["#o#", "..."]))}")
-  wait(100ms)
+  follow_link_to_text(tab, text_with_drawing(["#o#", "..."]))
   expect saved_design(tab).map(design => design.pattern.stripes[2].tile().rows) == ["#o#", "..."]
 }
 
 test "a link with 31% take-up is damaged, and the open design stays" {
   set_time_limit(120s)
   tab = open_design(fringed_garden())
-  tab.visit("/#design={codec.base64(text_with_setting(`"take_up":31`))}")
-  wait(100ms)
+  follow_link_to_text(tab, text_with_setting(`"take_up":31`))
   expect tab.is_visible("That link is damaged, so its design couldn't be opened.")
   expect saved_design(tab) == fringed_garden()
 
-  tab.visit("/#design={codec.base64(text_with_setting(`"take_up":30`))}")
+  follow_link_to_text(tab, text_with_setting(`"take_up":30`))
   press(tab, "Open it")
   expect saved_design(tab)?.winding.take_up == 30
 }
@@ -74,8 +71,7 @@ test "a link with 31% take-up is damaged, and the open design stays" {
 // Picks a preset from the menu, or else follows a link, and returns the design that's on offer.
 fn offer(tab: BrowserTab, preset: Preset?) -> Design {
   if preset is some(chosen) {
-    press(tab, "Start from")
-    press(tab, chosen.label)
+    start_from(tab, chosen)
     return chosen.design()
   }
 
@@ -102,11 +98,6 @@ test "however another design is opened, the weaver's own is only replaced with t
 }
 
 const link_question = "Open the design in this link?"
-
-fn follow_link(tab: BrowserTab, design: Design) {
-  tab.visit("/#design={codec.base64(json.encode(design))}")
-  wait(100ms)
-}
 
 fn has_ties(tab: BrowserTab, count: Int) -> Bool {
   tab.texts(css("#plan-size"))[0].ends_with(" · {count} ties")
@@ -136,8 +127,7 @@ fn raise(tab: BrowserTab, question: Question, linked: Design) {
     :discarding | :another_stripe => {
       press(tab, "Draw your own")
       press(tab, "Clear")
-      tab.store(:unsent, "design", json.encode(Design { ..Preset.silk.design(), sett: 7 }))
-      wait(100ms)
+      save_in_another_tab(tab, Design { ..Preset.silk.design(), sett: 7 })
       press(tab, if question == :discarding { "Cancel" } else { "Use this motif" })
     }
   }

@@ -1,8 +1,8 @@
 import json
 import test_tabs { BrowserTab, css, open_blank_tab, wait }
-import ./testing/looking { drag_slider, open_studio, press }
 import ./rules/presets { Preset }
 import ./rules/samples { old_scarf, text_with_drawing, text_with_setting }
+import ./testing/driving { drag_slider, open_studio, press, start_from }
 
 with test_tabs
 
@@ -11,15 +11,10 @@ const scarf_cloth = "33.3 × 140 cm · 200 threads"
 
 fn shown_size(tab: BrowserTab) -> Text { tab.texts(css("#cloth-size"))[0] }
 
-fn start_scarf(tab: BrowserTab) {
-  press(tab, "Start from")
-  press(tab, "A first scarf")
-}
-
 test "starting afresh can be undone and redone, and doing it twice is one step" {
   tab = open_studio()
-  start_scarf(tab)
-  start_scarf(tab)
+  start_from(tab, :scarf)
+  start_from(tab, :scarf)
   expect shown_size(tab) == scarf_cloth
   press(tab, "Undo")
   expect shown_size(tab) == first_cloth and tab.is_disabled("Undo")
@@ -62,7 +57,7 @@ test "each drag of a slider is one step to undo" {
 test "a slider that's dragged away and back leaves Redo as it was" {
   tab = open_studio()
   drag_slippage(tab, [0.0])
-  start_scarf(tab)
+  start_from(tab, :scarf)
   press(tab, "Open it")
   press(tab, "Undo")
   drag_slippage(tab, [150.0, 0.0])
@@ -71,7 +66,7 @@ test "a slider that's dragged away and back leaves Redo as it was" {
 
 test "the design is still there after a reload" {
   tab = open_studio()
-  start_scarf(tab)
+  start_from(tab, :scarf)
   tab.reload()
   expect shown_size(tab) == scarf_cloth
 }
@@ -79,7 +74,7 @@ test "the design is still there after a reload" {
 test "two tabs work on the same design, and neither undoes the other" {
   set_time_limit(120s)
   (one, other) = (open_studio(), open_studio())
-  start_scarf(one)
+  start_from(one, :scarf)
   other.type("Slippage", "3")
   wait(100ms)
   expect shown_size(other) == scarf_cloth and one.value("Slippage") == "3"
@@ -96,14 +91,14 @@ test "a saved design that breaks the rules is set aside" {
 test "the page still works when nothing can be saved" {
   tab = open_studio()
   tab.set_storage_full(true)
-  start_scarf(tab)
+  start_from(tab, :scarf)
   expect shown_size(tab) == scarf_cloth
 }
 
 test "a look at another cloth doesn't cost someone their own" {
   tab = open_studio()
   press(tab, "Remove stripe 1")
-  start_scarf(tab)
+  start_from(tab, :scarf)
   tab.reload()
   expect shown_size(tab) == "55.1 × 108 cm · 551 threads"
 }
@@ -111,7 +106,7 @@ test "a look at another cloth doesn't cost someone their own" {
 // A test can't kill the browser, but only this area is copied to the disk after each write.
 test "a change is saved where it outlasts a crash" {
   tab = open_studio()
-  start_scarf(tab)
+  start_from(tab, :scarf)
   expect tab.stored(:unsent, "design") == json.encode(Preset.scarf.design())
 }
 

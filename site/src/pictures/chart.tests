@@ -1,11 +1,11 @@
 import test_tabs { BrowserTab, TestColor, css, wait }
-import ../testing/chart_reading { Chart, chart_in, chart_of, first_chart }
-import ../testing/looking { chart_step, open_design, open_studio, press, slide }
 import ../rules/designs { Design }
 import ../rules/presets { Preset }
 import ../rules/samples { folded_horns, fringed_garden, largest, lopsided }
 import ../rules/steps { step_title }
 import ../rules/windings { Winding }
+import ../testing/chart_reading { Chart, chart_in, chart_of, first_chart }
+import ../testing/driving { chart_step, open_design, open_studio, press, print, slide }
 
 with test_tabs
 
@@ -132,8 +132,7 @@ test "a folded chart still runs from tip to tip, and has a line at the fold, on 
   expect chart.folds_among([97.0, 98.0, 99.0]) == [98.0]
   expect tab.texts(css(".legend-fold")) == ["Fold at 98 cm"]
 
-  tab.set_printing(true)
-  wait(100ms)
+  print(tab)
   expect tab.texts(css(".printout .legend-fold")) == List.filled(4, "Fold at 98 cm")
   for step in 0..=3 {
     canvas = css(".printout section:nth-of-type({step + 2}) canvas")

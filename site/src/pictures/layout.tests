@@ -1,8 +1,8 @@
 import test_tabs { BoundingBox }
-import ../testing/chart_reading { are_apart }
 import ../rules/bundles { bundle_name }
 import ../rules/patterns { Length }
 import ../rules/windings { Winding }
+import ../testing/chart_reading { are_apart }
 
 const one_meter = Tape { length: 100, winding: Winding {} }
 

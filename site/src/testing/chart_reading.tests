@@ -1,12 +1,12 @@
 // Reads a binding chart back from its pixels, and compares it with the plan.
 import test_tabs { BoundingBox, BrowserTab, TestColor, css, wait }
-import ./lettering { Lettering, digits, lettering_in, letters }
-import ./looking { nearest_color }
 import ../rules/designs { Design }
 import ../rules/dyes { Color }
 import ../rules/plans { Plan }
 import ../rules/spans { Span }
 import ../rules/windings { Winding }
+import ./lettering { Lettering, digits, lettering_in, letters }
+import ./looking { nearest_color }
 
 pub data Chart {
   tab: BrowserTab,

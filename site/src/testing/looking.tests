@@ -5,19 +5,6 @@ import ../rules/designs { Design }
 import ../rules/dyes { Color }
 import ../rules/worksheets { instructions }
 
-pub fn open_studio() -> BrowserTab {
-  tab = open_tab("/")
-  wait(100ms)
-  tab
-}
-
-pub fn open_design(design: Design) -> BrowserTab {
-  tab = open_tab("/")
-  tab.store(:unsent, "design", json.encode(design))
-  wait(100ms)
-  tab
-}
-
 pub fn saved_design(tab: BrowserTab) -> Design? {
   json.try_decode<Design>(try tab.stored(:unsent, "design"))
 }
@@ -43,31 +30,11 @@ pub fn cloth_color(tab: BrowserTab, size: (F64, F64), across: F64, down: F64) ->
   nearest_color(tab.color_at(css("#cloth"), x, y))
 }
 
-// Clicks, and gives the page time to paint.
-pub fn press(tab: BrowserTab, target: Str) {
-  tab.click(target)
-  wait(100ms)
-}
-
-pub fn slide(tab: BrowserTab, slider: Str, amount: Int) {
-  tab.type(slider, "{amount}")
-  wait(100ms)
-}
-
-pub fn drag_slider(tab: BrowserTab, slider: Str, stops: [F64]) {
-  tab.point_at(slider, 100.0, 10.0)
-  tab.pointer_down()
-  for x in stops { tab.point_at(slider, x, 10.0) }
-  tab.pointer_up()
-}
-
 // The color this far across the middle of the first design's cloth. The cloud's ground is at 31 cm,
 // its accent at 33.7, its fill at 38.2 and its outline at 41.
 pub fn across_the_middle(tab: BrowserTab, across: F64) -> Color? {
   cloth_color(tab, (62.1, 108.0), across, 54.0)
 }
-
-pub fn chart_step(tab: BrowserTab, title: Str) { press(tab, css(".chart [role=tab]", text: title)) }
 
 // What each row of a step's table should read.
 pub fn rows_wanted(design: Design, step: Int) -> List<Text> {

@@ -1,7 +1,8 @@
 import test_tabs { BrowserTab, css, wait }
-import ../testing/chart_reading { first_chart }
-import ../testing/looking { chart_step, cloth_color, open_design, open_studio, press }
 import ../rules/presets { Preset }
+import ../testing/chart_reading { first_chart }
+import ../testing/driving { chart_step, open_design, open_studio, press }
+import ../testing/looking { cloth_color }
 
 with test_tabs
 

@@ -1,6 +1,4 @@
 import test_tabs { BrowserTab, css, wait }
-import ../testing/chart_reading { chart_of, first_chart }
-import ../testing/looking { chart_step, open_design, open_studio, press }
 import ../rules/designs { Design }
 import ../rules/patterns { Pattern }
 import ../rules/presets { Preset }
@@ -8,6 +6,9 @@ import ../rules/samples { folded_horns, fringed_garden }
 import ../rules/stripes { Colors, Stripe }
 import ../rules/tiles { Tile }
 import ../rules/windings { Winding }
+import ../testing/chart_reading { chart_of, first_chart }
+import ../testing/driving { chart_step, open_design, open_studio, press }
+import ../testing/looking { across_the_middle }
 
 with test_tabs
 
@@ -64,11 +65,10 @@ test "pointing at a tie gives its measurements, and picks out its bundle in the 
   expect summary(tab) == "Bundle F, 28 threads. Leave 3–20 cm tied until after bath 3."
 
   point_at_bundle(tab, 15, 10)
-  expect [18.6, 31.0, 43.5].filter_map(across => looking.across_the_middle(tab, across))
-    == [:gold, :gold]
+  expect [18.6, 31.0, 43.5].filter_map(across => across_the_middle(tab, across)) == [:gold, :gold]
   tab.hover(css("h1"))
   wait(100ms)
-  expect looking.across_the_middle(tab, 31.0) == :red
+  expect across_the_middle(tab, 31.0) == :red
 }
 
 test "pointing at the yarn, even in a fringe, gives the range that the list does" {

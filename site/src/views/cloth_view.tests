@@ -1,5 +1,4 @@
 import test_tabs { BoundingBox, BrowserTab, css }
-import ../testing/looking { cloth_point, nearest_color, open_design, slide }
 import ../rules/designs { Design }
 import ../rules/dyes { Color }
 import ../rules/patterns { Pattern }
@@ -11,6 +10,8 @@ import ../rules/stripes { Stripe }
 import ../rules/tiles { Tile }
 import ../rules/windings { Winding }
 import ../rules/worksheets { handfuls }
+import ../testing/driving { open_design, slide }
+import ../testing/looking { cloth_point, nearest_color }
 
 with test_tabs
 

@@ -1,12 +1,12 @@
-import json
 import test_tabs { BrowserTab, css, wait }
-import ../testing/chart_reading { first_chart }
-import ../testing/looking { cloth_color, open_design, open_studio, press }
 import ../rules/designs { Design }
 import ../rules/dyes { Color, Dye, can_make }
 import ../rules/patterns { Pattern }
 import ../rules/samples { beads }
 import ../rules/stripes { Colors, Stripe }
+import ../testing/chart_reading { first_chart }
+import ../testing/driving { open_design, open_studio, press, save_in_another_tab }
+import ../testing/looking { cloth_color }
 
 with test_tabs
 
@@ -63,8 +63,7 @@ test "the flag says to remove a bath just when some other five would make every 
 
   tab = open_studio()
   for ground in Color.all {
-    tab.store(:unsent, "design", json.encode(navy_beads(ground)))
-    wait(20ms)
+    save_in_another_tab(tab, navy_beads(ground))
     colors = [ground, :navy, :pink, :gold]
     is_possible = fives.any(baths => colors.all(color => can_make(baths, color)))
     expect (ground, tab.has_text(css(".flags"), "Remove a bath")) == (ground, is_possible)

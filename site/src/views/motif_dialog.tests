@@ -1,13 +1,10 @@
-import codec
-import json
 import test_tabs { BrowserTab, css, wait }
-import ../testing/looking {
-  across_the_middle, cloth_color, nearest_color, open_design, open_studio, press, saved_design,
-}
 import ../rules/designs { Design }
 import ../rules/motifs { Motif }
 import ../rules/presets { Preset }
 import ../rules/stripes { Stripe }
+import ../testing/driving { follow_link, open_design, open_studio, press, save_in_another_tab }
+import ../testing/looking { across_the_middle, cloth_color, nearest_color, saved_design }
 
 with test_tabs
 
@@ -130,8 +127,7 @@ test "whatever another tab does to the stripes, a drawing goes to its own, or el
   tab = open_blank_drawing()
   var design = Preset.bukhara.design()
   design.pattern.stripes = ids.map(id => design.pattern.stripes[id])
-  tab.store(:unsent, "design", json.encode(design))
-  wait(100ms)
+  save_in_another_tab(tab, design)
   press(tab, "Use this motif")
   if ids.has(4) {
     expect stripes_drawn_on(tab) == [4]
@@ -156,20 +152,10 @@ fn draw_on_the_pomegranate() -> BrowserTab {
   tab
 }
 
-fn save_in_another_tab(tab: BrowserTab, design: Design) {
-  tab.store(:unsent, "design", json.encode(design))
-  wait(100ms)
-}
-
 test "a drawing doesn't go onto another design's stripe unasked, however that was opened" {
   set_time_limit(240s)
   (tab, horns) = (draw_on_the_pomegranate(), Preset.sumba.design())
-  if each(false, true) {
-    tab.visit("/#design={codec.base64(json.encode(horns))}")
-    wait(100ms)
-  } else {
-    save_in_another_tab(tab, horns)
-  }
+  if each(false, true) { follow_link(tab, horns) } else { save_in_another_tab(tab, horns) }
 
   press(tab, "Use this motif")
   expect tab.is_visible(another_stripe)

@@ -1,6 +1,4 @@
 import test_tabs { BrowserTab, css, wait }
-import ../testing/chart_reading { chart_in }
-import ../testing/looking { cloth_point, nearest_color, open_design, open_studio, rows_wanted }
 import ../rules/designs { Design }
 import ../rules/dyes { Color }
 import ../rules/presets { Preset }
@@ -8,13 +6,15 @@ import ../rules/samples { fringed_garden, largest, lopsided }
 import ../rules/spans { Span }
 import ../rules/steps { step_title }
 import ../rules/windings { Winding }
+import ../testing/chart_reading { chart_in }
+import ../testing/driving { open_design, open_studio, print }
+import ../testing/looking { cloth_point, nearest_color, rows_wanted }
 
 with test_tabs
 
 test "the printout has every step, with its chart and every bundle" {
   tab = open_studio()
-  tab.set_printing(true)
-  wait(100ms)
+  print(tab)
   expect tab.texts(css("h2")) == [
     "Wind the warp", "Tie and dye", "1. Weld", "2. Madder", "3. Indigo", "Finish", "Dress the loom",
   ]
@@ -35,11 +35,6 @@ test "the printout has every step, with its chart and every bundle" {
 
   tab.set_printing(false)
   expect tab.count(css(".printout")) == 0
-}
-
-fn print(tab: BrowserTab) {
-  tab.set_printing(true)
-  wait(100ms)
 }
 
 test "the printout names the flagged colors, and each legend explains their mark" {

@@ -1,5 +1,6 @@
 import test_tabs { BrowserTab, css, open_blank_tab, wait }
-import ../testing/looking { press, saved_design }
+import ../testing/driving { drag_slider, press }
+import ../testing/looking { saved_design }
 
 with test_tabs
 
@@ -153,7 +154,7 @@ test "after a swipe, a finger, the mouse and the keys still set a slider, in one
       stroke(tab, "Slippage", 0.35, [(200.0, 0.0), (200.0, -80.0)])
       expect saved_design(tab)?.slip == 40
     }
-    :mouse => looking.drag_slider(tab, "Slippage", [150.0, 350.0])
+    :mouse => drag_slider(tab, "Slippage", [150.0, 350.0])
     :keys => tab.press_in("Slippage", "end")
   }
 

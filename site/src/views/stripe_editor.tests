@@ -1,5 +1,6 @@
 import test_tabs { css }
-import ../testing/looking { across_the_middle, cloth_color, open_studio, press, slide }
+import ../testing/driving { open_studio, press, slide }
+import ../testing/looking { across_the_middle, cloth_color }
 
 with test_tabs
 

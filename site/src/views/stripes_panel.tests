@@ -1,5 +1,6 @@
 import test_tabs { BrowserTab, css, wait }
-import ../testing/looking { cloth_color, open_studio, press }
+import ../testing/driving { open_studio, press }
+import ../testing/looking { cloth_color }
 
 with test_tabs
 

@@ -1,12 +1,12 @@
-import json
 import test_tabs { BrowserTab, css, wait }
-import ../testing/looking { cloth_color, drag_slider, open_studio, press, saved_design, slide }
 import ../rules/designs { Design }
 import ../rules/motifs { Motif }
 import ../rules/patterns { Mirror, Pattern }
 import ../rules/samples { beads, red_band }
 import ../rules/stripes { Stripe }
 import ../rules/windings { Winding }
+import ../testing/driving { drag_slider, open_studio, press, save_in_another_tab, slide }
+import ../testing/looking { cloth_color, saved_design }
 
 with test_tabs
 
@@ -100,8 +100,7 @@ test "with any motif and any mirror, every stripe is woven whole, or else the pa
     chosen = stripes.flat_map(stripe => stripe.threads(40))
     for across in Mirror.all {
       design = Design { pattern: Pattern { stripes, length: 40, across }, baths: [] }
-      tab.store(:unsent, "design", json.encode(design))
-      wait(20ms)
+      save_in_another_tab(tab, design)
       is_whole = design.pattern.warp()[..chosen.size] == chosen
       expect (motif, across, tab.count(css("#lost-half")) == 0) == (motif, across, is_whole)
     }

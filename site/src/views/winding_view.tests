@@ -1,8 +1,8 @@
 import test_tabs { BrowserTab, css, open_tab, wait }
-import ../testing/looking { open_design, open_studio, press, slide }
 import ../rules/designs { Design }
 import ../rules/samples { fringed_garden, largest }
 import ../rules/windings { Winding }
+import ../testing/driving { copy_address, open_design, open_studio, press, print, slide }
 
 with test_tabs
 
@@ -64,8 +64,7 @@ test "the winding is the same on screen, on paper and beside the sliders" {
   expect_the_fringed_garden(tab)
   press(tab, "Mirror & size")
   expect tab.texts(css("#yarn")) == [lengths(tab)[2]]
-  tab.set_printing(true)
-  wait(100ms)
+  print(tab)
   expect_the_fringed_garden(tab)
 }
 
@@ -79,8 +78,7 @@ test "slippage, a reload and the design's link all leave the sheet as it is" {
   wait(100ms)
   expect tab.texts(css(".sheet")) == sheet
 
-  press(tab, "Copy link")
-  other = open_tab("/#{tab.copied()?.cut('#').1 else ""}", browser: "other")
+  other = open_tab(copy_address(tab), browser: "other")
   wait(100ms)
   expect other.texts(css(".sheet")) == sheet
 }

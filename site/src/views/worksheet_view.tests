@@ -1,12 +1,12 @@
-import codec
 import test_tabs { BrowserTab, css, wait }
-import ../testing/looking { open_design, open_studio, press, rows_wanted, slide }
 import ../rules/designs { Design }
 import ../rules/presets { Preset }
 import ../rules/samples { fringed_garden, largest, lopsided, old_scarf }
 import ../rules/steps { step_title }
 import ../rules/windings { Winding }
 import ../rules/worksheets { instructions }
+import ../testing/driving { follow_link_to_text, open_design, open_studio, press, print, slide }
+import ../testing/looking { rows_wanted }
 
 with test_tabs
 
@@ -45,8 +45,7 @@ test "the first scarf comes with its take-up and fringe, and an old link to it h
   tab = open_design(Preset.scarf.design())
   expect tab.texts(css("#plan-size"))[0].ends_with(" · 78 ties")
   expect rows(tab)[1] == "B 16 40.6–51.6, 84.6–95.6, 128.6–139.6 Dip in indigo"
-  tab.visit("/#design={codec.base64(old_scarf)}")
-  wait(100ms)
+  follow_link_to_text(tab, old_scarf)
   expect rows(tab)[1] == "B 16 26–36, 66–76, 106–116 Dip in indigo"
 }
 
@@ -67,8 +66,7 @@ test "each bath that's needed gives its weights, on screen and on paper" {
     expect tab.texts(css(".weights")) == lines
   }
 
-  tab.set_printing(true)
-  wait(100ms)
+  print(tab)
   for step, lines in wanted {
     expect tab.texts(css(".printout section:nth-of-type({step + 2}) .weights")) == lines
   }
