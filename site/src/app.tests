@@ -2,6 +2,7 @@ import test_tabs { css, wait }
 import ./rules/samples { largest }
 import ./testing/driving { open_studio, save_in_another_tab }
 import ./testing/looking { cloth_color }
+import ./testing/page_reading { cloth_size, first_cloth_size, rows }
 
 with test_tabs
 
@@ -10,7 +11,7 @@ const first_size = (62.1, 108.0)
 
 test "the page opens on a finished cloth" {
   tab = open_studio()
-  expect tab.texts(css("#cloth-size")) == ["62.1 × 108 cm · 621 threads"]
+  expect cloth_size(tab) == first_cloth_size
 
   // From the middle of the cloud out to its edge, and then the gold band on each side.
   seen = [31.0, 33.7, 38.2, 41.0, 18.6, 43.5].filter_map(
@@ -75,8 +76,8 @@ test "the widest and longest cloth is drawn, and has every bundle on its sheet" 
   set_time_limit(120s)
   tab = open_studio()
   save_in_another_tab(tab, largest())
-  expect tab.texts(css("#cloth-size")) == ["480.0 × 240 cm · 4,800 threads"]
-  expect tab.count(css(".worksheet tbody tr")) == 8 * 13
+  expect cloth_size(tab) == "480.0 × 240 cm · 4,800 threads"
+  expect rows(tab).size == 8 * 13
   expect cloth_color(tab, (480.0, 240.0), 15.0, 120.0) == :blue
 }
 

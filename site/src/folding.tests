@@ -10,15 +10,9 @@ import ./testing/driving {
   chart_step, copy_address, follow_link_to_text, open_design, press, print, save_in_another_tab,
   slide,
 }
-import ./testing/looking { saved_design }
+import ./testing/page_reading { lengths, line_under_chart, plan_size, rows, saved_design }
 
 with test_tabs
-
-fn plan_size(tab: BrowserTab) -> Text { tab.texts(css("#plan-size"))[0] }
-
-fn lengths(tab: BrowserTab) -> List<Text> { tab.texts(css(".lengths li")) }
-
-fn rows(tab: BrowserTab) -> List<Text> { tab.texts(css(".worksheet tbody tr")) }
 
 fn mentions_a_fold(tab: BrowserTab) -> Bool {
   tab.texts(css(".stage, .sheet, .printout")).any(text => text.lower_ascii().contains("fold"))
@@ -50,7 +44,7 @@ test "folded, its sheet says where to fold, and counts and lists each wrapping o
   var summaries = List<Text>()
   for title in ["1. Indigo", "2. Walnut", "3. Madder"] {
     chart_step(tab, title)
-    summaries.append(tab.texts(css("#step-summary")))
+    summaries.push(line_under_chart(tab))
   }
 
   for step, count in [378, 18, 337] { expect summaries[step].contains("Tie {count} places.") }

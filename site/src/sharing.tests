@@ -6,7 +6,7 @@ import ./testing/driving {
   copy_address, follow_link, follow_link_to_text, open_design, open_studio, press,
   save_in_another_tab, slide, start_from,
 }
-import ./testing/looking { saved_design }
+import ./testing/page_reading { plan_size, saved_design }
 
 with test_tabs
 
@@ -99,9 +99,7 @@ test "however another design is opened, the weaver's own is only replaced with t
 
 const link_question = "Open the design in this link?"
 
-fn has_ties(tab: BrowserTab, count: Int) -> Bool {
-  tab.texts(css("#plan-size"))[0].ends_with(" · {count} ties")
-}
+fn has_ties(tab: BrowserTab, count: Int) -> Bool { plan_size(tab).ends_with(" · {count} ties") }
 
 test "a link that's followed while a preset's question is open asks its own instead" {
   set_time_limit(240s)

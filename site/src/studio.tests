@@ -3,25 +3,23 @@ import test_tabs { BrowserTab, css, open_blank_tab, wait }
 import ./rules/presets { Preset }
 import ./rules/samples { old_scarf, text_with_drawing, text_with_setting }
 import ./testing/driving { drag_slider, open_studio, press, start_from }
+import ./testing/page_reading { cloth_size, first_cloth_size }
 
 with test_tabs
 
-const first_cloth = "62.1 × 108 cm · 621 threads"
-const scarf_cloth = "33.3 × 140 cm · 200 threads"
-
-fn shown_size(tab: BrowserTab) -> Text { tab.texts(css("#cloth-size"))[0] }
+const scarf_size = "33.3 × 140 cm · 200 threads"
 
 test "starting afresh can be undone and redone, and doing it twice is one step" {
   tab = open_studio()
   start_from(tab, :scarf)
   start_from(tab, :scarf)
-  expect shown_size(tab) == scarf_cloth
+  expect cloth_size(tab) == scarf_size
   press(tab, "Undo")
-  expect shown_size(tab) == first_cloth and tab.is_disabled("Undo")
+  expect cloth_size(tab) == first_cloth_size and tab.is_disabled("Undo")
   tab.press("ctrl+shift+z")
-  expect shown_size(tab) == scarf_cloth and tab.is_disabled("Redo")
+  expect cloth_size(tab) == scarf_size and tab.is_disabled("Redo")
   tab.press("ctrl+z")
-  expect shown_size(tab) == first_cloth
+  expect cloth_size(tab) == first_cloth_size
 }
 
 fn drag_slippage(tab: BrowserTab, stops: [F64]) { drag_slider(tab, "Slippage", stops) }
@@ -68,7 +66,7 @@ test "the design is still there after a reload" {
   tab = open_studio()
   start_from(tab, :scarf)
   tab.reload()
-  expect shown_size(tab) == scarf_cloth
+  expect cloth_size(tab) == scarf_size
 }
 
 test "two tabs work on the same design, and neither undoes the other" {
@@ -77,7 +75,7 @@ test "two tabs work on the same design, and neither undoes the other" {
   start_from(one, :scarf)
   other.type("Slippage", "3")
   wait(100ms)
-  expect shown_size(other) == scarf_cloth and one.value("Slippage") == "3"
+  expect cloth_size(other) == scarf_size and one.value("Slippage") == "3"
   expect one.is_disabled("Undo")
 }
 
@@ -85,14 +83,14 @@ test "a saved design that breaks the rules is set aside" {
   tab = open_studio()
   tab.store(:unsent, "design", `{"pattern":{"stripes":[]},"baths":[]}`)
   tab.reload()
-  expect shown_size(tab) == first_cloth
+  expect cloth_size(tab) == first_cloth_size
 }
 
 test "the page still works when nothing can be saved" {
   tab = open_studio()
   tab.set_storage_full(true)
   start_from(tab, :scarf)
-  expect shown_size(tab) == scarf_cloth
+  expect cloth_size(tab) == scarf_size
 }
 
 test "a look at another cloth doesn't cost someone their own" {
@@ -100,7 +98,7 @@ test "a look at another cloth doesn't cost someone their own" {
   press(tab, "Remove stripe 1")
   start_from(tab, :scarf)
   tab.reload()
-  expect shown_size(tab) == "55.1 × 108 cm · 551 threads"
+  expect cloth_size(tab) == "55.1 × 108 cm · 551 threads"
 }
 
 // A test can't kill the browser, but only this area is copied to the disk after each write.
@@ -114,10 +112,10 @@ test "a design that an earlier version saved is opened, and later changes take i
   tab = open_blank_tab()
   tab.store(:local, "design", json.encode(Preset.scarf.design()))
   tab.visit("/")
-  expect shown_size(tab) == scarf_cloth
+  expect cloth_size(tab) == scarf_size
   press(tab, "Remove stripe 1")
   tab.reload()
-  expect shown_size(tab) == "28.0 × 140 cm · 168 threads"
+  expect cloth_size(tab) == "28.0 × 140 cm · 168 threads"
 }
 
 test "the weaver is told if their saved design can't be read" {
@@ -139,7 +137,7 @@ test "a saved drawing with a stray character can't be read" {
   tab.reload()
   wait(100ms)
   expect tab.is_visible("Your saved design couldn't be read, so this is a different one.")
-  expect shown_size(tab) == first_cloth
+  expect cloth_size(tab) == first_cloth_size
 }
 
 test "a save from before the winding opens, and one with a setting out of range can't be read" {
@@ -150,10 +148,10 @@ test "a save from before the winding opens, and one with a setting out of range 
   tab.store(area, "design", old_scarf)
   tab.reload()
   wait(100ms)
-  expect shown_size(tab) == scarf_cloth and not tab.is_visible(notice)
+  expect cloth_size(tab) == scarf_size and not tab.is_visible(notice)
 
   tab.store(area, "design", text_with_setting(`"bottom_waste":101`))
   tab.reload()
   wait(100ms)
-  expect shown_size(tab) == first_cloth and tab.is_visible(notice)
+  expect cloth_size(tab) == first_cloth_size and tab.is_visible(notice)
 }

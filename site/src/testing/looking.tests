@@ -1,13 +1,6 @@
 // Reads the pictures as someone would with a ruler.
-import json
 import test_tabs { BoundingBox, BrowserTab, TestColor, css, open_tab, wait }
-import ../rules/designs { Design }
 import ../rules/dyes { Color }
-import ../rules/worksheets { instructions }
-
-pub fn saved_design(tab: BrowserTab) -> Design? {
-  json.try_decode<Design>(try tab.stored(:unsent, "design"))
-}
 
 pub fn nearest_color(seen: TestColor) -> Color? {
   if seen.a < 255 { return none }
@@ -34,11 +27,4 @@ pub fn cloth_color(tab: BrowserTab, size: (F64, F64), across: F64, down: F64) ->
 // its accent at 33.7, its fill at 38.2 and its outline at 41.
 pub fn across_the_middle(tab: BrowserTab, across: F64) -> Color? {
   cloth_color(tab, (62.1, 108.0), across, 54.0)
-}
-
-// What each row of a step's table should read.
-pub fn rows_wanted(design: Design, step: Int) -> List<Text> {
-  instructions(design.plan(), design.tape(), step).map(row => {
-    "{row.bundle} {row.threads} {row.untie} {row.tie} {row.next}".words().list().join(" ")
-  })
 }

@@ -3,6 +3,7 @@ import ../rules/presets { Preset }
 import ../testing/chart_reading { first_chart }
 import ../testing/driving { chart_step, open_design, open_studio, press }
 import ../testing/looking { cloth_color }
+import ../testing/page_reading { first_plan_size, plan_size }
 
 with test_tabs
 
@@ -44,7 +45,7 @@ test "a second weld bath adds no ties to the shawl, and is marked" {
   tab = open_design(Preset.shawl.design())
   press(tab, "Dye baths")
   press(tab, "Add Weld")
-  expect tab.texts(css("#plan-size"))[0].ends_with(" · 752 ties")
+  expect plan_size(tab).ends_with(" · 752 ties")
   expect tab.texts(css(".row-name:has(.badge)")) == ["Bath 5: Weld not needed"]
 }
 
@@ -57,7 +58,7 @@ test "every bath can be removed while the chart is at its last step" {
   press(tab, "Remove bath 1")
   press(tab, "Remove bath 1")
   expect step_names(tab) == ["Finish"]
-  expect tab.texts(css("#plan-size")) == ["29 bundles · 0 ties"]
+  expect plan_size(tab) == "29 bundles · 0 ties"
   expect cloth_color(tab, (62.1, 108.0), 38.2, 54.0) == :undyed
 }
 
@@ -65,9 +66,9 @@ test "every bath can be removed while the chart is at its last step" {
 test "the easiest order is found once, and then left alone" {
   tab = open_baths()
   put_madder_first(tab)
-  expect tab.texts(css("#plan-size")) == ["29 bundles · 788 ties"]
+  expect plan_size(tab) == "29 bundles · 788 ties"
   press(tab, "Find the order with fewest ties")
-  expect tab.texts(css("#plan-size")) == ["29 bundles · 712 ties"]
+  expect plan_size(tab) == first_plan_size
   expect tab.is_visible("This order saves 76 ties.")
   press(tab, "Find the order with fewest ties")
   expect step_names(tab) == ["1. Weld", "2. Madder", "3. Indigo", "Finish"]

@@ -9,6 +9,7 @@ import ../rules/windings { Winding }
 import ../testing/chart_reading { chart_of, first_chart }
 import ../testing/driving { chart_step, open_design, open_studio, press }
 import ../testing/looking { across_the_middle }
+import ../testing/page_reading { line_under_chart }
 
 with test_tabs
 
@@ -19,7 +20,7 @@ fn bundle_d(tab: BrowserTab) -> List<Text> {
 
 test "the chart follows a bundle through every step" {
   tab = open_studio()
-  expect tab.texts(css("#step-summary")) == ["Tie 392 places. Dip 23 bundles in weld."]
+  expect line_under_chart(tab) == "Tie 392 places. Dip 23 bundles in weld."
   expect bundle_d(tab) == ["new tie", "gold", "new tie", "new tie"]
   chart_step(tab, "2. Madder")
   expect bundle_d(tab) == ["red", "new tie", "red", "old tie"]
@@ -47,8 +48,6 @@ test "slippage leaves the chart alone" {
   }
 }
 
-fn summary(tab: BrowserTab) -> Text { tab.texts(css("#step-summary"))[0] }
-
 fn point_at_bundle(tab: BrowserTab, bundle: Int, cm: Int) {
   chart = first_chart(tab)
   chart.point_at(bundle, chart.level_of(F64(cm) + 0.5))
@@ -57,12 +56,12 @@ fn point_at_bundle(tab: BrowserTab, bundle: Int, cm: Int) {
 test "pointing at a tie gives its measurements, and picks out its bundle in the cloth" {
   tab = open_studio()
   point_at_bundle(tab, 5, 22)
-  expect summary(tab) == "Bundle F, 28 threads. Tie 20–25 cm, until after bath 1."
+  expect line_under_chart(tab) == "Bundle F, 28 threads. Tie 20–25 cm, until after bath 1."
   chart_step(tab, "2. Madder")
   point_at_bundle(tab, 5, 22)
-  expect summary(tab) == "Bundle F, 28 threads. Untie 20–25 cm."
+  expect line_under_chart(tab) == "Bundle F, 28 threads. Untie 20–25 cm."
   point_at_bundle(tab, 5, 10)
-  expect summary(tab) == "Bundle F, 28 threads. Leave 3–20 cm tied until after bath 3."
+  expect line_under_chart(tab) == "Bundle F, 28 threads. Leave 3–20 cm tied until after bath 3."
 
   point_at_bundle(tab, 15, 10)
   expect [18.6, 31.0, 43.5].filter_map(across => across_the_middle(tab, across)) == [:gold, :gold]
@@ -85,7 +84,7 @@ test "pointing at the yarn, even in a fringe, gives the range that the list does
     (145.0, ""),
   ] {
     chart.point_at(1, chart.level_on_yarn(cm))
-    expect summary(tab) == "Bundle B, 20 threads.{said}"
+    expect line_under_chart(tab) == "Bundle B, 20 threads.{said}"
   }
 }
 
@@ -101,7 +100,7 @@ test "pointing at a tie on either side of the fold gives its range in the list" 
     (93.5, " Tie 57–63 cm, until after bath 3."),
   ] {
     chart.point_at(20, chart.level_on_yarn(cm))
-    expect summary(tab) == "Bundle U, 24 threads.{said}"
+    expect line_under_chart(tab) == "Bundle U, 24 threads.{said}"
   }
 }
 
@@ -124,7 +123,7 @@ test "in a small window, pointing gives all of a tie's line, and leaves the char
   before = tab.bounding_box(css("#chart"))
   chart = chart_of(tab, design)
   chart.point_at(20, chart.level_of(148.0))
-  expect summary(tab) == "Bundle U, 24 threads. Leave {range} cm tied until after bath 3."
+  expect line_under_chart(tab) == "Bundle U, 24 threads. Leave {range} cm tied until after bath 3."
   expect_whole_line(tab)
   line = tab.bounding_box(css("#step-summary"))
   expect line.y + line.height <= 768.0 and tab.bounding_box(css("#chart")) == before
@@ -165,14 +164,14 @@ test "in any window, the longest lines show whole, and pointing moves nothing" {
     tab.resize(width, 768)
     tab.point_at(css("#chart"), 5.0, 200.0)
     wait(100ms)
-    expect summary(tab) == at_rest
+    expect line_under_chart(tab) == at_rest
     expect_whole_line(tab)
 
     parts = css("#chart, #cloth, .chart .legend, .winding")
     before = tab.bounding_boxes(parts)
     chart = chart_of(tab, barred_cloth())
     chart.point_at(0, chart.level_of(118.0))
-    expect summary(tab).starts_with("Bundle A, 1,200 threads. {verb} 158.8–162.645 cm")
+    expect line_under_chart(tab).starts_with("Bundle A, 1,200 threads. {verb} 158.8–162.645 cm")
     expect_whole_line(tab)
     expect (width, tab.bounding_boxes(parts)) == (width, before)
   }
@@ -182,20 +181,20 @@ test "the arrow keys trace bundles, and an Undo can take one away" {
   tab = open_studio()
   press(tab, "Add stripe")
   tab.press_in(css("#chart"), "right")
-  expect summary(tab) == "Bundle A, 36 threads."
+  expect line_under_chart(tab) == "Bundle A, 36 threads."
   tab.press("left")
-  expect summary(tab) == "Bundle AP, 9 threads."
+  expect line_under_chart(tab) == "Bundle AP, 9 threads."
   expect tab.bounding_box(css("#traced-lane")).overlaps(tab.bounding_box(css(".chart")))
   tab.press("ctrl+z")
-  expect summary(tab) == "Tie 392 places. Dip 23 bundles in weld."
+  expect line_under_chart(tab) == "Tie 392 places. Dip 23 bundles in weld."
 }
 
 test "a tapped bundle stays traced until something else is tapped" {
   tab = open_studio()
   tab.tap(css("#chart"))
-  expect summary(tab).starts_with("Bundle N, 28 threads.")
+  expect line_under_chart(tab).starts_with("Bundle N, 28 threads.")
   tab.tap(css("h1"))
-  expect summary(tab).starts_with("Tie 392 places.")
+  expect line_under_chart(tab).starts_with("Tie 392 places.")
 }
 
 // Looks for dashes down the edge of a bundle's lane.

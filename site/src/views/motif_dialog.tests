@@ -4,7 +4,8 @@ import ../rules/motifs { Motif }
 import ../rules/presets { Preset }
 import ../rules/stripes { Stripe }
 import ../testing/driving { follow_link, open_design, open_studio, press, save_in_another_tab }
-import ../testing/looking { across_the_middle, cloth_color, nearest_color, saved_design }
+import ../testing/looking { across_the_middle, cloth_color, nearest_color }
+import ../testing/page_reading { plan_size, saved_design }
 
 with test_tabs
 
@@ -162,7 +163,7 @@ test "a drawing doesn't go onto another design's stripe unasked, however that wa
   press(tab, "Keep drawing")
   expect tab.texts(css(".cursor")) == ["Column 1, row 1: Outline"] and tab.is_enabled("Take back")
   expect saved_design(tab) == horns and tab.texts(css(".row-name"))[1] == "Plain 12 threads"
-  expect tab.texts(css("#plan-size")) == ["31 bundles · 1,436 ties"]
+  expect plan_size(tab) == "31 bundles · 1,436 ties"
 }
 
 // The first design's pomegranate, with each thing about it changed in turn.

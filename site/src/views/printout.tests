@@ -8,7 +8,8 @@ import ../rules/steps { step_title }
 import ../rules/windings { Winding }
 import ../testing/chart_reading { chart_in }
 import ../testing/driving { open_design, open_studio, print }
-import ../testing/looking { cloth_point, nearest_color, rows_wanted }
+import ../testing/looking { cloth_point, nearest_color }
+import ../testing/page_reading { plan_size, rows_wanted }
 
 with test_tabs
 
@@ -83,10 +84,10 @@ test "each printed step has its own chart and its own lists" {
 test "the printout has the cloth, its size, and the order on the loom" {
   tab = open_design(lopsided())
   order = tab.texts(css(".handfuls li"))
-  plan_size = tab.texts(css("#plan-size"))[0]
+  on_screen = plan_size(tab)
   print(tab)
   expect tab.texts(css(".printout > p"))[0]
-    == "5.0 × 47 cm · 20 threads · 4 threads per cm · {plan_size}"
+    == "5.0 × 47 cm · 20 threads · 4 threads per cm · {on_screen}"
   expect order.size == 11 and tab.texts(css(".printout .handfuls li")) == order
 
   // The fourth thread is the last of the red band, and the fifth is blue all along.

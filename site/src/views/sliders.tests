@@ -1,6 +1,6 @@
 import test_tabs { BrowserTab, css, open_blank_tab, wait }
 import ../testing/driving { drag_slider, press }
-import ../testing/looking { saved_design }
+import ../testing/page_reading { first_plan_size, plan_size, saved_design }
 
 with test_tabs
 
@@ -39,7 +39,7 @@ fn lift(tab: BrowserTab) {
 
 fn expect_the_first_design(tab: BrowserTab) {
   expect ["Length", "Take-up", "Slippage"].map(slider => tab.value(slider)) == ["108", "0", "14"]
-  expect tab.texts(css("#plan-size")) == ["29 bundles · 712 ties"] and tab.is_disabled("Undo")
+  expect plan_size(tab) == first_plan_size and tab.is_disabled("Undo")
 }
 
 test "swiping up from a slider only scrolls the page, and dragging its handle sideways sets it" {

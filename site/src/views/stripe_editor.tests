@@ -1,6 +1,7 @@
 import test_tabs { css }
 import ../testing/driving { open_studio, press, slide }
 import ../testing/looking { across_the_middle, cloth_color }
+import ../testing/page_reading { cloth_size }
 
 with test_tabs
 
@@ -24,7 +25,7 @@ test "a color that can't be made is flagged only while the motif uses it" {
   expect tab.texts(css(".flags li")) == ["Navy comes out blue"]
   press(tab, "Plain")
   expect tab.count(css(".flags")) == 0
-  expect tab.texts(css("#cloth-size")) == ["43.2 × 108 cm · 432 threads"]
+  expect cloth_size(tab) == "43.2 × 108 cm · 432 threads"
 }
 
 test "a stripe can be resized" {
@@ -32,7 +33,7 @@ test "a stripe can be resized" {
   slide(tab, "Width", 4)
   slide(tab, "Repeat", 2)
   expect tab.texts(css(".controls .slider")) == ["Width 10.0 cm", "Repeat 72 cm"]
-  expect tab.texts(css("#cloth-size")) == ["49.6 × 108 cm · 496 threads"]
+  expect cloth_size(tab) == "49.6 × 108 cm · 496 threads"
   expect cloth_color(tab, (49.6, 108.0), 24.8, 61.0) == :red
 }
 

@@ -1,20 +1,22 @@
 import test_tabs { BrowserTab, css, wait }
 import ../testing/driving { open_studio, press }
 import ../testing/looking { cloth_color }
+import ../testing/page_reading { cloth_size, plan_size }
 
 with test_tabs
 
-fn rows(tab: BrowserTab) -> List<Text> { tab.texts(css(".row-name")) }
+fn stripe_rows(tab: BrowserTab) -> List<Text> { tab.texts(css(".row-name")) }
 
 test "a new stripe is a copy of the chosen one, up to eight" {
   tab = open_studio()
   press(tab, "Stripe 1: Beads")
   press(tab, "Add stripe")
-  expect rows(tab)[..3] == ["Beads 35 threads", "Beads 35 threads", "Pomegranate 147 threads"]
-  expect tab.texts(css("#cloth-size")) == ["69.1 × 108 cm · 691 threads"]
+  expect stripe_rows(tab)[..3]
+    == ["Beads 35 threads", "Beads 35 threads", "Pomegranate 147 threads"]
+  expect cloth_size(tab) == "69.1 × 108 cm · 691 threads"
   press(tab, "Add stripe")
   press(tab, "Add stripe")
-  expect rows(tab).size == 8 and tab.is_disabled("Add stripe")
+  expect stripe_rows(tab).size == 8 and tab.is_disabled("Add stripe")
 }
 
 test "stripes can be removed, even the chosen one, until one is left" {
@@ -22,7 +24,7 @@ test "stripes can be removed, even the chosen one, until one is left" {
   press(tab, "Stripe 5: Cloud")
   for number in [5, 4, 1, 1] { press(tab, "Remove stripe {number}") }
   expect tab.texts(css(".row-name[aria-pressed=true]")) == ["Plain 8 threads"]
-  expect tab.texts(css("#plan-size")) == ["1 bundle · 0 ties"]
+  expect plan_size(tab) == "1 bundle · 0 ties"
   expect tab.is_disabled("Remove stripe 1")
 }
 
@@ -30,7 +32,7 @@ test "a stripe that's moved to the top is at both edges of the cloth" {
   tab = open_studio()
   tab.drag("Move Cloud", "Move Beads")
   wait(500ms)
-  expect rows(tab)[0] == "Cloud 225 threads"
+  expect stripe_rows(tab)[0] == "Cloud 225 threads"
   expect [4.0, 79.8].filter_map(across => cloth_color(tab, (83.8, 108.0), across, 54.0))
     == [:blue, :blue]
 }

@@ -6,7 +6,10 @@ import ../rules/samples { beads, red_band }
 import ../rules/stripes { Stripe }
 import ../rules/windings { Winding }
 import ../testing/driving { drag_slider, open_studio, press, save_in_another_tab, slide }
-import ../testing/looking { cloth_color, saved_design }
+import ../testing/looking { cloth_color }
+import ../testing/page_reading {
+  cloth_size, first_cloth_size, first_plan_size, plan_size, saved_design,
+}
 
 with test_tabs
 
@@ -16,14 +19,14 @@ fn open_warp() -> BrowserTab {
   tab
 }
 
-fn sizes(tab: BrowserTab) -> List<Text> { tab.texts(css("#cloth-size, #plan-size")) }
+fn sizes(tab: BrowserTab) -> List<Text> { [cloth_size(tab), plan_size(tab)] }
 
 test "mirroring from side to side adds width but no ties" {
   tab = open_warp()
   press(tab, "Not mirrored")
-  expect sizes(tab) == ["42.3 × 108 cm · 423 threads", "29 bundles · 712 ties"]
+  expect sizes(tab) == ["42.3 × 108 cm · 423 threads", first_plan_size]
   press(tab, "After the last stripe")
-  expect sizes(tab) == ["84.6 × 108 cm · 846 threads", "29 bundles · 712 ties"]
+  expect sizes(tab) == ["84.6 × 108 cm · 846 threads", first_plan_size]
 }
 
 test "mirroring the ends puts a fruit where there was ground" {
@@ -52,7 +55,7 @@ test "each setting of the winding is saved, and none changes the cloth's size or
     == Winding { take_up: 15, fringe: 10, top_waste: 20, bottom_waste: 45, grist: 1234 }
   expect tab.texts(css(".winding-controls small, .grist small"))
     == ["15%", "10 cm", "20 cm", "45 cm", "1,234 m per 100 g"]
-  expect sizes(tab) == ["62.1 × 108 cm · 621 threads", "29 bundles · 712 ties"]
+  expect sizes(tab) == [first_cloth_size, first_plan_size]
 }
 
 test "a setting is dragged from end to end of its range, and one Undo takes back one drag" {

@@ -3,10 +3,9 @@ import ../rules/designs { Design }
 import ../rules/samples { fringed_garden, largest }
 import ../rules/windings { Winding }
 import ../testing/driving { copy_address, open_design, open_studio, press, print, slide }
+import ../testing/page_reading { lengths }
 
 with test_tabs
-
-fn lengths(tab: BrowserTab) -> List<Text> { tab.texts(css(".lengths li")) }
 
 fn is_warned(tab: BrowserTab) -> Bool {
   tab.texts(css(".winding .warning")).any(it => it.starts_with("Nothing is allowed for the loom."))

@@ -6,11 +6,9 @@ import ../rules/steps { step_title }
 import ../rules/windings { Winding }
 import ../rules/worksheets { instructions }
 import ../testing/driving { follow_link_to_text, open_design, open_studio, press, print, slide }
-import ../testing/looking { rows_wanted }
+import ../testing/page_reading { plan_size, rows, rows_wanted }
 
 with test_tabs
-
-fn rows(tab: BrowserTab) -> List<Text> { tab.texts(css(".worksheet tbody tr")) }
 
 fn show_step(tab: BrowserTab, title: Str) { press(tab, css(".worksheet [role=tab]", text: title)) }
 
@@ -43,7 +41,7 @@ test "take-up stretches the ranges, the fringe moves them down, and waste change
 test "the first scarf comes with its take-up and fringe, and an old link to it has neither" {
   set_time_limit(120s)
   tab = open_design(Preset.scarf.design())
-  expect tab.texts(css("#plan-size"))[0].ends_with(" · 78 ties")
+  expect plan_size(tab).ends_with(" · 78 ties")
   expect rows(tab)[1] == "B 16 40.6–51.6, 84.6–95.6, 128.6–139.6 Dip in indigo"
   follow_link_to_text(tab, old_scarf)
   expect rows(tab)[1] == "B 16 26–36, 66–76, 106–116 Dip in indigo"
