@@ -1,22 +1,17 @@
 import test_tabs { css, wait }
 import ./rules/samples { largest }
+import ./testing/cloth_reading { across_the_middle, cloth_color, first_cloth_color }
 import ./testing/driving { open_studio, save_in_another_tab }
-import ./testing/looking { cloth_color }
 import ./testing/page_reading { cloth_size, first_cloth_size, rows }
 
 with test_tabs
-
-// Each side has 35 + 147 + 8 + 8 threads, and the cloud between them has 225.
-const first_size = (62.1, 108.0)
 
 test "the page opens on a finished cloth" {
   tab = open_studio()
   expect cloth_size(tab) == first_cloth_size
 
   // From the middle of the cloud out to its edge, and then the gold band on each side.
-  seen = [31.0, 33.7, 38.2, 41.0, 18.6, 43.5].filter_map(
-    across => cloth_color(tab, first_size, across, 54.0)
-  )
+  seen = [31.0, 33.7, 38.2, 41.0, 18.6, 43.5].filter_map(across => across_the_middle(tab, across))
   expect seen == [:red, :gold, :blue, :undyed, :gold, :gold]
 }
 
@@ -29,17 +24,17 @@ test "slippage feathers an edge that's otherwise straight" {
   tab.type("Slippage", "0")
   wait(100ms)
   expect tab.texts(css(".cloth .slider")) == ["Slippage none"]
-  expect spots.all(across => cloth_color(tab, first_size, across, 60.5) == :plum)
-  expect spots.all(across => cloth_color(tab, first_size, across, 61.6) == :undyed)
+  expect spots.all(across => first_cloth_color(tab, across, 60.5) == :plum)
+  expect spots.all(across => first_cloth_color(tab, across, 61.6) == :undyed)
 
   tab.type("Slippage", "30")
   wait(100ms)
-  feathered = spots.map(across => cloth_color(tab, first_size, across, 61.6))
+  feathered = spots.map(across => first_cloth_color(tab, across, 61.6))
   expect feathered.any(color => color != :undyed)
 
   tab.click("Slip another way")
   wait(100ms)
-  expect spots.map(across => cloth_color(tab, first_size, across, 61.6)) != feathered
+  expect spots.map(across => first_cloth_color(tab, across, 61.6)) != feathered
 }
 
 test "the threads gather into bundles and spread out again, even if that's interrupted" {
@@ -50,8 +45,8 @@ test "the threads gather into bundles and spread out again, even if that's inter
   wait(2s)
 
   // The gold bundle has 380 threads and 15.5 gaps to its left.
-  expect cloth_color(tab, first_size, 37.1, 20.0) == :gold
-  expect cloth_color(tab, first_size, 36.3, 20.0) is none
+  expect first_cloth_color(tab, 37.1, 20.0) == :gold
+  expect first_cloth_color(tab, 36.3, 20.0) is none
 
   for choice in ["Woven", "Bundled", "Woven"] {
     tab.click(choice)
@@ -59,7 +54,7 @@ test "the threads gather into bundles and spread out again, even if that's inter
   }
 
   wait(2s)
-  expect cloth_color(tab, first_size, 18.6, 20.0) == :gold
+  expect first_cloth_color(tab, 18.6, 20.0) == :gold
 }
 
 test "the page fits a phone and a tablet" {
@@ -68,7 +63,7 @@ test "the page fits a phone and a tablet" {
     tab.resize(width, 800)
     wait(100ms)
     expect not tab.overflows_horizontally(css("html"))
-    expect cloth_color(tab, first_size, 38.2, 54.0) == :blue
+    expect across_the_middle(tab, 38.2) == :blue
   }
 }
 

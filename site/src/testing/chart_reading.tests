@@ -5,8 +5,8 @@ import ../rules/dyes { Color }
 import ../rules/plans { Plan }
 import ../rules/spans { Span }
 import ../rules/windings { Winding }
+import ./cloth_reading { nearest_color }
 import ./lettering { Lettering, digits, lettering_in, letters }
-import ./looking { nearest_color }
 
 pub data Chart {
   tab: BrowserTab,

@@ -1,8 +1,8 @@
 import test_tabs { BrowserTab, css, wait }
 import ../rules/presets { Preset }
 import ../testing/chart_reading { first_chart }
+import ../testing/cloth_reading { across_the_middle }
 import ../testing/driving { chart_step, open_design, open_studio, press }
-import ../testing/looking { cloth_color }
 import ../testing/page_reading { first_plan_size, plan_size }
 
 with test_tabs
@@ -26,7 +26,7 @@ test "dragging a bath changes the ties and not the cloth" {
   put_madder_first(tab)
   expect step_names(tab) == ["1. Madder", "2. Weld", "3. Indigo", "Finish"]
   expect [54, 55].map(cm => first_chart(tab).shows(3, cm)) == ["red", "new tie"]
-  expect cloth_color(tab, (62.1, 108.0), 38.2, 54.0) == :blue
+  expect across_the_middle(tab, 38.2) == :blue
 }
 
 test "baths can be added until there are five, and idle ones are marked" {
@@ -59,7 +59,7 @@ test "every bath can be removed while the chart is at its last step" {
   press(tab, "Remove bath 1")
   expect step_names(tab) == ["Finish"]
   expect plan_size(tab) == "29 bundles · 0 ties"
-  expect cloth_color(tab, (62.1, 108.0), 38.2, 54.0) == :undyed
+  expect across_the_middle(tab, 38.2) == :undyed
 }
 
 // These counts of ties were worked out by a separate program.

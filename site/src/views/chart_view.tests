@@ -7,8 +7,8 @@ import ../rules/stripes { Colors, Stripe }
 import ../rules/tiles { Tile }
 import ../rules/windings { Winding }
 import ../testing/chart_reading { chart_of, first_chart }
+import ../testing/cloth_reading { across_the_middle }
 import ../testing/driving { chart_step, open_design, open_studio, press }
-import ../testing/looking { across_the_middle }
 import ../testing/page_reading { line_under_chart }
 
 with test_tabs

@@ -10,8 +10,8 @@ import ../rules/stripes { Stripe }
 import ../rules/tiles { Tile }
 import ../rules/windings { Winding }
 import ../rules/worksheets { handfuls }
+import ../testing/cloth_reading { cloth_point, nearest_color }
 import ../testing/driving { open_design, slide }
-import ../testing/looking { cloth_point, nearest_color }
 
 with test_tabs
 

@@ -5,8 +5,8 @@ import ../rules/patterns { Pattern }
 import ../rules/samples { beads }
 import ../rules/stripes { Colors, Stripe }
 import ../testing/chart_reading { first_chart }
+import ../testing/cloth_reading { across_the_middle }
 import ../testing/driving { open_design, open_studio, press, save_in_another_tab }
-import ../testing/looking { cloth_color }
 
 with test_tabs
 
@@ -22,12 +22,12 @@ test "without indigo, its colors are flagged until it's put back" {
   press(tab, "Remove bath 3")
   expect tab.texts(css(".flags li"))
     == ["Plum comes out red", "Blue comes out undyed", "Green comes out gold"]
-  expect cloth_color(tab, (62.1, 108.0), 38.2, 54.0) == :undyed
+  expect across_the_middle(tab, 38.2) == :undyed
   expect flags_on_chart(tab) == [true, false]
 
   press(tab, "Add a bath of indigo")
   expect tab.count(css(".flags")) == 0
-  expect cloth_color(tab, (62.1, 108.0), 38.2, 54.0) == :blue
+  expect across_the_middle(tab, 38.2) == :blue
   expect flags_on_chart(tab) == [false, false]
 }
 

@@ -3,8 +3,8 @@ import ../rules/designs { Design }
 import ../rules/motifs { Motif }
 import ../rules/presets { Preset }
 import ../rules/stripes { Stripe }
+import ../testing/cloth_reading { across_the_middle, cloth_color, nearest_color }
 import ../testing/driving { follow_link, open_design, open_studio, press, save_in_another_tab }
-import ../testing/looking { across_the_middle, cloth_color, nearest_color }
 import ../testing/page_reading { plan_size, saved_design }
 
 with test_tabs

@@ -7,8 +7,8 @@ import ../rules/spans { Span }
 import ../rules/steps { step_title }
 import ../rules/windings { Winding }
 import ../testing/chart_reading { chart_in }
+import ../testing/cloth_reading { cloth_point, nearest_color }
 import ../testing/driving { open_design, open_studio, print }
-import ../testing/looking { cloth_point, nearest_color }
 import ../testing/page_reading { plan_size, rows_wanted }
 
 with test_tabs

@@ -1,6 +1,6 @@
 import test_tabs { css }
+import ../testing/cloth_reading { across_the_middle, cloth_color, first_cloth_color }
 import ../testing/driving { open_studio, press, slide }
-import ../testing/looking { across_the_middle, cloth_color }
 import ../testing/page_reading { cloth_size }
 
 with test_tabs
@@ -43,10 +43,10 @@ test "a stripe can be turned over and dropped" {
   press(tab, "Stripe 2: Pomegranate")
 
   // These spots are on the fruit's middle thread, where its heart is undyed and its stem is plum.
-  expect cloth_color(tab, (62.1, 108.0), 10.85, 48.5) == :plum
+  expect first_cloth_color(tab, 10.85, 48.5) == :plum
   press(tab, "Upside down")
-  expect cloth_color(tab, (62.1, 108.0), 10.85, 48.5) == :red
-  expect cloth_color(tab, (62.1, 108.0), 10.85, 56.5) == :undyed
+  expect first_cloth_color(tab, 10.85, 48.5) == :red
+  expect first_cloth_color(tab, 10.85, 56.5) == :undyed
   press(tab, "Half drop")
-  expect cloth_color(tab, (62.1, 108.0), 10.85, 56.5) == :plum
+  expect first_cloth_color(tab, 10.85, 56.5) == :plum
 }

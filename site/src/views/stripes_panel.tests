@@ -1,6 +1,6 @@
 import test_tabs { BrowserTab, css, wait }
+import ../testing/cloth_reading { cloth_color }
 import ../testing/driving { open_studio, press }
-import ../testing/looking { cloth_color }
 import ../testing/page_reading { cloth_size, plan_size }
 
 with test_tabs

@@ -5,8 +5,8 @@ import ../rules/patterns { Mirror, Pattern }
 import ../rules/samples { beads, red_band }
 import ../rules/stripes { Stripe }
 import ../rules/windings { Winding }
+import ../testing/cloth_reading { first_cloth_color }
 import ../testing/driving { drag_slider, open_studio, press, save_in_another_tab, slide }
-import ../testing/looking { cloth_color }
 import ../testing/page_reading {
   cloth_size, first_cloth_size, first_plan_size, plan_size, saved_design,
 }
@@ -32,9 +32,9 @@ test "mirroring from side to side adds width but no ties" {
 test "mirroring the ends puts a fruit where there was ground" {
   tab = open_warp()
   slide(tab, "Slippage", 0)
-  expect cloth_color(tab, (62.1, 108.0), 7.3, 90.5) == :undyed
+  expect first_cloth_color(tab, 7.3, 90.5) == :undyed
   press(tab, "The bottom half reflects the top")
-  expect cloth_color(tab, (62.1, 108.0), 7.3, 90.5) == :red
+  expect first_cloth_color(tab, 7.3, 90.5) == :red
 }
 
 test "the length and the sett give the cloth's size and its yarn" {

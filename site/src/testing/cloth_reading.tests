@@ -1,4 +1,4 @@
-// Reads the pictures as someone would with a ruler.
+// Reads the picture of the cloth as someone would with a ruler.
 import test_tabs { BoundingBox, BrowserTab, TestColor, css, open_tab, wait }
 import ../rules/dyes { Color }
 
@@ -23,8 +23,14 @@ pub fn cloth_color(tab: BrowserTab, size: (F64, F64), across: F64, down: F64) ->
   nearest_color(tab.color_at(css("#cloth"), x, y))
 }
 
+// The same for the first design. Each side has 35 + 147 + 8 + 8 threads, and the cloud between them
+// has 225.
+pub fn first_cloth_color(tab: BrowserTab, across: F64, down: F64) -> Color? {
+  cloth_color(tab, (62.1, 108.0), across, down)
+}
+
 // The color this far across the middle of the first design's cloth. The cloud's ground is at 31 cm,
 // its accent at 33.7, its fill at 38.2 and its outline at 41.
 pub fn across_the_middle(tab: BrowserTab, across: F64) -> Color? {
-  cloth_color(tab, (62.1, 108.0), across, 54.0)
+  first_cloth_color(tab, across, 54.0)
 }
