@@ -5,7 +5,8 @@ import ./routes { Baths }
 import ./samples { fringed_garden, lopsided, mirrored }
 import ./stripes { Thread }
 import ./windings { Winding }
-import ./worksheets { bit_of, instructions, ranges_in, under }
+import ./worksheets { instructions }
+import ../testing/sheet_reading { bit_of, ranges_in, under }
 
 fn at_every_step(plan: Plan, tape: Tape) -> List<Weights?> {
   List.filled_by(plan.baths.size + 1, step => weights_for(plan, tape, step))

@@ -4,42 +4,11 @@ import ./samples { mirrored }
 import ./stripes { Thread }
 import ./weights
 import ./windings { Winding }
+import ../testing/sheet_reading { ranges_in, under }
 
 test "neighbors from one bundle are one handful" {
   found = handfuls([0, 0, 1, 0]).map(it => (it.bundle, it.threads.from, it.threads.to))
   expect found == [(0, 0, 2), (1, 2, 3), (0, 3, 4)]
-}
-
-fn thousandths(number: Str) -> Int {
-  (whole, decimals) = number.cut('.')
-  expect decimals != "" and not (decimals else "").ends_with("0")
-  "{whole}{(decimals else "").pad_end(3, '0')}".to_int() else panic("not a number")
-}
-
-pub fn ranges_in(places: Str) -> List<Span> {
-  var found = List<Span>()
-  for place in places.split_text(", ") {
-    (from, some(to)) = place.cut_text("–") else continue
-    found.push(Span { from: thousandths(from), to: thousandths(to) })
-  }
-
-  found
-}
-
-// The tests take the yarn in bits of this length. A bit is a millimeter, or a twentieth of one
-// where there's a fold.
-pub fn bit_of(tape: Tape) -> Int {
-  if tape.is_folded { 5 } else { 100 }
-}
-
-// The bits that a wrapping covers. With a fold, they're on both layers.
-pub fn under(range: Span, tape: Tape) -> List<Int> {
-  (bit, fold) = (bit_of(tape), thousandths(in_cm(tape.fold())))
-  expect [range.from, range.to].all(end => end % 100 == 0 or (tape.is_folded and end == fold))
-  upper = List.filled_by(range.size() / bit, at => range.from / bit + at)
-  if not tape.is_folded { return upper }
-  expect range.to <= fold
-  upper + upper.map(at => 2 * fold / bit - 1 - at)
 }
 
 // This dyer knows nothing but the words on the sheet. They give the dips of each bit.
