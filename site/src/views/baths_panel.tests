@@ -3,7 +3,7 @@ import ../rules/presets { Preset }
 import ../testing/chart_reading { first_chart }
 import ../testing/cloth_reading { across_the_middle }
 import ../testing/driving { chart_step, open_design, open_studio, press }
-import ../testing/page_reading { first_plan_size, plan_size }
+import ../testing/page_reading { first_plan_size, line_under_chart, plan_size }
 
 with test_tabs
 
@@ -60,6 +60,20 @@ test "every bath can be removed while the chart is at its last step" {
   expect step_names(tab) == ["Finish"]
   expect plan_size(tab) == "29 bundles · 0 ties"
   expect across_the_middle(tab, 38.2) == :undyed
+}
+
+test "the page says what to do with no baths, and with five of the wrong dye" {
+  set_time_limit(120s)
+  tab = open_baths()
+  for _ in 0..3 { press(tab, "Remove bath 1") }
+  expect tab.texts(css(".controls p")) == ["With no baths, the yarn stays undyed. Add one below."]
+  expect tab.is_disabled("Find the order with fewest ties")
+  expect line_under_chart(tab) == "There are no dye baths yet, so there's nothing to tie."
+  expect tab.texts(css(".flags strong")) == ["These baths can't make 5 colors."]
+
+  for _ in 0..5 { press(tab, "Add Weld") }
+  expect tab.texts(css(".controls p")) == ["There's room for 5 baths. Remove one to add another."]
+  expect tab.texts(css(".flags .chips")) == ["Remove a bath to make room for madder or indigo."]
 }
 
 // These counts of ties were worked out by a separate program.

@@ -189,6 +189,23 @@ test "the arrow keys trace bundles, and an Undo can take one away" {
   expect line_under_chart(tab) == "Tie 392 places. Dip 23 bundles in weld."
 }
 
+test "Left begins at the last bundle, Right goes on from the first, and Escape ends the tracing" {
+  tab = open_studio()
+  tab.focus(css("#chart"))
+  for (key, line) in [
+    ("left", "Bundle AC, 9 threads."),
+    ("right", "Bundle A, 36 threads."),
+    ("right", "Bundle B, 20 threads."),
+  ] {
+    tab.press(key)
+    expect line_under_chart(tab) == line and tab.count(css("#traced-lane")) == 1
+  }
+
+  tab.press("escape")
+  expect tab.count(css("#traced-lane")) == 0
+  expect line_under_chart(tab) == "Tie 392 places. Dip 23 bundles in weld."
+}
+
 test "a tapped bundle stays traced until something else is tapped" {
   tab = open_studio()
   tab.tap(css("#chart"))

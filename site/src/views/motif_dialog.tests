@@ -5,7 +5,7 @@ import ../rules/presets { Preset }
 import ../rules/stripes { Stripe }
 import ../testing/cloth_reading { across_the_middle, cloth_color, nearest_color }
 import ../testing/driving { follow_link, open_design, open_studio, press, save_in_another_tab }
-import ../testing/page_reading { plan_size, saved_design }
+import ../testing/page_reading { cloth_size, first_plan_size, plan_size, saved_design }
 
 with test_tabs
 
@@ -44,6 +44,23 @@ test "a quick stroke becomes two stripes in the cloth, until another motif is ch
     == [:undyed, :red, :undyed]
   press(tab, "Cloud")
   expect across_the_middle(tab, 38.2) == :blue
+}
+
+test "a plain stripe gets a blank grid, which can be used as it is" {
+  set_time_limit(120s)
+  tab = open_studio()
+  press(tab, "Stripe 3: Plain")
+  press(tab, "Draw your own")
+  expect ["width", "height"].map(side => tab.attribute(css("#draft"), side)) == ["21", "24"]
+  expect [(0, 0), (10, 12), (20, 23)].all(
+    ((column, row)) => draft_color(tab, column, row) == "gold"
+  )
+
+  press(tab, "Use this motif")
+  drawn = saved_design(tab).map(design => design.pattern.stripes[2].tile().rows)
+  expect drawn == List.filled(24, ".".repeat(21))
+  expect tab.texts(css(".row-name"))[2] == "Your own 42 threads"
+  expect cloth_size(tab) == "68.9 × 108 cm · 689 threads" and plan_size(tab) == first_plan_size
 }
 
 test "a stroke can be taken back, and Cancel leaves the design alone" {

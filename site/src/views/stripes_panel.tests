@@ -19,6 +19,17 @@ test "a new stripe is a copy of the chosen one, up to eight" {
   expect stripe_rows(tab).size == 8 and tab.is_disabled("Add stripe")
 }
 
+test "the copy is chosen, comes before its original, and is half a repeat from it" {
+  tab = open_studio()
+  press(tab, "Add stripe")
+  expect tab.attribute("Stripe 5: Cloud", "aria-pressed") == "true"
+  expect not tab.is_checked("Half drop")
+  press(tab, "Stripe 6: Cloud")
+  expect tab.is_checked("Half drop")
+  expect cloth_size(tab) == "107.1 × 108 cm · 1,071 threads"
+  expect plan_size(tab) == "42 bundles · 1,027 ties"
+}
+
 test "stripes can be removed, even the chosen one, until one is left" {
   tab = open_studio()
   press(tab, "Stripe 5: Cloud")

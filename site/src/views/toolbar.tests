@@ -1,0 +1,17 @@
+import test_tabs { css }
+import ../testing/driving { open_studio, press }
+
+with test_tabs
+
+test "each preset in the menu has its counts of baths and ties" {
+  tab = open_studio()
+  press(tab, "Start from")
+  expect tab.texts(css(".presets [role=menuitem]")) == [
+    "Bukhara garden 3 baths, 712 ties",
+    "Margilan silk 3 baths, 626 ties",
+    "Sumba horns 3 baths, 1,436 ties",
+    "Indigo kasuri 2 baths, 83 ties",
+    "Paisley shawl 4 baths, 752 ties",
+    "A first scarf 1 bath, 78 ties",
+  ]
+}
