@@ -2,9 +2,7 @@ import test_tabs { BrowserTab, TestColor, css, wait }
 import ./rules/samples { largest }
 import ./testing/cloth_reading { across_the_middle, cloth_color, first_cloth_color }
 import ./testing/driving { chart_step, open_studio, save_in_another_tab, start_from }
-import ./testing/page_reading {
-  cloth_size, first_cloth_size, lengths, line_under_chart, plan_size, rows,
-}
+import ./testing/page_reading { cloth_size, first_cloth_size, lengths, line_under_chart, plan_size, rows }
 
 with test_tabs
 
