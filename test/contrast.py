@@ -111,12 +111,13 @@ class Screen:
         return max(contrast(colors[0], color) for color in colors)
 
 
+# What has been found wrong in the theme that's being checked.
 faults = []
 
 
 def expect(is_right, fault):
     if not is_right:
-        faults.append(f"{theme} theme: {fault}")
+        faults.append(fault)
 
 
 def expect_readable(screen, name, box):
@@ -158,27 +159,18 @@ def chart_boxes(screen):
 
 
 def check_the_first_screen(tab):
+    """check_all_that_shows passes over anything that's missing, and doesn't compare these."""
     screen = Screen(tab)
     colors, dots = screen.find(".colors .swatch"), screen.find(".chart [role=tab] .swatch")
     expect((len(colors), len(dots)) == (16, 3), "a color or a bath is missing")
-    expect_shades(screen, colors + dots)
+    texts = {text["name"] for text in screen.find("text")}
+    expect({"Cloud", "Ground"} <= texts, "the chosen stripe or part has no name")
 
     ringed = [color["name"] for color in colors if has_ring(screen, color["box"])]
     expect(ringed == ["Red"], f"the colors that look chosen are {ringed}")
 
-    texts = {text["name"]: text["box"] for text in screen.find("text")}
-    for name in ["Cloud", "Ground"]:
-        expect_readable(screen, name, texts[name])
-
-    keys = screen.find(".legend-tie, .legend-keep")
-    for key in keys:
-        expect(screen.contrast_in(key_box(key)) >= VISIBLE, f"{key['name']!r} has no key")
-    fills = [screen.middle(key_box(key)) for key in keys]
+    fills = [screen.middle(key_box(key)) for key in screen.find(".legend-tie, .legend-keep")]
     expect(contrast(*fills) >= VISIBLE, "the keys for the two kinds of tie are alike")
-
-    letter, count, number = chart_boxes(screen)
-    for name, box in [("B", letter(1)), ("B's 20", count(1)), ("the ruler's 10", number(10))]:
-        expect_readable(screen, name, box)
 
 
 def check_every_lane(tab):
@@ -215,6 +207,7 @@ def check_all_that_shows(tab):
 
 def tour(tab):
     """Goes to each panel and the drawing, and brings out every key of the legend."""
+    check_all_that_shows(tab)
     for label in ["Dye baths", "Remove bath 3", "Mirror & size"]:
         tab.press(label)
         check_all_that_shows(tab)
@@ -232,7 +225,8 @@ def tour(tab):
     expect(len(across_the_line) > 1, "the drawing has no grid")
 
 
-for theme in ["light", "dark"]:
+def faults_in(theme):
+    faults.clear()
     with serving_the_site() as site, new_profile() as profile, open_tab(profile) as tab:
         media = [("forced-colors", "active"), ("prefers-color-scheme", theme)]
         tab.call("Emulation.setEmulatedMedia", features=[dict(name=n, value=v) for n, v in media])
@@ -244,4 +238,7 @@ for theme in ["light", "dark"]:
         check_every_lane(tab)
         tour(tab)
 
-sys.exit("\n".join(dict.fromkeys(faults)) or None)
+    return [f"{theme} theme: {fault}" for fault in dict.fromkeys(faults)]
+
+
+sys.exit("\n".join(faults_in("light") + faults_in("dark")) or None)
