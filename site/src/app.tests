@@ -1,8 +1,10 @@
 import test_tabs { BrowserTab, TestColor, css, wait }
-import ./rules/samples { largest }
+import ./rules/samples { wide_clouds }
 import ./testing/cloth_reading { across_the_middle, cloth_color, first_cloth_color }
 import ./testing/driving { chart_step, open_studio, save_in_another_tab, start_from }
-import ./testing/page_reading { cloth_size, first_cloth_size, lengths, line_under_chart, plan_size, rows }
+import ./testing/page_reading {
+  cloth_size, first_cloth_size, lengths, line_under_chart, plan_size, rows,
+}
 
 with test_tabs
 
@@ -110,10 +112,10 @@ test "the page fits a phone and a tablet" {
   }
 }
 
-test "the widest and longest cloth is drawn, and has every bundle on its sheet" {
+test "a wide cloth of the greatest length is drawn, and has every bundle on its sheet" {
   set_time_limit(120s)
   tab = open_studio()
-  save_in_another_tab(tab, largest())
+  save_in_another_tab(tab, wide_clouds())
   expect cloth_size(tab) == "480.0 × 240 cm · 4,800 threads"
   expect rows(tab).size == 8 * 13
   expect cloth_color(tab, (480.0, 240.0), 15.0, 120.0) == :blue

@@ -6,7 +6,10 @@ import ./rules/designs { Design }
 import ./rules/presets { Preset }
 import ./rules/samples { folded_horns, old_horns }
 import ./rules/windings { Winding }
-import ./testing/driving { chart_step, copy_address, follow_link_to_text, open_design, press, print, save_in_another_tab, slide }
+import ./testing/driving {
+  chart_step, copy_address, follow_link_to_text, open_design, press, print, save_in_another_tab,
+  slide,
+}
 import ./testing/page_reading { lengths, line_under_chart, plan_size, rows, saved_design }
 
 with test_tabs

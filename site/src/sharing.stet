@@ -41,10 +41,7 @@ task open_link {
 
   // The move has to be over first, or it would decline the link's own question.
   await sleep(0s)
-
-  // What a crash took is put back a moment after the page opens, and would replace the link's
-  // design. A read of a file waits its turn behind that.
-  _ = await Storage.get_file("design")
+  await wait_for_crash_recovery()
   if design_in(code) is some(design) {
     await studio.open(design, "Open the design in this link?")
   } else {
@@ -54,6 +51,11 @@ task open_link {
   // Otherwise a reload would bring the link's design back over any later changes.
   router.replace("#")
 }
+
+// What a crash took is put back a moment after the page opens, and would replace a link's design.
+// So this reads a file that it has no use for, since the read waits its turn behind that recovery.
+// Nothing in Stet promises this order. test/crash.py guards it, and fails if it ever changes.
+fn wait_for_crash_recovery() { _ = await Storage.get_file("design") }
 
 fn design_in(code: Str) -> Design? {
   bytes = try codec.from_base64(code)

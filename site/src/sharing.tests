@@ -2,7 +2,10 @@ import test_tabs { BrowserTab, css, open_tab, wait }
 import ./rules/designs { Design }
 import ./rules/presets { Preset }
 import ./rules/samples { fringed_garden, lopsided, text_with_drawing, text_with_setting }
-import ./testing/driving { copy_address, follow_link, follow_link_to_text, open_design, open_studio, press, save_in_another_tab, slide, start_from }
+import ./testing/driving {
+  copy_address, follow_link, follow_link_to_text, open_design, open_studio, press,
+  save_in_another_tab, slide, start_from,
+}
 import ./testing/page_reading { plan_size, saved_design }
 
 with test_tabs

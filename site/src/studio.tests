@@ -101,7 +101,7 @@ test "a look at another cloth doesn't cost someone their own" {
   expect cloth_size(tab) == "55.1 × 108 cm · 551 threads"
 }
 
-// A test can't kill the browser, but only this area is copied to the disk after each write.
+// Only this area is copied to the disk after each write. test/crash.py really kills the browser.
 test "a change is saved where it outlasts a crash" {
   tab = open_studio()
   start_from(tab, :scarf)

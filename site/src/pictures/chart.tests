@@ -1,7 +1,7 @@
 import test_tabs { BrowserTab, TestColor, css, wait }
 import ../rules/designs { Design }
 import ../rules/presets { Preset }
-import ../rules/samples { folded_horns, fringed_garden, largest, lopsided }
+import ../rules/samples { folded_horns, fringed_garden, wide_clouds, lopsided }
 import ../rules/steps { step_title }
 import ../rules/windings { Winding }
 import ../testing/chart_reading { Chart, chart_in, chart_of, first_chart }
@@ -30,10 +30,10 @@ test "the first chart has every bundle's ties from end to end" {
 
 test "so does a chart that's too wide to be seen at once" {
   set_time_limit(960s)
-  tab = open_design(largest())
+  tab = open_design(wide_clouds())
   tab.resize(1280, 1400)
   wait(100ms)
-  expect_every_step(tab, largest(), 80)
+  expect_every_step(tab, wide_clouds(), 80)
 }
 
 test "each lane has its own bundle's letter above it, clear of its neighbors'" {
@@ -44,7 +44,7 @@ test "each lane has its own bundle's letter above it, clear of its neighbors'" {
 
 test "the widest names stand apart on the narrowest lanes" {
   set_time_limit(480s)
-  chart = chart_of(open_design(largest()), largest())
+  chart = chart_of(open_design(wide_clouds()), wide_clouds())
   expect chart.lane_width == 15.0
   chart.expect_names(21, "V W X")
   chart.expect_names(47, "AV AW AX")

@@ -1,13 +1,5 @@
-// Small patterns that can be worked out by hand. The beads' tile is:
-//
-//     .......
-//     ...#...
-//     ..###..
-//     .##o##.
-//     ..###..
-//     ...#...
-//     .......
-//     ...*...
+// The stripes and designs that tests share, large and small, and the texts of some old or damaged
+// saves.
 import json
 import ./designs { Design }
 import ./dyes { Color, Dye }
@@ -19,6 +11,16 @@ import ./windings { Winding }
 
 pub const sample_colors = Colors { ground: :blue, outline: :undyed, fill: :gold, accent: :green }
 
+// It's small enough to work out by hand. Its tile is:
+//
+//     .......
+//     ...#...
+//     ..###..
+//     .##o##.
+//     ..###..
+//     ...#...
+//     .......
+//     ...*...
 pub fn beads() -> Stripe {
   Stripe { id: 1, motif: :beads, colors: sample_colors, threads_per_cell: 1 }
 }
@@ -63,8 +65,9 @@ pub fn text_with_drawing(rows: [Text]) -> Text {
   json.encode(lopsided()).replace(`["#o.","#..","*..","...",".o."]`, json.encode(rows))
 }
 
-// It has 104 bundles, which are 240 cm long, and five baths.
-pub fn largest() -> Design {
+// It has the most stripes, length and baths that a design can, and 104 bundles. Drawings of forty
+// columns could make that 320.
+pub fn wide_clouds() -> Design {
   first = Preset.bukhara.design()
   cloud = Stripe { ..first.pattern.stripes[4], threads_per_cell: 12 }
   clouds = List.filled_by(8, id => Stripe {

@@ -2,7 +2,7 @@ import test_tabs { BrowserTab, css, wait }
 import ../rules/designs { Design }
 import ../rules/dyes { Color }
 import ../rules/presets { Preset }
-import ../rules/samples { fringed_garden, largest, lopsided }
+import ../rules/samples { fringed_garden, wide_clouds, lopsided }
 import ../rules/spans { Span }
 import ../rules/steps { step_title }
 import ../rules/windings { Winding }
@@ -100,7 +100,7 @@ test "the printout has the cloth, its size, and the order on the loom" {
 
 test "a chart that's too wide for the paper is printed in parts, and not squeezed" {
   set_time_limit(600s)
-  var design = largest()
+  var design = wide_clouds()
   (design.pattern.length, design.baths) = (40, [:madder, :indigo])
   (tab, plan) = (open_design(design), design.plan())
   tab.resize(700, 1000)
@@ -116,7 +116,7 @@ test "a chart that's too wide for the paper is printed in parts, and not squeeze
 }
 
 test "a part of a chart that gets a sheet to itself says which step it's for" {
-  var design = largest()
+  var design = wide_clouds()
   (design.pattern.length, design.baths) = (40, [:madder, :indigo])
   tab = open_design(design)
   print(tab)

@@ -7,7 +7,9 @@ import ../rules/stripes { Stripe }
 import ../rules/windings { Winding }
 import ../testing/cloth_reading { first_cloth_color }
 import ../testing/driving { drag_slider, open_studio, press, save_in_another_tab, slide }
-import ../testing/page_reading { cloth_size, first_cloth_size, first_plan_size, plan_size, saved_design }
+import ../testing/page_reading {
+  cloth_size, first_cloth_size, first_plan_size, plan_size, saved_design,
+}
 
 with test_tabs
 

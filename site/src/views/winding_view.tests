@@ -1,6 +1,6 @@
 import test_tabs { BrowserTab, css, open_tab, wait }
 import ../rules/designs { Design }
-import ../rules/samples { fringed_garden, largest }
+import ../rules/samples { fringed_garden, wide_clouds }
 import ../rules/windings { Winding }
 import ../testing/driving { copy_address, open_design, open_studio, press, print, slide }
 import ../testing/page_reading { lengths }
@@ -82,10 +82,10 @@ test "slippage, a reload and the design's link all leave the sheet as it is" {
   expect other.texts(css(".sheet")) == sheet
 }
 
-test "the largest warp's winding and its sliders fit a small phone" {
+test "a large warp's winding and its sliders fit a small phone" {
   set_time_limit(240s)
   winding = Winding { take_up: 30, fringe: 30, top_waste: 100, bottom_waste: 100, grist: 100 }
-  tab = open_design(Design { ..largest(), winding })
+  tab = open_design(Design { ..wide_clouds(), winding })
   tab.resize(340, 800)
   press(tab, "Mirror & size")
   expect tab.count(css(".skeins tbody tr")) == 104

@@ -1,7 +1,7 @@
 import test_tabs { BrowserTab, css, wait }
 import ../rules/designs { Design }
 import ../rules/presets { Preset }
-import ../rules/samples { fringed_garden, largest, lopsided, old_scarf }
+import ../rules/samples { fringed_garden, wide_clouds, lopsided, old_scarf }
 import ../rules/steps { step_title }
 import ../rules/windings { Winding }
 import ../rules/worksheets { instructions }
@@ -124,7 +124,7 @@ test "on a phone the list is short, and has every range" {
 
 test "a small phone needs no sideways scrolling for the longest cloth, with five baths" {
   set_time_limit(240s)
-  var design = largest()
+  var design = wide_clouds()
   design.pattern.stripes.truncate(1)
   design.winding = each(Winding {}, Winding { take_up: 29, fringe: 30 })
   tab = open_design(design)
