@@ -3,7 +3,6 @@ import fields
 import ./bundles { bundle_name, threads_in }
 import ./designs { Design }
 import ./plans { Plan }
-import ./slippage { Slip }
 import ./tapes { Tape }
 import ./windings { Grist }
 
@@ -50,10 +49,4 @@ pub fn whole_warp(plan: Plan, tape: Tape) -> Amount {
 
   mm = 10 * plan.thread_count() * tape.cut_length()
   Amount { meters: meters_in(mm), grams: grams_in(mm, tape.winding.grist) }
-}
-
-// Every length and weight is worked out from a design's plan and its tape.
-pub proof fn slippage_changes_no_amount(design: Design, slip: Slip, slip_seed: u32) {
-  spec slipped = Design { ..design, slip, slip_seed }
-  claim slipped.plan() == design.plan() and slipped.tape() == design.tape()
 }

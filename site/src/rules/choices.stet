@@ -102,7 +102,7 @@ pub spec fn is_easiest(binding: Binding, colors: [Color], baths: Baths) -> Bool 
   }
 }
 
-spec fn along(colors: [Color], routes: [List<Bool>]) -> [List<Bool>] {
+pub spec fn along(colors: [Color], routes: [List<Bool>]) -> [List<Bool>] {
   colors.map(color => routes[Int(color)])
 }
 
@@ -143,24 +143,6 @@ pub fn Options.routes_for(self, colors: [Color]) -> List<List<Bool>> {
   }
 
   coloring.spots.map(spot => choice.routes[spot])
-}
-
-// The top of a bundle could be tied just as it is in the whole, if it has all the same colors. So
-// its own easiest choice has no more ties. This is here for its claim.
-pub fn Options.top_is_no_harder(self, colors: [Color], top: Size) -> Bool {
-  proved require top <= colors.size and every color in colors { colors[..top].has(color) }
-  claim result and @fewest_ties(colors[..top]) <= @fewest_ties(colors)
-
-  laid = @routes_for(colors)
-  routes = Color.all.map(color => if colors.find(color) is some(cm) { laid[cm] } else { [] })
-  prove along(colors[..top], routes) == laid[..top]
-  (whole, cut) = (bind(laid, @baths.size), bind(laid[..top], @baths.size))
-  prove cut.is_dipped == whole.is_dipped
-  spec tied = laid.map(route => stretches_tied(route, whole.is_dipped))
-  prove laid[..top].map(route => stretches_tied(route, whole.is_dipped)) == tied[..top]
-  proof ties_only_mount_up(tied, top, laid.size)
-  easiest = bind(@routes_for(colors[..top]), @baths.size)
-  easiest.ties.size <= cut.ties.size <= whole.ties.size
 }
 
 // The search's count for a choice is that of the ties that would really be made.

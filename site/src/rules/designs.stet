@@ -40,8 +40,10 @@ pub fn Design.tape(self) -> Tape {
   Tape { length: @pattern.length, winding: @winding, is_folded: @is_folded() }
 }
 
-pub proof fn slippage_leaves_the_plan_alone(design: Design, slip: Slip, slip_seed: u32) {
-  claim Design { ..design, slip, slip_seed }.plan() == design.plan()
+// Every length and weight is worked out from a design's plan and its tape.
+pub proof fn slippage_changes_no_amount(design: Design, slip: Slip, slip_seed: u32) {
+  spec slipped = Design { ..design, slip, slip_seed }
+  claim slipped.plan() == design.plan() and slipped.tape() == design.tape()
 }
 
 // The plan has the bundles, their dips and their ties, in centimeters of the woven cloth.

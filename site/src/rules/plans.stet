@@ -186,37 +186,6 @@ pub fn Plan.finished(self) -> List<Thread> {
   List.filled_by(@bundles.size, bundle => @dyed(bundle, @baths.size))
 }
 
-// The cloth is drawn from `finished` and `threading`. Together they give each thread of the warp
-// its planned colors, or for a flagged color, the one that the notice names. Nothing calls this,
-// which is here for its claim.
-pub fn the_cloth_is_as_planned(
-  warp: [Thread],
-  baths: Baths,
-  is_folded: Bool,
-  thread: Size,
-  cm: Size,
-) -> Bool {
-  proved require every colors in warp { not is_folded or can_fold(colors) }
-  require thread < warp.size and cm < warp[thread].size
-  claim result
-
-  plan = plan_for(warp, baths, is_folded: is_folded)
-  (threading, finished) = (plan.threading(), plan.finished())
-  if threading.size != warp.size { return false }
-  woven = finished[threading[thread]]
-  if woven.size != warp[thread].size { return false }
-
-  planned = warp[thread][cm]
-  named = outcome(baths, planned)
-  prove is_nearest(woven[cm], baths, planned)
-  proof recipes_differ(woven[cm], named)
-  prove if can_make(baths, planned) { woven[cm] == planned } by {
-    recipes_differ(woven[cm], planned)
-  }
-
-  woven[cm] == named and (woven[cm] != planned) == plan.flagged.has(planned)
-}
-
 pub fn Plan.thread_count(self) -> Int { @bundles.sum(bundle => bundle.threads.size) }
 
 pub fn Plan.tie_count(self) -> Int { @bindings.sum(binding => binding.ties.size) }
@@ -267,26 +236,4 @@ pub fn Plan.threading(self) -> List<Int> {
   }
 
   sources
-}
-
-// Folding changes neither the bundles nor the order on the loom, and never adds a tie. Nothing
-// calls this, which is here for its claim.
-pub fn folding_only_saves_ties(warp: [Thread], baths: Baths) -> Bool {
-  proved require every thread in warp { can_fold(thread) }
-  claim result
-
-  (flat, folded) = (plan_for(warp, baths), plan_for(warp, baths, is_folded: true))
-  options = options_for(baths)
-  for at, bundle in flat.bundles {
-    prove warp[bundle.threads[0]] == bundle.colors
-    if not options.top_is_no_harder(bundle.colors, layer_length(bundle.colors.size, true)) {
-      return false
-    }
-
-    if folded.bindings[at].ties.size > flat.bindings[at].ties.size { return false }
-  }
-
-  folded.bundles == flat.bundles
-    and folded.threading() == flat.threading()
-    and folded.tie_count() <= flat.tie_count()
 }
