@@ -9,23 +9,23 @@ pub live step = min(@chosen_step, studio.baths.size)
 pub fn show_step(number: Int) { @chosen_step = number }
 
 // A bundle that's being traced, and the centimeter of it that's under the pointer, if any is.
-pub data Spot { bundle: Int, cm: Int? = none }
+pub data Tracing { bundle: Int, cm: Int? = none }
 
-var chosen_spot: Spot? = none
+var chosen_tracing: Tracing? = none
 
 // An Undo can take a bundle away while the pointer is on it.
-pub live spot: Spot? = if @chosen_spot is some(chosen)
+pub live tracing: Tracing? = if @chosen_tracing is some(chosen)
     and chosen.bundle < studio.plan.bundles.size {
   chosen
 } else {
   none
 }
 
-pub live bundle = @spot?.bundle
+pub live bundle = @tracing?.bundle
 
-pub fn trace_spot(found: Spot?) { @chosen_spot = found }
+pub fn set_tracing(found: Tracing?) { @chosen_tracing = found }
 
 pub fn trace_next(by: Int) {
   from = @bundle else (if by > 0 { -1 } else { 0 })
-  @chosen_spot = Spot { bundle: (from + by).floor_mod(studio.plan.bundles.size) }
+  @chosen_tracing = Tracing { bundle: (from + by).floor_mod(studio.plan.bundles.size) }
 }

@@ -148,7 +148,7 @@ test "with the ends not mirrored, a chart has no fold" {
 }
 
 // With no dye repeated, the flat plan has the same ties. The length is even, so that the fold's
-// line is clear of the spots that are read.
+// line is clear of the samples that are read.
 test "a folded chart has its ties, colors and flags on both sides of the fold" {
   set_time_limit(480s)
   var flat = Design {
@@ -176,7 +176,7 @@ fn pixels_at_every_step(tab: BrowserTab, design: Design, stride: Int) -> List<Te
   var pixels = List<TestColor>()
   for step in 0..=design.baths.size {
     chart_step(tab, step_title(plan, step))
-    for (bundle, cm) in chart.spots(stride) {
+    for (bundle, cm) in chart.samples(stride) {
       pixels.push(chart.pixel(bundle, cm, [0.0, 0.21, 0.4][cm % 3]))
     }
   }

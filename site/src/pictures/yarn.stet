@@ -91,8 +91,8 @@ spec fn rgb_at(pixels: [u8], pixel: Int) -> (Int, Int, Int) {
 fn sheen_of(thread: Size) -> Int {
   claim 240 <= result <= 256
 
-  place = thread % 101
-  256 - (place * place * 31 + place * 7) % 101 / 6
+  phase = thread % 101
+  256 - (phase * phase * 31 + phase * 7) % 101 / 6
 }
 
 // The shade at each millimeter, which blends into the next color near the end of a tie.

@@ -1,12 +1,12 @@
 // Threads that need the same colors in the same places are tied and dyed as one bundle.
 import ./stripes { Thread }
 
-// `threads` has their places in the warp, counting from 0 at the left.
+// `threads` has their indexes in the warp, counting from 0 at the left.
 pub data Bundle { colors: Thread, threads: List<Int> }
 
 pub spec fn threads_in(bundles: [Bundle]) -> Int { bundles.sum(bundle => bundle.threads.size) }
 
-pub spec fn times_listed(thread: Int, bundles: [Bundle]) -> Int {
+pub spec fn times_bundled(thread: Int, bundles: [Bundle]) -> Int {
   bundles.sum(bundle => bundle.threads.count(it => it == thread))
 }
 
@@ -16,7 +16,7 @@ pub spec fn has_each_thread_once(bundles: [Bundle]) -> Bool {
     every thread in bundle.threads { 0 <= thread < threads_in(bundles) }
   }
 
-  all_fit and every thread in 0..threads_in(bundles) { times_listed(thread, bundles) == 1 }
+  all_fit and every thread in 0..threads_in(bundles) { times_bundled(thread, bundles) == 1 }
 }
 
 // The bundles, in the order that their first threads come in the warp.

@@ -135,30 +135,30 @@ pub fn Options.routes_for(self, colors: [Color]) -> List<List<Bool>> {
   } by {
     spec picked = coloring.palette.map(color => others[Int(color)])
     prove suit(picked, coloring.palette, @baths)
-    prove along(colors, others) == coloring.spots.map(spot => picked[spot])
+    prove along(colors, others) == coloring.indexes.map(index => picked[index])
     borders_count_the_ties(picked, coloring, @baths)
     if bind(along(colors, others), @baths.size) returns other {
       prove is_best_in(other.is_dipped, choice, coloring, @baths)
     }
   }
 
-  coloring.spots.map(spot => choice.routes[spot])
+  coloring.indexes.map(index => choice.routes[index])
 }
 
 // The search's count for a choice is that of the ties that would really be made.
 proof fn borders_count_the_ties(routes: [List<Bool>], coloring: Coloring, baths: Baths) {
   require suit(routes, coloring.palette, baths)
 
-  spec laid = coloring.spots.map(spot => routes[spot])
+  spec laid = coloring.indexes.map(index => routes[index])
   claim if bind(laid, baths.size) returns binding {
     take_just(routes, binding.is_dipped)
       and binding.ties.size == ties_with(routes, binding.is_dipped, coloring)
   }
 
-  prove every at, route in routes { laid.has(route) } by { prove coloring.spots.has(at) }
+  prove every at, route in routes { laid.has(route) } by { prove coloring.indexes.has(at) }
   if bind(laid, baths.size) returns binding {
     spec tied = routes.map(route => stretches_tied(route, binding.is_dipped))
     prove laid.map(route => stretches_tied(route, binding.is_dipped))
-      == coloring.spots.map(spot => tied[spot])
+      == coloring.indexes.map(index => tied[index])
   }
 }

@@ -1,13 +1,13 @@
 // A course is a set of baths that a bundle might go into. Ties stay on through the other baths, so
 // they can only be counted once the course is known.
-import ./borders { Coloring, ties_at }
+import ./borders { Coloring, ties_at_borders }
 import ./dyes { Color }
 import ./routes { Baths, suits }
 import ./ties { baths_taken, stretches_tied, take_just, ties_begun }
 
-// `routes` take no bath outside the course, and the fields after it go by places in that list. They
-// have the routes that suit each color, and how many ties begin where a route is at the top of a
-// bundle, or comes below another.
+// `routes` take no bath outside the course, and the fields after it go by indexes into that list.
+// They have the routes that suit each color, and how many ties begin where a route is at the top
+// of a bundle, or comes below another.
 pub type Course {
   pub readonly baths: Baths,
   pub readonly is_dipped: List<Bool>,
@@ -50,9 +50,9 @@ pub fn course_for(baths: Baths, is_dipped: [Bool], suited: [List<List<Bool>>]) -
   claim result.baths == baths and result.is_dipped == is_dipped
 
   routes = routes_within(is_dipped).filter(route => suited.any(its => its.has(route)))
-  places = List.filled_by(routes.size, at => at)
+  indexes = List.filled_by(routes.size, at => at)
   tied = routes.map(route => stretches_tied(route, is_dipped))
-  picks = suited.map(its => places.filter(at => its.has(routes[at])))
+  picks = suited.map(its => indexes.filter(at => its.has(routes[at])))
 
   // None of a color's routes within the course has been left out.
   prove every color: Color {
@@ -64,7 +64,7 @@ pub fn course_for(baths: Baths, is_dipped: [Bool], suited: [List<List<Bool>>]) -
   } by {
     prove routes.has(route)
     spec at = routes.find(route) else 0
-    prove places[at] == at
+    prove indexes[at] == at
   }
 
   Course {
@@ -118,7 +118,7 @@ pub spec fn suit(routes: [List<Bool>], palette: [Color], baths: Baths) -> Bool {
 }
 
 pub spec fn ties_with(routes: [List<Bool>], is_dipped: [Bool], coloring: Coloring) -> Int {
-  ties_at(coloring.borders, routes.map(route => stretches_tied(route, is_dipped)))
+  ties_at_borders(coloring.borders, routes.map(route => stretches_tied(route, is_dipped)))
 }
 
 // Replaces `best` if some choice that takes just this course's baths has fewer ties.

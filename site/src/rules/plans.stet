@@ -1,5 +1,5 @@
 // The whole plan for a warp: its bundles, their ties, and the colors that the baths can't make.
-import ./bundles { Bundle, bundle_up, has_each_thread_once, threads_in, times_listed }
+import ./bundles { Bundle, bundle_up, has_each_thread_once, threads_in, times_bundled }
 import ./choices { Options, is_easiest, options_for }
 import ./dyes { Color, can_make, color_after, recipes_differ }
 import ./folds { can_fold, layer_length, tied_with, top_layer }
@@ -7,7 +7,7 @@ import ./routes { Baths, dips_along, is_nearest, max_baths, outcome, suits }
 import ./stripes { Thread }
 import ./ties { Binding, bind }
 
-// Each bundle's binding is at the same place in `bindings`. A binding has the ties that are really
+// Each bundle's binding is at the same index in `bindings`. A binding has the ties that are really
 // made, so a folded bundle's goes only as far as the fold.
 pub type Plan {
   pub readonly baths: Baths,
@@ -206,7 +206,7 @@ pub fn Plan.threading(self) -> List<Int> {
   for at, bundle in @bundles {
     // A thread has a source just when it's in one of the bundles so far.
     invariant every thread, source in sources {
-      Int(source != unplaced) == times_listed(thread, @bundles[..at])
+      Int(source != unplaced) == times_bundled(thread, @bundles[..at])
     }
 
     invariant every other in 0..at {
@@ -217,7 +217,7 @@ pub fn Plan.threading(self) -> List<Int> {
       // This bundle has given `done` threads, and each source so far is right.
       invariant every other, source in sources {
         Int(source != unplaced)
-          == times_listed(other, @bundles[..at]) + bundle.threads[..done].count(it => it == other)
+          == times_bundled(other, @bundles[..at]) + bundle.threads[..done].count(it => it == other)
       }
 
       invariant every other, source in sources {
@@ -227,7 +227,7 @@ pub fn Plan.threading(self) -> List<Int> {
       invariant sources.count(source => source == at) == done
 
       // This thread is only listed here, so no other bundle loses it.
-      prove times_listed(thread, @bundles[..at + 1]) <= times_listed(thread, @bundles)
+      prove times_bundled(thread, @bundles[..at + 1]) <= times_bundled(thread, @bundles)
       prove bundle.threads[..done + 1].count(it => it == thread)
         <= bundle.threads.count(it => it == thread)
       prove sources[thread] == unplaced

@@ -1,4 +1,4 @@
-// A spot of yarn's route says, for each bath, whether it takes that bath's dye.
+// A centimeter's route says, for each bath, whether it takes that bath's dye.
 import ./dyes { Color, Dye, can_make, color_after, count_of }
 
 // The page has room for this many, and it keeps a search of every route or order short.

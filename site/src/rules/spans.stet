@@ -21,10 +21,10 @@ pub fn runs(marks: [Bool]) -> List<Span> {
   var spans = List<Span>(), from = 0
   for at in 0..=marks.size {
     // The run that began at `from` is still open, and those before it have been found.
-    invariant every spot in from..at { marks.get(spot) == true }
-    invariant every spot: Int {
-      spans.count(span => span.has(spot))
-        == (if spot < from and marks.get(spot) == true { 1 } else { 0 })
+    invariant every other in from..at { marks.get(other) == true }
+    invariant every other: Int {
+      spans.count(span => span.has(other))
+        == (if other < from and marks.get(other) == true { 1 } else { 0 })
     }
 
     if at < marks.size and marks[at] { continue }

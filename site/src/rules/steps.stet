@@ -41,7 +41,8 @@ pub spec fn places_due(chore: Chore, binding: Binding, step: Int) -> [Span] {
   binding.ties.filter(tie => is_due(chore, tie, step)).map(tie => tie.along)
 }
 
-// Where a chore is done on a bundle, from the top down.
+// Where a chore is done on a bundle, from the top down. A place is a stretch of the woven cloth, in
+// its centimeters.
 pub fn places_for(chore: Chore, binding: Binding, step: Int) -> List<Span> {
   proved require every tie in binding.ties { tie.baths.from < tie.baths.to }
   claim result == places_due(chore, binding, step)
@@ -53,11 +54,11 @@ pub fn places_for(chore: Chore, binding: Binding, step: Int) -> List<Span> {
 spec fn wrappings_after(steps: Int, binding: Binding, cm: Int) -> Int {
   if steps <= 0 { return 0 }
   wrappings_after(steps - 1, binding, cm)
-    - times_listed(:untie, binding, steps - 1, cm)
-    + times_listed(:tie, binding, steps - 1, cm)
+    - times_due(:untie, binding, steps - 1, cm)
+    + times_due(:tie, binding, steps - 1, cm)
 }
 
-spec fn times_listed(chore: Chore, binding: Binding, step: Int, cm: Int) -> Int {
+spec fn times_due(chore: Chore, binding: Binding, step: Int, cm: Int) -> Int {
   places_due(chore, binding, step).count(place => place.from <= cm < place.to)
 }
 
@@ -69,7 +70,7 @@ pub proof fn the_lists_are_enough(plan: Plan, bundle: Size, cm: Size, step: Size
 
   spec binding = plan.bindings[bundle]
   claim wrappings_after(step + 1, binding, cm) == binding.ties.count(tie => tie.covers(cm, step))
-  claim times_listed(:untie, binding, step, cm) <= wrappings_after(step, binding, cm)
+  claim times_due(:untie, binding, step, cm) <= wrappings_after(step, binding, cm)
   claim wrappings_after(step + 1, binding, cm) <= (if step < plan.baths.size { 1 } else { 0 })
 
   if step > 0 { the_lists_are_enough(plan, bundle, cm, step - 1) }
@@ -99,7 +100,7 @@ pub proof fn the_ranges_are_enough(
 
   spec binding = plan.bindings[bundle]
   claim places_due(chore, binding, step).count(place => tape.tie_range(place).has(spot))
-    == times_listed(chore, binding, step, tape.cm_tied_at(spot))
+    == times_due(chore, binding, step, tape.cm_tied_at(spot))
 
   measured_alike(places_due(chore, binding, step), tape, spot)
 }

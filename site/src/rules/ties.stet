@@ -68,14 +68,14 @@ pub spec fn take_just(routes: [List<Bool>], is_dipped: [Bool]) -> Bool {
   }
 }
 
-// The stretches of baths for which a spot with this route is under a tie.
+// The stretches of baths for which a centimeter with this route is under a tie.
 pub fn stretches_tied(route: [Bool], is_dipped: [Bool]) -> List<Span> {
   require route.size == is_dipped.size
 
   runs(when_covered(route, is_dipped))
 }
 
-// A spot needs a new tie for each of its stretches that the spot above it doesn't share.
+// A centimeter needs a new tie for each of its stretches that the one above it doesn't share.
 pub fn ties_begun(above: [Span], here: [Span]) -> Int { here.count(baths => not above.has(baths)) }
 
 // How many ties begin above this centimeter. `tied` has each centimeter's stretches.

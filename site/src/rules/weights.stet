@@ -69,10 +69,11 @@ spec fn covered_above(end: Int, binding: Binding, tape: Tape, bath: Int) -> Int 
   claim 0 <= result <= max(0, end)
 
   if end <= 0 { return 0 }
-  covered_above(end - 1, binding, tape, bath) + Int(ties_at(end - 1, binding.ties, tape, bath) > 0)
+  covered_above(end - 1, binding, tape, bath)
+    + Int(ties_over_point(end - 1, binding.ties, tape, bath) > 0)
 }
 
-spec fn ties_at(spot: Int, ties: [Tie], tape: Tape, bath: Int) -> Int {
+spec fn ties_over_point(spot: Int, ties: [Tie], tape: Tape, bath: Int) -> Int {
   ties.count(tie => tie.baths.has(bath) and tape.tie_range(tie.along).has(spot))
 }
 
@@ -121,10 +122,10 @@ proof fn one_spot(ties: [Tie], tape: Tape, bath: Size, spot: Int) {
     0 <= tie.along.from < tie.along.to <= layer_length(tape.length, tape.is_folded)
   }
 
-  claim ties_at(spot, ties, tape, bath)
+  claim ties_over_point(spot, ties, tape, bath)
     == ties.count(tie => tie.covers(tape.cm_tied_at(spot), bath))
   claim ties.sum(tie => part_above(spot + 1, tie, tape, bath))
-    == ties.sum(tie => part_above(spot, tie, tape, bath)) + ties_at(spot, ties, tape, bath)
+    == ties.sum(tie => part_above(spot, tie, tape, bath)) + ties_over_point(spot, ties, tape, bath)
 
   if ties.size > 0 {
     one_spot(ties[..ties.size - 1], tape, bath, spot)

@@ -96,18 +96,18 @@ pub fn handfuls(threading: [Int]) -> List<Handful> {
 
 // Describes a bundle, and any tie that's dealt with at this centimeter of the cloth, on
 // either side of a fold.
-pub fn spot_summary(plan: Plan, tape: Tape, step: Int, bundle: Int, cm: Int?) -> Text {
+pub fn tracing_summary(plan: Plan, tape: Tape, step: Int, bundle: Int, cm: Int?) -> Text {
   count = plan.bundles[bundle].threads.size
   title = "Bundle {bundle_name(bundle)}, {count.with_noun("thread", "threads")}."
   at = cm else return title
   for tie in plan.bindings[bundle].ties {
     if not tie.along.has(plan.tied_with(bundle, at)) { continue }
-    place = "{listed(tape, [tie.along])} cm"
+    range = "{listed(tape, [tie.along])} cm"
     match chore_for(tie, step) {
       none => continue
-      some(:tie) => return "{title} Tie {place}, until after bath {tie.baths.to}."
-      some(:keep) => return "{title} Leave {place} tied until after bath {tie.baths.to}."
-      some(:untie) => return "{title} Untie {place}."
+      some(:tie) => return "{title} Tie {range}, until after bath {tie.baths.to}."
+      some(:keep) => return "{title} Leave {range} tied until after bath {tie.baths.to}."
+      some(:untie) => return "{title} Untie {range}."
     }
   }
 

@@ -108,7 +108,7 @@ test "a tie that reaches the top of the cloth runs on to the tip, and keeps the 
 fn expect_pointing_matches(plan: Plan, tape: Tape, end: Int) {
   for step in 0..=plan.baths.size {
     line = instruction_for(plan, tape, 0, step)
-    said = List.filled_by(tape.length, cm => spot_summary(plan, tape, step, 0, cm))
+    said = List.filled_by(tape.length, cm => tracing_summary(plan, tape, step, 0, cm))
     for (verb, places) in [("Tie", line.tie), ("Untie", line.untie)] {
       (texts, ranges) = (places.split_text(", ").list(), ranges_in(places))
       for spot in List.filled_by(end.ceil_div(100), mm => 100 * mm) + [end - 1] {
@@ -145,7 +145,7 @@ test "pointing at either side of a fold says what the sheet does" (
   tape = Tape { length: thread.size, winding, is_folded: true }
   expect_pointing_matches(plan, tape, tape.fold())
   for step in 0..=baths.size {
-    said = List.filled_by(thread.size, cm => spot_summary(plan, tape, step, 0, cm))
+    said = List.filled_by(thread.size, cm => tracing_summary(plan, tape, step, 0, cm))
     expect said == said.reversed()
   }
 }

@@ -68,22 +68,22 @@ pub fn Chart.pixel(self, bundle: Int, cm: Int, aside: F64, down: F64 = 0.0) -> T
 
 // One centimeter in every `stride` of each bundle, and its last. Neighbors get different ones. They
 // go on into the fringes, from tip to tip.
-pub fn Chart.spots(self, stride: Int) -> List<(Int, Int)> {
+pub fn Chart.samples(self, stride: Int) -> List<(Int, Int)> {
   beyond = @winding.fringe * 100 / (100 + @winding.take_up)
-  var spots = List<(Int, Int)>()
+  var samples = List<(Int, Int)>()
   for bundle in @bundles.from..@bundles.to {
     for cm in -beyond..@length + beyond {
-      if (bundle + cm) % stride == 0 or cm == @length - 1 { spots.push((bundle, cm)) }
+      if (bundle + cm) % stride == 0 or cm == @length - 1 { samples.push((bundle, cm)) }
     }
   }
 
-  spots
+  samples
 }
 
 pub fn Chart.expect_step(self, plan: Plan, step: Int, stride: Int) {
   colors = List.filled_by(plan.bundles.size, at => plan.dyed(at, min(step + 1, plan.baths.size)))
-  for (bundle, spot) in @spots(stride) {
-    (binding, cm) = (plan.bindings[bundle], spot.clamp(0, @length - 1))
+  for (bundle, down) in @samples(stride) {
+    (binding, cm) = (plan.bindings[bundle], down.clamp(0, @length - 1))
     ties = binding.ties.filter(tie => tie.along.from <= cm < tie.along.to)
     wanted = Reading {
       surface: match ties.first_where(tie => tie.baths.from <= step < tie.baths.to) {
@@ -95,7 +95,7 @@ pub fn Chart.expect_step(self, plan: Plan, step: Int, stride: Int) {
       is_dashed: @can_read_dashes() and ties.any(tie => tie.baths.to == step),
     }
 
-    expect (step, bundle, spot, @reading_at(bundle, spot)) == (step, bundle, spot, wanted)
+    expect (step, bundle, down, @reading_at(bundle, down)) == (step, bundle, down, wanted)
   }
 }
 

@@ -7,7 +7,7 @@ import ../rules/charts { lanes_for }
 import ../rules/spans { Span }
 import ../rules/steps { step_summary, step_title }
 import ../rules/tapes { in_cm }
-import ../rules/worksheets { range_text, spot_summary }
+import ../rules/worksheets { range_text, tracing_summary }
 import ../studio
 import ../viewing
 import ./measured { Measured }
@@ -42,7 +42,7 @@ pub view ChartView() {
 }
 
 // No word that pointing gives is wider than the one in its place here.
-const longest_spot_summary =
+const longest_tracing_summary =
   "Bundle WW, 8,888 threads. Leave 888.8–888.888 cm tied until after bath 8."
 
 // The hidden lines lie under the one that shows, and keep room for it to wrap. Otherwise the chart
@@ -51,15 +51,15 @@ view Summary() {
   live of_step = step_summary(studio.plan, viewing.step)
 
   <div class="summary">
-    <p id="step-summary" role="status" class.traced={viewing.spot is not none}>
-      if viewing.spot is some(spot) {
-        "{spot_summary(studio.plan, studio.tape, viewing.step, spot.bundle, spot.cm)}"
+    <p id="step-summary" role="status" class.traced={viewing.tracing is not none}>
+      if viewing.tracing is some(tracing) {
+        "{tracing_summary(studio.plan, studio.tape, viewing.step, tracing.bundle, tracing.cm)}"
       } else {
         "{@of_step}"
       }
     </p>
     <p class="room">{@of_step}</p>
-    <p class="room traced">{longest_spot_summary}</p>
+    <p class="room traced">{longest_tracing_summary}</p>
   </div>
 }
 
@@ -81,7 +81,7 @@ pub view StepTabs(id: HtmlName) {
 view TraceableChart(layout: ChartLayout) {
   fn follow(pointer: PointerEvent) {
     cm = layout.cm_at(pointer.y)
-    viewing.trace_spot(layout.bundle_at(pointer.x).map(bundle => viewing.Spot { bundle, cm }))
+    viewing.set_tracing(layout.bundle_at(pointer.x).map(bundle => viewing.Tracing { bundle, cm }))
   }
 
   fn step_along(by: Int) {
@@ -98,9 +98,9 @@ view TraceableChart(layout: ChartLayout) {
     layout={layout}
     on.pointermove={if not event.touch { follow(event) }}
     on.pointerup={follow(event)}
-    on.pointerleave={if not event.touch { viewing.trace_spot(none) }}
-    on.blur={viewing.trace_spot(none)}
-    on.keydown.escape={viewing.trace_spot(none)}
+    on.pointerleave={if not event.touch { viewing.set_tracing(none) }}
+    on.blur={viewing.set_tracing(none)}
+    on.keydown.escape={viewing.set_tracing(none)}
     on.keydown.left.prevent={step_along(-1)}
     on.keydown.right.prevent={step_along(1)}
   />

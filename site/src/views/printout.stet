@@ -26,7 +26,7 @@ task follow_printing {
 }
 
 fn prepare() {
-  viewing.trace_spot(none)
+  viewing.set_tracing(none)
   @is_printing = true
 }
 
