@@ -211,10 +211,13 @@ halves at once.
 
 In site/src, rules/ has the plain functions and their claims, pictures/ paints the canvases, and
 views/ has the markup. The files beside those hold the page's state. saved/ records the layout of a
-saved design. In rules/, choices.stet picks each bundle's baths, with courses.stet and borders.stet.
-A plan is in centimeters of the woven cloth, and tapes.stet measures those onto the yarn, for the
-lists, the chart and the weights alike. A folded plan has ties for just the top layer, and
-folds.stet says which yarn lies under that.
+saved design. In rules/, choices.stet picks each bundle's baths, with courses.stet and borders.stet,
+and guarantees.stet has only proofs. A folded plan has ties for just the top layer, and folds.stet
+says which yarn lies under that.
+
+A plan is in whole centimeters of the woven cloth, where a stretch is called a *place*. tapes.stet
+measures those onto the yarn, for the lists, the chart and the weights alike. There, every length
+has the type `Millimeters`, and a *range* runs from one *point* to another.
 
 The rules' tests compare generated designs with slow models, which dye and weigh the yarn from
 nothing but the sheet's words, and try every order and choice of baths. Page tests read back the

@@ -2,8 +2,8 @@
 import browser
 import ../rules/charts { Lane }
 import ../rules/dyes { Color }
+import ../rules/lengths { Millimeters, from_cm, in_cm }
 import ../rules/spans { Span, runs }
-import ../rules/tapes { in_cm, per_cm }
 import ./layout { Area, ChartLayout }
 import ./pens { Pen, fill_area }
 
@@ -46,8 +46,8 @@ pub fn paint_chart(pen: Pen, lanes: [Lane], chart: ChartLayout, is_high_contrast
 
   // With no fringe, the cloth ends where the lanes do.
   if chart.tape.winding.fringe > 0 {
-    for place in [chart.tape.cloth().from, chart.tape.cloth().to] {
-      paint_line(pen, chart, place, cloth_end)
+    for point in [chart.tape.cloth().from, chart.tape.cloth().to] {
+      paint_line(pen, chart, point, cloth_end)
     }
   }
 
@@ -56,29 +56,29 @@ pub fn paint_chart(pen: Pen, lanes: [Lane], chart: ChartLayout, is_high_contrast
 
 fn paint_ruler(pen: Pen, chart: ChartLayout) {
   (left, tip) = (chart.lanes.left, chart.tape.tip())
-  for place in 0..=tip by per_cm {
-    is_fifth = place % (5 * per_cm) == 0
-    if not is_fifth and 10.0 * chart.mm_height < 3.0 { continue }
-    paint_tick(pen, chart, place, if is_fifth { 7.0 } else { 3.0 })
-    if place % chart.line_spacing() != 0 { continue }
-    fill_area(pen, Area { ..chart.lanes, top: chart.level_of(place) - 0.5, height: 1.0 }, "#ddd5c6")
+  for cm in 0..=tip.to_int(:down) / 10 {
+    (point, is_fifth) = (from_cm(cm), cm % 5 == 0)
+    if not is_fifth and chart.height_of(from_cm(1)) < 3.0 { continue }
+    paint_tick(pen, chart, point, if is_fifth { 7.0 } else { 3.0 })
+    if cm % chart.line_spacing_cm() != 0 { continue }
+    fill_area(pen, Area { ..chart.lanes, top: chart.level_of(point) - 0.5, height: 1.0 }, "#ddd5c6")
   }
 
   paint_tick(pen, chart, tip, 7.0)
   pen.font = "10px sans-serif"
   pen.text_align = :right
   pen.fill_style = ink
-  for place in chart.numbered() {
-    pen.fill_text(in_cm(place), left - 10.0, chart.level_of(place) + 0.5, left - 11.0)
+  for point in chart.numbered() {
+    pen.fill_text(in_cm(point), left - 10.0, chart.level_of(point) + 0.5, left - 11.0)
   }
 
   pen.fill_text("cm", left - 10.0, chart.lanes.top - 13.0)
 }
 
-fn paint_tick(pen: Pen, chart: ChartLayout, place: Int, width: F64) {
+fn paint_tick(pen: Pen, chart: ChartLayout, point: Millimeters, width: F64) {
   area = Area {
     left: chart.lanes.left - width,
-    top: chart.level_of(place) - 0.5,
+    top: chart.level_of(point) - 0.5,
     width,
     height: 1.0,
   }
@@ -87,9 +87,9 @@ fn paint_tick(pen: Pen, chart: ChartLayout, place: Int, width: F64) {
 }
 
 // These lines have no pale edge, which would look like a seam between two ties.
-fn paint_line(pen: Pen, chart: ChartLayout, place: Int, color: Str) {
+fn paint_line(pen: Pen, chart: ChartLayout, point: Millimeters, color: Str) {
   (left, width) = (chart.lanes.left - 8.0, chart.lanes.width + 12.0)
-  fill_area(pen, Area { left, top: chart.level_of(place) - 0.75, width, height: 1.5 }, color)
+  fill_area(pen, Area { left, top: chart.level_of(point) - 0.75, width, height: 1.5 }, color)
 }
 
 // A bundle has its letter above it, and its count of threads below.

@@ -117,8 +117,8 @@ test "the longest chart is all in view, and its ruler can be read, even in a low
 
 const fold_color = TestColor { r: 192, g: 38, b: 211, a: 255 }
 
-fn Chart.folds_among(self, places: [F64]) -> List<F64> {
-  places.filter(cm => @seen_at(cm) == fold_color)
+fn Chart.folds_among(self, points_cm: [F64]) -> List<F64> {
+  points_cm.filter(cm => @seen_at(cm) == fold_color)
 }
 
 test "a folded chart still runs from tip to tip, and has a line at the fold, on screen and on paper" {

@@ -1,6 +1,7 @@
 // Where things go in the pictures, in CSS pixels.
+import ../rules/lengths { Millimeters, from_cm }
 import ../rules/spans { Span }
-import ../rules/tapes { Tape, per_cm, per_mm }
+import ../rules/tapes { Tape }
 
 // The cloth and the chart leave the same room above and below, so that their centimeters line up.
 pub const end_margin = 28.0
@@ -26,7 +27,7 @@ const narrowest_lane = 15.0
 const widest_lane = 64.0
 
 // The chart has a lane for each bundle. If the lanes don't fit, it's wider than its room.
-pub data ChartLayout { size: Extent, lanes: Area, lane_width: F64, tape: Tape, mm_height: F64 }
+pub data ChartLayout { size: Extent, lanes: Area, lane_width: F64, tape: Tape, pixels_per_mm: F64 }
 
 pub fn chart_layout(room: Extent, bundle_count: Int, tape: Tape) -> ChartLayout {
   margins = ruler_width + chart_right_margin
@@ -35,18 +36,16 @@ pub fn chart_layout(room: Extent, bundle_count: Int, tape: Tape) -> ChartLayout 
   // The yarn that's woven is as tall as the cloth beside it. Take-up makes that a finer scale than
   // the picture's, so the same fringe is a little shorter here.
   woven_share = F64(tape.length) / F64(tape.length + 2 * tape.winding.fringe)
-  mm_height = (room.height - 2.0 * end_margin) * woven_share / in_mm(tape.cloth().size())
-  (width, height) = (lane_width * F64(bundle_count), mm_height * in_mm(tape.tip()))
+  pixels_per_mm = (room.height - 2.0 * end_margin) * woven_share / F64(tape.cloth().length())
+  (width, height) = (lane_width * F64(bundle_count), pixels_per_mm * F64(tape.tip()))
   ChartLayout {
     size: Extent { ..room, width: max(room.width, (width + margins).floor()) },
     lanes: Area { left: ruler_width, top: (room.height - height) / 2.0, width, height },
     lane_width,
     tape,
-    mm_height,
+    pixels_per_mm,
   }
 }
-
-fn in_mm(yarn: Int) -> F64 { F64(yarn) / F64(per_mm) }
 
 pub fn lanes_that_fit(room: Extent) -> Int {
   ((room.width - ruler_width - chart_right_margin) / narrowest_lane).floor().to_int_clamped(1, 1000)
@@ -56,12 +55,14 @@ pub fn ChartLayout.middle_of(self, bundle: Int) -> F64 {
   @lanes.left + (F64(bundle) + 0.5) * @lane_width
 }
 
-pub fn ChartLayout.level_of(self, place: Int) -> F64 { @lanes.top + in_mm(place) * @mm_height }
+pub fn ChartLayout.height_of(self, yarn: Millimeters) -> F64 { F64(yarn) * @pixels_per_mm }
+
+pub fn ChartLayout.level_of(self, point: Millimeters) -> F64 { @lanes.top + @height_of(point) }
 
 // A bundle's yarn for this stretch of the cloth, as wide as this share of its lane.
 pub fn ChartLayout.stretch(self, bundle: Int, along: Span, share: F64) -> Area {
   range = @tape.range(along)
-  (width, height) = (@lane_width * share, in_mm(range.size()) * @mm_height)
+  (width, height) = (@lane_width * share, @height_of(range.length()))
   Area { left: @middle_of(bundle) - width / 2.0, top: @level_of(range.from), width, height }
 }
 
@@ -69,21 +70,19 @@ pub fn ChartLayout.stretch(self, bundle: Int, along: Span, share: F64) -> Area {
 const number_height = 12.0
 
 // How much yarn there is between the ruler's lines.
-pub fn ChartLayout.line_spacing(self) -> Int {
-  if 100.0 * @mm_height >= number_height { 10 * per_cm } else { 20 * per_cm }
+pub fn ChartLayout.line_spacing_cm(self) -> Int {
+  if @height_of(from_cm(10)) >= number_height { 10 } else { 20 }
 }
 
-// The places that have a number on the ruler. Where two would touch, the tips come first, then
+// The points that have a number on the ruler. Where two would touch, the tips come first, then
 // the cloth's ends, and then the lines.
-pub fn ChartLayout.numbered(self) -> List<Int> {
-  var wanted: List<Int> = [0, @tape.tip(), @tape.cloth().from, @tape.cloth().to]
-  for place in 0..@tape.tip() by @line_spacing() { wanted.push(place) }
+pub fn ChartLayout.numbered(self) -> List<Millimeters> {
+  var wanted: List<Millimeters> = [0, @tape.tip(), @tape.cloth().from, @tape.cloth().to]
+  for cm in 0..@tape.tip().ceil_div(from_cm(1)) by @line_spacing_cm() { wanted.push(from_cm(cm)) }
 
-  var found = List<Int>()
-  for place in wanted {
-    if found.all(other => in_mm((place - other).abs()) * @mm_height >= number_height) {
-      found.push(place)
-    }
+  var found = List<Millimeters>()
+  for point in wanted {
+    if found.all(other => @height_of((point - other).abs()) >= number_height) { found.push(point) }
   }
 
   found
@@ -109,7 +108,7 @@ pub fn ChartLayout.bundle_at(self, x: F64) -> Int? {
 
 // The centimeter of the cloth that the yarn at this level is dyed as.
 pub fn ChartLayout.cm_at(self, y: F64) -> Int? {
-  cell_at(y - @lanes.top, @mm_height, @lanes.height).map(mm => @tape.cm_at(mm * per_mm))
+  cell_at(y - @lanes.top, @pixels_per_mm, @lanes.height).map(mm => @tape.cm_at(Millimeters(mm)))
 }
 
 fn cell_at(distance: F64, cell_size: F64, whole: F64) -> Int? {

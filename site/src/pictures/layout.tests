@@ -53,7 +53,7 @@ test "every centimeter of the pattern is level with the cloth's, to a millimeter
   cm_height = picture.height / F64(length + 2 * winding.fringe)
   for cm in 0..=length {
     level = picture.top + F64(winding.fringe + cm) * cm_height
-    expect (chart.level_of(chart.tape.place(cm)) - level).abs() <= chart.mm_height
+    expect (chart.level_of(chart.tape.point(cm)) - level).abs() <= chart.height_of(1)
   }
 
   expect chart.lanes.top > 27.9 and chart.level_of(chart.tape.tip()) < room.height - 27.9
@@ -69,6 +69,6 @@ test "the ruler's numbers go from tip to tip, and are never crowded or far apart
   expect numbered[0] == 0 and numbered.last() == chart.tape.tip()
   for at in 1..numbered.size {
     expect chart.level_of(numbered[at]) - chart.level_of(numbered[at - 1]) > 11.9
-    expect numbered[at] - numbered[at - 1] < 40_000
+    expect numbered[at] - numbered[at - 1] < 400
   }
 }

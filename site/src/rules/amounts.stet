@@ -1,22 +1,23 @@
 // How much yarn there is to wind. Each figure is rounded up from its own exact sum.
 import fields
 import ./bundles { bundle_name, threads_in }
-import ./designs { Design }
+import ./lengths { Millimeters }
 import ./plans { Plan }
 import ./tapes { Tape }
 import ./windings { Grist }
 
-pub fn meters_in(mm: Int) -> Int {
-  claim 1000 * (result - 1) < mm <= 1000 * result
+pub fn meters_in(length: Millimeters) -> Int {
+  claim Millimeters(1000) * (result - 1) < length <= Millimeters(1000) * result
 
-  mm.ceil_div(1000)
+  length.ceil_div(1000)
 }
 
 // A yarn of 700 m per 100 g has 7,000 mm to the gram.
-pub fn grams_in(mm: Int, grist: Grist) -> Int {
-  claim 1000 * grist * (result - 1) < 100 * mm <= 1000 * grist * result
+pub fn grams_in(length: Millimeters, grist: Grist) -> Int {
+  spec per_100_g = Millimeters(1000) * grist
+  claim per_100_g * (result - 1) < 100 * length <= per_100_g * result
 
-  mm.ceil_div(10 * grist)
+  length.ceil_div(Millimeters(10) * grist)
 }
 
 // What to wind for one bundle.
@@ -31,22 +32,24 @@ pub fn skeins(plan: Plan, tape: Tape) -> List<Skein> {
   }
 
   claim every skein in result {
-    100 * (skein.meters - 1) < skein.threads * tape.cut_length() <= 100 * skein.meters
+    exact = skein.threads * tape.cut_length()
+    Millimeters(1000) * (skein.meters - 1) < exact <= Millimeters(1000) * skein.meters
   }
 
   List.filled_by(plan.bundles.size, at => {
     threads = plan.bundles[at].threads.size
-    Skein { bundle: bundle_name(at), threads, meters: meters_in(10 * threads * tape.cut_length()) }
+    Skein { bundle: bundle_name(at), threads, meters: meters_in(threads * tape.cut_length()) }
   })
 }
 
 pub data Amount { meters: Int, grams: Int }
 
 pub fn whole_warp(plan: Plan, tape: Tape) -> Amount {
-  spec cm = threads_in(plan.bundles) * tape.cut_length()
-  claim 100 * (result.meters - 1) < cm <= 100 * result.meters
-  claim tape.winding.grist * (result.grams - 1) < cm <= tape.winding.grist * result.grams
+  spec exact = threads_in(plan.bundles) * tape.cut_length()
+  spec gram = Millimeters(10) * tape.winding.grist
+  claim Millimeters(1000) * (result.meters - 1) < exact <= Millimeters(1000) * result.meters
+  claim gram * (result.grams - 1) < exact <= gram * result.grams
 
-  mm = 10 * plan.thread_count() * tape.cut_length()
-  Amount { meters: meters_in(mm), grams: grams_in(mm, tape.winding.grist) }
+  length = plan.thread_count() * tape.cut_length()
+  Amount { meters: meters_in(length), grams: grams_in(length, tape.winding.grist) }
 }

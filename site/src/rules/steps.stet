@@ -1,6 +1,7 @@
 // The work is done in steps. Each bath has one that leads up to it, and a last step unties the
 // rest.
 import ./folds { layer_length }
+import ./lengths { Millimeters }
 import ./plans { Plan }
 import ./spans { Span }
 import ./tapes { Tape, tie_ranges_follow_the_cloth }
@@ -85,38 +86,38 @@ pub proof fn the_lists_are_enough(plan: Plan, bundle: Size, cm: Size, step: Size
 }
 
 // So it is with the ranges that are measured on the yarn. From the mark to the other tip, or to the
-// fold, each spot of yarn is tied and untied just when its centimeter of the cloth is, and so comes
-// out the same color.
+// fold, each point of the yarn is tied and untied just when its centimeter of the cloth is, and so
+// comes out the same color.
 pub proof fn the_ranges_are_enough(
   plan: Plan,
   tape: Tape,
   bundle: Size,
-  spot: Size,
+  point: Millimeters,
   chore: Chore,
   step: Size,
 ) {
   require bundle < plan.bundles.size and plan.bundles[bundle].colors.size == tape.length
-  require tape.length > 0 and tape.is_folded == plan.is_folded and spot < tape.reach()
+  require tape.length > 0 and tape.is_folded == plan.is_folded and 0 <= point < tape.reach()
 
   spec binding = plan.bindings[bundle]
-  claim places_due(chore, binding, step).count(place => tape.tie_range(place).has(spot))
-    == times_due(chore, binding, step, tape.cm_tied_at(spot))
+  claim places_due(chore, binding, step).count(place => tape.tie_range(place).has(point))
+    == times_due(chore, binding, step, tape.cm_tied_at(point))
 
-  measured_alike(places_due(chore, binding, step), tape, spot)
+  measured_alike(places_due(chore, binding, step), tape, point)
 }
 
-proof fn measured_alike(places: [Span], tape: Tape, spot: Size) {
-  require tape.length > 0 and spot < tape.reach()
+proof fn measured_alike(places: [Span], tape: Tape, point: Millimeters) {
+  require tape.length > 0 and 0 <= point < tape.reach()
   require every place in places {
     0 <= place.from < place.to <= layer_length(tape.length, tape.is_folded)
   }
 
-  claim places.count(place => tape.tie_range(place).has(spot))
-    == places.count(place => place.from <= tape.cm_tied_at(spot) < place.to)
+  claim places.count(place => tape.tie_range(place).has(point))
+    == places.count(place => place.from <= tape.cm_tied_at(point) < place.to)
 
   if places.size > 0 {
-    measured_alike(places[..places.size - 1], tape, spot)
-    tie_ranges_follow_the_cloth(tape, places[places.size - 1], spot)
+    measured_alike(places[..places.size - 1], tape, point)
+    tie_ranges_follow_the_cloth(tape, places[places.size - 1], point)
   }
 }
 

@@ -6,7 +6,7 @@ import ./samples { fringed_garden, lopsided, mirrored }
 import ./stripes { Thread }
 import ./windings { Winding }
 import ./worksheets { instructions }
-import ../testing/sheet_reading { bit_of, ranges_in, under }
+import ../testing/sheet_reading { bits_in, ranges_in, under }
 
 fn at_every_step(plan: Plan, tape: Tape) -> List<Weights?> {
   List.filled_by(plan.baths.size + 1, step => weights_for(plan, tape, step))
@@ -32,22 +32,22 @@ test "a bath with no ties is all bare, and one that's not needed has no weights"
   plan = plans.plan_for(List.filled(12, halves), [:weld, :indigo, :indigo])
   winding = Winding { take_up: 10, fringe: 5, bottom_waste: 30, grist: 100 }
   tape = Tape { length: 40, winding }
-  expect tape.cut_length() == 79
+  expect tape.cut_length() == 790
   expect at_every_step(plan, tape)
     == [Weights { dipped: 10, bare: 7 }, Weights { dipped: 10, bare: 10 }, none, none]
 }
 
 // This dyer ties by the sheet's words, and then counts the bare yarn a bit at a time.
 fn weighed_by_the_sheet(plan: Plan, tape: Tape) -> List<Weights?> {
-  bits_per_cm = 1000 / bit_of(tape)
-  var is_tied = List.filled(plan.bundles.size, List.filled(bits_per_cm * tape.cut_length(), false))
+  (mark, cut) = (bits_in(tape.mark(), tape), bits_in(tape.cut_length(), tape))
+  var is_tied = List.filled(plan.bundles.size, List.filled(cut, false))
   var found = List<Weights?>()
   for step in 0..=plan.baths.size {
     var dipped = 0, bare = 0
     for at, line in instructions(plan, tape, step) {
       for (places, is_on) in [(line.untie, false), (line.tie, true)] {
         for range in ranges_in(places) {
-          for bit in under(range, tape) { is_tied[at][bits_per_cm * tape.mark() + bit] = is_on }
+          for bit in under(range, tape) { is_tied[at][mark + bit] = is_on }
         }
       }
 
@@ -56,7 +56,7 @@ fn weighed_by_the_sheet(plan: Plan, tape: Tape) -> List<Weights?> {
       bare += line.threads * is_tied[at].count(it => not it)
     }
 
-    per_100_g = 100 * bits_per_cm * tape.winding.grist
+    per_100_g = bits_in(Millimeters(1000) * tape.winding.grist, tape)
     weights = Weights {
       dipped: (100 * dipped).ceil_div(per_100_g),
       bare: (100 * bare).ceil_div(per_100_g),

@@ -1,10 +1,11 @@
 // The plan in words and numbers, to work from with a tape measure.
 import fields
 import ./bundles { bundle_name }
+import ./lengths { Range, in_cm }
 import ./plans { Plan }
 import ./spans { Span }
 import ./steps { chore_for, places_due, places_for, sits_out }
-import ./tapes { Tape, in_cm }
+import ./tapes { Tape }
 
 // What one bundle needs at one step.
 pub data Instruction { bundle: Text, threads: Int, untie: Text, tie: Text, next: Text }
@@ -54,7 +55,7 @@ fn listed(tape: Tape, places: [Span]) -> Text {
   places.map(place => range_text(tape.tie_range(place))).join(", ")
 }
 
-pub fn range_text(range: Span) -> Text { "{in_cm(range.from)}–{in_cm(range.to)}" }
+pub fn range_text(range: Range) -> Text { "{in_cm(range.from)}–{in_cm(range.to)}" }
 
 // Some neighboring threads on the loom, which all come from one bundle.
 pub data Handful { bundle: Int, threads: Span }

@@ -1,4 +1,5 @@
 import ./dyes { Color, Dye, color_after }
+import ./lengths { Millimeters }
 import ./routes { Baths, outcome }
 import ./samples { mirrored }
 import ./stripes { Thread }
@@ -90,7 +91,7 @@ test "a folded bundle has one tie for both of its ends, or for its middle" {
   thread = mirrored(List.filled(10, end) + List.filled(10, middle), false)
   plan = plans.plan_for(List.filled(12, thread), [:indigo], is_folded: true)
   tape = Tape { length: 40, winding: Winding { grist: 100 }, is_folded: true }
-  expect (tape.fold(), plan.tie_count()) == (20_000, 1)
+  expect (tape.fold(), plan.tie_count()) == (200, 1)
   expect [0, 1].map(step => instruction_for(plan, tape, 0, step)).map(row => (row.untie, row.tie))
     == [("", range), (range, "")]
   expect weights.weights_for(plan, tape, 0) == weights.Weights { dipped: 5, bare: 3 }
@@ -105,18 +106,18 @@ test "a tie that reaches the top of the cloth runs on to the tip, and keeps the 
     == List.filled(270, Color.blue) + List.filled(270, Color.green)
 }
 
-fn expect_pointing_matches(plan: Plan, tape: Tape, end: Int) {
+fn expect_pointing_matches(plan: Plan, tape: Tape, end: Millimeters) {
   for step in 0..=plan.baths.size {
     line = instruction_for(plan, tape, 0, step)
     said = List.filled_by(tape.length, cm => tracing_summary(plan, tape, step, 0, cm))
     for (verb, places) in [("Tie", line.tie), ("Untie", line.untie)] {
       (texts, ranges) = (places.split_text(", ").list(), ranges_in(places))
-      for spot in List.filled_by(end.ceil_div(100), mm => 100 * mm) + [end - 1] {
-        match ranges.find_where(range => range.has(spot)) {
+      for point in List.filled_by(end.ceil_div(1), mm => Millimeters(mm)) + [end - 0.01] {
+        match ranges.find_where(range => range.has(point)) {
           some(at) => {
-            expect said[tape.cm_at(spot)].contains("{verb} {texts[at]} cm")
+            expect said[tape.cm_at(point)].contains("{verb} {texts[at]} cm")
           }
-          none => { expect not said[tape.cm_at(spot)].contains(verb) }
+          none => { expect not said[tape.cm_at(point)].contains(verb) }
         }
       }
     }

@@ -4,9 +4,9 @@ import ../pictures/chart { paint_chart }
 import ../pictures/layout { ChartLayout, Extent, chart_layout }
 import ../pictures/pens { fresh_pen }
 import ../rules/charts { lanes_for }
+import ../rules/lengths { in_cm }
 import ../rules/spans { Span }
 import ../rules/steps { step_summary, step_title }
-import ../rules/tapes { in_cm }
 import ../rules/worksheets { range_text, tracing_summary }
 import ../studio
 import ../viewing

@@ -1,7 +1,7 @@
 import extra/data_table { column }
 import ../rules/amounts { Skein, skeins }
+import ../rules/lengths { in_cm }
 import ../rules/spans { pieces }
-import ../rules/tapes { in_cm }
 import ../studio
 
 pub view WindingView() {
@@ -40,11 +40,11 @@ view Lengths() {
   mark = studio.tape.mark()
 
   <ul class="lengths">
-    <li>"Cut each thread "<strong>"{studio.tape.cut_length()} cm"</strong>" long."</li>
+    <li>"Cut each thread "<strong>"{in_cm(studio.tape.cut_length())} cm"</strong>" long."</li>
     <li>
       "The mark is "
       <strong>
-        if mark == 0 { "at" } else { "{mark} cm from" }" the top cut end"
+        if mark == 0 { "at" } else { "{in_cm(mark)} cm from" }" the top cut end"
       </strong>
       "."
     </li>

@@ -1,8 +1,8 @@
 import extra/data_table { column }
 import widgets/tabs
 import ../rules/bundles { bundle_name }
+import ../rules/lengths { in_cm }
 import ../rules/steps { step_title }
-import ../rules/tapes { in_cm }
 import ../rules/weights { weights_for }
 import ../rules/worksheets { handfuls, instructions }
 import ../studio
