@@ -4,7 +4,7 @@ import ./bundles { bundle_name }
 import ./lengths { Range, in_cm }
 import ./plans { Plan }
 import ./spans { Span }
-import ./steps { chore_for, places_due, places_for, sits_out }
+import ./steps { Chore, chore_for, places_due, places_for, sits_out }
 import ./tapes { Tape }
 
 // What one bundle needs at one step.
@@ -98,19 +98,30 @@ pub fn handfuls(threading: [Int]) -> List<Handful> {
 // Describes a bundle, and any tie that's dealt with at this centimeter of the cloth, on
 // either side of a fold.
 pub fn tracing_summary(plan: Plan, tape: Tape, step: Int, bundle: Int, cm: Int?) -> Text {
-  count = plan.bundles[bundle].threads.size
-  title = "Bundle {bundle_name(bundle)}, {count.with_noun("thread", "threads")}."
+  title = bundle_sentence(bundle_name(bundle), plan.bundles[bundle].threads.size)
   at = cm else return title
   for tie in plan.bindings[bundle].ties {
     if not tie.along.has(plan.tied_with(bundle, at)) { continue }
-    range = "{listed(tape, [tie.along])} cm"
-    match chore_for(tie, step) {
-      none => continue
-      some(:tie) => return "{title} Tie {range}, until after bath {tie.baths.to}."
-      some(:keep) => return "{title} Leave {range} tied until after bath {tie.baths.to}."
-      some(:untie) => return "{title} Untie {range}."
-    }
+    chore = chore_for(tie, step) else continue
+    return "{title} {tie_sentence(chore, listed(tape, [tie.along]), tie.baths.to)}"
   }
 
   title
+}
+
+// The page keeps room for this, since no summary is wider. Leaving a tie on has the longest
+// sentence, and no name or number is wider than the one that stands for it here.
+pub const longest_tracing_summary =
+  "{bundle_sentence("WW", 8888)} {tie_sentence(:keep, "888.8–888.888", 8)}"
+
+fn bundle_sentence(name: Str, threads: Int) -> Text {
+  "Bundle {name}, {threads.with_noun("thread", "threads")}."
+}
+
+fn tie_sentence(chore: Chore, range: Str, last_bath: Int) -> Text {
+  match chore {
+    :tie => "Tie {range} cm, until after bath {last_bath}."
+    :keep => "Leave {range} cm tied until after bath {last_bath}."
+    :untie => "Untie {range} cm."
+  }
 }

@@ -150,3 +150,9 @@ test "pointing at either side of a fold says what the sheet does" (
     expect said == said.reversed()
   }
 }
+
+test "the longest summary has the longest of the sentences about a tie" {
+  expect longest_tracing_summary
+    == "Bundle WW, 8,888 threads. Leave 888.8–888.888 cm tied until after bath 8."
+  expect Chore.all.max_by(chore => tie_sentence(chore, "", 1).size) == :keep
+}

@@ -1,17 +1,14 @@
-import browser
+// The chart's panel on the screen.
 import widgets/tabs
-import ../pictures/chart { paint_chart }
 import ../pictures/layout { ChartLayout, Extent, chart_layout }
-import ../pictures/pens { fresh_pen }
-import ../rules/charts { lanes_for }
-import ../rules/lengths { in_cm }
 import ../rules/spans { Span }
-import ../rules/steps { step_summary, step_title }
-import ../rules/worksheets { range_text, tracing_summary }
+import ../rules/steps { step_summary }
+import ../rules/worksheets { longest_tracing_summary, tracing_summary }
 import ../studio
 import ../viewing
+import ./chart_canvas { ChartCanvas, Legend }
 import ./measured { Measured }
-import ./swatches { Swatch }
+import ./step_tabs { StepTabs }
 
 pub view ChartView() {
   var room = Extent {}
@@ -41,10 +38,6 @@ pub view ChartView() {
   </section>
 }
 
-// No word that pointing gives is wider than the one in its place here.
-const longest_tracing_summary =
-  "Bundle WW, 8,888 threads. Leave 888.8–888.888 cm tied until after bath 8."
-
 // The hidden lines lie under the one that shows, and keep room for it to wrap. Otherwise the chart
 // would change size under the pointer.
 view Summary() {
@@ -61,21 +54,6 @@ view Summary() {
     <p class="room">{@of_step}</p>
     <p class="room traced">{longest_tracing_summary}</p>
   </div>
-}
-
-pub view StepTabs(id: HtmlName) {
-  <tabs.Tabs
-    id={id}
-    aria-label="Steps"
-    items={viewing.steps}
-    selected={viewing.step}
-    on.select={viewing.show_step(value)}
-  >
-    view label(step) {
-      if studio.baths.get(step) is some(dye) { <Swatch color={dye.color}/> }
-      {step_title(studio.plan, step)}
-    }
-  </tabs.Tabs>
 }
 
 view TraceableChart(layout: ChartLayout) {
@@ -111,53 +89,4 @@ view TraceableChart(layout: ChartLayout) {
       style.width="{layout.lane_width + 2.0}px"
     ></div>
   }
-}
-
-var is_high_contrast = false
-
-task follow_contrast {
-  theme = window.match_media("(forced-colors: active)")
-  loop {
-    @is_high_contrast = theme.matches
-    _ = await theme.next_change()
-  }
-}
-
-pub view ChartCanvas(step: Int, bundles: Span, layout: ChartLayout, ...canvas) {
-  var surface: HTMLCanvasElement? = none
-
-  task paint {
-    restart on @surface, studio.plan, step, bundles, layout, @is_high_contrast
-
-    await next_draw()
-    canvas = @surface else return
-    pen = fresh_pen(canvas, layout.size, window.device_pixel_ratio.clamp(2.0, 3.0)) else return
-    paint_chart(pen, lanes_for(studio.plan, step, bundles), layout, @is_high_contrast)
-  }
-
-  <canvas
-    role="img"
-    aria-label="The bundles and their ties at {step_title(studio.plan, step)}"
-    style.width="{layout.size.width}px"
-    style.height="{layout.size.height}px"
-    on.mount={@surface = element}
-    ...
-  ></canvas>
-}
-
-pub view Legend() {
-  <ul class="legend" aria-label="Legend">
-    <li class="legend-tie">"Tie now"</li>
-    <li class="legend-keep">"Leave tied"</li>
-    <li class="legend-untie">"Untie"</li>
-    <li class="legend-out">"Sits out this bath"</li>
-    <li class="legend-count">"Thread count"</li>
-    if studio.design.winding.fringe > 0 {
-      <li class="legend-cloth">"Cloth {range_text(studio.tape.cloth())} cm"</li>
-    }
-    if studio.tape.is_folded {
-      <li class="legend-fold">"Fold at {in_cm(studio.tape.fold())} cm"</li>
-    }
-    if not studio.plan.flagged.is_empty() { <li class="legend-flag">"Flagged"</li> }
-  </ul>
 }

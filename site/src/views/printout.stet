@@ -6,7 +6,7 @@ import ../rules/spans { pieces }
 import ../rules/steps { step_summary, step_title }
 import ../studio
 import ../viewing
-import ./chart_view { ChartCanvas, Legend }
+import ./chart_canvas { ChartCanvas, Legend }
 import ./cloth_canvas { ClothCanvas }
 import ./flags { Flags }
 import ./winding_view { WindingView }

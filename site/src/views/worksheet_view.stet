@@ -7,7 +7,7 @@ import ../rules/weights { weights_for }
 import ../rules/worksheets { handfuls, instructions }
 import ../studio
 import ../viewing
-import ./chart_view { StepTabs }
+import ./step_tabs { StepTabs }
 
 pub view WorksheetView() {
   <section class="sheet worksheet">
