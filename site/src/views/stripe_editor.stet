@@ -1,13 +1,11 @@
 import icons { Icon }
-import widgets/dialog
 import ../rules/dyes { Color, can_make }
 import ../rules/motifs { Motif }
-import ../rules/stripes { Stripe }
-import ../rules/tiles { Part, Tile }
+import ../rules/tiles { Part }
 import ../stripe_editing
 import ../studio
-import ./motif_dialog { MotifDialog }
 import ./sliders { Slider }
+import ./stripe_drawing { StripeDrawing }
 import ./swatches { Swatch }
 import ./thumbnails { Thumbnail }
 
@@ -20,32 +18,10 @@ pub view StripeEditor() {
 }
 
 view MotifChoice() {
-  // The stripe that a motif is being drawn for, as it was when it was chosen. Its id isn't enough,
-  // since every design has the same ids.
-  var drawing_for: Stripe? = none
-
-  // The stripe that has that id now, or else the one that's being edited.
-  live stripes = studio.pattern.stripes
-  live target = @stripes.find_where(other => other.id == @drawing_for?.id) else stripe_editing.index
+  var is_drawing = false
 
   fn use_motif(motif: Motif) {
     stripe_editing.change(it => (it.motif, it.drawing) = (motif, none))
-  }
-
-  action use_drawing(tile: Tile) {
-    skip if running
-
-    // The design can change again while the question is open.
-    while @drawing_for != @stripes[@target] {
-      offered = @stripes[@target]
-      is_removed = offered.id != @drawing_for?.id
-      if not await may_use_another_stripe(@target, is_removed) { return }
-      @drawing_for = offered
-    }
-
-    stripe_editing.choose(@stripes[@target].id)
-    stripe_editing.change(it => it.drawing = tile)
-    @drawing_for = none
   }
 
   <section>
@@ -66,30 +42,13 @@ view MotifChoice() {
         class="plain draw"
         aria-label="Draw your own"
         aria-pressed={@stripe.drawing is not none}
-        on.click={@drawing_for = @stripe}
+        on.click={@is_drawing = true}
       >
         <Icon name={icons.pencil}/>"Draw"
       </button>
     </div>
   </section>
-  if @drawing_for is not none {
-    <MotifDialog
-      start={@stripe.tile()}
-      colors={@stripes[@target].colors}
-      on.keep={use_drawing(value)}
-      on.close={@drawing_for = none}
-    />
-  }
-}
-
-fn may_use_another_stripe(at: Int, is_removed: Bool) -> Bool {
-  fate = if is_removed { "removed" } else { "changed or replaced" }
-  await dialog.confirm(
-    "Put this drawing on another stripe?",
-    detail: "The one that you drew it for has been {fate}.",
-    accept: "Put it on stripe {at + 1}",
-    decline: "Keep drawing",
-  )
+  if @is_drawing { <StripeDrawing on.close={@is_drawing = false}/> }
 }
 
 view ColorChoice() {
