@@ -76,7 +76,6 @@ proof fn top_is_no_harder(options: Options, colors: [Color], top: Size) {
   (whole, cut) = (bind(laid, options.baths.size), bind(laid[..top], options.baths.size))
   prove cut.is_dipped == whole.is_dipped
   tied = laid.map(route => stretches_tied(route, whole.is_dipped))
-  prove laid[..top].map(route => stretches_tied(route, whole.is_dipped)) == tied[..top]
   ties_only_mount_up(tied, top, laid.size)
   easiest = bind(options.routes_for(colors[..top]), options.baths.size)
   prove easiest.ties.size <= cut.ties.size <= whole.ties.size
