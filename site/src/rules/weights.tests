@@ -45,8 +45,8 @@ fn weighed_by_the_sheet(plan: Plan, tape: Tape) -> List<Weights?> {
   for step in 0..=plan.baths.size {
     var dipped = 0, bare = 0
     for at, line in instructions(plan, tape, step) {
-      for (places, is_on) in [(line.untie, false), (line.tie, true)] {
-        for range in ranges_in(places) {
+      for (list, is_on) in [(line.untie, false), (line.tie, true)] {
+        for range in ranges_in(list) {
           for bit in under(range, tape) { is_tied[at][mark + bit] = is_on }
         }
       }

@@ -110,8 +110,8 @@ fn expect_pointing_matches(plan: Plan, tape: Tape, end: Millimeters) {
   for step in 0..=plan.baths.size {
     line = instruction_for(plan, tape, 0, step)
     said = List.filled_by(tape.length, cm => tracing_summary(plan, tape, step, 0, cm))
-    for (verb, places) in [("Tie", line.tie), ("Untie", line.untie)] {
-      (texts, ranges) = (places.split_text(", ").list(), ranges_in(places))
+    for (verb, list) in [("Tie", line.tie), ("Untie", line.untie)] {
+      (texts, ranges) = (list.split_text(", ").list(), ranges_in(list))
       for point in List.filled_by(end.ceil_div(1), mm => Millimeters(mm)) + [end - 0.01] {
         match ranges.find_where(range => range.has(point)) {
           some(at) => {

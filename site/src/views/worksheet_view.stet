@@ -84,8 +84,8 @@ pub view StepTable(step: Int) {
   <data_table.Table table={@table} label="What each bundle needs">
     view cell(row, field) {
       match field {
-        "untie" => <Places text={row.untie}/>
-        "tie" => <Places text={row.tie}/>
+        "untie" => <Ranges text={row.untie}/>
+        "tie" => <Ranges text={row.tie}/>
         else => "{@table.cell_text(row, field)}"
       }
     }
@@ -93,8 +93,8 @@ pub view StepTable(step: Int) {
 }
 
 // A range mustn't be broken at its dash.
-view Places(text: Str) {
-  for at, place in text.words().list() key at { <span class="place">{place}</span>" " }
+view Ranges(text: Str) {
+  for at, range in text.words().list() key at { <span class="place">{range}</span>" " }
 }
 
 pub view LoomOrder() {
