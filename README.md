@@ -20,8 +20,9 @@ it prints:
     stet run --watch
 
 Press **Start from**, and pick **A first scarf**. The page shows a blue and white cloth of
-33.3 × 140 cm, beside a **binding chart** of its 12 bundles and 78 ties. Point at a tie to see its
-measurements, and its threads in the cloth. The plan is below the chart:
+33.3 × 140 cm, beside a **binding chart** of its 12 bundles and 78 ties. The chart shows every
+bundle from tip to tip, a bath at a time. Point at a tie to see its measurements, and its threads in
+the cloth. The plan is below the chart:
 
 1. **Wind the warp.** Cut 200 threads, each 204 cm long, which takes 408 m of yarn. Group them as
    the table says, with 32 in bundle A, 16 in each of B to K, and 8 in L. Mark each bundle 3 cm from
@@ -36,8 +37,9 @@ measurements, and its threads in the cloth. The plan is below the chart:
    given. It begins with 16 from A, 8 from B and 8 from C.
 
 To make a cloth of your own, give each stripe a motif and colors under **Motifs**, put the
-**Dye baths** in order, and choose the **Mirror & size**. The slider under the cloth sets how far
-the threads slip. **Print the plan** puts every step on paper, and **Copy link** shares the design.
+**Dye baths** in order, and choose the **Mirror & size**, which also has the settings for your loom
+and yarn. The slider under the cloth sets how far the threads slip. **Print the plan** puts every
+step on paper, and **Copy link** shares the design.
 
 ## What is proved, and what is only tested
 
@@ -46,8 +48,8 @@ Stet proves these things about the calculations, for every design, folded or not
 - Every thread is in exactly one bundle, with just the threads whose colors match its own all along.
 - Following the plan gives every centimeter its planned color, unless that color is flagged. A color
   is flagged only if no way of tying could make it.
-- No other choice or order of the same baths needs fewer ties than the one that the page finds, for
-  its way of tying.
+- Each bundle takes the baths that give it the fewest ties, and the search for an order of baths
+  finds the one with the fewest. That's for this plan's way of tying, as the known limits say.
 - Each change of color is measured to within half a millimeter, and each total of meters or grams is
   its exact sum, rounded up.
 - Slippage changes nothing in the plan or the chart.
@@ -84,8 +86,8 @@ printing. No proof rules out the page stopping with an error.
 - Every tie is within its bundle, none lies on top of another, and all are off by the end. *A tie
   stays on for as long as its yarn must be covered, and neighbors that go on and come off together
   are one tie.*
-- A bundle that needs none of a bath stays out of it. *A bath that no bundle goes into is marked
-  "not needed".*
+- *A bundle that needs none of a bath stays out of it, rather than being wrapped from end to end. A
+  bath that no bundle goes into is marked "not needed".*
 - Each step has a row for every bundle, with just the ties to put on and take off then, and whether
   to dip it. Someone who follows the rows has the right ties on in each bath, and is never told to
   untie bare yarn. *The ranges are written from the top down, in centimeters.*
@@ -222,8 +224,9 @@ has the type `Millimeters`, and a *range* runs from one *point* to another.
 The rules' tests compare generated designs with slow models, which dye and weigh the yarn from
 nothing but the sheet's words, and try every order and choice of baths. Page tests read back the
 words on screen and on paper, and the pixels of the cloth and the chart, on a few designs. They read
-the chart's lettering by its shape, as DejaVu Sans or Liberation Sans draws it. The scripts in test/
-do what a page test can't, such as setting a contrast theme or killing the browser.
+the chart's lettering by its shape, as DejaVu Sans or Liberation Sans draws it. Their shared helpers
+are in site/src/testing, and their designs in rules/samples.tests. The scripts in test/ do what a
+page test can't, such as setting a contrast theme or killing the browser.
 
 The page uses Stet's look, icons, data_table, sortable, zoomable, undo, tabs, menus, dialog, toasts,
 tooltips and shortcuts. It leaves out panes, since the cloth and the chart share one grid to keep
